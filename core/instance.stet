@@ -1,0 +1,27 @@
+// What the user supplies: a problem to search, and the reasons why one may be refused.
+
+// A cost may be 0, but not negative.
+pub data Move<State> { to: State, cost: Int }
+
+// One problem to audit an estimate on. Its states are the starts, and all that they lead to.
+pub data Instance<State> {
+  starts: List<State>,
+  moves: fn(State) -> List<Move<State>>,
+  is_goal: fn(State) -> Bool,
+}
+
+pub type Refusal<State> =
+  | no_starts
+  | negative_cost(from: State, move: Move<State>)
+  | costs_too_large
+
+// A State needn't be printable, so the message leaves it out. The case holds it.
+pub Refusal<State> is Shown {
+  fn text(self) -> Text {
+    match self {
+      :no_starts => "the instance has no starts, so there is nothing to audit"
+      :negative_cost(_, move) => "a move costs {move.cost}, and a cost can't be negative"
+      :costs_too_large => "the moves cost so much that a route's total might not fit in an Int"
+    }
+  }
+}

@@ -1,0 +1,102 @@
+// Explores an instance breadth first, and keeps what it found.
+import ./graph { Edge, Graph }
+import ./instance { Instance, Move, Refusal }
+
+// A state's position in `states` is its node in the graph.
+pub type Space<State: Key + Copy + Owned> {
+  pub readonly instance: Instance<State>,
+  pub readonly states: Set<State>,
+  pub readonly graph: Graph,
+}
+  claim @graph.is_well_formed() and @graph.is_goal.size == @states.size
+
+  // The graph has the instance's starts, goals and moves, and no others.
+  claim @graph.starts.size == @instance.starts.size
+  claim stand_for(@graph.starts, @instance.starts, @states)
+  claim every node, is_goal in @graph.is_goal { is_goal == @instance.is_goal(@states.key_at(node)) }
+  claim every node, edges in @graph.exits {
+    mirrors(edges, @instance.moves(@states.key_at(node)), @states)
+  }
+
+// Whether each node stands for the state at the same position.
+pub spec fn stand_for<State: Key>(nodes: [Size], wanted: [State], states: Set<State>) -> Bool {
+  nodes.size <= wanted.size
+    and every i, node in nodes { node < states.size and states.key_at(node) == wanted[i] }
+}
+
+// Whether the edges are exactly these moves, in the same order.
+pub spec fn mirrors<State: Key>(edges: [Edge], moves: [Move<State>], states: Set<State>) -> Bool {
+  edges.size == moves.size and every i, edge in edges {
+    edge.to < states.size and states.key_at(edge.to) == moves[i].to and edge.cost == moves[i].cost
+  }
+}
+
+// Lists the moves of at most max_states states, nearest to the starts first.
+pub fn Space.explore(instance: Instance<State>, max_states: Size) -> Space<State>
+    fails Refusal<State> {
+  claim if succeeds { identical(result.instance, instance) }
+  claim if succeeds {
+    result.graph.exits.size == min(result.states.size, max_states)
+  }
+
+  // With no starts, any estimate at all would be certified.
+  if instance.starts.is_empty() { fail :no_starts }
+
+  var states = Set<State>(), starts = List<Size>(), exits = List<List<Edge>>()
+  for done, start in instance.starts {
+    invariant starts.size == done and stand_for(starts, instance.starts, states)
+
+    starts.push(node_for(edit states, start))
+  }
+
+  while exits.size < min(states.size, max_states) {
+    invariant exits.size <= min(states.size, max_states)
+    invariant stand_for(starts, instance.starts, states)
+    invariant every node, edges in exits {
+      mirrors(edges, instance.moves(states.key_at(node)), states)
+    }
+
+    exits.push(edges_from(instance, exits.size, edit states))
+  }
+
+  is_goal = List.filled_by(states.size, node => instance.is_goal(states.key_at(node)))
+  graph = Graph { starts, exits, is_goal }
+  if not graph.costs_fit() { fail :costs_too_large }
+  Space { instance, states, graph }
+}
+
+// Turns a node's moves into edges, and adds the states that they discover.
+fn edges_from<State: Key + Copy + Owned>(
+  instance: Instance<State>,
+  node: Size,
+  edit states: Set<State>,
+) -> List<Edge> fails Refusal<State> {
+  require node < states.size
+  claim extends(states, old states)
+  claim if succeeds { mirrors(result, instance.moves(states.key_at(node)), states) }
+
+  moves = instance.moves(states.key_at(node))
+  var edges = List<Edge>()
+  edges.reserve(moves.size)
+  for move in moves {
+    if move.cost < 0 { fail :negative_cost(states.key_at(node), move) }
+    edges.push(Edge { to: node_for(edit states, move.to), cost: move.cost })
+  }
+
+  edges
+}
+
+fn node_for<State: Key + Copy + Owned>(edit states: Set<State>, state: State) -> Size {
+  claim extends(states, old states)
+  claim result < states.size and states.key_at(result) == state
+
+  if states.position(state) is some(node) { return node }
+  states.add(state)
+  states.size - 1
+}
+
+// Whether every earlier state has kept its node.
+spec fn extends<State: Key>(later: Set<State>, earlier: Set<State>) -> Bool {
+  later.size >= earlier.size
+    and every node in 0..earlier.size { later.key_at(node) == earlier.key_at(node) }
+}

@@ -1,0 +1,22 @@
+// Small instances for the tests, whose states are numbered towns.
+import /core/instance { Instance, Move }
+
+// From, to and cost. A road goes one way.
+pub type Road = (Int, Int, Int)
+
+pub fn road_map(starts: [Int], goals: [Int], roads: [Road]) -> Instance<Int> {
+  Instance { starts, moves: roads_from(_, roads), is_goal: is_among(_, goals) }
+}
+
+// Counts up from 0 forever, at a cost of 1 a step.
+pub fn endless_road(goal: Int) -> Instance<Int> {
+  Instance { starts: [0], moves: next_town, is_goal: is_among(_, [goal]) }
+}
+
+fn roads_from(town: Int, roads: [Road]) -> List<Move<Int>> {
+  roads.filter(road => road.0 == town).map(road => Move { to: road.1, cost: road.2 })
+}
+
+fn next_town(town: Int) -> List<Move<Int>> { [Move { to: town + 1, cost: 1 }] }
+
+fn is_among(town: Int, towns: [Int]) -> Bool { towns.has(town) }
