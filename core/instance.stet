@@ -1,4 +1,4 @@
-// What the user supplies: a problem to search, and the reasons why one may be refused.
+// What the user supplies: a problem to search and estimates for it, and why they may be refused.
 
 // A cost may be 0, but not negative.
 pub data Move<State> { to: State, cost: Int }
@@ -10,10 +10,14 @@ pub data Instance<State> {
   is_goal: fn(State) -> Bool,
 }
 
+// A guess at the cost that remains from a state to the nearest goal. It can't be negative.
+pub data Estimate<State> { name: Text, guess: fn(State) -> Int }
+
 pub type Refusal<State> =
   | no_starts
   | negative_cost(from: State, move: Move<State>)
   | costs_too_large
+  | negative_guess(estimate: Text, state: State, guess: Int)
 
 // A State needn't be printable, so the message leaves it out. The case holds it.
 pub Refusal<State> is Shown {
@@ -22,6 +26,7 @@ pub Refusal<State> is Shown {
       :no_starts => "the instance has no starts, so there is nothing to audit"
       :negative_cost(_, move) => "a move costs {move.cost}, and a cost can't be negative"
       :costs_too_large => "the moves cost so much that a route's total might not fit in an Int"
+      :negative_guess(name, _, guess) => "\"{name}\" guesses {guess}, and a guess can't be negative"
     }
   }
 }

@@ -1,5 +1,5 @@
 // Small instances for the tests, whose states are numbered towns.
-import /core/instance { Instance, Move }
+import /core/instance { Estimate, Instance, Move }
 
 // From, to and cost. A road goes one way.
 pub type Road = (Int, Int, Int)
@@ -12,6 +12,13 @@ pub fn road_map(starts: [Int], goals: [Int], roads: [Road]) -> Instance<Int> {
 pub fn endless_road(goal: Int) -> Instance<Int> {
   Instance { starts: [0], moves: next_town, is_goal: is_among(_, [goal]) }
 }
+
+// Looks each town's guess up in a list. Towns beyond its end get 0.
+pub fn listed(name: Str, guesses: [Int]) -> Estimate<Int> {
+  Estimate { name, guess: guess_in(_, guesses) }
+}
+
+fn guess_in(town: Int, guesses: [Int]) -> Int { guesses.get(town) else 0 }
 
 fn roads_from(town: Int, roads: [Road]) -> List<Move<Int>> {
   roads.filter(road => road.0 == town).map(road => Move { to: road.1, cost: road.2 })
