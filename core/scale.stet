@@ -1,0 +1,94 @@
+// The largest factor that an estimate can be multiplied by without overestimating.
+import ./distances { Way }
+import ./graph { Cost }
+
+// An exact fraction. A float could round up, and then it wouldn't be safe.
+pub data Ratio { numerator: Cost, denominator: Int } where denominator >= 1
+
+pub Ratio is Shown {
+  fn text(self) -> Text {
+    if @denominator == 1 { "{@numerator}" } else { "{@numerator}/{@denominator}" }
+  }
+}
+
+// Scales a guess, rounding down. A product that's too large for an Int gives the largest Int, which
+// errs on the safe side, so that a guess which stands for infinity can be scaled too.
+pub fn Ratio.times(self, guess: Cost) -> Cost {
+  claim result == min(guess * @numerator / @denominator, Int.max_value())
+
+  Int.of(i128(guess) * @numerator / @denominator) else Int.max_value()
+}
+
+pub fn Ratio.is_below(self, other: Ratio) -> Bool {
+  claim result == (@numerator * other.denominator < other.numerator * @denominator)
+
+  i128(@numerator) * other.denominator < i128(other.numerator) * @denominator
+}
+
+fn Ratio.in_lowest_terms(self) -> Ratio {
+  claim result.numerator * @denominator == @numerator * result.denominator
+
+  divisor = @numerator.gcd(@denominator)
+  Ratio { numerator: @numerator / divisor, denominator: @denominator / divisor }
+}
+
+// Only an instance that was explored completely can show that a factor is safe.
+pub type Scale =
+  // This factor is safe, and no larger one is. Above 1, the estimate has room to grow.
+  | safe(Ratio)
+  // Every factor is safe, since the guess is 0 wherever a goal can be reached.
+  | unlimited
+  // No larger factor is safe, and the states that weren't explored may need a smaller one.
+  | at_most(Ratio)
+  // The states that were explored set no limit, but the rest may.
+  | unknown
+
+pub Scale is Shown {
+  fn text(self) -> Text {
+    match self {
+      :safe(ratio) => "{ratio}"
+      :unlimited => "any"
+      :at_most(ratio) => "at most {ratio}"
+      :unknown => "unknown"
+    }
+  }
+}
+
+pub table Scale.of(limit: Ratio?, is_complete: Bool) -> Scale {
+  some(ratio) | true  => :safe(ratio)
+  none        | true  => :unlimited
+  some(ratio) | false => :at_most(ratio)
+  none        | false => :unknown
+}
+
+// The lowest ratio of cost to guess, among the nodes that have a way to a goal and a guess above 0.
+pub fn tightest_ratio(ways: [Way?], guesses: [Cost]) -> Ratio? {
+  require ways.size == guesses.size
+  claim is_tightest(result, ways, guesses)
+
+  var tightest: Ratio? = none
+  for node, guess in guesses {
+    invariant is_tightest(tightest, ways, guesses[..node])
+
+    way = ways[node] else continue
+    if guess == 0 { continue }
+    ratio = Ratio { numerator: way.cost, denominator: guess }
+    if tightest is some(known) and not ratio.is_below(known) { continue }
+    tightest = ratio.in_lowest_terms()
+  }
+
+  tightest
+}
+
+// Scaled by the limit, no guess is above its cost, and at least one is exactly its cost.
+pub spec fn is_tightest(limit: Ratio?, ways: [Way?], guesses: [Cost]) -> Bool {
+  ratio = limit else return every node, guess in guesses { guess == 0 or ways[node] is none }
+  (every node, guess in guesses {
+    if ways[node] is some(way) { guess * ratio.numerator <= way.cost * ratio.denominator }
+  })
+    and any node, guess in guesses {
+      guess > 0
+        and ways[node] is some(way)
+        and guess * ratio.numerator == way.cost * ratio.denominator
+    }
+}
