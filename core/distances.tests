@@ -1,10 +1,4 @@
-import /tests/roads { Road, road_map }
-import ./space { Space }
-
-// The towns are all starts, so each one's node is its own number.
-fn graph_of(town_count: Size, goals: [Int], roads: [Road], max_states: Size = 99) -> Graph {
-  Space.explore(road_map(List.filled_by(town_count, town => town), goals, roads), max_states).graph
-}
+import /tests/roads { graph_of }
 
 fn costs(graph: Graph) -> List<Int?> { cheapest_ways(graph).map(way => way?.cost) }
 

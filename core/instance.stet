@@ -30,3 +30,16 @@ pub Refusal<State> is Shown {
     }
   }
 }
+
+pub data Options {
+  // The most states whose moves are listed. An instance with more isn't explored completely.
+  max_states: Size = 1_000_000,
+
+  // Whether a search expands a state again when it finds a cheaper way there. Turn this off if your
+  // own search has a closed set, which an inconsistent estimate can mislead.
+  reopens: Bool = true,
+
+  // A search gives up rather than reopen states more often than this. An inconsistent estimate can
+  // cause exponentially many reopenings, even among a few dozen states.
+  max_reopenings: Size = 1_000_000,
+}

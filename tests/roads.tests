@@ -1,11 +1,18 @@
 // Small instances for the tests, whose states are numbered towns.
+import /core/graph { Graph }
 import /core/instance { Estimate, Instance, Move }
+import /core/space { Space }
 
 // From, to and cost. A road goes one way.
 pub type Road = (Int, Int, Int)
 
 pub fn road_map(starts: [Int], goals: [Int], roads: [Road]) -> Instance<Int> {
   Instance { starts, moves: roads_from(_, roads), is_goal: is_among(_, goals) }
+}
+
+// The towns are all starts, so each one's node is its own number.
+pub fn graph_of(town_count: Size, goals: [Int], roads: [Road], max_states: Size = 99) -> Graph {
+  Space.explore(road_map(List.filled_by(town_count, town => town), goals, roads), max_states).graph
 }
 
 // Counts up from 0 forever, at a cost of 1 a step.
