@@ -1,0 +1,157 @@
+// Searches from each sample start, and says how good the routes were and what they took to find.
+import ./astar
+import ./graph { Cost }
+import ./instance { Instance, Move, Options }
+import ./route { Route, can_follow, reaches_goal, state_after, total_cost }
+import ./space { Space }
+import ./survey { Survey }
+
+pub type Outcome<State> =
+  // It returned a route with this cost, and no explored route is cheaper.
+  | found(cost: Int)
+  // It returned a longer route than it could have.
+  | detour(returned: Route<State>, cheaper: Route<State>)
+  // No goal can be reached from the start.
+  | no_route
+  // It needed the moves of a state that was beyond max_states.
+  | left_explored_states
+  // It reached max_reopenings.
+  | gave_up
+
+// `expanded` counts each time that a state's moves were tried, including the `reopened` repeats.
+pub data Search<State> { start: State, outcome: Outcome<State>, expanded: Size, reopened: Size }
+
+pub fn Search.is_finished(self) -> Bool {
+  match @outcome {
+    :found(_) | :detour(_, _) | :no_route => true
+    :left_explored_states | :gave_up => false
+  }
+}
+
+// If the search is said to have made a detour, both routes are real, and one does cost more.
+pub spec fn is_fairly_judged<State: Key + Copy>(
+  search: Search<State>,
+  instance: Instance<State>,
+) -> Bool {
+  if search.outcome is :detour(returned, cheaper) {
+    reaches_goal(instance, returned)
+      and returned.start == search.start
+      and reaches_goal(instance, cheaper)
+      and cheaper.start == search.start
+      and cheaper.cost < returned.cost
+  }
+}
+
+// Returns a search for each of the instance's starts, in order.
+pub fn search_all<State: Key + Copy + Owned>(
+  survey: Survey<State>,
+  guesses: [Cost],
+  options: Options,
+) -> List<Search<State>> {
+  claim result.size == survey.space.instance.starts.size
+  claim every i, search in result {
+    search.start == survey.space.instance.starts[i]
+      and is_fairly_judged(search, survey.space.instance)
+  }
+
+  var searches = List<Search<State>>()
+  for node in survey.space.graph.starts {
+    searches.push(search_from(survey, guesses, node, options))
+  }
+
+  searches
+}
+
+fn search_from<State: Key + Copy + Owned>(
+  survey: Survey<State>,
+  guesses: [Cost],
+  node: Size,
+  options: Options,
+) -> Search<State> {
+  require node < survey.ways.size
+  claim result.start == survey.space.states.key_at(node)
+  claim is_fairly_judged(result, survey.space.instance)
+
+  run = astar.run(survey.space.graph, guesses, node, options)
+  outcome: Outcome<State> = match run.ending {
+    :found(exits) => {
+      returned = route_along(survey.space, node, exits)
+      cheapest =
+        survey.route_from(node) else panic("a search found a goal, so there's a way to one")
+      if cheapest.cost < returned.cost {
+        :detour(returned, cheapest)
+      } else {
+        :found(returned.cost)
+      }
+    }
+    :no_route => :no_route
+    :left_explored_states => :left_explored_states
+    :gave_up => :gave_up
+  }
+
+  Search {
+    start: survey.space.states.key_at(node),
+    outcome,
+    expanded: run.expanded,
+    reopened: run.reopened,
+  }
+}
+
+// Retraces a search's exits as the instance's own moves.
+fn route_along<State: Key + Copy + Owned>(
+  space: Space<State>,
+  node: Size,
+  exits: [Size],
+) -> Route<State> {
+  require node < space.states.size
+  claim reaches_goal(space.instance, result) and result.start == space.states.key_at(node)
+
+  start = space.states.key_at(node)
+  var moves = List<Move<State>>(), at = node, cost = 0
+  for exit in exits {
+    invariant at < space.states.size
+      and state_after(start, moves, moves.size) == space.states.key_at(at)
+    invariant can_follow(space.instance, start, moves) and cost == total_cost(moves)
+
+    edge = space.graph.exits[at][exit]
+    moves.push(Move { to: space.states.key_at(edge.to), cost: edge.cost })
+    cost += edge.cost
+    at = edge.to
+  }
+
+  if not space.graph.is_goal[at] { panic("a search's route ends at a goal") }
+  Route { start, moves, cost }
+}
+
+// The expansions that some searches took, and those that a rival took from the same starts. A start
+// is left out of both totals if either search from it didn't finish.
+pub data Effort {
+  expanded: Size = 0,
+  rival_expanded: Size = 0,
+  starts_compared: Size = 0,
+  starts_left_out: Size = 0,
+}
+
+pub fn Effort.between<State>(searches: [Search<State>], rivals: [Search<State>]) -> Effort {
+  require searches.size == rivals.size
+  claim result.starts_compared + result.starts_left_out == searches.size
+
+  var effort = Effort {}
+  for i, search in searches {
+    if search.is_finished() and rivals[i].is_finished() {
+      effort.expanded += search.expanded
+      effort.rival_expanded += rivals[i].expanded
+      effort.starts_compared += 1
+    } else {
+      effort.starts_left_out += 1
+    }
+  }
+
+  effort
+}
+
+// This is negative if the rival took less.
+pub fn Effort.saved(self) -> Int { @rival_expanded - @expanded }
+
+// The saving as a share of the rival's effort, rounded down, or none if the rival took none.
+pub fn Effort.percent_saved(self) -> Int? { @saved().mul_div(100, @rival_expanded, :floor) }
