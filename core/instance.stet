@@ -18,6 +18,7 @@ pub type Refusal<State> =
   | negative_cost(from: State, move: Move<State>)
   | costs_too_large
   | negative_guess(estimate: Text, state: State, guess: Int)
+  | duplicate_name(Text)
 
 // A State needn't be printable, so the message leaves it out. The case holds it.
 pub Refusal<State> is Shown {
@@ -27,6 +28,7 @@ pub Refusal<State> is Shown {
       :negative_cost(_, move) => "a move costs {move.cost}, and a cost can't be negative"
       :costs_too_large => "the moves cost so much that a route's total might not fit in an Int"
       :negative_guess(name, _, guess) => "\"{name}\" guesses {guess}, and a guess can't be negative"
+      :duplicate_name(name) => "two estimates are named \"{name}\""
     }
   }
 }

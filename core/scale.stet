@@ -54,7 +54,7 @@ pub Scale is Shown {
   }
 }
 
-pub table Scale.of(limit: Ratio?, is_complete: Bool) -> Scale {
+internal table Scale.of(limit: Ratio?, is_complete: Bool) -> Scale {
   some(ratio) | true  => :safe(ratio)
   none        | true  => :unlimited
   some(ratio) | false => :at_most(ratio)

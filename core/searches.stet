@@ -132,7 +132,7 @@ pub data Effort {
   starts_left_out: Size = 0,
 }
 
-pub fn Effort.between<State>(searches: [Search<State>], rivals: [Search<State>]) -> Effort {
+internal fn Effort.between<State>(searches: [Search<State>], rivals: [Search<State>]) -> Effort {
   require searches.size == rivals.size
   claim result.starts_compared + result.starts_left_out == searches.size
 

@@ -1,0 +1,74 @@
+// Audits several estimates on one instance.
+import ./findings { Findings }
+import ./graph { Cost }
+import ./instance { Estimate, Instance, Options, Refusal }
+import ./route { Route, reaches_goal }
+import ./searches { search_all }
+import ./survey { Survey }
+
+pub type Report<State: Key + Copy + Owned> {
+  // There's one for each estimate, in order.
+  pub readonly findings: List<Findings<State>>,
+  survey: Frozen<Survey<State>>,
+}
+
+pub fn compile<State: Key + Copy + Owned>(
+  instance: Instance<State>,
+  estimates: [Estimate<State>],
+  options: Options,
+) -> Report<State> fails Refusal<State> {
+  claim if succeeds { is_about(result, instance, estimates) }
+
+  // Findings are looked up by name, so a second estimate of that name would go unseen.
+  var names = Set<Text>()
+  for estimate in estimates {
+    if not names.add(estimate.name) { fail :duplicate_name(estimate.name) }
+  }
+
+  survey = Frozen.of(Survey.of(instance, options.max_states))
+  blind = search_all(survey, List<Cost>.filled(survey.ways.size, 0), options)
+  var findings = List<Findings<State>>()
+  for done, estimate in estimates {
+    invariant findings.size == done
+    invariant every i, found in findings { found.are_right(survey, estimates[i]) }
+
+    findings.push(Findings.of(survey, estimate, blind, options))
+  }
+
+  Report { findings, survey }
+}
+
+pub fn Report.findings_for(self, name: Str) -> read Findings<State>? {
+  @findings.first_where(found => found.name == name)
+}
+
+// Whether the moves of every state that the starts lead to were explored.
+pub fn Report.is_complete(self) -> Bool { @survey.space.graph.is_complete() }
+
+// The states that were found. Unless the report is complete, some had no moves explored.
+pub fn Report.state_count(self) -> Size { @survey.space.states.size }
+
+pub fn Report.move_count(self) -> Int { @survey.space.graph.exits.sum(edges => edges.size) }
+
+// The states from which no explored route leads to a goal.
+pub fn Report.stranded_count(self) -> Int { @survey.ways.count(way => way is none) }
+
+// A cheapest route from a state to a goal, along explored moves. It's none if there's no such
+// route, or the starts weren't seen to lead to the state.
+pub fn Report.cheapest_route(self, state: State) -> Route<State>? {
+  claim if result is some(route) { route.start == state and reaches_goal(@instance(), route) }
+
+  @survey.route_from(try @survey.space.states.position(state))
+}
+
+pub spec fn Report.instance(self) -> Instance<State> { @survey.space.instance }
+
+pub spec fn is_about<State: Key + Copy + Owned>(
+  report: Report<State>,
+  instance: Instance<State>,
+  estimates: [Estimate<State>],
+) -> Bool {
+  identical(report.survey.space.instance, instance)
+    and report.findings.size == estimates.size
+    and every i, found in report.findings { found.are_right(report.survey, estimates[i]) }
+}
