@@ -2,8 +2,9 @@
 import ./flaws {
   Inconsistency, Overestimate, are_guesses_of, find_inconsistencies, find_overestimates, guesses_of,
 }
+import ./graph { Cost }
 import ./instance { Estimate, Instance, Options, Refusal }
-import ./scale { Scale, tightest_ratio }
+import ./scale { Scale, is_tightest, tightest_ratio }
 import ./searches { Effort, Search, is_fairly_judged, search_all }
 import ./survey { Survey }
 
@@ -24,43 +25,47 @@ table verdict_for(has_overestimate: Bool, is_complete: Bool, has_inconsistency: 
   false | true  | false => :consistent
 }
 
-pub data Findings<State: Key + Copy + Owned> {
-  name: Text,
-  verdict: Verdict,
+pub type Findings<State: Key + Copy + Owned> {
+  pub readonly name: Text,
+  pub readonly verdict: Verdict,
 
   // Both of these are in the order that their states were found, so nearest to the starts first.
-  overestimates: List<Overestimate<State>>,
-  inconsistencies: List<Inconsistency<State>>,
-  scale: Scale,
+  pub readonly overestimates: List<Overestimate<State>>,
+  pub readonly inconsistencies: List<Inconsistency<State>>,
+  pub readonly scale: Scale,
 
   // There's a search for each start, in order. Their rival is the same search with no estimate.
-  searches: List<Search<State>>,
-  effort: Effort,
+  pub readonly searches: List<Search<State>>,
+  pub readonly effort: Effort,
+
+  // The estimate's guess at each node.
+  internal guesses: List<Cost>,
 }
 
 // `blind` has the searches that were made with no estimate.
 internal fn Findings.of(
+  name: Str,
+  take guesses: List<Cost>,
   survey: Frozen<Survey<State>>,
-  estimate: Estimate<State>,
   blind: [Search<State>],
   options: Options,
-) -> Findings<State> fails Refusal<State> {
-  claim if succeeds { result.are_right(survey, estimate) }
+) -> Findings<State> {
+  claim result.guesses == old guesses and result.are_right(survey)
 
-  guesses = guesses_of(survey.space, estimate)
   is_complete = survey.space.graph.is_complete()
   overestimates = find_overestimates(survey, guesses)
   inconsistencies = find_inconsistencies(survey.space, guesses)
   searches = search_all(survey, guesses, options)
   effort = Effort.between(searches, blind)
   Findings {
-    name: estimate.name,
+    name,
     verdict: verdict_for(not overestimates.is_empty(), is_complete, not inconsistencies.is_empty()),
     overestimates,
     inconsistencies,
     scale: Scale.of(tightest_ratio(survey.ways, guesses), is_complete),
     searches,
     effort,
+    guesses,
   }
 }
 
@@ -74,39 +79,38 @@ pub fn Findings.detours(self) -> List<Search<State>> {
   @searches.filter(search => search.outcome is :detour(_, _))
 }
 
-// What the findings promise about the survey. proved.stet turns it into promises about the
+// What the findings promise about the survey. laws.stet turns that into promises about the
 // instance.
-internal spec fn Findings.are_right(
-  self,
-  survey: Survey<State>,
-  estimate: Estimate<State>,
-) -> Bool {
+internal spec fn Findings.are_right(self, survey: Survey<State>) -> Bool {
   space = survey.space
-  is_complete = space.graph.is_complete()
-  (every over in @overestimates {
-    identical(over.instance(), space.instance) and over.guess == estimate.guess(over.state)
-  })
-    and (every node, known in survey.ways {
-      if known is some(way) and way.cost < estimate.guess(space.states.key_at(node)) {
-        any over in @overestimates { over.state == space.states.key_at(node) }
-      }
-    })
+  if @guesses.size != space.states.size { return false }
+  is_complete = space.graph.exits.size == space.states.size
+  are_real = every over in @overestimates {
+    identical(over.instance(), space.instance)
+      and space.states.position(over.state) is some(node)
+      and over.guess == @guesses[node]
+  }
+
+  are_all_listed = every node, guess in @guesses {
+    if survey.ways[node] is some(way) and way.cost < guess {
+      any over in @overestimates { over.state == space.states.key_at(node) }
+    }
+  }
+
+  is_consistent = every node, edges in space.graph.exits {
+    every edge in edges { @guesses[node] <= edge.cost + @guesses[edge.to] }
+  }
+
+  is_scale_right = match @scale {
+    :safe(ratio) => is_complete and is_tightest(ratio, survey.ways, @guesses)
+    :unlimited => is_complete and is_tightest(none, survey.ways, @guesses)
+    :at_most(_) | :unknown => not is_complete
+  }
+
+  are_real
+    and are_all_listed
+    and is_scale_right
     and @verdict.is_certified == (is_complete and @overestimates.is_empty())
-    and (if @verdict == :consistent {
-      every node, edges in space.graph.exits {
-        every edge in edges {
-          estimate.guess(space.states.key_at(node))
-            <= edge.cost + estimate.guess(space.states.key_at(edge.to))
-        }
-      }
-    })
-    and (if @scale is :safe(ratio) {
-      is_complete and every node, known in survey.ways {
-        if known is some(way) {
-          estimate.guess(space.states.key_at(node)) * ratio.numerator
-            <= way.cost * ratio.denominator
-        }
-      }
-    })
+    and (if @verdict == :consistent { is_consistent })
     and every search in @searches { is_fairly_judged(search, space.instance) }
 }

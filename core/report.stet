@@ -1,5 +1,6 @@
 // Audits several estimates on one instance.
 import ./findings { Findings }
+import ./flaws { are_guesses_of, guesses_of }
 import ./graph { Cost }
 import ./instance { Estimate, Instance, Options, Refusal }
 import ./route { Route, reaches_goal }
@@ -30,9 +31,12 @@ pub fn compile<State: Key + Copy + Owned>(
   var findings = List<Findings<State>>()
   for done, estimate in estimates {
     invariant findings.size == done
-    invariant every i, found in findings { found.are_right(survey, estimates[i]) }
+    invariant every i, found in findings {
+      found.are_right(survey) and are_guesses_of(found.guesses, survey.space, estimates[i])
+    }
 
-    findings.push(Findings.of(survey, estimate, blind, options))
+    guesses = guesses_of(survey.space, estimate)
+    findings.push(Findings.of(estimate.name, guesses, survey, blind, options))
   }
 
   Report { findings, survey }
@@ -56,12 +60,14 @@ pub fn Report.stranded_count(self) -> Int { @survey.ways.count(way => way is non
 // A cheapest route from a state to a goal, along explored moves. It's none if there's no such
 // route, or the starts weren't seen to lead to the state.
 pub fn Report.cheapest_route(self, state: State) -> Route<State>? {
-  claim if result is some(route) { route.start == state and reaches_goal(@instance(), route) }
+  claim if result is some(route) {
+    route.start == state and reaches_goal(@surveyed().space.instance, route)
+  }
 
   @survey.route_from(try @survey.space.states.position(state))
 }
 
-pub spec fn Report.instance(self) -> Instance<State> { @survey.space.instance }
+internal spec fn Report.surveyed(self) -> Survey<State> { @survey }
 
 pub spec fn is_about<State: Key + Copy + Owned>(
   report: Report<State>,
@@ -70,5 +76,8 @@ pub spec fn is_about<State: Key + Copy + Owned>(
 ) -> Bool {
   identical(report.survey.space.instance, instance)
     and report.findings.size == estimates.size
-    and every i, found in report.findings { found.are_right(report.survey, estimates[i]) }
+    and every i, found in report.findings {
+      found.are_right(report.survey)
+        and are_guesses_of(found.guesses, report.survey.space, estimates[i])
+    }
 }

@@ -1,0 +1,134 @@
+// The rules of NOTES.md, stated about the user's own moves, goals and guesses. This file is only
+// here for its proofs.
+//
+// An Audited is what `audit` claims to give: a report, with the instance and the estimates that
+// it's about. Each law takes one of its estimates by position.
+import ./instance { Estimate, Instance, Move }
+import ./report { Report, is_about }
+import ./route { Route, can_follow, reaches_goal, state_after }
+import ./survey { no_route_is_cheaper, stays_inside }
+
+pub type Audited { instance: Instance<Int>, estimates: List<Estimate<Int>>, report: Report<Int> }
+  claim is_about(@report, @instance, @estimates)
+
+// Some moves from one of the starts.
+pub data Walk { start: Int, moves: List<Move<Int>> }
+
+spec fn Walk.leads_to(self, state: Int, instance: Instance<Int>) -> Bool {
+  instance.starts.has(@start)
+    and can_follow(instance, @start, @moves)
+    and state_after(@start, @moves, @moves.size) == state
+}
+
+// Rules 1 and 2. A state that can't reach a goal has no such route, so it's never listed.
+pub proof fn overestimates_have_cheaper_routes(audited: Audited, which: Size, position: Size) {
+  require which < audited.estimates.size,
+    position < audited.report.findings[which].overestimates.size
+
+  spec over = audited.report.findings[which].overestimates[position]
+  claim reaches_goal(audited.instance, over.route()) and over.route().start == over.state
+  claim over.route().cost < audited.estimates[which].guess(over.state)
+}
+
+// Rule 3. Wherever the starts lead, that state's moves were explored.
+pub proof fn certified_means_explored(audited: Audited, which: Size, walk: Walk, state: Int) {
+  require which < audited.estimates.size, audited.report.findings[which].verdict.is_certified
+  require walk.leads_to(state, audited.instance)
+
+  spec space = audited.report.surveyed().space
+  claim space.states.position(state) is some(node) and node < space.graph.exits.size
+
+  is_found(audited, walk, state)
+}
+
+// Rule 4.
+pub proof fn no_overestimate_is_missed(
+  audited: Audited,
+  which: Size,
+  walk: Walk,
+  route: Route<Int>,
+) {
+  require which < audited.estimates.size, audited.report.is_complete()
+  require walk.leads_to(route.start, audited.instance), reaches_goal(audited.instance, route)
+  claim if route.cost < audited.estimates[which].guess(route.start) {
+    any over in audited.report.findings[which].overestimates { over.state == route.start }
+  }
+
+  is_no_cheaper(audited, walk, route)
+}
+
+pub proof fn certified_never_overestimates(
+  audited: Audited,
+  which: Size,
+  walk: Walk,
+  route: Route<Int>,
+) {
+  require which < audited.estimates.size, audited.report.findings[which].verdict.is_certified
+  require walk.leads_to(route.start, audited.instance), reaches_goal(audited.instance, route)
+  claim audited.estimates[which].guess(route.start) <= route.cost
+
+  no_overestimate_is_missed(audited, which, walk, route)
+}
+
+pub proof fn consistent_holds_on_every_move(
+  audited: Audited,
+  which: Size,
+  walk: Walk,
+  state: Int,
+  move: Move<Int>,
+) {
+  require which < audited.estimates.size, audited.report.findings[which].verdict == :consistent
+  require walk.leads_to(state, audited.instance), audited.instance.moves(state).has(move)
+  claim audited.estimates[which].guess(state) <= move.cost + audited.estimates[which].guess(move.to)
+
+  is_found(audited, walk, state)
+}
+
+// Rule 5.
+pub proof fn scaling_is_safe(audited: Audited, which: Size, walk: Walk, route: Route<Int>) {
+  require which < audited.estimates.size
+  require walk.leads_to(route.start, audited.instance), reaches_goal(audited.instance, route)
+
+  spec guess = audited.estimates[which].guess(route.start)
+  spec scale = audited.report.findings[which].scale
+  claim if scale is :safe(ratio) { guess >= 0 and ratio.times(guess) <= route.cost }
+  claim if scale is :unlimited { guess == 0 }
+
+  if audited.report.is_complete() { is_no_cheaper(audited, walk, route) }
+}
+
+// Rule 6.
+pub proof fn detours_are_real(audited: Audited, which: Size, position: Size) {
+  require which < audited.estimates.size, position < audited.report.findings[which].searches.size
+
+  spec search = audited.report.findings[which].searches[position]
+  claim if search.outcome is :detour(returned, cheaper) {
+    reaches_goal(audited.instance, returned)
+      and reaches_goal(audited.instance, cheaper)
+      and returned.start == search.start
+      and cheaper.start == search.start
+      and cheaper.cost < returned.cost
+  }
+}
+
+proof fn is_found(audited: Audited, walk: Walk, state: Int) {
+  require audited.report.is_complete(), walk.leads_to(state, audited.instance)
+  claim audited.report.surveyed().space.states.has(state)
+
+  stays_inside(audited.report.surveyed(), walk.start, walk.moves, walk.moves.size)
+}
+
+proof fn is_no_cheaper(audited: Audited, walk: Walk, route: Route<Int>) {
+  require audited.report.is_complete()
+  require walk.leads_to(route.start, audited.instance), reaches_goal(audited.instance, route)
+
+  spec survey = audited.report.surveyed()
+  claim survey.space.states.position(route.start) is some(node)
+    and survey.ways[node] is some(way)
+    and way.cost <= route.cost
+
+  is_found(audited, walk, route.start)
+  if survey.space.states.position(route.start) is some(node) {
+    no_route_is_cheaper(survey, node, route)
+  }
+}
