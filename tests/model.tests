@@ -1,0 +1,230 @@
+// Compares whole audits of random road maps with a slow, plain model that shares none of their
+// code.
+import auditor { Findings, Options, Report, Route, audit }
+import random
+import ./roads { Road, listed, road_map }
+
+data World {
+  town_count: Size,
+  roads: List<Road>,
+  starts: List<Int>,
+  goals: List<Int>,
+  guesses: List<Int>,
+}
+
+// The costs are small, so that ties and free circles are common. The guesses are scattered below
+// the true costs, and some worlds add noise to them, so that every verdict comes up often.
+fn random_world(seed: u64) -> World {
+  var rng = random.new(seed)
+  town_count = 1 + rng.below(10)
+  var world = World {
+    town_count,
+    roads: List.filled_by(
+      rng.below(3 * town_count + 1),
+      _ => (rng.below(town_count), rng.below(town_count), rng.below(6)),
+    ),
+    starts: List.filled_by(1 + rng.below(3), _ => rng.below(town_count)),
+    goals: List.filled_by(rng.below(3), _ => rng.below(town_count)),
+    guesses: [],
+  }
+
+  noise = rng.below(2) * 6
+  world.guesses = true_costs(world, world.roads).map(cost => rng.below((cost else 20) + 1 + noise))
+  world
+}
+
+// Tries every road until nothing can improve.
+fn true_costs(world: World, roads: [Road]) -> List<Int?> {
+  var costs: List<Int?> =
+    List.filled_by(world.town_count, town => if world.goals.has(town) { some(0) } else { none })
+  for _ in 0..world.town_count {
+    for (from, to, cost) in roads {
+      rest = costs[to] else continue
+      costs[from] = min(costs[from] else cost + rest, cost + rest)
+    }
+  }
+
+  costs
+}
+
+// The towns in breadth-first order, following the roads of only the first `limit` of them.
+fn towns_found(world: World, limit: Int) -> List<Int> {
+  var towns = List<Int>()
+  for start in world.starts { towns.push_unique(start) }
+  for i in 0..limit {
+    town = towns.get(i) else break
+    for (from, to, _) in world.roads {
+      if from == town { towns.push_unique(to) }
+    }
+  }
+
+  towns
+}
+
+data Open { town: Int, cost: Int }
+
+// A* on the whole world. Returns the cost of its route, and the towns that it expanded.
+fn plain_search(world: World, guesses: [Int], start: Int, reopens: Bool) -> (Int?, List<Int>) {
+  var open: List<Open> = [Open { town: start, cost: 0 }], expanded = List<Int>()
+  var best = Map.of_pairs([(start, 0)])
+  while open.find_min_by(each => (each.cost + guesses[each.town], -each.cost)) is some(position) {
+    here = open.remove(position)
+    if world.goals.has(here.town) { return (here.cost, expanded) }
+    expanded.push(here.town)
+    for (from, to, cost) in world.roads {
+      if from != here.town or (expanded.has(to) and not reopens) { continue }
+      if best.get(to) is some(known) and known <= here.cost + cost { continue }
+      best[to] = here.cost + cost
+      open.retain(each => each.town != to)
+      open.push(Open { town: to, cost: here.cost + cost })
+    }
+  }
+
+  (none, expanded)
+}
+
+fn is_real(world: World, route: Route<Int>, start: Int) -> Bool {
+  var town = start
+  for move in route.moves {
+    if not world.roads.has((town, move.to, move.cost)) { return false }
+    town = move.to
+  }
+
+  route.start == start
+    and world.goals.has(town)
+    and route.cost == route.moves.sum(move => move.cost)
+}
+
+// What the model makes of the part of a world that a limit leaves in sight.
+data View { towns: List<Int>, explored: List<Int>, roads: List<Road>, costs: List<Int?> }
+
+fn view_of(world: World, limit: Int) -> View {
+  towns = towns_found(world, limit)
+  explored = copy towns.first_items(limit)
+  roads = explored.flat_map(town => world.roads.filter(road => road.0 == town))
+  View { towns, explored, roads, costs: true_costs(world, roads) }
+}
+
+fn expect_flaws(world: World, view: View, found: Findings<Int>) {
+  guesses = world.guesses
+  too_high = view.towns.filter(town => view.costs[town] is some(cost) and guesses[town] > cost)
+  expect found.overestimates.map(over => over.state) == too_high
+  for over in found.overestimates {
+    expect is_real(world, over.route(), over.state) and over.route().cost == view.costs[over.state]
+    expect over.guess == guesses[over.state] and over.cost == over.route().cost
+  }
+
+  steep = view.roads.filter(((from, to, cost)) => guesses[from] > cost + guesses[to])
+  expect found.inconsistencies.map(step => (step.from, step.move.to, step.move.cost)) == steep
+  for step in found.inconsistencies {
+    expect (step.guess_before, step.guess_after) == (guesses[step.from], guesses[step.move.to])
+  }
+
+  expect found.verdict.name
+    == if not too_high.is_empty() {
+      "overestimates"
+    } else if view.towns != view.explored {
+      "undecided"
+    } else if steep.is_empty() {
+      "consistent"
+    } else {
+      "admissible"
+    }
+}
+
+// These numbers are small enough for a float's quotient to be the same for equal fractions.
+fn expect_scale(world: World, view: View, found: Findings<Int>) {
+  lowest = view.towns
+    .filter(town => world.guesses[town] > 0)
+    .filter_map(town => view.costs[town].map(cost => F64(cost) / F64(world.guesses[town])))
+    .min_by(ratio => ratio)
+
+  expect (found.scale is :safe(_) | :unlimited) == (view.towns == view.explored)
+  match found.scale {
+    :safe(ratio) | :at_most(ratio) => expect F64(ratio.numerator) / F64(ratio.denominator) == lowest
+    :unlimited | :unknown => expect lowest is none
+  }
+}
+
+fn expect_searches(world: World, view: View, found: Findings<Int>, reopens: Bool) {
+  expect found.searches.map(search => search.start) == world.starts
+  var effort = 0, blind_effort = 0, compared = 0
+  for search in found.searches {
+    (cost, expanded) = plain_search(world, world.guesses, search.start, reopens)
+    if expanded.any(town => not view.explored.has(town)) {
+      expect search.outcome == :left_explored_states
+      continue
+    }
+
+    expect search.expanded == expanded.size
+    expect search.reopened == expanded.size - Set.of(expanded).size
+    match search.outcome {
+      :found(total) => expect total == cost and total == view.costs[search.start]
+      :detour(returned, cheaper) => {
+        expect is_real(world, returned, search.start) and returned.cost == cost
+        expect is_real(world, cheaper, search.start) and cheaper.cost == view.costs[search.start]
+        expect cheaper.cost < returned.cost
+      }
+      :no_route => expect cost is none
+      :left_explored_states | :gave_up => expect false
+    }
+
+    (_, blind) = plain_search(world, List.filled(world.town_count, 0), search.start, reopens)
+    if blind.any(town => not view.explored.has(town)) { continue }
+    effort += expanded.size
+    blind_effort += blind.size
+    compared += 1
+  }
+
+  expect (found.effort.expanded, found.effort.rival_expanded) == (effort, blind_effort)
+  expect found.effort.starts_compared == compared
+}
+
+fn audit_world(world: World, options: Options) -> Report<Int> {
+  audit(road_map(world.starts, world.goals, world.roads), [listed("h", world.guesses)], options)
+}
+
+fn expect_agreement(world: World, max_states: Size, reopens: Bool) -> Findings<Int> {
+  report = audit_world(world, Options { max_states, reopens })
+  view = view_of(world, max_states)
+  expect report.is_complete() == (view.towns == view.explored)
+  expect report.state_count() == view.towns.size and report.move_count() == view.roads.size
+  expect report.stranded_count() == view.towns.count(town => view.costs[town] is none)
+  found = report.findings[0]
+  expect_flaws(world, view, found)
+  expect_scale(world, view, found)
+  expect_searches(world, view, found, reopens)
+  found
+}
+
+type Limit = Int where 0 <= it <= 12
+
+test "an audit agrees with the model" (seed: u64, max_states: Limit, reopens: Bool) {
+  _ = expect_agreement(random_world(seed), max_states, reopens)
+}
+
+test "it agrees on enough worlds to meet every verdict, detours and reopenings" {
+  var verdicts = Set<Text>(), detours = 0, reopened = 0
+  for seed in 0..2_000 {
+    found = expect_agreement(random_world(u64(seed)), 4 + seed % 9, seed % 2 == 0)
+    verdicts.add(found.verdict.name)
+    detours += found.detours().size
+    reopened += found.searches.sum(search => search.reopened)
+  }
+
+  expect verdicts.size == 4 and detours >= 10 and reopened >= 10
+}
+
+test "a certified estimate never leads a search astray" (seed: u64, reopens: Bool) {
+  found = audit_world(random_world(seed), Options { reopens }).findings[0]
+  if found.verdict == :consistent or (found.verdict == :admissible and reopens) {
+    expect found.detours().is_empty()
+  }
+}
+
+test "an estimate that's scaled by its safe factor is certified" (seed: u64) {
+  world = random_world(seed)
+  :safe(ratio) = audit_world(world, Options {}).findings[0].scale else return
+  scaled = World { ..world, guesses: world.guesses.map(guess => ratio.times(guess)) }
+  expect audit_world(scaled, Options {}).findings[0].verdict.is_certified
+}
