@@ -6,6 +6,7 @@
 
 pub module
 
+import ./core/combination
 import ./core/findings
 import ./core/flaws
 import ./core/graph
@@ -34,6 +35,7 @@ pub type Cost = graph.Cost
 pub type Search<State> = searches.Search<State>
 pub type Outcome<State> = searches.Outcome<State>
 pub type Effort = searches.Effort
+pub type Combination<State: Key + Copy + Owned> = combination.Combination<State>
 pub type Refusal<State> = given.Refusal<State>
 
 // Explores the instance, checks each estimate on every state and move, and searches with it from

@@ -1,4 +1,5 @@
 // Audits several estimates on one instance.
+import ./combination { Combination, combine }
 import ./findings { Findings }
 import ./flaws { are_guesses_of, guesses_of }
 import ./graph { Cost }
@@ -10,6 +11,9 @@ import ./survey { Survey }
 pub type Report<State: Key + Copy + Owned> {
   // There's one for each estimate, in order.
   pub readonly findings: List<Findings<State>>,
+
+  // This is none unless two or more estimates were free of overestimates.
+  pub readonly combination: Combination<State>?,
   survey: Frozen<Survey<State>>,
 }
 
@@ -39,7 +43,8 @@ pub fn compile<State: Key + Copy + Owned>(
     findings.push(Findings.of(estimate.name, guesses, survey, blind, options))
   }
 
-  Report { findings, survey }
+  combination = combine(findings, survey, blind, options)
+  Report { findings, combination, survey }
 }
 
 pub fn Report.findings_for(self, name: Str) -> read Findings<State>? {

@@ -228,3 +228,26 @@ test "an estimate that's scaled by its safe factor is certified" (seed: u64) {
   scaled = World { ..world, guesses: world.guesses.map(guess => ratio.times(guess)) }
   expect audit_world(scaled, Options {}).findings[0].verdict.is_certified
 }
+
+test "a combination is audited as the higher guess, and never overestimates" (
+  seed: u64,
+  max_states: Limit,
+) {
+  world = random_world(seed)
+  var rng = random.new(seed)
+  others = true_costs(world, world.roads).map(cost => rng.below((cost else 20) + 1))
+  estimates = [listed("a", world.guesses), listed("b", others)]
+  report =
+    audit(road_map(world.starts, world.goals, world.roads), estimates, Options { max_states })
+  expect (report.combination is none) == (report.findings[0].verdict == :overestimates)
+
+  combination = report.combination else return
+  higher = World {
+    ..world,
+    guesses: List.filled_by(others.size, town => max(world.guesses[town], others[town])),
+  }
+
+  expect combination.findings.overestimates.is_empty()
+  expect_flaws(higher, view_of(world, max_states), combination.findings)
+  expect_searches(higher, view_of(world, max_states), combination.findings, true)
+}

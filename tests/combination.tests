@@ -1,0 +1,43 @@
+import auditor { Effort, Instance, Options, audit }
+import ./roads { listed, road_map }
+
+// The goal is 1. Towns 2 to 4 are lures, which are cheap to reach and dear to go on from.
+fn lures() -> Instance<Int> {
+  road_map([0], [1], [(0, 1, 5), (0, 2, 1), (0, 3, 1), (0, 4, 1), (2, 1, 9), (3, 1, 9), (4, 1, 9)])
+}
+
+test "estimates that know different things save more together" {
+  report = audit(lures(), [
+    listed("near", [0, 0, 9, 0, 0]),
+    listed("wild", [0, 7, 0, 0, 0]),
+    listed("far", [0, 0, 0, 9, 9]),
+  ])
+
+  combination = report.combination else panic("two estimates are sound")
+  expect combination.members == ["near", "far"] and combination.findings.name == "max(near, far)"
+  expect combination.findings.verdict == :consistent and combination.findings.effort.saved() == 3
+  expect combination.best_member == "far"
+  expect combination.gain == Effort { expanded: 1, rival_expanded: 2, starts_compared: 1 }
+}
+
+test "an estimate that another always matches adds nothing" {
+  report = audit(lures(), [listed("weak", [0, 0, 9]), listed("strong", [0, 0, 9, 9])])
+  expect report.combination?.best_member == "strong" and report.combination?.gain.saved() == 0
+}
+
+test "it takes two sound estimates to make a combination" {
+  expect audit(lures(), [listed("near", [0, 0, 9]), listed("wild", [0, 7])]).combination is none
+}
+
+test "a combination isn't certified on an instance that was cut short" {
+  report = audit(lures(), [listed("a", []), listed("b", [])], Options { max_states: 4 })
+  expect report.combination?.findings.verdict == :undecided
+}
+
+test "a member whose search gave up isn't taken for the best" {
+  shortcut = road_map([0], [3], [(0, 1, 1), (0, 2, 3), (1, 2, 1), (2, 3, 3), (0, 4, 1)])
+  estimates = [listed("patchy", [0, 4, 0, 0, 9]), listed("steady", [0, 0, 3])]
+  report = audit(shortcut, estimates, Options { max_reopenings: 0 })
+  expect report.findings[0].searches[0].outcome == :gave_up
+  expect report.combination?.best_member == "steady" and report.combination?.gain.saved() == 1
+}
