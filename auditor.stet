@@ -15,6 +15,7 @@ import ./core/report
 import ./core/route
 import ./core/scale
 import ./core/searches
+import ./core/summary
 
 // What you supply.
 pub type Instance<State> = given.Instance<State>
@@ -36,6 +37,8 @@ pub type Search<State> = searches.Search<State>
 pub type Outcome<State> = searches.Outcome<State>
 pub type Effort = searches.Effort
 pub type Combination<State: Key + Copy + Owned> = combination.Combination<State>
+pub type Summary = summary.Summary
+pub type Totals = summary.Totals
 pub type Refusal<State> = given.Refusal<State>
 
 // Explores the instance, checks each estimate on every state and move, and searches with it from

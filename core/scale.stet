@@ -61,6 +61,23 @@ internal table Scale.of(limit: Ratio?, is_complete: Bool) -> Scale {
   none        | false => :unknown
 }
 
+// The scale for two instances together.
+internal fn Scale.stricter(self, other: Scale) -> Scale {
+  limits = [self, other].filter_map(scale => scale.limit())
+  lowest = if limits is [a, b] and b.is_below(a) { some(b) } else { limits.first() }
+  Scale.of(lowest, @is_settled() and other.is_settled())
+}
+
+table Scale.limit(self) -> Ratio? {
+  :safe(ratio) or :at_most(ratio) => ratio
+  :unlimited or :unknown          => none
+}
+
+table Scale.is_settled(self) -> Bool {
+  :safe(_) or :unlimited  => true
+  :at_most(_) or :unknown => false
+}
+
 // The lowest ratio of cost to guess, among the nodes that have a way to a goal and a guess above 0.
 pub fn tightest_ratio(ways: [Way?], guesses: [Cost]) -> Ratio? {
   require ways.size == guesses.size

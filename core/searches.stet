@@ -150,6 +150,15 @@ internal fn Effort.between<State>(searches: [Search<State>], rivals: [Search<Sta
   effort
 }
 
+internal fn Effort.plus(self, other: Effort) -> Effort {
+  Effort {
+    expanded: @expanded + other.expanded,
+    rival_expanded: @rival_expanded + other.rival_expanded,
+    starts_compared: @starts_compared + other.starts_compared,
+    starts_left_out: @starts_left_out + other.starts_left_out,
+  }
+}
+
 // This is negative if the rival took less.
 pub fn Effort.saved(self) -> Int { @rival_expanded - @expanded }
 
