@@ -16,6 +16,7 @@ import ./core/route
 import ./core/scale
 import ./core/searches
 import ./core/summary
+import ./core/wording
 
 // What you supply.
 pub type Instance<State> = given.Instance<State>
@@ -51,4 +52,9 @@ pub fn audit<State: Key + Copy + Owned>(
   claim if succeeds { report.is_about(result, instance, estimates) }
 
   report.compile(instance, estimates, options)
+}
+
+// Returns a table of the report for a person to read, with an example of each fault that was found.
+pub fn describe<State: Key + Copy + Owned>(report: Report<State>, show: fn(State) -> Text) -> Text {
+  wording.report_text(report, show)
 }

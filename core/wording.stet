@@ -1,0 +1,127 @@
+// Puts a report into words.
+import unicode
+import ./combination { Combination }
+import ./findings { Findings }
+import ./report { Report }
+import ./route { Route }
+import ./searches { Effort }
+
+// A longer route is printed without its middle.
+const moves_shown = 10
+
+pub fn report_text<State: Key + Copy + Owned>(
+  report: Report<State>,
+  show: fn(State) -> Text,
+) -> Text {
+  var rows: List<List<Text>> = [
+    [
+      "estimate", "verdict", "too high", "inconsistent", "detours", "safe scale", "expanded",
+      "saved",
+    ],
+  ]
+
+  var notes = List<Text>()
+  for found in report.findings {
+    rows.push(row(found))
+    notes.append(evidence(found, show))
+  }
+
+  if report.combination is some(combination) {
+    rows.push(row(combination.findings))
+    notes.append(evidence(combination.findings, show))
+    notes.push(gain_text(combination))
+  }
+
+  overview = unicode.format_table(rows, [:left, :left] + List<unicode.Align>.filled(6, :right))
+  var parts: List<Text> = [coverage(report), overview.trim_end()]
+  if not notes.is_empty() { parts.push(notes.join("\n")) }
+  parts.join("\n\n")
+}
+
+fn coverage<State: Key + Copy + Owned>(report: Report<State>) -> Text {
+  size = "{report.state_count().with_noun("state", "states")} and {report.move_count().with_noun("move", "moves")}"
+  stranded = report.stranded_count()
+  if not report.is_complete() {
+    return "Stopped at max_states, with {size} found, so nothing is certified."
+  }
+
+  if stranded == report.state_count() {
+    return "Explored completely: {size}. No goal was reached, so no guess could be too high."
+  }
+
+  "Explored completely: {size}, with {stranded.with_noun("dead end", "dead ends")}."
+}
+
+fn row<State: Key + Copy + Owned>(found: Findings<State>) -> List<Text> {
+  [
+    found.name,
+    found.verdict.name,
+    found.overestimates.size.with_commas(),
+    found.inconsistencies.size.with_commas(),
+    found.detours().size.with_commas(),
+    "{found.scale}",
+    if found.effort.starts_compared == 0 { "-" } else { found.effort.expanded.with_commas() },
+    if found.effort.percent_saved() is some(percent) { "{percent}%" } else { "-" },
+  ]
+}
+
+// One example of each kind of fault that was found.
+fn evidence<State: Key + Copy + Owned>(
+  found: Findings<State>,
+  show: fn(State) -> Text,
+) -> List<Text> {
+  var lines = List<Text>()
+  if found.worst_overestimate() is some(over) {
+    lines.push("  It guesses {over.guess} at {show(over.state)}, but this route costs {over.cost}:")
+    lines.push("    {route_text(over.route(), show)}")
+  }
+
+  if found.inconsistencies.first() is some(step) {
+    fall = "{step.guess_before} at {show(step.from)} to {step.guess_after} at {show(step.move.to)}"
+    lines.push("  It falls from {fall}, on a move that costs {step.move.cost}.")
+  }
+
+  for search in found.searches {
+    :detour(returned, cheaper) = search.outcome else continue
+    lines.push(
+      "  A search returned the first of these routes, which costs {returned.cost} and not {cheaper.cost}:"
+    )
+    lines.push("    {route_text(returned, show)}")
+    lines.push("    {route_text(cheaper, show)}")
+    break
+  }
+
+  gave_up = found.searches.count(search => search.outcome is :gave_up)
+  if gave_up > 0 {
+    lines.push("  {gave_up.with_noun("search", "searches")} gave up at max_reopenings.")
+  }
+
+  if found.effort.starts_left_out > 0 {
+    left_out = found.effort.starts_left_out.with_noun("start", "starts")
+    lines.push("  The effort leaves out {left_out}, where a search didn't finish.")
+  }
+
+  if not lines.is_empty() { lines.insert(0, "{found.name}:") }
+  lines
+}
+
+fn route_text<State: Copy>(route: Route<State>, show: fn(State) -> Text) -> Text {
+  var stops: List<Text> = [show(route.start)]
+  if route.moves.is_empty() { return "{stops[0]} is a goal" }
+  hidden = max(route.moves.size - moves_shown, 0)
+  for move in route.moves.first_items(moves_shown / 2) { stops.push(show(move.to)) }
+  if hidden > 0 { stops.push("({hidden.with_commas()} more)") }
+  for i in moves_shown / 2 + hidden..route.moves.size { stops.push(show(route.moves[i].to)) }
+  stops.join(" > ")
+}
+
+fn gain_text<State: Key + Copy + Owned>(combination: Combination<State>) -> Text {
+  gain = combination.gain
+  if gain.starts_compared == 0 {
+    return "Too few searches finished to say what combining saves."
+  }
+
+  combined = gain.expanded.with_noun("expansion", "expansions")
+  alone = gain.rival_expanded.with_commas()
+  "Combined, they take {combined}. The best alone, {combination.best_member}, takes {alone}."
+}

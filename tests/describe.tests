@@ -1,0 +1,72 @@
+import auditor { Estimate, Instance, Options, audit, describe }
+import ./roads { endless_road, listed, road_map }
+
+fn text_of(
+  instance: Instance<Int>,
+  estimates: [Estimate<Int>],
+  options: Options = Options {},
+) -> Text {
+  describe(audit(instance, estimates, options), town => "T{town}")
+}
+
+fn shortcut() -> Instance<Int> {
+  road_map([0], [3], [(0, 1, 1), (0, 2, 3), (1, 2, 1), (2, 3, 3), (0, 4, 1)])
+}
+
+test "a report has a row for each estimate, and an example of each fault" {
+  estimates = [listed("exact", [5, 4, 3, 0, 99]), listed("zero", []), listed("wild", [6, 8])]
+  expect text_of(shortcut(), estimates) == """
+    Explored completely: 5 states and 5 moves, with 1 dead end.
+
+    estimate          verdict        too high  inconsistent  detours  safe scale  expanded  saved
+    exact             consistent            0             0        0           1         3    25%
+    zero              consistent            0             0        0         any         4     0%
+    wild              overestimates         2             3        1         1/2         3    25%
+    max(exact, zero)  consistent            0             0        0           1         3    25%
+
+    wild:
+      It guesses 8 at T1, but this route costs 4:
+        T1 > T2 > T3
+      It falls from 6 at T0 to 0 at T2, on a move that costs 3.
+      A search returned the first of these routes, which costs 6 and not 5:
+        T0 > T2 > T3
+        T0 > T1 > T2 > T3
+    Combined, they take 3 expansions. The best alone, exact, takes 3.
+    """
+}
+
+test "it says when the instance was cut short, and claims no saving" {
+  expect text_of(endless_road(9), [listed("a", []), listed("b", [])], Options { max_states: 3 })
+    == """
+      Stopped at max_states, with 4 states and 3 moves found, so nothing is certified.
+
+      estimate   verdict    too high  inconsistent  detours  safe scale  expanded  saved
+      a          undecided         0             0        0     unknown         -      -
+      b          undecided         0             0        0     unknown         -      -
+      max(a, b)  undecided         0             0        0     unknown         -      -
+
+      a:
+        The effort leaves out 1 start, where a search didn't finish.
+      b:
+        The effort leaves out 1 start, where a search didn't finish.
+      max(a, b):
+        The effort leaves out 1 start, where a search didn't finish.
+      Too few searches finished to say what combining saves.
+      """
+}
+
+test "it says when a search gave up, or there was no goal to reach" {
+  expect text_of(shortcut(), [listed("patchy", [0, 4])], Options { max_reopenings: 0 })
+    .contains("  1 search gave up at max_reopenings.\n")
+  expect text_of(road_map([0], [], []), []).contains("No goal was reached")
+}
+
+fn route_shown(length: Int) -> Text {
+  text_of(endless_road(length), [listed("h", [99])], Options { max_states: 50 }).lines()[7].trim()
+}
+
+test "only a long route loses its middle" {
+  expect route_shown(0) == "T0 is a goal"
+  expect route_shown(10) == "T0 > T1 > T2 > T3 > T4 > T5 > T6 > T7 > T8 > T9 > T10"
+  expect route_shown(12) == "T0 > T1 > T2 > T3 > T4 > T5 > (2 more) > T8 > T9 > T10 > T11 > T12"
+}
