@@ -7,6 +7,7 @@
 pub module
 
 import ./core/combination
+import ./core/edge_list
 import ./core/findings
 import ./core/flaws
 import ./core/graph
@@ -57,4 +58,9 @@ pub fn audit<State: Key + Copy + Owned>(
 // Returns a table of the report for a person to read, with an example of each fault that was found.
 pub fn describe<State: Key + Copy + Owned>(report: Report<State>, show: fn(State) -> Text) -> Text {
   wording.report_text(report, show)
+}
+
+// Makes an instance whose states are numbers. Each edge is `(from, to, cost)`, and goes one way.
+pub fn from_edges(starts: [Int], goals: [Int], edges: [(Int, Int, Int)]) -> Instance<Int> {
+  edge_list.instance_of(starts, goals, edges)
 }

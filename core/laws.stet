@@ -5,8 +5,8 @@
 // it's about. Each law takes one of its estimates by position.
 import ./instance { Estimate, Instance, Move }
 import ./report { Report, is_about }
-import ./route { Route, can_follow, reaches_goal, state_after }
-import ./survey { no_route_is_cheaper, stays_inside }
+import ./route { Route, can_follow, reaches_goal, state_after, total_cost }
+import ./survey { Survey }
 
 pub type Audited { instance: Instance<Int>, estimates: List<Estimate<Int>>, report: Report<Int> }
   claim is_about(@report, @instance, @estimates)
@@ -130,5 +130,39 @@ proof fn is_no_cheaper(audited: Audited, walk: Walk, route: Route<Int>) {
   is_found(audited, walk, route.start)
   if survey.space.states.position(route.start) is some(node) {
     no_route_is_cheaper(survey, node, route)
+  }
+}
+
+// In a complete survey, no move leads out of the explored states.
+proof fn stays_inside(survey: Survey<Int>, start: Int, moves: [Move<Int>], count: Int) {
+  require survey.space.graph.is_complete(), survey.space.states.has(start)
+  require can_follow(survey.space.instance, start, moves), 0 <= count <= moves.size
+  claim survey.space.states.has(state_after(start, moves, count))
+
+  if count > 0 { stays_inside(survey, start, moves, count - 1) }
+}
+
+// In a complete survey, the distances are the true ones: no route at all is cheaper.
+proof fn no_route_is_cheaper(survey: Survey<Int>, node: Size, route: Route<Int>) {
+  require survey.space.graph.is_complete(), node < survey.ways.size
+  require route.start == survey.space.states.key_at(node),
+    reaches_goal(survey.space.instance, route)
+  claim survey.ways[node] is some(way) and way.cost <= route.cost
+
+  rest_is_no_cheaper(survey, node, route, 0)
+}
+
+proof fn rest_is_no_cheaper(survey: Survey<Int>, node: Size, route: Route<Int>, done: Int) {
+  require survey.space.graph.is_complete(), node < survey.ways.size
+  require reaches_goal(survey.space.instance, route), 0 <= done <= route.moves.size
+  require state_after(route.start, route.moves, done) == survey.space.states.key_at(node)
+  claim survey.ways[node] is some(way) and way.cost <= total_cost(route.moves[done..])
+  decreases route.moves.size - done
+
+  if done < route.moves.size {
+    offered = survey.space.instance.moves(survey.space.states.key_at(node))
+    if offered.find(route.moves[done]) is some(exit) {
+      rest_is_no_cheaper(survey, survey.space.graph.exits[node][exit].to, route, done + 1)
+    }
   }
 }

@@ -33,6 +33,8 @@ pub spec fn is_fairly_judged<State: Key + Copy>(
   search: Search<State>,
   instance: Instance<State>,
 ) -> Bool {
+  opaque
+
   if search.outcome is :detour(returned, cheaper) {
     reaches_goal(instance, returned)
       and returned.start == search.start

@@ -47,51 +47,3 @@ pub fn Survey.route_from(self, node: Size) -> Route<State>? {
 
   Route { start, moves, cost: whole.cost }
 }
-
-// In a complete survey, no move leads out of the explored states.
-pub proof fn stays_inside<State: Key + Copy + Owned>(
-  survey: Survey<State>,
-  start: State,
-  moves: [Move<State>],
-  count: Int,
-) {
-  require survey.space.graph.is_complete(), survey.space.states.has(start)
-  require can_follow(survey.space.instance, start, moves), 0 <= count <= moves.size
-  claim survey.space.states.has(state_after(start, moves, count))
-
-  if count > 0 { stays_inside(survey, start, moves, count - 1) }
-}
-
-// In a complete survey, the distances are the true ones: no route at all is cheaper.
-pub proof fn no_route_is_cheaper<State: Key + Copy + Owned>(
-  survey: Survey<State>,
-  node: Size,
-  route: Route<State>,
-) {
-  require survey.space.graph.is_complete(), node < survey.ways.size
-  require route.start == survey.space.states.key_at(node),
-    reaches_goal(survey.space.instance, route)
-  claim survey.ways[node] is some(way) and way.cost <= route.cost
-
-  rest_is_no_cheaper(survey, node, route, 0)
-}
-
-proof fn rest_is_no_cheaper<State: Key + Copy + Owned>(
-  survey: Survey<State>,
-  node: Size,
-  route: Route<State>,
-  done: Int,
-) {
-  require survey.space.graph.is_complete(), node < survey.ways.size
-  require reaches_goal(survey.space.instance, route), 0 <= done <= route.moves.size
-  require state_after(route.start, route.moves, done) == survey.space.states.key_at(node)
-  claim survey.ways[node] is some(way) and way.cost <= total_cost(route.moves[done..])
-  decreases route.moves.size - done
-
-  if done < route.moves.size {
-    offered = survey.space.instance.moves(survey.space.states.key_at(node))
-    if offered.find(route.moves[done]) is some(exit) {
-      rest_is_no_cheaper(survey, survey.space.graph.exits[node][exit].to, route, done + 1)
-    }
-  }
-}

@@ -4,7 +4,6 @@ import ./combination { Combination }
 import ./findings { Findings }
 import ./report { Report }
 import ./route { Route }
-import ./searches { Effort }
 
 // A longer route is printed without its middle.
 const moves_shown = 10

@@ -1,4 +1,4 @@
-import auditor { Estimate, Instance, Move, Options, Ratio, audit }
+import auditor { Estimate, Instance, Move, Options, Ratio, audit, from_edges }
 import ./roads { endless_road, listed, road_map }
 
 // The true costs are 5, 4, 3 and 0. Town 4 is a dead end.
@@ -66,6 +66,13 @@ test "a refusal says what's wrong" {
   }
 
   expect message == "\"h\" guesses -2, and a guess can't be negative"
+}
+
+test "an instance can be made from a list of one-way edges" {
+  instance = from_edges([7], [-1], [(7, 9, 2), (9, -1, 4), (7, -1, 8)])
+  expect instance.moves(7) == [Move { to: 9, cost: 2 }, Move { to: -1, cost: 8 }]
+  expect instance.moves(-1).is_empty() and instance.is_goal(-1) and not instance.is_goal(9)
+  expect audit(instance, []).cheapest_route(7)?.cost == 6
 }
 
 fn drop_a_letter(word: Text) -> List<Move<Text>> {

@@ -1,4 +1,5 @@
 // Small instances for the tests, whose states are numbered towns.
+import /core/edge_list { instance_of }
 import /core/graph { Graph }
 import /core/instance { Estimate, Instance, Move }
 import /core/space { Space }
@@ -7,7 +8,7 @@ import /core/space { Space }
 pub type Road = (Int, Int, Int)
 
 pub fn road_map(starts: [Int], goals: [Int], roads: [Road]) -> Instance<Int> {
-  Instance { starts, moves: roads_from(_, roads), is_goal: is_among(_, goals) }
+  instance_of(starts, goals, roads)
 }
 
 // The towns are all starts, so each one's node is its own number.
@@ -26,10 +27,6 @@ pub fn listed(name: Str, guesses: [Int]) -> Estimate<Int> {
 }
 
 fn guess_in(town: Int, guesses: [Int]) -> Int { guesses.get(town) else 0 }
-
-fn roads_from(town: Int, roads: [Road]) -> List<Move<Int>> {
-  roads.filter(road => road.0 == town).map(road => Move { to: road.1, cost: road.2 })
-}
 
 fn next_town(town: Int) -> List<Move<Int>> { [Move { to: town + 1, cost: 1 }] }
 
