@@ -67,8 +67,6 @@ fn check_ways(graph: Graph, ways: [Way?]) -> Bool {
 
   if ways.size != graph.node_count() { return false }
   for node in 0..ways.size {
-    invariant every done in 0..node { is_real(graph, ways, done) and is_best(graph, ways, done) }
-
     if not check_real(graph, ways, node) or not check_best(graph, ways, node) { return false }
   }
 

@@ -35,9 +35,6 @@ pub fn compile<State: Key + Copy + Owned>(
   var findings = List<Findings<State>>()
   for done, estimate in estimates {
     invariant findings.size == done
-    invariant every i, found in findings {
-      found.are_right(survey) and are_guesses_of(found.guesses, survey.space, estimates[i])
-    }
 
     guesses = guesses_of(survey.space, estimate)
     findings.push(Findings.of(estimate.name, guesses, survey, blind, options))

@@ -85,6 +85,7 @@ pub fn tightest_ratio(ways: [Way?], guesses: [Cost]) -> Ratio? {
 
   var tightest: Ratio? = none
   for node, guess in guesses {
+    // A lower ratio is still safe for the earlier nodes, and is exact for this one.
     invariant is_tightest(tightest, ways, guesses[..node])
 
     way = ways[node] else continue

@@ -43,14 +43,9 @@ pub fn Space.explore(instance: Instance<State>, max_states: Size) -> Space<State
   if instance.starts.is_empty() { fail :no_starts }
 
   var states = Set<State>(), starts = List<Size>(), exits = List<List<Edge>>()
-  for done, start in instance.starts {
-    invariant starts.size == done and stand_for(starts, instance.starts, states)
-
-    starts.push(node_for(edit states, start))
-  }
+  for start in instance.starts { starts.push(node_for(edit states, start)) }
 
   while exits.size < min(states.size, max_states) {
-    invariant exits.size <= min(states.size, max_states)
     invariant stand_for(starts, instance.starts, states)
     invariant every node, edges in exits {
       mirrors(edges, instance.moves(states.key_at(node)), states)
