@@ -4,7 +4,7 @@
 - **What is an instance?** Taken to be one set of moves and goals with its sample starts, and every state that those starts lead to. To have each start certified or not by itself, make an instance of each.
 - **What is combining?** Taken to be the highest of the guesses, among the estimates that weren't caught overestimating. Adding estimates up is safe only for some problems, so a user who wants that offers the sum as one more candidate.
 - **Which search?** A*. It reopens a state when it finds a cheaper way there, unless the user turns that off.
-- **May an estimate be negative?** Taken as no. A negative guess at a goal never overestimates, yet it can end a search on a longer route, so a certificate would mislead. The audit is refused, and names the state.
+- **May an estimate be negative?** Taken as no. A negative guess at a goal never overestimates, yet it can end a search on a longer route, so a certificate would mislead. The audit is refused, and the refusal holds the state.
 
 ## Rules that must always hold
 1. Every overestimate comes with a real path to a goal that costs less than the estimate.
@@ -13,3 +13,15 @@
 4. Nothing is missed: a certified estimate never exceeds the cost of any route to a goal, and every explored step that is inconsistent is listed.
 5. An estimate that is scaled by its safe factor never overestimates, and no larger factor is safe.
 6. A search is said to have returned a longer route only if it really did, and a cheaper route from the same start is shown.
+
+## Other rules
+- A move may cost 0, lead back to its own state, or run beside another move to the same state.
+- Moves out of a goal are explored like any others. An instance that goes on forever beyond its goals is never complete, unless `moves` returns nothing there.
+- Exploring is breadth first. The states just beyond `max_states` are counted, and tested as goals and for overestimates, though their moves aren't asked for.
+- An inconsistent step is listed even among states that can't reach a goal.
+- If no goal can be reached at all, every estimate is certified on a complete instance, and `describe` says why.
+- A search ends when it takes a goal from its queue, which isn't counted as an expansion. Among equal priorities it takes the state with the higher cost so far, and then the one that was queued first.
+- A start that's listed twice is searched from, and counted, twice.
+- The best member of a combination is the one with the fewest starts left out, and then the one that the combination saves least over. A tie goes to the first.
+- A summary covers the estimates that were supplied, and not their combination, whose members may differ between instances.
+- `describe` shows the worst overestimate, the first inconsistent step and the first detour of each estimate, and leaves out the middle of a route of more than ten moves.

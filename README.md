@@ -1,3 +1,82 @@
 # auditor
 
-Compares a pathfinding estimate with the true remaining costs on small instances.
+A Stet package that compares a pathfinding estimate with the true remaining costs on small instances. You give it moves, goals, sample starts and candidate estimates. It explores every state that the starts lead to, computes true distances backward from the goals, and checks each estimate on every state and move. It reports overestimates, inconsistent steps, searches that really returned a longer route, a safe scaling factor, and the effort that each estimate and their combination save.
+
+## Using it
+Add it to your program with `stet add PATH/TO/THIS/FOLDER me/auditor`.
+
+```stet
+import me/auditor { Estimate, Instance, Move }
+
+// Get from 1 to 20 by adding one, which costs 1, or by doubling, which costs 2.
+fn moves(n: Int) -> List<Move<Int>> {
+  [Move { to: n + 1, cost: 1 }, Move { to: n * 2, cost: 2 }].filter(move => move.to <= 24)
+}
+
+fn is_goal(n: Int) -> Bool { n == 20 }
+fn gap(n: Int, goal: Int) -> Int { (goal - n).abs() }
+fn at_least_one(n: Int) -> Int { if n == 20 { 0 } else { 1 } }
+
+fn main() {
+  report = auditor.audit(Instance { starts: [1, 3], moves, is_goal }, [
+    Estimate { name: "gap", guess: gap(_, 20) },
+    Estimate { name: "one", guess: at_least_one },
+  ])
+
+  Console.print(auditor.describe(report, n => "{n}"))
+}
+```
+```text
+Explored completely: 24 states and 35 moves, with 4 dead ends.
+
+estimate  verdict        too high  inconsistent  detours  safe scale  expanded  saved
+gap       overestimates        10            10        2         1/5        19    36%
+one       consistent            0             0        0           1        20    33%
+
+gap:
+  It guesses 19 at 1, but this route costs 8:
+    1 > 2 > 4 > 5 > 10 > 20
+  It falls from 17 at 3 to 14 at 6, on a move that costs 2.
+  A search returned the first of these routes, which costs 11 and not 8:
+    1 > 2 > 4 > 8 > 16 > 17 > 18 > 19 > 20
+    1 > 2 > 4 > 5 > 10 > 20
+```
+
+A state can be any type that can be a Map's key. `moves`, `is_goal` and `guess` are named functions, and `gap(_, 20)` shows how to pass one your own data. For a graph that's already written out, `from_edges(starts, goals, [(from, to, cost), …])` makes the instance. demo/main.stet audits a map with a tunnel, and then mends the estimate by its safe factor.
+
+## Reading a report
+`report.findings` has an entry for each estimate, which `report.findings_for(name)` also finds.
+
+| Field | What it holds |
+|-|-|
+| `verdict` | `:consistent` and `:admissible` are certified (`verdict.is_certified`). An admissible estimate has inconsistent steps, so a search has to reopen states to be sure of a cheapest route. `:overestimates` was caught. `:undecided` wasn't, but the instance wasn't explored completely. |
+| `overestimates` | Each has a `state`, its `guess`, and a `route()` to a goal whose `cost` is less. `worst_overestimate()` picks the largest excess. |
+| `inconsistencies` | Each move across which the guess falls by more than the move costs. |
+| `searches` | An A* search from each start. `detours()` picks those whose outcome is `:detour(returned, cheaper)`. |
+| `scale` | `:safe(ratio)` is the largest factor that never overestimates, and `ratio.times(guess)` applies it. It may be above 1, and it doesn't promise consistency. `:unlimited` means that any factor will do. An instance that was cut short gives only `:at_most(ratio)` or `:unknown`. |
+| `effort` | The states that those searches expanded, against the same searches with no estimate: `saved()` and `percent_saved()`. A start is left out if either search from it didn't finish, and `starts_left_out` counts those. |
+
+`report.combination` audits the highest of the guesses that weren't caught overestimating, if there are two or more, and its `gain` compares that with the best of them alone. `report.cheapest_route(state)` is a cheapest route along explored moves. To audit several instances, make `var summary = auditor.Summary()` and call `summary.add(report)` for each. `summary.by_name` then has each estimate's totals, and one scale for all of them.
+
+## Options and refusals
+`audit` takes an `Options { … }` as its third argument.
+
+| Option | Default | Meaning |
+|-|-|-|
+| `max_states` | 1,000,000 | The most states whose moves are explored. Beyond that nothing is certified, but the overestimates and detours that were found are still real. |
+| `reopens` | true | Set it to false if your own search never expands a state twice. |
+| `max_reopenings` | 1,000,000 | A search gives up beyond this, since an inconsistent estimate can make A* exponential. |
+
+It fails with a `Refusal` if there are no starts, a cost or a guess is negative, two estimates share a name, or the dearest moves of all the states add up to more than an Int holds. The 8-puzzle's 181,440 states take about 0.3 s and 50 MB with two starts and two estimates. Each start adds a search for each estimate, and one with none.
+
+## What's proved
+These are proved for any moves, goals and guesses on Int states (core/laws.stet), whenever `audit` returns a report.
+- Every overestimate has a route of your own moves that ends at a goal and costs less than your guess. So a state that can't reach a goal is never listed.
+- An estimate is certified only if every state that the starts lead to was explored.
+- On an instance that was explored completely, no overestimate is missed. So a certified estimate never exceeds the cost of any route to a goal, and a consistent one never falls by more than a move costs.
+- An estimate that's scaled by its safe factor never overestimates. Before rounding, no larger factor is safe.
+- Both routes of a detour are real and begin at the search's start, and the returned one costs more.
+
+The algorithm for the distances isn't proved. Its answer is checked on every call, by a check that is proved, and a wrong one would panic. It's also checked on every call that a search's route ends at a goal.
+
+The rest is only tested. A plain model, on thousands of random graphs, covers that valid input is accepted, which verdict is given, the list of inconsistent steps, the findings on an instance that was cut short, what A* returns and expands, and the combined estimate. Examples cover the refusals, the best member of a combination, summaries, `from_edges` and the text.
