@@ -1,4 +1,4 @@
-import auditor { Effort, Instance, Options, audit }
+import auditor { Effort, Instance, Options, Outcome, audit }
 import ./roads { listed, road_map }
 
 // The goal is 1. Towns 2 to 4 are lures, which are cheap to reach and dear to go on from.
@@ -40,4 +40,23 @@ test "a member whose search gave up isn't taken for the best" {
   report = audit(shortcut, estimates, Options { max_reopenings: 0 })
   expect report.findings[0].searches[0].outcome == :gave_up
   expect report.combination?.best_member == "steady" and report.combination?.gain.saved() == 1
+}
+
+test "every member counts, however many there are" {
+  estimates = [listed("a", [0, 0, 9]), listed("b", [0, 0, 0, 9]), listed("c", [0, 0, 0, 0, 9])]
+  combination = audit(lures(), estimates).combination else panic("all three are sound")
+  expect combination.gain == Effort { expanded: 1, rival_expanded: 3, starts_compared: 1 }
+  expect combination.best_member == "a"
+}
+
+fn combined_outcome(options: Options) -> Outcome<Int>? {
+  shortcut = road_map([0], [3], [(0, 1, 1), (0, 2, 3), (1, 2, 1), (2, 3, 3)])
+  report = audit(shortcut, [listed("patchy", [0, 4]), listed("zero", [])], options)
+  report.combination?.findings.searches[0].outcome
+}
+
+test "a combination is searched with the user's options" {
+  expect combined_outcome(Options {}) == :found(5)
+  expect combined_outcome(Options { reopens: false }) is some(:detour(_, _))
+  expect combined_outcome(Options { max_reopenings: 0 }) == :gave_up
 }

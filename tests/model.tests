@@ -1,6 +1,6 @@
 // Compares whole audits of random road maps with a slow, plain model that shares none of their
 // code.
-import auditor { Findings, Options, Report, Route, audit }
+import auditor { Combination, Effort, Findings, Options, Outcome, Report, Route, audit }
 import random
 import ./roads { Road, listed, road_map }
 
@@ -12,8 +12,7 @@ data World {
   guesses: List<Int>,
 }
 
-// The costs are small, so that ties and free circles are common. The guesses are scattered below
-// the true costs, and some worlds add noise to them, so that every verdict comes up often.
+// The costs are small, so that ties and free circles are common.
 fn random_world(seed: u64) -> World {
   var rng = random.new(seed)
   town_count = 1 + rng.below(10)
@@ -28,9 +27,35 @@ fn random_world(seed: u64) -> World {
     guesses: [],
   }
 
-  noise = rng.below(2) * 6
-  world.guesses = true_costs(world, world.roads).map(cost => rng.below((cost else 20) + 1 + noise))
+  world.guesses = random_guesses(world, edit rng)
   world
+}
+
+// Roads join only nearby towns, and the goal is at the far end. So routes are long, and they often
+// part and meet again.
+fn long_world(edit rng: random.Rng) -> World {
+  town_count = 1 + rng.below(30)
+  var roads = List<Road>()
+  for from in 0..town_count {
+    for _ in 0..1 + rng.below(4) {
+      roads.push((from, (from - 1 + rng.below(5)).clamp(0, town_count - 1), rng.below(6)))
+    }
+  }
+
+  starts = List.filled_by(1 + rng.below(3), _ => rng.below(town_count))
+  World { town_count, roads, starts, goals: [town_count - 1], guesses: [] }
+}
+
+// The guesses are scattered below the true costs, and half the time noise is added to them, so that
+// every verdict comes up often.
+fn random_guesses(world: World, edit rng: random.Rng) -> List<Int> {
+  noise = rng.below(2) * 6
+  true_costs(world, world.roads).map(cost => rng.below((cost else 20) + 1 + noise))
+}
+
+// Each guess is exact or 0. That's sound, and is the likeliest to make a search reopen a town.
+fn patchy_guesses(world: World, edit rng: random.Rng) -> List<Int> {
+  true_costs(world, world.roads).map(cost => if rng.below(3) == 0 { cost else 20 } else { 0 })
 }
 
 // Tries every road until nothing can improve.
@@ -146,18 +171,48 @@ fn expect_scale(world: World, view: View, found: Findings<Int>) {
   }
 }
 
-fn expect_searches(world: World, view: View, found: Findings<Int>, reopens: Bool) {
-  expect found.searches.map(search => search.start) == world.starts
-  var effort = 0, blind_effort = 0, compared = 0
-  for search in found.searches {
-    (cost, expanded) = plain_search(world, world.guesses, search.start, reopens)
-    if expanded.any(town => not view.explored.has(town)) {
-      expect search.outcome == :left_explored_states
-      continue
+// What the limits leave of a plain search. `stop` says why it didn't finish, if it didn't.
+data Attempt { cost: Int?, expanded: List<Int>, stop: Outcome<Int>? }
+
+fn attempt(world: World, view: View, guesses: [Int], start: Int, options: Options) -> Attempt {
+  (cost, expanded) = plain_search(world, guesses, start, options.reopens)
+  for i, town in expanded {
+    if not view.explored.has(town) {
+      return Attempt { cost: none, expanded: expanded[..i], stop: :left_explored_states }
     }
 
-    expect search.expanded == expanded.size
-    expect search.reopened == expanded.size - Set.of(expanded).size
+    if repeats(expanded[..i + 1]) > options.max_reopenings {
+      return Attempt { cost: none, expanded: expanded[..i], stop: :gave_up }
+    }
+  }
+
+  Attempt { cost, expanded, stop: none }
+}
+
+fn repeats(towns: [Int]) -> Int { towns.size - Set.of(towns).size }
+
+// The effort of searching with the world's guesses, against searching with the rival's.
+fn plain_effort(world: World, view: View, rival: [Int], options: Options) -> Effort {
+  finished = world.starts
+    .map(
+      start => [world.guesses, rival].map(guesses => attempt(world, view, guesses, start, options))
+    )
+    .filter(pair => pair.all(each => each.stop is none))
+
+  Effort {
+    expanded: finished.sum(pair => pair[0].expanded.size),
+    rival_expanded: finished.sum(pair => pair[1].expanded.size),
+    starts_compared: finished.size,
+    starts_left_out: world.starts.size - finished.size,
+  }
+}
+
+fn expect_searches(world: World, view: View, found: Findings<Int>, options: Options) {
+  expect found.searches.map(search => search.start) == world.starts
+  for search in found.searches {
+    Attempt { cost, expanded, stop } = attempt(world, view, world.guesses, search.start, options)
+    expect search.expanded == expanded.size and search.reopened == repeats(expanded)
+    expect search.is_finished() == (stop is none)
     match search.outcome {
       :found(total) => expect total == cost and total == view.costs[search.start]
       :detour(returned, cheaper) => {
@@ -166,18 +221,17 @@ fn expect_searches(world: World, view: View, found: Findings<Int>, reopens: Bool
         expect cheaper.cost < returned.cost
       }
       :no_route => expect cost is none
-      :left_explored_states | :gave_up => expect false
+      :left_explored_states | :gave_up => expect search.outcome == stop
     }
-
-    (_, blind) = plain_search(world, List.filled(world.town_count, 0), search.start, reopens)
-    if blind.any(town => not view.explored.has(town)) { continue }
-    effort += expanded.size
-    blind_effort += blind.size
-    compared += 1
   }
 
-  expect (found.effort.expanded, found.effort.rival_expanded) == (effort, blind_effort)
-  expect found.effort.starts_compared == compared
+  expect found.effort == plain_effort(world, view, List.filled(world.town_count, 0), options)
+}
+
+fn expect_findings(world: World, view: View, found: Findings<Int>, options: Options) {
+  expect_flaws(world, view, found)
+  expect_scale(world, view, found)
+  expect_searches(world, view, found, options)
 }
 
 fn audit_world(world: World, options: Options) -> Report<Int> {
@@ -191,9 +245,7 @@ fn expect_agreement(world: World, max_states: Size, reopens: Bool) -> Findings<I
   expect report.state_count() == view.towns.size and report.move_count() == view.roads.size
   expect report.stranded_count() == view.towns.count(town => view.costs[town] is none)
   found = report.findings[0]
-  expect_flaws(world, view, found)
-  expect_scale(world, view, found)
-  expect_searches(world, view, found, reopens)
+  expect_findings(world, view, found, Options { max_states, reopens })
   found
 }
 
@@ -248,6 +300,92 @@ test "a combination is audited as the higher guess, and never overestimates" (
   }
 
   expect combination.findings.overestimates.is_empty()
-  expect_flaws(higher, view_of(world, max_states), combination.findings)
-  expect_searches(higher, view_of(world, max_states), combination.findings, true)
+  expect_findings(higher, view_of(world, max_states), combination.findings, Options { max_states })
+}
+
+// Audits up to five estimates at once.
+fn expect_agreement_of_several(seed: u64, options: Options) -> Report<Int> {
+  var rng = random.new(seed)
+  world = if rng.below(2) == 0 { random_world(~seed) } else { long_world(edit rng) }
+  candidates = List.filled_by(rng.below(6), i => {
+    is_patchy = rng.below(2) == 0
+    (
+      "h{i}",
+      if is_patchy { patchy_guesses(world, edit rng) } else { random_guesses(world, edit rng) },
+    )
+  })
+
+  estimates = candidates.map(((name, guesses)) => listed(name, guesses))
+  report = audit(road_map(world.starts, world.goals, world.roads), estimates, options)
+  view = view_of(world, options.max_states)
+  expect report.findings.map(found => found.name) == candidates.map(candidate => candidate.0)
+  for i, (_, guesses) in candidates {
+    expect_findings(World { ..world, guesses }, view, report.findings[i], options)
+  }
+
+  members = candidates.filter(((_, guesses)) => {
+    view.towns.all(town => guesses[town] <= (view.costs[town] else guesses[town]))
+  })
+
+  expect (report.combination is none) == (members.size < 2)
+  if report.combination is some(combination) {
+    expect_combination(world, view, members, combination, options)
+  }
+
+  report
+}
+
+fn expect_combination(
+  world: World,
+  view: View,
+  members: [(Text, List<Int>)],
+  combination: Combination<Int>,
+  options: Options,
+) {
+  guesses = List.filled_by(world.town_count, town => {
+    members.map(member => member.1[town]).max() else panic("there are members")
+  })
+
+  highest = World { ..world, guesses }
+  expect combination.members == members.map(member => member.0)
+  expect_findings(highest, view, combination.findings, options)
+
+  // The sort is stable, so a tie goes to the first.
+  ranking = members
+    .map(((name, rival)) => (name, plain_effort(highest, view, rival, options)))
+    .sorted_by(((_, gain)) => (gain.starts_left_out, gain.rival_expanded - gain.expanded))
+
+  expect (combination.best_member, combination.gain) == ranking[0]
+}
+
+type Reopenings = Int where 0 <= it <= 4
+
+test "several estimates and their combination agree with the model, under any options" (
+  seed: u64,
+  max_states: u8,
+  reopens: Bool,
+  max_reopenings: Reopenings,
+) {
+  _ = expect_agreement_of_several(seed, Options { max_states, reopens, max_reopenings })
+}
+
+test "they agree on enough worlds for each option to matter to a combination" {
+  var large = 0, misled = 0, reopened = 0, gave_up = 0, left = 0
+  for seed in 0..2_000 {
+    options = Options {
+      max_states: 8 + seed % 29,
+      reopens: seed % 2 == 0,
+      max_reopenings: seed % 3,
+    }
+
+    combination = expect_agreement_of_several(u64(seed), options).combination else continue
+    searches = combination.findings.searches
+    if combination.members.size > 2 { large += 1 }
+    misled += combination.findings.detours().size
+    reopened += searches.sum(search => search.reopened)
+    gave_up += searches.count(search => search.outcome is :gave_up)
+    left += searches.count(search => search.outcome is :left_explored_states)
+  }
+
+  expect large >= 5 and misled >= 5 and reopened >= 5 and gave_up >= 5 and left >= 5
 }
