@@ -304,7 +304,7 @@ test "a combination is audited as the higher guess, and never overestimates" (
 }
 
 // Audits up to five estimates at once.
-fn expect_agreement_of_several(seed: u64, options: Options) -> Report<Int> {
+pub fn expect_agreement_of_several(seed: u64, options: Options) -> Report<Int> {
   var rng = random.new(seed)
   world = if rng.below(2) == 0 { random_world(~seed) } else { long_world(edit rng) }
   candidates = List.filled_by(rng.below(6), i => {

@@ -1,4 +1,5 @@
-import auditor { Effort, Options, Ratio, Report, Summary, Totals, audit }
+import auditor { Effort, Findings, Options, Ratio, Report, Scale, Summary, Totals, audit }
+import ./model { expect_agreement_of_several }
 import ./roads { endless_road, listed, road_map }
 
 // One road leads to the goal, where the estimate "h" guesses 6.
@@ -38,4 +39,59 @@ test "an estimate is counted only for the instances that had it" {
   summary = summary_of([one_road(6), audit(fork, [listed("new", [0, 9])])])
   expect summary.by_name.keys() == ["h", "zero", "new"]
   expect summary.by_name["new"].instances == 1 and summary.by_name["new"].detours == 1
+}
+
+test "each verdict is counted as what it is, and detours add up" {
+  fork = road_map([0], [2], [(0, 1, 1), (1, 2, 1), (0, 2, 3)])
+  admissible = audit(fork, [listed("h", [2])])
+  misleading = audit(fork, [listed("h", [0, 9])])
+  undecided = audit(fork, [listed("h", [])], Options { max_states: 1 })
+  totals = summary_of([misleading, admissible, misleading, undecided]).by_name["h"]
+  expect (totals.instances, totals.certified_on, totals.overestimated_on) == (4, 1, 2)
+  expect totals.detours == 2 and "{totals.scale}" == "at most 1/9"
+}
+
+// These numbers are small enough for a float's quotient to be the same for equal fractions.
+fn plain_scale(scales: [Scale]) -> Scale {
+  ratios = scales.filter_map(scale => match scale {
+    :safe(ratio) | :at_most(ratio) => some(ratio)
+    :unlimited | :unknown => none
+  })
+
+  lowest = ratios.min_by(ratio => F64(ratio.numerator) / F64(ratio.denominator))
+  if scales.all(scale => scale is :safe(_) | :unlimited) {
+    if lowest is some(ratio) { :safe(ratio) } else { :unlimited }
+  } else {
+    if lowest is some(ratio) { :at_most(ratio) } else { :unknown }
+  }
+}
+
+fn plain_totals(all: [Findings<Int>]) -> Totals {
+  Totals {
+    instances: all.size,
+    certified_on: all.count(found => found.verdict is :consistent | :admissible),
+    overestimated_on: all.count(found => not found.overestimates.is_empty()),
+    detours: all.flat_map(found => found.searches).count(search => search.outcome is :detour(_, _)),
+    scale: plain_scale(all.map(found => found.scale)),
+    effort: Effort {
+      expanded: all.sum(found => found.effort.expanded),
+      rival_expanded: all.sum(found => found.effort.rival_expanded),
+      starts_compared: all.sum(found => found.effort.starts_compared),
+      starts_left_out: all.sum(found => found.effort.starts_left_out),
+    },
+  }
+}
+
+// Each instance is a seed for a random world, and a limit on its states.
+type Instances = List<(u64, u8)> where it.size <= 8
+
+test "a summary agrees with adding up each name's findings at the end" (instances: Instances) {
+  reports = instances.map(((seed, max_states)) => {
+    expect_agreement_of_several(seed, Options { max_states })
+  })
+
+  groups = reports.flat_map(report => report.findings).group_by(found => found.name)
+  summary = summary_of(reports)
+  expect summary.by_name.keys() == groups.keys()
+  for name, all in groups { expect summary.by_name[name] == plain_totals(all) }
 }
