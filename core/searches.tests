@@ -41,3 +41,8 @@ test "a search that was cut short isn't counted as a saving" {
   expect lost[0].outcome == :left_explored_states
   expect Effort.between(lost, lost).percent_saved() is none
 }
+
+test "a share is rounded down, for a loss as for a saving" {
+  expect Effort { expanded: 1, rival_expanded: 3 }.percent_saved() == 66
+  expect Effort { expanded: 4, rival_expanded: 3 }.percent_saved() == -34
+}

@@ -32,3 +32,8 @@ test "costs are refused only once their total doesn't fit" {
     == 3
   expect Space.explore(road_map([0], [2], [(0, 1, most), (1, 2, 1)]), 9) fails :costs_too_large
 }
+
+test "it's a state's dearest move that counts, wherever it's listed" {
+  roads = [(0, 2, 0), (0, 1, Int.max_value()), (0, 2, 0), (1, 2, 1)]
+  expect Space.explore(road_map([0], [2], roads), 9) fails :costs_too_large
+}

@@ -1,4 +1,4 @@
-import auditor { Estimate, Instance, Move, Options, Ratio, audit, from_edges }
+import auditor { Cost, Estimate, Instance, Move, Options, Ratio, Refusal, audit, from_edges }
 import ./roads { endless_road, listed, road_map }
 
 // The true costs are 5, 4, 3 and 0. Town 4 is a dead end.
@@ -54,6 +54,53 @@ test "the report gives the cheapest route from any state that it found" {
   report = audit(shortcut(), [])
   expect report.cheapest_route(1)?.cost == 4
   expect report.cheapest_route(each(4, 77)) is none
+}
+
+test "a goal just beyond max_states has a route, and so does the way to it" {
+  report = audit(endless_road(3), [], Options { max_states: 3 })
+  expect [0, 3, 4].map(town => report.cheapest_route(town)?.cost) == [3, 0, none]
+}
+
+// These are a few edges among four towns, whose costs may be anything up to the largest Int.
+type Town = Int where 0 <= it <= 3
+type Edges = List<(Town, Town, Cost)> where it.size <= 8
+
+test "huge costs and guesses never overflow, and only costs that might are refused" (
+  edges: Edges,
+  guesses: [Cost; 4],
+  reopens: Bool,
+) {
+  instance = from_edges([0, 1, 2, 3], [3], edges.map(edge => (edge.0, edge.1, edge.2)))
+  estimates = [listed("h", guesses.map(guess => guess)), listed("zero", [])]
+  dearest = edges.group_by(edge => edge.0).map((_, exits) => exits.map(edge => edge.2).max())
+  if dearest.sum(cost => i128(cost else 0)) > Int.max_value() {
+    expect audit(instance, estimates) fails :costs_too_large
+  } else {
+    expect audit(instance, estimates, Options { reopens }).is_complete()
+  }
+}
+
+test "a name can't be used twice, however far apart" {
+  expect audit(
+    shortcut(),
+    ["a", "b", "c", "a"].map(name => listed(name, [])),
+  ) fails :duplicate_name("a")
+}
+
+test "each kind of refusal has its own message" {
+  refusals: List<Refusal<Int>> = [
+    :no_starts,
+    :negative_cost(0, Move { to: 1, cost: -3 }),
+    :costs_too_large,
+    :duplicate_name("h"),
+  ]
+
+  expect refusals.map(refusal => "{refusal}") == [
+    "the instance has no starts, so there is nothing to audit",
+    "a move costs -3, and a cost can't be negative",
+    "the moves cost so much that a route's total might not fit in an Int",
+    "two estimates are named \"h\"",
+  ]
 }
 
 test "a refusal says what's wrong" {

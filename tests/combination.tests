@@ -1,5 +1,5 @@
 import auditor { Effort, Instance, Options, Outcome, audit }
-import ./roads { listed, road_map }
+import ./roads { Road, listed, road_map }
 
 // The goal is 1. Towns 2 to 4 are lures, which are cheap to reach and dear to go on from.
 fn lures() -> Instance<Int> {
@@ -59,4 +59,17 @@ test "a combination is searched with the user's options" {
   expect combined_outcome(Options {}) == :found(5)
   expect combined_outcome(Options { reopens: false }) is some(:detour(_, _))
   expect combined_outcome(Options { max_reopenings: 0 }) == :gave_up
+}
+
+test "members that finish from different starts are ranked by what's saved over them" {
+  // Each gives up on one copy of the shortcut. The second copy is longer, and "a" is perfect there.
+  roads: List<Road> = [(0, 1, 1), (0, 2, 3), (1, 2, 1), (2, 3, 3), (0, 4, 1)]
+  copied = roads.map(((from, to, cost)) => (from + 5, to + 5, cost))
+  twins = road_map([0, 10], [3, 8], [(10, 11, 1), (11, 5, 1)] + roads + copied)
+  a = listed("a", [0, 4, 0, 0, 9, 0, 4, 3, 0, 9])
+  b = listed("b", [0, 0, 3, 0, 0, 0, 4, 0, 0, 9])
+  combination = audit(twins, [b, a], Options { max_reopenings: 0 }).combination
+  expect combination?.best_member == "a"
+  expect combination?.gain
+    == Effort { expanded: 5, rival_expanded: 5, starts_compared: 1, starts_left_out: 1 }
 }

@@ -68,5 +68,19 @@ fn route_shown(length: Int) -> Text {
 test "only a long route loses its middle" {
   expect route_shown(0) == "T0 is a goal"
   expect route_shown(10) == "T0 > T1 > T2 > T3 > T4 > T5 > T6 > T7 > T8 > T9 > T10"
+  expect route_shown(11) == "T0 > T1 > T2 > T3 > T4 > T5 > (1 more) > T7 > T8 > T9 > T10 > T11"
   expect route_shown(12) == "T0 > T1 > T2 > T3 > T4 > T5 > (2 more) > T8 > T9 > T10 > T11 > T12"
+}
+
+test "it shows the worst overestimate, and only the first detour" {
+  instance = road_map([0, 4], [3], [(0, 1, 1), (0, 2, 3), (1, 2, 1), (2, 3, 3), (4, 0, 1)])
+  text = text_of(instance, [listed("h", [7, 9, 0, 1, 0])])
+  expect text.count("It guesses") == 1 and text.contains("It guesses 9 at T1")
+  expect text.count("A search returned") == 1 and text.contains("costs 6 and not 5")
+}
+
+test "it says what combining saves over the best member" {
+  lures = road_map([0], [1], [(0, 1, 5), (0, 2, 1), (0, 3, 1)])
+  expect text_of(lures, [listed("a", [0, 0, 9]), listed("b", [0, 0, 0, 9])])
+    .ends_with("Combined, they take 1 expansion. The best alone, a, takes 2.")
 }

@@ -139,6 +139,10 @@ fn expect_flaws(world: World, view: View, found: Findings<Int>) {
     expect over.guess == guesses[over.state] and over.cost == over.route().cost
   }
 
+  // The sort is stable, so a tie goes to the first.
+  by_excess = too_high.sorted_by(town => view.costs[town].map(cost => cost - guesses[town]) else 0)
+  expect found.worst_overestimate()?.state == by_excess.first()
+
   steep = view.roads.filter(((from, to, cost)) => guesses[from] > cost + guesses[to])
   expect found.inconsistencies.map(step => (step.from, step.move.to, step.move.cost)) == steep
   for step in found.inconsistencies {
@@ -166,7 +170,10 @@ fn expect_scale(world: World, view: View, found: Findings<Int>) {
 
   expect (found.scale is :safe(_) | :unlimited) == (view.towns == view.explored)
   match found.scale {
-    :safe(ratio) | :at_most(ratio) => expect F64(ratio.numerator) / F64(ratio.denominator) == lowest
+    :safe(ratio) | :at_most(ratio) => {
+      expect F64(ratio.numerator) / F64(ratio.denominator) == lowest
+      expect ratio.numerator.gcd(ratio.denominator) == 1
+    }
     :unlimited | :unknown => expect lowest is none
   }
 }
@@ -234,6 +241,15 @@ fn expect_findings(world: World, view: View, found: Findings<Int>, options: Opti
   expect_searches(world, view, found, options)
 }
 
+// A town that wasn't found has no route, even if it's a goal.
+fn expect_routes(world: World, view: View, report: Report<Int>) {
+  for town in 0..world.town_count {
+    route = report.cheapest_route(town)
+    expect route?.cost == if view.towns.has(town) { view.costs[town] } else { none }
+    if route is some(cheapest) { expect is_real(world, cheapest, town) }
+  }
+}
+
 fn audit_world(world: World, options: Options) -> Report<Int> {
   audit(road_map(world.starts, world.goals, world.roads), [listed("h", world.guesses)], options)
 }
@@ -244,6 +260,7 @@ fn expect_agreement(world: World, max_states: Size, reopens: Bool) -> Findings<I
   expect report.is_complete() == (view.towns == view.explored)
   expect report.state_count() == view.towns.size and report.move_count() == view.roads.size
   expect report.stranded_count() == view.towns.count(town => view.costs[town] is none)
+  expect_routes(world, view, report)
   found = report.findings[0]
   expect_findings(world, view, found, Options { max_states, reopens })
   found
