@@ -6,7 +6,7 @@
 import ./instance { Estimate, Instance, Move }
 import ./report { Report, is_about }
 import ./route { Route, can_follow, reaches_goal, state_after, total_cost }
-import ./survey { Survey }
+import ./survey { Survey, no_route_is_cheaper }
 
 pub type Audited { instance: Instance<Int>, estimates: List<Estimate<Int>>, report: Report<Int> }
   claim is_about(@report, @instance, @estimates)
@@ -111,6 +111,19 @@ pub proof fn detours_are_real(audited: Audited, which: Size, position: Size) {
   }
 }
 
+// On a complete instance, `cheapest_route` has a route from wherever a goal can be reached, and no
+// route at all is cheaper. Its own claims say the same of the explored part of any instance.
+pub proof fn cheapest_route_is_cheapest(audited: Audited, walk: Walk, other: Route<Int>) {
+  require audited.report.is_complete()
+  require walk.leads_to(other.start, audited.instance), reaches_goal(audited.instance, other)
+  claim audited.report.cheapest_route(other.start) is some(route)
+    and route.start == other.start
+    and reaches_goal(audited.instance, route)
+    and route.cost <= other.cost
+
+  is_covered(audited, walk, other)
+}
+
 proof fn is_found(audited: Audited, walk: Walk, state: Int) {
   require audited.report.is_complete(), walk.leads_to(state, audited.instance)
   claim audited.report.surveyed().space.states.has(state)
@@ -127,9 +140,22 @@ proof fn is_no_cheaper(audited: Audited, walk: Walk, route: Route<Int>) {
     and survey.ways[node] is some(way)
     and way.cost <= route.cost
 
+  is_covered(audited, walk, route)
+  no_route_is_cheaper(survey, route)
+}
+
+proof fn is_covered(audited: Audited, walk: Walk, route: Route<Int>) {
+  require audited.report.is_complete()
+  require walk.leads_to(route.start, audited.instance), reaches_goal(audited.instance, route)
+
+  spec survey = audited.report.surveyed()
+  claim survey.space.covers(route)
+
   is_found(audited, walk, route.start)
-  if survey.space.states.position(route.start) is some(node) {
-    no_route_is_cheaper(survey, node, route)
+  prove every i in 0..route.moves.size {
+    survey.space.has_explored(state_after(route.start, route.moves, i))
+  } by {
+    stays_inside(survey, route.start, route.moves, i)
   }
 }
 
@@ -140,29 +166,4 @@ proof fn stays_inside(survey: Survey<Int>, start: Int, moves: [Move<Int>], count
   claim survey.space.states.has(state_after(start, moves, count))
 
   if count > 0 { stays_inside(survey, start, moves, count - 1) }
-}
-
-// In a complete survey, the distances are the true ones: no route at all is cheaper.
-proof fn no_route_is_cheaper(survey: Survey<Int>, node: Size, route: Route<Int>) {
-  require survey.space.graph.is_complete(), node < survey.ways.size
-  require route.start == survey.space.states.key_at(node),
-    reaches_goal(survey.space.instance, route)
-  claim survey.ways[node] is some(way) and way.cost <= route.cost
-
-  rest_is_no_cheaper(survey, node, route, 0)
-}
-
-proof fn rest_is_no_cheaper(survey: Survey<Int>, node: Size, route: Route<Int>, done: Int) {
-  require survey.space.graph.is_complete(), node < survey.ways.size
-  require reaches_goal(survey.space.instance, route), 0 <= done <= route.moves.size
-  require state_after(route.start, route.moves, done) == survey.space.states.key_at(node)
-  claim survey.ways[node] is some(way) and way.cost <= total_cost(route.moves[done..])
-  decreases route.moves.size - done
-
-  if done < route.moves.size {
-    offered = survey.space.instance.moves(survey.space.states.key_at(node))
-    if offered.find(route.moves[done]) is some(exit) {
-      rest_is_no_cheaper(survey, survey.space.graph.exits[node][exit].to, route, done + 1)
-    }
-  }
 }

@@ -6,7 +6,7 @@ import ./graph { Cost }
 import ./instance { Estimate, Instance, Options, Refusal }
 import ./route { Route, reaches_goal }
 import ./searches { search_all }
-import ./survey { Survey }
+import ./survey { Survey, no_route_is_cheaper }
 
 pub type Report<State: Key + Copy + Owned> {
   // There's one for each estimate, in order.
@@ -62,8 +62,18 @@ pub fn Report.stranded_count(self) -> Int { @survey.ways.count(way => way is non
 // A cheapest route from a state to a goal, along explored moves. It's none if there's no such
 // route, or the starts weren't seen to lead to the state.
 pub fn Report.cheapest_route(self, state: State) -> Route<State>? {
+  spec space = @surveyed().space
   claim if result is some(route) {
-    route.start == state and reaches_goal(@surveyed().space.instance, route)
+    route.start == state and reaches_goal(space.instance, route) and space.covers(route)
+  }
+
+  // There is one whenever an explored route leads to a goal, and none of those is cheaper.
+  claim every other: Route<State> {
+    if other.start == state and reaches_goal(space.instance, other) and space.covers(other) {
+      result is some(route) and route.cost <= other.cost
+    }
+  } by {
+    no_route_is_cheaper(@surveyed(), other)
   }
 
   @survey.route_from(try @survey.space.states.position(state))

@@ -1,6 +1,7 @@
 // Explores an instance breadth first, and keeps what it found.
 import ./graph { Edge, Graph }
 import ./instance { Instance, Move, Refusal }
+import ./route { Route, state_after }
 
 // A state's position in `states` is its node in the graph.
 pub type Space<State: Key + Copy + Owned> {
@@ -17,6 +18,17 @@ pub type Space<State: Key + Copy + Owned> {
   claim every node, edges in @graph.exits {
     mirrors(edges, @instance.moves(@states.key_at(node)), @states)
   }
+
+// Whether the state's moves were listed. The states just beyond max_states are only found.
+pub spec fn Space.has_explored(self, state: State) -> Bool {
+  @states.position(state) is some(node) and node < @graph.exits.size
+}
+
+// Whether the route starts at a state that was found, and makes every move from an explored one.
+pub spec fn Space.covers(self, route: Route<State>) -> Bool {
+  @states.has(route.start)
+    and every i in 0..route.moves.size { @has_explored(state_after(route.start, route.moves, i)) }
+}
 
 // Whether each node stands for the state at the same position.
 pub spec fn stand_for<State: Key>(nodes: [Size], wanted: [State], states: Set<State>) -> Bool {

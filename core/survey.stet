@@ -25,6 +25,7 @@ pub fn Survey.route_from(self, node: Size) -> Route<State>? {
   claim (result is none) == (@ways[node] is none)
   claim if result is some(route) {
     reaches_goal(@space.instance, route)
+      and @space.covers(route)
       and route.start == @space.states.key_at(node)
       and route.cost == @ways[node]?.cost
   }
@@ -36,6 +37,7 @@ pub fn Survey.route_from(self, node: Size) -> Route<State>? {
     invariant at < @ways.size and @ways[at] == rest
     invariant state_after(start, moves, moves.size) == @space.states.key_at(at)
     invariant can_follow(@space.instance, start, moves)
+    invariant every i in 0..moves.size { @space.has_explored(state_after(start, moves, i)) }
     invariant total_cost(moves) + rest.cost == whole.cost
     decreases rest.steps
 
@@ -46,4 +48,39 @@ pub fn Survey.route_from(self, node: Size) -> Route<State>? {
   }
 
   Route { start, moves, cost: whole.cost }
+}
+
+// The distances are the true ones, as far as the explored moves go.
+pub proof fn no_route_is_cheaper<State: Key + Copy + Owned>(
+  survey: Survey<State>,
+  route: Route<State>,
+) {
+  require survey.space.covers(route), reaches_goal(survey.space.instance, route)
+  claim survey.space.states.position(route.start) is some(node)
+    and survey.ways[node] is some(way)
+    and way.cost <= route.cost
+
+  if survey.space.states.position(route.start) is some(node) {
+    rest_is_no_cheaper(survey, node, route, 0)
+  }
+}
+
+proof fn rest_is_no_cheaper<State: Key + Copy + Owned>(
+  survey: Survey<State>,
+  node: Size,
+  route: Route<State>,
+  done: Int,
+) {
+  require survey.space.covers(route), node < survey.ways.size
+  require reaches_goal(survey.space.instance, route), 0 <= done <= route.moves.size
+  require state_after(route.start, route.moves, done) == survey.space.states.key_at(node)
+  claim survey.ways[node] is some(way) and way.cost <= total_cost(route.moves[done..])
+  decreases route.moves.size - done
+
+  if done < route.moves.size {
+    offered = survey.space.instance.moves(survey.space.states.key_at(node))
+    if offered.find(route.moves[done]) is some(exit) {
+      rest_is_no_cheaper(survey, survey.space.graph.exits[node][exit].to, route, done + 1)
+    }
+  }
 }
