@@ -50,7 +50,7 @@ pub fn audit<State: Key + Copy + Owned>(
   estimates: [Estimate<State>],
   options: Options = Options {},
 ) -> Report<State> fails Refusal<State> {
-  claim if succeeds { report.is_about(result, instance, estimates) }
+  claim if succeeds { report.is_about(result, instance, estimates, options) }
 
   report.compile(instance, estimates, options)
 }

@@ -50,7 +50,7 @@ internal fn Findings.of(
   blind: [Search<State>],
   options: Options,
 ) -> Findings<State> {
-  claim result.guesses == old guesses and result.are_right(survey)
+  claim result.guesses == old guesses and result.are_right(survey, options)
 
   is_complete = survey.space.graph.is_complete()
   overestimates = find_overestimates(survey, guesses)
@@ -81,7 +81,7 @@ pub fn Findings.detours(self) -> List<Search<State>> {
 
 // What the findings promise about the survey. laws.stet turns that into promises about the
 // instance.
-internal spec fn Findings.are_right(self, survey: Survey<State>) -> Bool {
+internal spec fn Findings.are_right(self, survey: Survey<State>, options: Options) -> Bool {
   space = survey.space
   if @guesses.size != space.states.size { return false }
   is_complete = space.graph.exits.size == space.states.size
@@ -112,5 +112,9 @@ internal spec fn Findings.are_right(self, survey: Survey<State>) -> Bool {
     and is_scale_right
     and @verdict.is_certified == (is_complete and @overestimates.is_empty())
     and (if @verdict == :consistent { is_consistent })
-    and every search in @searches { is_fairly_judged(search, space.instance) }
+    and @searches.size == space.instance.starts.size
+    and every i, search in @searches {
+      search.start == space.instance.starts[i]
+        and is_fairly_judged(search, survey, @guesses, options)
+    }
 }

@@ -1,15 +1,21 @@
 // The rules of NOTES.md, stated about the user's own moves, goals and guesses. This file is only
 // here for its proofs.
 //
-// An Audited is what `audit` claims to give: a report, with the instance and the estimates that
-// it's about. Each law takes one of its estimates by position.
-import ./instance { Estimate, Instance, Move }
+// An Audited is what `audit` claims to give: a report, with the arguments that it was made from.
+// Each law takes one of its estimates by position.
+import ./astar
+import ./instance { Estimate, Instance, Move, Options }
 import ./report { Report, is_about }
-import ./route { Route, can_follow, reaches_goal, state_after, total_cost }
+import ./route { Route, can_follow, moves_along, reaches_goal, state_after, total_cost }
 import ./survey { Survey, no_route_is_cheaper }
 
-pub type Audited { instance: Instance<Int>, estimates: List<Estimate<Int>>, report: Report<Int> }
-  claim is_about(@report, @instance, @estimates)
+pub type Audited {
+  instance: Instance<Int>,
+  estimates: List<Estimate<Int>>,
+  options: Options,
+  report: Report<Int>,
+}
+  claim is_about(@report, @instance, @estimates, @options)
 
 // Some moves from one of the starts.
 pub data Walk { start: Int, moves: List<Move<Int>> }
@@ -109,6 +115,50 @@ pub proof fn detours_are_real(audited: Audited, which: Size, position: Size) {
       and cheaper.start == search.start
       and cheaper.cost < returned.cost
   }
+}
+
+// A search is reported with the route that A* returned, given the estimate's guesses and the user's
+// options. So a detour is never made up, and a longer route is never passed off at a cheaper cost.
+pub proof fn searches_are_reported(audited: Audited, which: Size, position: Size) {
+  require which < audited.estimates.size, position < audited.instance.starts.size
+
+  spec found = audited.report.findings[which]
+  spec start = audited.instance.starts[position]
+  spec space = audited.report.surveyed().space
+  claim found.searches.size == audited.instance.starts.size
+    and found.searches[position].start == start
+  claim space.states.position(start) is some(node) and {
+    outcome = found.searches[position].outcome
+    if astar.run(space.graph, found.guesses, node, audited.options).ending is :found(exits) {
+      moves = moves_along(audited.instance, start, exits)
+      (outcome is :found(cost) and cost == total_cost(moves))
+        or (outcome is :detour(returned, _) and returned.moves == moves)
+    } else {
+      outcome is not :found(_) | :detour(_, _)
+    }
+  }
+}
+
+// If a route to a goal was explored, a search that finished either cost no more or is a detour. On
+// a complete instance, that goes for every route.
+pub proof fn no_detour_is_missed(audited: Audited, which: Size, position: Size, other: Route<Int>) {
+  require which < audited.estimates.size, position < audited.report.findings[which].searches.size
+
+  spec search = audited.report.findings[which].searches[position]
+  spec survey = audited.report.surveyed()
+
+  require other.start == search.start, reaches_goal(audited.instance, other)
+  require audited.report.is_complete() or survey.space.covers(other)
+
+  claim search.outcome is not :no_route
+  claim if search.outcome is :found(cost) { cost <= other.cost }
+  claim if search.outcome is :detour(_, cheaper) { cheaper.cost <= other.cost }
+
+  if audited.report.is_complete() {
+    is_covered(audited, Walk { start: search.start, moves: [] }, other)
+  }
+
+  no_route_is_cheaper(survey, other)
 }
 
 // On a complete instance, `cheapest_route` has a route from wherever a goal can be reached, and no

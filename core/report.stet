@@ -22,7 +22,7 @@ pub fn compile<State: Key + Copy + Owned>(
   estimates: [Estimate<State>],
   options: Options,
 ) -> Report<State> fails Refusal<State> {
-  claim if succeeds { is_about(result, instance, estimates) }
+  claim if succeeds { is_about(result, instance, estimates, options) }
 
   // Findings are looked up by name, so a second estimate of that name would go unseen.
   var names = Set<Text>()
@@ -85,11 +85,12 @@ pub spec fn is_about<State: Key + Copy + Owned>(
   report: Report<State>,
   instance: Instance<State>,
   estimates: [Estimate<State>],
+  options: Options,
 ) -> Bool {
   identical(report.survey.space.instance, instance)
     and report.findings.size == estimates.size
     and every i, found in report.findings {
-      found.are_right(report.survey)
+      found.are_right(report.survey, options)
         and are_guesses_of(found.guesses, report.survey.space, estimates[i])
     }
 }

@@ -17,6 +17,18 @@ pub spec fn can_follow<State: Key + Copy>(
   every i, move in moves { instance.moves(state_after(start, moves, i)).has(move) }
 }
 
+// The moves that are made by taking, from each state in turn, the one at that position in its list.
+pub spec fn moves_along<State: Copy>(
+  instance: Instance<State>,
+  start: State,
+  exits: [Size],
+) -> [Move<State>] {
+  exit = exits.last() else return []
+  before = moves_along(instance, start, exits[..exits.size - 1])
+  move = instance.moves(state_after(start, before, before.size)).get(exit) else return before
+  before + [move]
+}
+
 pub spec fn total_cost<State>(moves: [Move<State>]) -> Int { moves.sum(move => move.cost) }
 
 // Whether the route can be followed, ends at a goal and costs what it says.

@@ -2,9 +2,9 @@
 import ./astar
 import ./graph { Cost }
 import ./instance { Instance, Move, Options }
-import ./route { Route, can_follow, reaches_goal, state_after, total_cost }
+import ./route { Route, can_follow, moves_along, reaches_goal, state_after, total_cost }
 import ./space { Space }
-import ./survey { Survey }
+import ./survey { Survey, no_route_is_cheaper }
 
 pub type Outcome<State> =
   // It returned a route with this cost, and no explored route is cheaper.
@@ -28,19 +28,45 @@ pub fn Search.is_finished(self) -> Bool {
   }
 }
 
-// If the search is said to have made a detour, both routes are real, and one does cost more.
-pub spec fn is_fairly_judged<State: Key + Copy>(
+// Whether the search tells what A* did from its start with these guesses and options, and judges
+// the route that it returned by the survey's distances.
+pub spec fn is_fairly_judged<State: Key + Copy + Owned>(
   search: Search<State>,
-  instance: Instance<State>,
+  survey: Survey<State>,
+  guesses: [Cost],
+  options: Options,
 ) -> Bool {
   opaque
 
-  if search.outcome is :detour(returned, cheaper) {
-    reaches_goal(instance, returned)
+  space = survey.space
+  node = space.states.position(search.start) else return false
+  run = astar.run(space.graph, guesses, node, options)
+  search.expanded == run.expanded and search.reopened == run.reopened and match run.ending {
+    :found(exits) => judges(search, moves_along(space.instance, search.start, exits), survey, node)
+    :no_route => search.outcome is :no_route and survey.ways[node] is none
+    :left_explored_states => search.outcome is :left_explored_states
+    :gave_up => search.outcome is :gave_up
+  }
+}
+
+// The moves that were returned are either as cheap as the node's way, or reported as a detour.
+spec fn judges<State: Key + Copy + Owned>(
+  search: Search<State>,
+  moves: [Move<State>],
+  survey: Survey<State>,
+  node: Size,
+) -> Bool {
+  way = survey.ways[node] else return false
+  match search.outcome {
+    :found(cost) => cost == total_cost(moves) and cost == way.cost
+    :detour(returned, cheaper) => returned.moves == moves
+      and reaches_goal(survey.space.instance, returned)
       and returned.start == search.start
-      and reaches_goal(instance, cheaper)
+      and reaches_goal(survey.space.instance, cheaper)
       and cheaper.start == search.start
+      and cheaper.cost == way.cost
       and cheaper.cost < returned.cost
+    :no_route | :left_explored_states | :gave_up => false
   }
 }
 
@@ -53,7 +79,7 @@ pub fn search_all<State: Key + Copy + Owned>(
   claim result.size == survey.space.instance.starts.size
   claim every i, search in result {
     search.start == survey.space.instance.starts[i]
-      and is_fairly_judged(search, survey.space.instance)
+      and is_fairly_judged(search, survey, guesses, options)
   }
 
   var searches = List<Search<State>>()
@@ -72,12 +98,13 @@ fn search_from<State: Key + Copy + Owned>(
 ) -> Search<State> {
   require node < survey.ways.size
   claim result.start == survey.space.states.key_at(node)
-  claim is_fairly_judged(result, survey.space.instance)
+  claim is_fairly_judged(result, survey, guesses, options)
 
   run = astar.run(survey.space.graph, guesses, node, options)
   outcome: Outcome<State> = match run.ending {
     :found(exits) => {
       returned = route_along(survey.space, node, exits)
+      proof no_route_is_cheaper(survey, returned)
       cheapest =
         survey.route_from(node) else panic("a search found a goal, so there's a way to one")
       if cheapest.cost < returned.cost {
@@ -86,7 +113,10 @@ fn search_from<State: Key + Copy + Owned>(
         :found(returned.cost)
       }
     }
-    :no_route => :no_route
+    :no_route => {
+      if survey.ways[node] is not none { panic("a search finds a goal if there's a way to one") }
+      :no_route
+    }
     :left_explored_states => :left_explored_states
     :gave_up => :gave_up
   }
@@ -107,13 +137,16 @@ fn route_along<State: Key + Copy + Owned>(
 ) -> Route<State> {
   require node < space.states.size
   claim reaches_goal(space.instance, result) and result.start == space.states.key_at(node)
+  claim space.covers(result) and result.moves == moves_along(space.instance, result.start, exits)
 
   start = space.states.key_at(node)
   var moves = List<Move<State>>(), at = node, cost = 0
-  for exit in exits {
+  for done, exit in exits {
     invariant at < space.states.size
       and state_after(start, moves, moves.size) == space.states.key_at(at)
     invariant can_follow(space.instance, start, moves) and cost == total_cost(moves)
+    invariant every i in 0..moves.size { space.has_explored(state_after(start, moves, i)) }
+    invariant moves == moves_along(space.instance, start, exits[..done])
 
     edge = space.graph.exits[at][exit]
     moves.push(Move { to: space.states.key_at(edge.to), cost: edge.cost })
