@@ -25,14 +25,13 @@ pub fn combine<State: Key + Copy + Owned>(
   blind: [Search<State>],
   options: Options,
 ) -> Combination<State>? {
+  proved require every candidate in candidates { candidate.guesses.size == survey.ways.size }
+  claim combines(result, candidates, survey, options)
+
   members = candidates.filter(candidate => candidate.verdict != :overestimates)
   if members.size < 2 { return none }
 
-  var highest = List<Cost>.filled(survey.ways.size, 0)
-  for member in members {
-    for node, guess in member.guesses { highest[node] = max(highest[node], guess) }
-  }
-
+  highest = highest_guesses(members, survey.ways.size)
   names = members.map(member => member.name)
   findings = Findings.of("max({names.join(", ")})", highest, survey, blind, options)
   gains = members.map(member => Effort.between(findings.searches, member.searches))
@@ -41,4 +40,46 @@ pub fn combine<State: Key + Copy + Owned>(
   best =
     gains.find_min_by(gain => (gain.starts_left_out, gain.saved())) else panic("there are members")
   Combination { members: names, findings, best_member: names[best], gain: gains[best] }
+}
+
+fn highest_guesses<State: Key + Copy + Owned>(
+  members: [Findings<State>],
+  node_count: Size,
+) -> List<Cost> {
+  proved require members.size > 0, every member in members { member.guesses.size == node_count }
+  claim result.size == node_count
+  claim every node, guess in result {
+    (every member in members { member.guesses[node] <= guess })
+      and any member in members { member.guesses[node] == guess }
+  }
+
+  List.filled_by(node_count, node => {
+    highest = members.max_by(member => member.guesses[node]) else panic("there are members")
+    highest.guesses[node]
+  })
+}
+
+// There's a combination just if two or more candidates weren't caught overestimating. Its guess is
+// the highest of theirs at every node, and it's audited like any other estimate.
+internal spec fn combines<State: Key + Copy + Owned>(
+  combination: Combination<State>?,
+  candidates: [Findings<State>],
+  survey: Survey<State>,
+  options: Options,
+) -> Bool {
+  require every candidate in candidates { candidate.guesses.size == survey.ways.size }
+
+  sound = candidates.filter(candidate => candidate.verdict != :overestimates)
+  combined = combination else return sound.size < 2
+  sound.size >= 2
+    and combined.members == sound.map(member => member.name)
+    and combined.findings.are_right(survey, options)
+    and every node, guess in combined.findings.guesses {
+      (every member in candidates {
+        member.verdict == :overestimates or member.guesses[node] <= guess
+      })
+        and any member in candidates {
+          member.verdict != :overestimates and member.guesses[node] == guess
+        }
+    }
 }

@@ -50,7 +50,7 @@ internal fn Findings.of(
   blind: [Search<State>],
   options: Options,
 ) -> Findings<State> {
-  claim result.guesses == old guesses and result.are_right(survey, options)
+  claim result.name == name and result.guesses == old guesses and result.are_right(survey, options)
 
   is_complete = survey.space.graph.is_complete()
   overestimates = find_overestimates(survey, guesses)
@@ -89,6 +89,7 @@ internal spec fn Findings.are_right(self, survey: Survey<State>, options: Option
     identical(over.instance(), space.instance)
       and space.states.position(over.state) is some(node)
       and over.guess == @guesses[node]
+      and survey.ways[node]?.cost == over.cost
   }
 
   are_all_listed = every node, guess in @guesses {
@@ -111,6 +112,7 @@ internal spec fn Findings.are_right(self, survey: Survey<State>, options: Option
     and are_all_listed
     and is_scale_right
     and @verdict.is_certified == (is_complete and @overestimates.is_empty())
+    and (@verdict == :overestimates) == not @overestimates.is_empty()
     and (if @verdict == :consistent { is_consistent })
     and @searches.size == space.instance.starts.size
     and every i, search in @searches {

@@ -80,6 +80,7 @@ pub fn find_overestimates<State: Key + Copy + Owned>(
     identical(over.instance(), survey.space.instance)
       and survey.space.states.position(over.state) is some(node)
       and over.guess == guesses[node]
+      and survey.ways[node]?.cost == over.cost
   }
 
   claim every node, guess in guesses {

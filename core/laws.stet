@@ -2,8 +2,9 @@
 // here for its proofs.
 //
 // An Audited is what `audit` claims to give: a report, with the arguments that it was made from.
-// Each law takes one of its estimates by position.
+// Each law takes a Candidate, so it holds for the combination too.
 import ./astar
+import ./findings { Findings }
 import ./instance { Estimate, Instance, Move, Options }
 import ./report { Report, is_about }
 import ./route { Route, can_follow, moves_along, reaches_goal, state_after, total_cost }
@@ -17,6 +18,54 @@ pub type Audited {
 }
   claim is_about(@report, @instance, @estimates, @options)
 
+// One of the user's estimates, by position, or their combination.
+pub type Candidate = supplied(Size) | combined
+
+spec fn Audited.has(self, which: Candidate) -> Bool {
+  match which {
+    :supplied(position) => position < @estimates.size
+    :combined => @report.combination is not none
+  }
+}
+
+spec fn Audited.findings(self, which: Candidate) -> Findings<Int> {
+  require @has(which)
+
+  match which {
+    :supplied(position) => @report.findings[position]
+    // The `require` rules out the `else`, but a spec function can't panic.
+    :combined => @report.combination?.findings else @report.findings[0]
+  }
+}
+
+spec fn Audited.guess(self, which: Candidate, state: Int) -> Int {
+  require @has(which)
+
+  match which {
+    :supplied(position) => @estimates[position].guess(state)
+    :combined => @highest_guess(state, @estimates.size)
+  }
+}
+
+// The highest guess among the first `count` estimates, apart from those that were caught.
+spec fn Audited.highest_guess(self, state: Int, count: Int) -> Int {
+  require 0 <= count <= @estimates.size
+  claim result >= 0
+  claim every i in 0..count { @was_caught(i) or @estimates[i].guess(state) <= result }
+  claim result == 0
+    or any i in 0..count { not @was_caught(i) and @estimates[i].guess(state) == result }
+
+  if count == 0 { return 0 }
+  before = @highest_guess(state, count - 1)
+  if @was_caught(count - 1) { before } else { max(before, @estimates[count - 1].guess(state)) }
+}
+
+spec fn Audited.was_caught(self, position: Int) -> Bool {
+  require 0 <= position < @estimates.size
+
+  @report.findings[position].verdict == :overestimates
+}
+
 // Some moves from one of the starts.
 pub data Walk { start: Int, moves: List<Move<Int>> }
 
@@ -27,18 +76,17 @@ spec fn Walk.leads_to(self, state: Int, instance: Instance<Int>) -> Bool {
 }
 
 // Rules 1 and 2. A state that can't reach a goal has no such route, so it's never listed.
-pub proof fn overestimates_have_cheaper_routes(audited: Audited, which: Size, position: Size) {
-  require which < audited.estimates.size,
-    position < audited.report.findings[which].overestimates.size
+pub proof fn overestimates_have_cheaper_routes(audited: Audited, which: Candidate, position: Size) {
+  require audited.has(which), position < audited.findings(which).overestimates.size
 
-  spec over = audited.report.findings[which].overestimates[position]
+  spec over = audited.findings(which).overestimates[position]
   claim reaches_goal(audited.instance, over.route()) and over.route().start == over.state
-  claim over.route().cost < audited.estimates[which].guess(over.state)
+  claim over.route().cost < audited.guess(which, over.state)
 }
 
 // Rule 3. Wherever the starts lead, that state's moves were explored.
-pub proof fn certified_means_explored(audited: Audited, which: Size, walk: Walk, state: Int) {
-  require which < audited.estimates.size, audited.report.findings[which].verdict.is_certified
+pub proof fn certified_means_explored(audited: Audited, which: Candidate, walk: Walk, state: Int) {
+  require audited.has(which), audited.findings(which).verdict.is_certified
   require walk.leads_to(state, audited.instance)
 
   spec space = audited.report.surveyed().space
@@ -50,14 +98,14 @@ pub proof fn certified_means_explored(audited: Audited, which: Size, walk: Walk,
 // Rule 4.
 pub proof fn no_overestimate_is_missed(
   audited: Audited,
-  which: Size,
+  which: Candidate,
   walk: Walk,
   route: Route<Int>,
 ) {
-  require which < audited.estimates.size, audited.report.is_complete()
+  require audited.has(which), audited.report.is_complete()
   require walk.leads_to(route.start, audited.instance), reaches_goal(audited.instance, route)
-  claim if route.cost < audited.estimates[which].guess(route.start) {
-    any over in audited.report.findings[which].overestimates { over.state == route.start }
+  claim if route.cost < audited.guess(which, route.start) {
+    any over in audited.findings(which).overestimates { over.state == route.start }
   }
 
   is_no_cheaper(audited, walk, route)
@@ -65,38 +113,38 @@ pub proof fn no_overestimate_is_missed(
 
 pub proof fn certified_never_overestimates(
   audited: Audited,
-  which: Size,
+  which: Candidate,
   walk: Walk,
   route: Route<Int>,
 ) {
-  require which < audited.estimates.size, audited.report.findings[which].verdict.is_certified
+  require audited.has(which), audited.findings(which).verdict.is_certified
   require walk.leads_to(route.start, audited.instance), reaches_goal(audited.instance, route)
-  claim audited.estimates[which].guess(route.start) <= route.cost
+  claim audited.guess(which, route.start) <= route.cost
 
   no_overestimate_is_missed(audited, which, walk, route)
 }
 
 pub proof fn consistent_holds_on_every_move(
   audited: Audited,
-  which: Size,
+  which: Candidate,
   walk: Walk,
   state: Int,
   move: Move<Int>,
 ) {
-  require which < audited.estimates.size, audited.report.findings[which].verdict == :consistent
+  require audited.has(which), audited.findings(which).verdict == :consistent
   require walk.leads_to(state, audited.instance), audited.instance.moves(state).has(move)
-  claim audited.estimates[which].guess(state) <= move.cost + audited.estimates[which].guess(move.to)
+  claim audited.guess(which, state) <= move.cost + audited.guess(which, move.to)
 
   is_found(audited, walk, state)
 }
 
 // Rule 5.
-pub proof fn scaling_is_safe(audited: Audited, which: Size, walk: Walk, route: Route<Int>) {
-  require which < audited.estimates.size
+pub proof fn scaling_is_safe(audited: Audited, which: Candidate, walk: Walk, route: Route<Int>) {
+  require audited.has(which)
   require walk.leads_to(route.start, audited.instance), reaches_goal(audited.instance, route)
 
-  spec guess = audited.estimates[which].guess(route.start)
-  spec scale = audited.report.findings[which].scale
+  spec guess = audited.guess(which, route.start)
+  spec scale = audited.findings(which).scale
   claim if scale is :safe(ratio) { guess >= 0 and ratio.times(guess) <= route.cost }
   claim if scale is :unlimited { guess == 0 }
 
@@ -104,10 +152,10 @@ pub proof fn scaling_is_safe(audited: Audited, which: Size, walk: Walk, route: R
 }
 
 // Rule 6.
-pub proof fn detours_are_real(audited: Audited, which: Size, position: Size) {
-  require which < audited.estimates.size, position < audited.report.findings[which].searches.size
+pub proof fn detours_are_real(audited: Audited, which: Candidate, position: Size) {
+  require audited.has(which), position < audited.findings(which).searches.size
 
-  spec search = audited.report.findings[which].searches[position]
+  spec search = audited.findings(which).searches[position]
   claim if search.outcome is :detour(returned, cheaper) {
     reaches_goal(audited.instance, returned)
       and reaches_goal(audited.instance, cheaper)
@@ -119,10 +167,10 @@ pub proof fn detours_are_real(audited: Audited, which: Size, position: Size) {
 
 // A search is reported with the route that A* returned, given the estimate's guesses and the user's
 // options. So a detour is never made up, and a longer route is never passed off at a cheaper cost.
-pub proof fn searches_are_reported(audited: Audited, which: Size, position: Size) {
-  require which < audited.estimates.size, position < audited.instance.starts.size
+pub proof fn searches_are_reported(audited: Audited, which: Candidate, position: Size) {
+  require audited.has(which), position < audited.instance.starts.size
 
-  spec found = audited.report.findings[which]
+  spec found = audited.findings(which)
   spec start = audited.instance.starts[position]
   spec space = audited.report.surveyed().space
   claim found.searches.size == audited.instance.starts.size
@@ -141,10 +189,15 @@ pub proof fn searches_are_reported(audited: Audited, which: Size, position: Size
 
 // If a route to a goal was explored, a search that finished either cost no more or is a detour. On
 // a complete instance, that goes for every route.
-pub proof fn no_detour_is_missed(audited: Audited, which: Size, position: Size, other: Route<Int>) {
-  require which < audited.estimates.size, position < audited.report.findings[which].searches.size
+pub proof fn no_detour_is_missed(
+  audited: Audited,
+  which: Candidate,
+  position: Size,
+  other: Route<Int>,
+) {
+  require audited.has(which), position < audited.findings(which).searches.size
 
-  spec search = audited.report.findings[which].searches[position]
+  spec search = audited.findings(which).searches[position]
   spec survey = audited.report.surveyed()
 
   require other.start == search.start, reaches_goal(audited.instance, other)
@@ -172,6 +225,26 @@ pub proof fn cheapest_route_is_cheapest(audited: Audited, walk: Walk, other: Rou
     and route.cost <= other.cost
 
   is_covered(audited, walk, other)
+}
+
+// Combining never brings in an overestimate, so on a complete instance it's always certified.
+pub proof fn combination_is_sound(audited: Audited) {
+  require audited.has(:combined)
+  claim audited.findings(:combined).overestimates.is_empty()
+  claim audited.findings(:combined).verdict.is_certified == audited.report.is_complete()
+}
+
+// Whichever the candidate is, its findings are about its own guesses.
+proof fn is_audited(audited: Audited, which: Candidate) {
+  require audited.has(which)
+
+  about audited.findings(which)
+
+  spec survey = audited.report.surveyed()
+  claim audited.findings(which).are_right(survey, audited.options)
+  claim every node, guess in audited.findings(which).guesses {
+    guess == audited.guess(which, survey.space.states.key_at(node))
+  }
 }
 
 proof fn is_found(audited: Audited, walk: Walk, state: Int) {

@@ -1,5 +1,5 @@
 // Audits several estimates on one instance.
-import ./combination { Combination, combine }
+import ./combination { Combination, combine, combines }
 import ./findings { Findings }
 import ./flaws { are_guesses_of, guesses_of }
 import ./graph { Cost }
@@ -89,8 +89,10 @@ pub spec fn is_about<State: Key + Copy + Owned>(
 ) -> Bool {
   identical(report.survey.space.instance, instance)
     and report.findings.size == estimates.size
-    and every i, found in report.findings {
-      found.are_right(report.survey, options)
+    and (every i, found in report.findings {
+      found.name == estimates[i].name
+        and found.are_right(report.survey, options)
         and are_guesses_of(found.guesses, report.survey.space, estimates[i])
-    }
+    })
+    and combines(report.combination, report.findings, report.survey, options)
 }
