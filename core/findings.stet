@@ -105,7 +105,8 @@ internal spec fn Findings.are_right(self, survey: Survey<State>, options: Option
   is_scale_right = match @scale {
     :safe(ratio) => is_complete and is_tightest(ratio, survey.ways, @guesses)
     :unlimited => is_complete and is_tightest(none, survey.ways, @guesses)
-    :at_most(_) | :unknown => not is_complete
+    :at_most(ratio) => not is_complete and is_tightest(ratio, survey.ways, @guesses)
+    :unknown => not is_complete and is_tightest(none, survey.ways, @guesses)
   }
 
   are_real

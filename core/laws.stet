@@ -4,10 +4,14 @@
 // An Audited is what `audit` claims to give: a report, with the arguments that it was made from.
 // Each law takes a Candidate, so it holds for the combination too.
 import ./astar
+import ./distances { Way }
 import ./findings { Findings }
+import ./graph { Cost }
 import ./instance { Estimate, Instance, Move, Options }
 import ./report { Report, is_about }
 import ./route { Route, can_follow, moves_along, reaches_goal, state_after, total_cost }
+import ./scale { Ratio }
+import ./space { Space }
 import ./survey { Survey, no_route_is_cheaper }
 
 pub type Audited {
@@ -75,6 +79,10 @@ spec fn Walk.leads_to(self, state: Int, instance: Instance<Int>) -> Bool {
     and state_after(@start, @moves, @moves.size) == state
 }
 
+spec fn is_reachable(state: Int, instance: Instance<Int>) -> Bool {
+  any walk: Walk { walk.leads_to(state, instance) }
+}
+
 // Rules 1 and 2. A state that can't reach a goal has no such route, so it's never listed.
 pub proof fn overestimates_have_cheaper_routes(audited: Audited, which: Candidate, position: Size) {
   require audited.has(which), position < audited.findings(which).overestimates.size
@@ -82,6 +90,9 @@ pub proof fn overestimates_have_cheaper_routes(audited: Audited, which: Candidat
   spec over = audited.findings(which).overestimates[position]
   claim reaches_goal(audited.instance, over.route()) and over.route().start == over.state
   claim over.route().cost < audited.guess(which, over.state)
+  claim is_reachable(over.state, audited.instance)
+
+  found_is_reachable(audited.report.surveyed().space, over.state)
 }
 
 // Rule 3. Wherever the starts lead, that state's moves were explored.
@@ -149,6 +160,41 @@ pub proof fn scaling_is_safe(audited: Audited, which: Candidate, walk: Walk, rou
   claim if scale is :unlimited { guess == 0 }
 
   if audited.report.is_complete() { is_no_cheaper(audited, walk, route) }
+}
+
+// Scaled by any larger factor, and before rounding, the estimate exceeds the cost of a real route
+// from a state that the starts lead to. That holds even if the instance was cut short.
+pub proof fn no_larger_factor_is_safe(
+  audited: Audited,
+  which: Candidate,
+  limit: Ratio,
+  larger: Ratio,
+) {
+  require audited.has(which), limit.is_below(larger)
+  require audited.findings(which).scale == :safe(limit)
+    or audited.findings(which).scale == :at_most(limit)
+
+  spec survey = audited.report.surveyed()
+  spec node = tightest_node(survey.ways, audited.findings(which).guesses, limit)
+  spec state = survey.space.states.key_at(node)
+  claim is_reachable(state, audited.instance)
+  claim audited.report.cheapest_route(state) is some(route)
+    and route.start == state
+    and reaches_goal(audited.instance, route)
+    and audited.guess(which, state) * larger.numerator > route.cost * larger.denominator
+
+  found_is_reachable(survey.space, state)
+}
+
+// The node that sets the limit. Its guess, once scaled, is exactly its cost.
+spec fn tightest_node(ways: [Way?], guesses: [Cost], limit: Ratio) -> Int {
+  require ways.size == guesses.size
+
+  range_list(0, guesses.size).first_where(node => {
+    guesses[node] > 0
+      and ways[node] is some(way)
+      and guesses[node] * limit.numerator == way.cost * limit.denominator
+  }) else 0
 }
 
 // Rule 6.
@@ -289,4 +335,31 @@ proof fn stays_inside(survey: Survey<Int>, start: Int, moves: [Move<Int>], count
   claim survey.space.states.has(state_after(start, moves, count))
 
   if count > 0 { stays_inside(survey, start, moves, count - 1) }
+}
+
+proof fn found_is_reachable(space: Space<Int>, state: Int) {
+  require space.states.has(state)
+  claim is_reachable(state, space.instance)
+
+  if space.states.position(state) is some(node) {
+    prove walk_to(space, node).leads_to(state, space.instance)
+  }
+}
+
+// Goes back through ever earlier nodes until it comes to a start.
+spec fn walk_to(space: Space<Int>, node: Size) -> Walk {
+  require node < space.states.size
+  claim result.leads_to(space.states.key_at(node), space.instance) and result.moves.size <= node
+  decreases node
+
+  state = space.states.key_at(node)
+  earlier = space.graph.exits[..min(node, space.graph.exits.size)]
+  from = earlier.find_where(edges => edges.any(edge => edge.to == node))
+    else return Walk { start: state, moves: [] }
+  exit = earlier[from].find_where(edge => edge.to == node) else 0
+  before = walk_to(space, from)
+  Walk {
+    start: before.start,
+    moves: before.moves + [space.instance.moves(space.states.key_at(from))[exit]],
+  }
 }

@@ -19,6 +19,16 @@ pub type Space<State: Key + Copy + Owned> {
     mirrors(edges, @instance.moves(@states.key_at(node)), @states)
   }
 
+  // It has no state that the starts don't lead to.
+  claim every node in 0..@states.size { was_led_to(node, @graph.starts, @graph.exits) }
+
+// Whether the node is a start, or an edge leads to it from an earlier node.
+pub spec fn was_led_to(node: Int, starts: [Size], exits: [List<Edge>]) -> Bool {
+  (any start in starts { start == node }) or any from, edges in exits {
+    from < node and any edge in edges { edge.to == node }
+  }
+}
+
 // Whether the state's moves were listed. The states just beyond max_states are only found.
 pub spec fn Space.has_explored(self, state: State) -> Bool {
   @states.position(state) is some(node) and node < @graph.exits.size
@@ -55,13 +65,21 @@ pub fn Space.explore(instance: Instance<State>, max_states: Size) -> Space<State
   if instance.starts.is_empty() { fail :no_starts }
 
   var states = Set<State>(), starts = List<Size>(), exits = List<List<Edge>>()
-  for start in instance.starts { starts.push(node_for(edit states, start)) }
+  for start in instance.starts {
+    invariant every node in 0..states.size {
+      any known in starts { known == node }
+    }
+
+    starts.push(node_for(edit states, start))
+  }
 
   while exits.size < min(states.size, max_states) {
     invariant stand_for(starts, instance.starts, states)
     invariant every node, edges in exits {
       mirrors(edges, instance.moves(states.key_at(node)), states)
     }
+
+    invariant every node in 0..states.size { was_led_to(node, starts, exits) }
 
     exits.push(edges_from(instance, exits.size, edit states))
   }
@@ -81,11 +99,20 @@ fn edges_from<State: Key + Copy + Owned>(
   require node < states.size
   claim extends(states, old states)
   claim if succeeds { mirrors(result, instance.moves(states.key_at(node)), states) }
+  claim if succeeds {
+    every added in (old states).size..states.size {
+      any edge in result { edge.to == added }
+    }
+  }
 
   moves = instance.moves(states.key_at(node))
   var edges = List<Edge>()
   edges.reserve(moves.size)
   for move in moves {
+    invariant every added in (old states).size..states.size {
+      any edge in edges { edge.to == added }
+    }
+
     if move.cost < 0 { fail :negative_cost(states.key_at(node), move) }
     edges.push(Edge { to: node_for(edit states, move.to), cost: move.cost })
   }
@@ -96,6 +123,7 @@ fn edges_from<State: Key + Copy + Owned>(
 fn node_for<State: Key + Copy + Owned>(edit states: Set<State>, state: State) -> Size {
   claim extends(states, old states)
   claim result < states.size and states.key_at(result) == state
+  claim states.size == max((old states).size, result + 1) and result <= (old states).size
 
   if states.position(state) is some(node) { return node }
   states.add(state)
