@@ -1,6 +1,7 @@
 // All that an audit finds out about one estimate on one instance.
 import ./flaws {
-  Inconsistency, Overestimate, are_guesses_of, find_inconsistencies, find_overestimates, guesses_of,
+  Inconsistency, Overestimate, are_guesses_of, are_the_inconsistencies, find_inconsistencies,
+  find_overestimates, guesses_of,
 }
 import ./graph { Cost }
 import ./instance { Estimate, Instance, Options, Refusal }
@@ -98,10 +99,6 @@ internal spec fn Findings.are_right(self, survey: Survey<State>, options: Option
     }
   }
 
-  is_consistent = every node, edges in space.graph.exits {
-    every edge in edges { @guesses[node] <= edge.cost + @guesses[edge.to] }
-  }
-
   is_scale_right = match @scale {
     :safe(ratio) => is_complete and is_tightest(ratio, survey.ways, @guesses)
     :unlimited => is_complete and is_tightest(none, survey.ways, @guesses)
@@ -111,10 +108,11 @@ internal spec fn Findings.are_right(self, survey: Survey<State>, options: Option
 
   are_real
     and are_all_listed
+    and are_the_inconsistencies(@inconsistencies, space, @guesses)
     and is_scale_right
     and @verdict.is_certified == (is_complete and @overestimates.is_empty())
     and (@verdict == :overestimates) == not @overestimates.is_empty()
-    and (if @verdict == :consistent { is_consistent })
+    and (@verdict == :consistent) == (@verdict.is_certified and @inconsistencies.is_empty())
     and @searches.size == space.instance.starts.size
     and every i, search in @searches {
       search.start == space.instance.starts[i]

@@ -106,12 +106,7 @@ pub fn find_inconsistencies<State: Key + Copy + Owned>(
   guesses: [Cost],
 ) -> List<Inconsistency<State>> {
   require guesses.size == space.states.size
-  claim every step in result { step.guess_before > step.move.cost + step.guess_after }
-  claim if result.is_empty() {
-    every node, edges in space.graph.exits {
-      every edge in edges { guesses[node] <= edge.cost + guesses[edge.to] }
-    }
-  }
+  claim are_the_inconsistencies(result, space, guesses)
 
   var found = List<Inconsistency<State>>()
   for node, edges in space.graph.exits {
@@ -127,4 +122,34 @@ pub fn find_inconsistencies<State: Key + Copy + Owned>(
   }
 
   found
+}
+
+// Each step is an explored move across which the guess falls too far, and every such move is there.
+pub spec fn are_the_inconsistencies<State: Key + Copy + Owned>(
+  steps: [Inconsistency<State>],
+  space: Space<State>,
+  guesses: [Cost],
+) -> Bool {
+  require guesses.size == space.states.size
+
+  are_real = every step in steps {
+    space.instance.moves(step.from).has(step.move)
+      and space.states.position(step.from) is some(from)
+      and space.states.position(step.move.to) is some(to)
+      and step.guess_before == guesses[from]
+      and step.guess_after == guesses[to]
+      and step.guess_before > step.move.cost + step.guess_after
+  }
+
+  are_real and every node, edges in space.graph.exits {
+    every edge in edges {
+      if guesses[node] > edge.cost + guesses[edge.to] {
+        any step in steps {
+          step.from == space.states.key_at(node)
+            and step.move.to == space.states.key_at(edge.to)
+            and step.move.cost == edge.cost
+        }
+      }
+    }
+  }
 }

@@ -5,7 +5,7 @@
 // Each law takes a Candidate, so it holds for the combination too.
 import ./astar
 import ./distances { Way }
-import ./findings { Findings }
+import ./findings { Findings, Verdict }
 import ./graph { Cost }
 import ./instance { Estimate, Instance, Move, Options }
 import ./report { Report, is_about }
@@ -103,7 +103,49 @@ pub proof fn certified_means_explored(audited: Audited, which: Candidate, walk: 
   spec space = audited.report.surveyed().space
   claim space.states.position(state) is some(node) and node < space.graph.exits.size
 
-  is_found(audited, walk, state)
+  complete_means_explored(audited, walk, state)
+}
+
+pub proof fn complete_means_explored(audited: Audited, walk: Walk, state: Int) {
+  require audited.report.is_complete(), walk.leads_to(state, audited.instance)
+  claim audited.report.surveyed().space.has_explored(state)
+
+  stays_inside(audited.report.surveyed(), walk.start, walk.moves, walk.moves.size)
+}
+
+// Rule 3 isn't kept by certifying nothing. If the starts lead to no more states than max_states,
+// the instance is explored completely.
+pub proof fn small_instances_are_complete(audited: Audited, states: [Int]) {
+  require every state: Int {
+    if is_reachable(state, audited.instance) { states.has(state) }
+  }
+
+  require states.size <= audited.options.max_states
+  claim audited.report.is_complete()
+
+  spec space = audited.report.surveyed().space
+  prove every state in space.states.keys() { states.has(state) } by {
+    found_is_reachable(space, state)
+  }
+
+  pigeonhole(space.states.keys(), state => state, states)
+}
+
+// And a verdict is never worse than the faults that are listed, which are all real.
+pub proof fn verdicts_follow_the_faults(audited: Audited, which: Candidate) {
+  require audited.has(which)
+
+  spec found = audited.findings(which)
+  claim found.verdict
+    == if not found.overestimates.is_empty() {
+      Verdict.overestimates
+    } else if not audited.report.is_complete() {
+      Verdict.undecided
+    } else if not found.inconsistencies.is_empty() {
+      Verdict.admissible
+    } else {
+      Verdict.consistent
+    }
 }
 
 // Rule 4.
@@ -135,6 +177,34 @@ pub proof fn certified_never_overestimates(
   no_overestimate_is_missed(audited, which, walk, route)
 }
 
+// On a complete instance this covers every state that the starts lead to, by
+// `complete_means_explored`.
+pub proof fn no_inconsistency_is_missed(
+  audited: Audited,
+  which: Candidate,
+  state: Int,
+  move: Move<Int>,
+) {
+  require audited.has(which), audited.report.surveyed().space.has_explored(state)
+  require audited.instance.moves(state).has(move)
+  claim if audited.guess(which, state) > move.cost + audited.guess(which, move.to) {
+    any step in audited.findings(which).inconsistencies { step.from == state and step.move == move }
+  }
+}
+
+pub proof fn inconsistencies_are_real(audited: Audited, which: Candidate, position: Size) {
+  require audited.has(which), position < audited.findings(which).inconsistencies.size
+
+  spec step = audited.findings(which).inconsistencies[position]
+  claim is_reachable(step.from, audited.instance)
+    and audited.instance.moves(step.from).has(step.move)
+  claim step.guess_before == audited.guess(which, step.from)
+    and step.guess_after == audited.guess(which, step.move.to)
+    and step.guess_before > step.move.cost + step.guess_after
+
+  found_is_reachable(audited.report.surveyed().space, step.from)
+}
+
 pub proof fn consistent_holds_on_every_move(
   audited: Audited,
   which: Candidate,
@@ -146,7 +216,7 @@ pub proof fn consistent_holds_on_every_move(
   require walk.leads_to(state, audited.instance), audited.instance.moves(state).has(move)
   claim audited.guess(which, state) <= move.cost + audited.guess(which, move.to)
 
-  is_found(audited, walk, state)
+  complete_means_explored(audited, walk, state)
 }
 
 // Rule 5.
@@ -278,6 +348,12 @@ pub proof fn combination_is_sound(audited: Audited) {
   require audited.has(:combined)
   claim audited.findings(:combined).overestimates.is_empty()
   claim audited.findings(:combined).verdict.is_certified == audited.report.is_complete()
+
+  // Some member makes the same guess, and would have been caught there.
+  spec survey = audited.report.surveyed()
+  prove every node, guess in audited.findings(:combined).guesses {
+    if survey.ways[node] is some(way) { guess <= way.cost }
+  }
 }
 
 // Whichever the candidate is, its findings are about its own guesses.
@@ -291,13 +367,6 @@ proof fn is_audited(audited: Audited, which: Candidate) {
   claim every node, guess in audited.findings(which).guesses {
     guess == audited.guess(which, survey.space.states.key_at(node))
   }
-}
-
-proof fn is_found(audited: Audited, walk: Walk, state: Int) {
-  require audited.report.is_complete(), walk.leads_to(state, audited.instance)
-  claim audited.report.surveyed().space.states.has(state)
-
-  stays_inside(audited.report.surveyed(), walk.start, walk.moves, walk.moves.size)
 }
 
 proof fn is_no_cheaper(audited: Audited, walk: Walk, route: Route<Int>) {
@@ -320,7 +389,7 @@ proof fn is_covered(audited: Audited, walk: Walk, route: Route<Int>) {
   spec survey = audited.report.surveyed()
   claim survey.space.covers(route)
 
-  is_found(audited, walk, route.start)
+  complete_means_explored(audited, walk, route.start)
   prove every i in 0..route.moves.size {
     survey.space.has_explored(state_after(route.start, route.moves, i))
   } by {

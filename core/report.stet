@@ -88,6 +88,8 @@ pub spec fn is_about<State: Key + Copy + Owned>(
   options: Options,
 ) -> Bool {
   identical(report.survey.space.instance, instance)
+    and report.survey.space.graph.exits.size
+      == min(report.survey.space.states.size, options.max_states)
     and report.findings.size == estimates.size
     and (every i, found in report.findings {
       found.name == estimates[i].name
