@@ -15,10 +15,10 @@ import ./space { Space }
 import ./survey { Survey, no_route_is_cheaper }
 
 pub type Audited {
-  instance: Instance<Int>,
-  estimates: List<Estimate<Int>>,
-  options: Options,
-  report: Report<Int>,
+  pub readonly instance: Instance<Int>,
+  pub readonly estimates: List<Estimate<Int>>,
+  pub readonly options: Options,
+  pub readonly report: Report<Int>,
 }
   claim is_about(@report, @instance, @estimates, @options)
 
@@ -73,7 +73,7 @@ spec fn Audited.was_caught(self, position: Int) -> Bool {
 // Some moves from one of the starts.
 pub data Walk { start: Int, moves: List<Move<Int>> }
 
-spec fn Walk.leads_to(self, state: Int, instance: Instance<Int>) -> Bool {
+internal spec fn Walk.leads_to(self, state: Int, instance: Instance<Int>) -> Bool {
   instance.starts.has(@start)
     and can_follow(instance, @start, @moves)
     and state_after(@start, @moves, @moves.size) == state
@@ -227,7 +227,10 @@ pub proof fn scaling_is_safe(audited: Audited, which: Candidate, walk: Walk, rou
   spec guess = audited.guess(which, route.start)
   spec scale = audited.findings(which).scale
   claim if scale is :safe(ratio) { guess >= 0 and ratio.times(guess) <= route.cost }
-  claim if scale is :unlimited { guess == 0 }
+  claim if scale is :unlimited { guess == 0 and guess <= route.cost }
+
+  // That isn't thanks to rounding, so it holds for any smaller factor too.
+  claim if scale is :safe(ratio) { guess * ratio.numerator <= route.cost * ratio.denominator }
 
   if audited.report.is_complete() { is_no_cheaper(audited, walk, route) }
 }

@@ -16,6 +16,9 @@ pub type Report<State: Key + Copy + Owned> {
   pub readonly combination: Combination<State>?,
   survey: Frozen<Survey<State>>,
 }
+  claim every i, found in @findings {
+    every j in 0..i { @findings[j].name != found.name }
+  }
 
 pub fn compile<State: Key + Copy + Owned>(
   instance: Instance<State>,
@@ -24,17 +27,13 @@ pub fn compile<State: Key + Copy + Owned>(
 ) -> Report<State> fails Refusal<State> {
   claim if succeeds { is_about(result, instance, estimates, options) }
 
-  // Findings are looked up by name, so a second estimate of that name would go unseen.
-  var names = Set<Text>()
-  for estimate in estimates {
-    if not names.add(estimate.name) { fail :duplicate_name(estimate.name) }
-  }
-
+  check_names(estimates)
   survey = Frozen.of(Survey.of(instance, options.max_states))
   blind = search_all(survey, List<Cost>.filled(survey.ways.size, 0), options)
   var findings = List<Findings<State>>()
   for done, estimate in estimates {
     invariant findings.size == done
+    invariant every i, found in findings { found.name == estimates[i].name }
 
     guesses = guesses_of(survey.space, estimate)
     findings.push(Findings.of(estimate.name, guesses, survey, blind, options))
@@ -42,6 +41,25 @@ pub fn compile<State: Key + Copy + Owned>(
 
   combination = combine(findings, survey, blind, options)
   Report { findings, combination, survey }
+}
+
+// Findings are looked up by name, so a second estimate of that name would go unseen.
+fn check_names<State: Key + Copy + Owned>(estimates: [Estimate<State>]) fails Refusal<State> {
+  claim if succeeds {
+    every i, estimate in estimates {
+      every j in 0..i { estimates[j].name != estimate.name }
+    }
+  }
+
+  var names = Set<Text>()
+  for done, estimate in estimates {
+    invariant every i in 0..done { names.has(estimates[i].name) }
+    invariant every i in 0..done {
+      every j in 0..i { estimates[j].name != estimates[i].name }
+    }
+
+    if not names.add(estimate.name) { fail :duplicate_name(estimate.name) }
+  }
 }
 
 pub fn Report.findings_for(self, name: Str) -> read Findings<State>? {

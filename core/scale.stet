@@ -63,17 +63,38 @@ internal table Scale.of(limit: Ratio?, is_complete: Bool) -> Scale {
 
 // The scale for two instances together.
 internal fn Scale.stricter(self, other: Scale) -> Scale {
+  claim result.is_stricter_of(self, other)
+
   limits = [self, other].filter_map(scale => scale.limit())
   lowest = if limits is [a, b] and b.is_below(a) { some(b) } else { limits.first() }
   Scale.of(lowest, @is_settled() and other.is_settled())
 }
 
-table Scale.limit(self) -> Ratio? {
+// Whether it has the lower of two scales' limits, and is settled only if they both are.
+internal spec fn Scale.is_stricter_of(self, a: Scale, b: Scale) -> Bool {
+  @is_within(a)
+    and @is_within(b)
+    and (@limit() == a.limit() or @limit() == b.limit())
+    and @is_settled() == (a.is_settled() and b.is_settled())
+}
+
+// Whether every factor that this scale calls safe is safe by the other too.
+internal spec fn Scale.is_within(self, other: Scale) -> Bool {
+  opaque
+
+  (if @is_settled() { other.is_settled() })
+    and if other.limit() is some(theirs) {
+      @limit() is some(ours)
+        and ours.numerator * theirs.denominator <= theirs.numerator * ours.denominator
+    }
+}
+
+internal table Scale.limit(self) -> Ratio? {
   :safe(ratio) or :at_most(ratio) => ratio
   :unlimited or :unknown          => none
 }
 
-table Scale.is_settled(self) -> Bool {
+internal table Scale.is_settled(self) -> Bool {
   :safe(_) or :unlimited  => true
   :at_most(_) or :unknown => false
 }

@@ -21,14 +21,62 @@ pub type Summary { pub readonly by_name: Map<Text, Totals> = Map() }
 pub fn Summary.new() -> Summary { Summary {} }
 
 pub fn Summary.add<State: Key + Copy + Owned>(edit self, report: Report<State>) {
-  for found in report.findings { @by_name.get_or_insert(found.name, Totals {}).add(found) }
+  // Each estimate's findings go to its own totals, and the other totals are left alone.
+  claim every found in report.findings {
+    @by_name.get(found.name) is some(totals)
+      and totals.are_sum_of((old @by_name).get(found.name) else Totals {}, found)
+  }
+
+  claim every name: Text {
+    report.findings.any(found => found.name == name)
+      or @by_name.get(name) == (old @by_name).get(name)
+  }
+
+  for done, found in report.findings {
+    invariant every added in report.findings[..done] {
+      @by_name.get(added.name) is some(totals)
+        and totals.are_sum_of((old @by_name).get(added.name) else Totals {}, added)
+    }
+
+    invariant every name: Text {
+      report.findings[..done].any(added => added.name == name)
+        or @by_name.get(name) == (old @by_name).get(name)
+    }
+
+    prove @by_name.get(found.name) == (old @by_name).get(found.name)
+    @by_name.get_or_insert(found.name, Totals {}).add(found)
+  }
 }
 
 fn Totals.add<State: Key + Copy + Owned>(edit self, found: Findings<State>) {
+  claim @are_sum_of(old self, found)
+
   @instances += 1
   if found.verdict.is_certified { @certified_on += 1 }
   if found.verdict == :overestimates { @overestimated_on += 1 }
   @detours += found.detours().size
   @scale = @scale.stricter(found.scale)
   @effort = @effort.plus(found.effort)
+}
+
+internal spec fn Totals.are_sum_of<State: Key + Copy + Owned>(
+  self,
+  before: Totals,
+  found: Findings<State>,
+) -> Bool {
+  opaque
+
+  @instances == before.instances + 1
+    and @certified_on == before.certified_on + one_if(found.verdict is :consistent | :admissible)
+    and @overestimated_on == before.overestimated_on + one_if(found.verdict is :overestimates)
+    and @detours == before.detours + found.searches.count(search => search.outcome is :detour(_, _))
+    and @scale.is_stricter_of(before.scale, found.scale)
+    and @effort.expanded == before.effort.expanded + found.effort.expanded
+    and @effort.rival_expanded == before.effort.rival_expanded + found.effort.rival_expanded
+    and @effort.starts_compared == before.effort.starts_compared + found.effort.starts_compared
+    and @effort.starts_left_out == before.effort.starts_left_out + found.effort.starts_left_out
+}
+
+spec fn one_if(holds: Bool) -> Int {
+  if holds { 1 } else { 0 }
 }

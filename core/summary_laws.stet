@@ -1,0 +1,85 @@
+// Rule 5 for the one scale that a summary gives an estimate on all its instances. Like laws.stet,
+// this file is only here for its proofs.
+import ./laws { Audited, Walk, scaling_is_safe }
+import ./route { Route, reaches_goal }
+import ./scale { Ratio, Scale }
+import ./summary { Summary }
+
+// A summary, with the audits whose reports were added to it.
+pub type Summarized { audits: List<Audited>, summary: Summary }
+  claim every audited in @audits {
+    every found in audited.report.findings {
+      @summary.by_name.get(found.name) is some(totals) and totals.scale.is_within(found.scale)
+    }
+  }
+
+  // Each limit comes from one of the instances, so `no_larger_factor_is_safe` holds of it there.
+  claim every name: Text {
+    if @summary.by_name.get(name) is some(totals) and totals.scale.limit() is some(limit) {
+      any audited in @audits {
+        any found in audited.report.findings { found.name == name and found.scale.limit() == limit }
+      }
+    }
+  }
+
+// These two are all that a user can do to a Summary, so the claims hold of every one.
+pub fn Summarized.new() -> Summarized { Summarized { audits: [], summary: Summary() } }
+
+pub fn Summarized.add(edit self, take audited: Audited) {
+  spec before = @summary.by_name
+  @summary.add(audited.report)
+  prove every found in audited.report.findings {
+    @summary.by_name.get(found.name) is some(totals) and totals.scale.is_within(found.scale)
+  }
+
+  prove every earlier in @audits {
+    every found in earlier.report.findings {
+      @summary.by_name.get(found.name) is some(totals) and totals.scale.is_within(found.scale)
+    }
+  } by {
+    if before.get(found.name) is some(was) and @summary.by_name.get(found.name) is some(now) {
+      prove was == now or now.scale.is_within(was.scale)
+      if was != now { within_is_transitive(now.scale, was.scale, found.scale) }
+    }
+  }
+
+  @audits.push(audited)
+}
+
+pub proof fn summary_scale_is_safe(
+  summarized: Summarized,
+  instance: Size,
+  position: Size,
+  walk: Walk,
+  route: Route<Int>,
+) {
+  require instance < summarized.audits.size
+
+  spec audited = summarized.audits[instance]
+
+  require position < audited.estimates.size
+  require walk.leads_to(route.start, audited.instance), reaches_goal(audited.instance, route)
+
+  spec estimate = audited.estimates[position]
+  spec guess = estimate.guess(route.start)
+  spec scale = summarized.summary.by_name[estimate.name].scale
+  claim summarized.summary.by_name.has(estimate.name)
+  claim if scale is :safe(ratio) { guess >= 0 and ratio.times(guess) <= route.cost }
+  claim if scale is :unlimited { guess == 0 }
+
+  scaling_is_safe(audited, :supplied(position), walk, route)
+  spec own = audited.report.findings[position].scale
+  prove scale.is_within(own)
+  if scale is :safe(ratio) and own is :safe(limit) { less_is_safe(guess, route.cost, ratio, limit) }
+}
+
+proof fn within_is_transitive(a: Scale, b: Scale, c: Scale) {
+  require a.is_within(b), b.is_within(c)
+  claim a.is_within(c)
+}
+
+proof fn less_is_safe(guess: Int, cost: Int, ratio: Ratio, limit: Ratio) {
+  require guess >= 0, guess * limit.numerator <= cost * limit.denominator
+  require ratio.numerator * limit.denominator <= limit.numerator * ratio.denominator
+  claim guess * ratio.numerator / ratio.denominator <= cost
+}
