@@ -33,7 +33,6 @@ pub fn compile<State: Key + Copy + Owned>(
   var findings = List<Findings<State>>()
   for done, estimate in estimates {
     invariant findings.size == done
-    invariant every i, found in findings { found.name == estimates[i].name }
 
     guesses = guesses_of(survey.space, estimate)
     findings.push(Findings.of(estimate.name, guesses, survey, blind, options))
@@ -52,12 +51,7 @@ fn check_names<State: Key + Copy + Owned>(estimates: [Estimate<State>]) fails Re
   }
 
   var names = Set<Text>()
-  for done, estimate in estimates {
-    invariant every i in 0..done { names.has(estimates[i].name) }
-    invariant every i in 0..done {
-      every j in 0..i { estimates[j].name != estimates[i].name }
-    }
-
+  for estimate in estimates {
     if not names.add(estimate.name) { fail :duplicate_name(estimate.name) }
   }
 }

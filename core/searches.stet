@@ -141,12 +141,10 @@ fn route_along<State: Key + Copy + Owned>(
 
   start = space.states.key_at(node)
   var moves = List<Move<State>>(), at = node, cost = 0
-  for done, exit in exits {
+  for exit in exits {
     invariant at < space.states.size
       and state_after(start, moves, moves.size) == space.states.key_at(at)
     invariant can_follow(space.instance, start, moves) and cost == total_cost(moves)
-    invariant every i in 0..moves.size { space.has_explored(state_after(start, moves, i)) }
-    invariant moves == moves_along(space.instance, start, exits[..done])
 
     edge = space.graph.exits[at][exit]
     moves.push(Move { to: space.states.key_at(edge.to), cost: edge.cost })

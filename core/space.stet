@@ -65,21 +65,13 @@ pub fn Space.explore(instance: Instance<State>, max_states: Size) -> Space<State
   if instance.starts.is_empty() { fail :no_starts }
 
   var states = Set<State>(), starts = List<Size>(), exits = List<List<Edge>>()
-  for start in instance.starts {
-    invariant every node in 0..states.size {
-      any known in starts { known == node }
-    }
-
-    starts.push(node_for(edit states, start))
-  }
+  for start in instance.starts { starts.push(node_for(edit states, start)) }
 
   while exits.size < min(states.size, max_states) {
     invariant stand_for(starts, instance.starts, states)
     invariant every node, edges in exits {
       mirrors(edges, instance.moves(states.key_at(node)), states)
     }
-
-    invariant every node in 0..states.size { was_led_to(node, starts, exits) }
 
     exits.push(edges_from(instance, exits.size, edit states))
   }
@@ -109,10 +101,6 @@ fn edges_from<State: Key + Copy + Owned>(
   var edges = List<Edge>()
   edges.reserve(moves.size)
   for move in moves {
-    invariant every added in (old states).size..states.size {
-      any edge in edges { edge.to == added }
-    }
-
     if move.cost < 0 { fail :negative_cost(states.key_at(node), move) }
     edges.push(Edge { to: node_for(edit states, move.to), cost: move.cost })
   }

@@ -38,7 +38,6 @@ pub fn Summarized.add(edit self, take audited: Audited) {
     }
   } by {
     if before.get(found.name) is some(was) and @summary.by_name.get(found.name) is some(now) {
-      prove was == now or now.scale.is_within(was.scale)
       if was != now { within_is_transitive(now.scale, was.scale, found.scale) }
     }
   }
