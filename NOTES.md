@@ -12,7 +12,10 @@
 3. An estimate is certified for an instance only when that instance was explored completely.
 4. Nothing is missed: a certified estimate never exceeds the cost of any route to a goal, and every explored step that is inconsistent is listed.
 5. An estimate that is scaled by its safe factor never overestimates, and no larger factor is safe.
-6. A search is said to have returned a longer route only if it really did, and a cheaper route from the same start is shown.
+6. A search is said to have returned a longer route only if it really did, and a cheaper route from the same start is shown. A search that returned a longer route than an explored one is always said to have.
+7. The combination guesses the highest of the estimates that weren't caught overestimating, and rules 1 to 6 hold for it too.
+8. `cheapest_route` has a cheapest explored route whenever there is one.
+9. A summary's safe factor is safe on each instance that the estimate was audited on.
 
 ## Other rules
 - A move may cost 0, lead back to its own state, or run beside another move to the same state.

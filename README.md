@@ -70,13 +70,29 @@ A state can be any type that can be a Map's key. `moves`, `is_goal` and `guess` 
 It fails with a `Refusal` if there are no starts, a cost or a guess is negative, two estimates share a name, or the dearest moves of all the states add up to more than an Int holds. The 8-puzzle's 181,440 states take about 0.3 s and 50 MB with two starts and two estimates. Each start adds a search for each estimate, and one with none.
 
 ## What's proved
-These are proved for any moves, goals and guesses on Int states (core/laws.stet), whenever `audit` returns a report.
+These are proved for any moves, goals and guesses on Int states, whenever `audit` returns a report. They hold for each estimate and for the combination (core/laws.stet).
 - Every overestimate has a route of your own moves that ends at a goal and costs less than your guess. So a state that can't reach a goal is never listed.
-- An estimate is certified only if every state that the starts lead to was explored.
+- An estimate is certified only if every state that the starts lead to was explored. They all are, if there are no more than `max_states`, and the verdict follows from that and from the faults that are listed.
 - On an instance that was explored completely, no overestimate is missed. So a certified estimate never exceeds the cost of any route to a goal, and a consistent one never falls by more than a move costs.
-- An estimate that's scaled by its safe factor never overestimates. Before rounding, no larger factor is safe.
-- Both routes of a detour are real and begin at the search's start, and the returned one costs more.
+- Every explored move that's inconsistent is listed, and every listed one is a real move that is.
+- An estimate that's scaled by its safe factor never overestimates. Scaled by more than a `:safe` or `:at_most` factor, and before rounding, it exceeds the cost of a real route from a state that the starts lead to.
+- Each search reports the route that the package's A* returned, given those guesses and your options. If that's `:found(cost)`, no explored route is cheaper. If it's a detour, both routes are real and begin at the search's start, and the returned one costs more.
 
-The algorithm for the distances isn't proved. Its answer is checked on every call, by a check that is proved, and a wrong one would panic. It's also checked on every call that a search's route ends at a goal.
+So are these.
+- There's a combination just when two or more estimates weren't caught overestimating. Its guess is the highest of theirs, and it's certified whenever the instance was explored completely (core/combination.stet, core/laws.stet).
+- `cheapest_route` returns a real route whenever explored moves lead to a goal from a state that was found, and no explored route is cheaper. On a complete instance, no route at all is (core/report.stet, core/laws.stet).
+- A summary's `:safe` factor never overestimates on any instance that the estimate was audited on, and it's the factor of one of them (core/summary_laws.stet). Adding a report adds each estimate's findings to its own totals, and leaves the others alone (core/summary.stet).
 
-The rest is only tested. A plain model, on thousands of random graphs, covers that valid input is accepted, which verdict is given, the list of inconsistent steps, the findings on an instance that was cut short, what A* returns and expands, and the combined estimate. Examples cover the refusals, the best member of a combination, summaries, `from_edges` and the text.
+The proofs stop there. They don't say that an audit ends, or that it never panics or refuses, and for other types of state the laws aren't stated.
+
+**Checked on every call.** The algorithm for the distances isn't proved. Its answer is checked, by a check that is proved. It's also checked that a search's route ends at a goal, and that a search says `:no_route` only if no explored route leads to one. A failed check would panic.
+
+**Only tested.** A plain model, on thousands of random graphs with up to five estimates and every option, covers:
+- that valid input is accepted
+- that the search really is A*: which route it returns, what it expands, and when it stops short
+- the effort saved, the combination's best member and gain, and the worst overestimate
+- the order of the lists, the report's counts, and that a ratio is in lowest terms
+- that no overestimate along explored moves is missed on an instance that was cut short
+- a summary's totals from start to end
+
+Generated cases cover costs and guesses up to the largest Int. Examples cover the other refusals, `percent_saved`, `findings_for`, `from_edges` and the text.

@@ -333,20 +333,8 @@ pub proof fn no_detour_is_missed(
   no_route_is_cheaper(survey, other)
 }
 
-// On a complete instance, `cheapest_route` has a route from wherever a goal can be reached, and no
-// route at all is cheaper. Its own claims say the same of the explored part of any instance.
-pub proof fn cheapest_route_is_cheapest(audited: Audited, walk: Walk, other: Route<Int>) {
-  require audited.report.is_complete()
-  require walk.leads_to(other.start, audited.instance), reaches_goal(audited.instance, other)
-  claim audited.report.cheapest_route(other.start) is some(route)
-    and route.start == other.start
-    and reaches_goal(audited.instance, route)
-    and route.cost <= other.cost
-
-  is_covered(audited, walk, other)
-}
-
-// Combining never brings in an overestimate, so on a complete instance it's always certified.
+// Rule 7. Combining never brings in an overestimate, so on a complete instance it's always
+// certified.
 pub proof fn combination_is_sound(audited: Audited) {
   require audited.has(:combined)
   claim audited.findings(:combined).overestimates.is_empty()
@@ -357,6 +345,19 @@ pub proof fn combination_is_sound(audited: Audited) {
   prove every node, guess in audited.findings(:combined).guesses {
     if survey.ways[node] is some(way) { guess <= way.cost }
   }
+}
+
+// Rule 8. On a complete instance, `cheapest_route` has a route from wherever a goal can be reached,
+// and no route at all is cheaper. Its own claims say the same of the explored part of any instance.
+pub proof fn cheapest_route_is_cheapest(audited: Audited, walk: Walk, other: Route<Int>) {
+  require audited.report.is_complete()
+  require walk.leads_to(other.start, audited.instance), reaches_goal(audited.instance, other)
+  claim audited.report.cheapest_route(other.start) is some(route)
+    and route.start == other.start
+    and reaches_goal(audited.instance, route)
+    and route.cost <= other.cost
+
+  is_covered(audited, walk, other)
 }
 
 // Whichever the candidate is, its findings are about its own guesses.

@@ -1,5 +1,5 @@
-// Rule 5 for the one scale that a summary gives an estimate on all its instances. Like laws.stet,
-// this file is only here for its proofs.
+// Rule 9, about the one scale that a summary gives an estimate on all its instances. Like
+// laws.stet, this file is only here for its proofs.
 import ./laws { Audited, Walk, scaling_is_safe }
 import ./route { Route, reaches_goal }
 import ./scale { Ratio, Scale }
