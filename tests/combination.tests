@@ -73,3 +73,26 @@ test "members that finish from different starts are ranked by what's saved over 
   expect combination?.gain
     == Effort { expanded: 5, rival_expanded: 5, starts_compared: 1, starts_left_out: 1 }
 }
+
+test "a member that gave up isn't the best, even where the combination gave up too" {
+  shortcut = road_map([0, 2], [3], [(0, 1, 1), (0, 2, 3), (1, 2, 1), (2, 3, 3)])
+  estimates = [listed("patchy", [0, 4]), listed("zero", [])]
+  report = audit(shortcut, estimates, Options { max_reopenings: 0 })
+  expect report.findings.map(found => found.effort.starts_left_out) == [1, 0]
+  expect report.combination?.findings.searches[0].outcome == :gave_up
+  expect report.combination?.best_member == "zero"
+}
+
+test "the cheaper member is the best, even where only the combination gave up" {
+  // Each member reopens a town in one of two shortcuts, and their combination does so in both.
+  roads: List<Road> = [(0, 1, 1), (0, 2, 3), (1, 2, 1), (2, 3, 3)]
+  copied = roads.map(((from, to, cost)) => (from + 3, to + 3, cost))
+  estimates = [listed("a", [0, 4]), listed("b", [0, 0, 0, 0, 4, 0, 0, 99])]
+  report = audit(road_map([0], [6], roads + copied + [(0, 7, 1)]), estimates, Options {
+    max_reopenings: 1,
+  })
+
+  expect report.findings.map(found => found.effort.expanded) == [8, 7]
+  expect report.combination?.findings.searches[0].outcome == :gave_up
+  expect report.combination?.best_member == "b"
+}
