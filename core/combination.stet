@@ -26,7 +26,22 @@ pub fn combine<State: Key + Copy + Owned>(
   options: Options,
 ) -> Combination<State>? {
   proved require every candidate in candidates { candidate.guesses.size == survey.ways.size }
+  proved require every candidate in candidates {
+    candidate.searches.size == survey.space.instance.starts.size
+  }
+
   claim combines(result, candidates, survey, options)
+
+  // However the combination's own searches went, no member did better alone than the best one.
+  claim if result is some(combination) {
+    any best in candidates {
+      best.name == combination.best_member
+        and best.verdict != :overestimates
+        and every member in candidates {
+          member.verdict == :overestimates or not outdoes(member.searches, best.searches)
+        }
+    }
+  }
 
   members = candidates.filter(candidate => candidate.verdict != :overestimates)
   if members.size < 2 { return none }
@@ -82,4 +97,18 @@ internal spec fn combines<State: Key + Copy + Owned>(
           member.verdict != :overestimates and member.guesses[node] == guess
         }
     }
+}
+
+// Whether more of these searches finished than of the rival's, or the same ones did with less
+// effort.
+spec fn outdoes<State>(searches: [Search<State>], rivals: [Search<State>]) -> Bool {
+  require searches.size == rivals.size
+
+  searches.count(search => search.is_finished()) > rivals.count(search => search.is_finished())
+    or ((every i, search in searches { search.is_finished() == rivals[i].is_finished() })
+      and finished_effort(searches) < finished_effort(rivals))
+}
+
+spec fn finished_effort<State>(searches: [Search<State>]) -> Int {
+  searches.sum(search => if search.is_finished() { search.expanded } else { 0 })
 }
