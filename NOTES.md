@@ -13,7 +13,7 @@
 4. Nothing is missed: a certified estimate never exceeds the cost of any route to a goal, and every explored step that is inconsistent is listed.
 5. An estimate that is scaled by its safe factor never overestimates, and no larger factor is safe.
 6. A search is said to have returned a longer route only if it really did, and a cheaper route from the same start is shown. A search that returned a longer route than an explored one is always said to have.
-7. The combination guesses the highest of the estimates that weren't caught overestimating, and rules 1 to 6 hold for it too.
+7. The combination guesses the highest of the estimates that weren't caught overestimating, and rules 1 to 6 hold for it too. No member does better alone than the one that's called the best.
 8. `cheapest_route` has a cheapest explored route whenever there is one.
 9. A summary's safe factor is safe on each instance that the estimate was audited on.
 
@@ -25,6 +25,6 @@
 - If no goal can be reached at all, every estimate is certified on a complete instance, and `describe` says why.
 - A search ends when it takes a goal from its queue, which isn't counted as an expansion. Among equal priorities it takes the state with the higher cost so far, and then the one that was queued first.
 - A start that's listed twice is searched from, and counted, twice.
-- The best member of a combination is the one with the fewest starts left out, and then the one that the combination saves least over. A tie goes to the first.
+- The best member of a combination is the one whose own searches finished from the most starts, and then the one whose finished searches expanded the least beyond the combination's from the same starts. A tie goes to the first.
 - A summary covers the estimates that were supplied, and not their combination, whose members may differ between instances.
 - `describe` shows the worst overestimate, the first inconsistent step and the first detour of each estimate, and leaves out the middle of a route of more than ten moves.

@@ -80,6 +80,7 @@ These are proved for any moves, goals and guesses on Int states, whenever `audit
 
 So are these.
 - There's a combination just when two or more estimates weren't caught overestimating. Its guess is the highest of theirs, and it's certified whenever the instance was explored completely (core/combination.stet, core/laws.stet).
+- No member of a combination finishes from more starts than its `best_member`, or from the same starts with fewer expansions (core/combination.stet).
 - `cheapest_route` returns a real route whenever explored moves lead to a goal from a state that was found, and no explored route is cheaper. On a complete instance, no route at all is (core/report.stet, core/laws.stet).
 - A summary's `:safe` factor never overestimates on any instance that the estimate was audited on, and it's the factor of one of them (core/summary_laws.stet). Adding a report adds each estimate's findings to its own totals, and leaves the others alone (core/summary.stet).
 
@@ -90,7 +91,7 @@ The proofs stop there. They don't say that an audit ends, or that it never panic
 **Only tested.** A plain model, on thousands of random graphs with up to five estimates and every option, covers:
 - that valid input is accepted
 - that the search really is A*: which route it returns, what it expands, and when it stops short
-- the effort saved, the combination's best member and gain, and the worst overestimate
+- the effort saved, the combination's gain, any other choice between its members, and the worst overestimate
 - the order of the lists, the report's counts, and that a ratio is in lowest terms
 - that no overestimate along explored moves is missed on an instance that was cut short
 - a summary's totals from start to end

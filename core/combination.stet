@@ -49,12 +49,37 @@ pub fn combine<State: Key + Copy + Owned>(
   highest = highest_guesses(members, survey.ways.size)
   names = members.map(member => member.name)
   findings = Findings.of("max({names.join(", ")})", highest, survey, blind, options)
-  gains = members.map(member => Effort.between(findings.searches, member.searches))
+  best = members.min_by(member => rank(member.searches, findings.searches))
+    else panic("there are members")
+  prove every member in members { not outdoes(member.searches, best.searches) } by {
+    baselines_agree(member.searches, best.searches, findings.searches, findings.searches.size)
+  }
 
-  // A member whose searches didn't finish mustn't look cheap for that.
-  best =
-    gains.find_min_by(gain => (gain.starts_left_out, gain.saved())) else panic("there are members")
-  Combination { members: names, findings, best_member: names[best], gain: gains[best] }
+  gain = Effort.between(findings.searches, best.searches)
+  Combination { members: names, findings, best_member: best.name, gain }
+}
+
+// Ranks a member by its own searches, and lower is better. Those that didn't finish count first, so
+// that it can't look cheap for them. The rest count for what they expanded beyond the
+// combination's, which is fair to members that finished from different starts.
+fn rank<State>(searches: [Search<State>], combined: [Search<State>]) -> (Int, Int) {
+  require searches.size == combined.size
+  claim result.0 == searches.size - searches.count(search => search.is_finished())
+  claim result.1 == finished_effort(searches) - baseline(searches, combined, searches.size)
+
+  var unfinished = 0, excess = 0
+  for i, search in searches {
+    invariant unfinished == i - searches[..i].count(done => done.is_finished())
+    invariant excess == finished_effort(searches[..i]) - baseline(searches, combined, i)
+
+    if search.is_finished() {
+      excess += search.expanded - combined[i].expanded
+    } else {
+      unfinished += 1
+    }
+  }
+
+  (unfinished, excess)
 }
 
 fn highest_guesses<State: Key + Copy + Owned>(
@@ -111,4 +136,30 @@ spec fn outdoes<State>(searches: [Search<State>], rivals: [Search<State>]) -> Bo
 
 spec fn finished_effort<State>(searches: [Search<State>]) -> Int {
   searches.sum(search => if search.is_finished() { search.expanded } else { 0 })
+}
+
+// What the combination expanded from those of the first `count` starts where these searches
+// finished.
+spec fn baseline<State>(searches: [Search<State>], combined: [Search<State>], count: Int) -> Int {
+  require 0 <= count <= searches.size, searches.size == combined.size
+
+  if count == 0 { return 0 }
+  last = if searches[count - 1].is_finished() { combined[count - 1].expanded } else { 0 }
+  baseline(searches, combined, count - 1) + last
+}
+
+proof fn baselines_agree<State>(
+  a: [Search<State>],
+  b: [Search<State>],
+  combined: [Search<State>],
+  count: Int,
+) {
+  require 0 <= count <= a.size, a.size == combined.size, b.size == combined.size
+  claim if (every i, search in a { search.is_finished() == b[i].is_finished() }) {
+    baseline(a, combined, count) == baseline(b, combined, count)
+      and a[..count].count(search => search.is_finished())
+        == b[..count].count(search => search.is_finished())
+  }
+
+  if count > 0 { baselines_agree(a, b, combined, count - 1) }
 }

@@ -368,11 +368,17 @@ fn expect_combination(
   expect_findings(highest, view, combination.findings, options)
 
   // The sort is stable, so a tie goes to the first.
-  ranking = members
-    .map(((name, rival)) => (name, plain_effort(highest, view, rival, options)))
-    .sorted_by(((_, gain)) => (gain.starts_left_out, gain.rival_expanded - gain.expanded))
+  ranking = members.sorted_by(((_, own)) => {
+    finished = world.starts
+      .map(start => [own, guesses].map(used => attempt(world, view, used, start, options)))
+      .filter(pair => pair[0].stop is none)
 
-  expect (combination.best_member, combination.gain) == ranking[0]
+    (-finished.size, finished.sum(pair => pair[0].expanded.size - pair[1].expanded.size))
+  })
+
+  (best, rival) = ranking[0]
+  expect combination.best_member == best
+  expect combination.gain == plain_effort(highest, view, rival, options)
 }
 
 type Reopenings = Int where 0 <= it <= 4
