@@ -32,17 +32,6 @@ pub fn combine<State: Key + Copy + Owned>(
 
   claim combines(result, candidates, survey, options)
 
-  // However the combination's own searches went, no member did better alone than the best one.
-  claim if result is some(combination) {
-    any best in candidates {
-      best.name == combination.best_member
-        and best.verdict != :overestimates
-        and every member in candidates {
-          member.verdict == :overestimates or not outdoes(member.searches, best.searches)
-        }
-    }
-  }
-
   members = candidates.filter(candidate => candidate.verdict != :overestimates)
   if members.size < 2 { return none }
 
@@ -100,7 +89,8 @@ fn highest_guesses<State: Key + Copy + Owned>(
 }
 
 // There's a combination just if two or more candidates weren't caught overestimating. Its guess is
-// the highest of theirs at every node, and it's audited like any other estimate.
+// the highest of theirs at every node, and it's audited like any other estimate. However its own
+// searches went, no member did better alone than the best one.
 internal spec fn combines<State: Key + Copy + Owned>(
   combination: Combination<State>?,
   candidates: [Findings<State>],
@@ -108,12 +98,19 @@ internal spec fn combines<State: Key + Copy + Owned>(
   options: Options,
 ) -> Bool {
   require every candidate in candidates { candidate.guesses.size == survey.ways.size }
+  require every candidate in candidates {
+    candidate.searches.size == survey.space.instance.starts.size
+  }
 
   sound = candidates.filter(candidate => candidate.verdict != :overestimates)
   combined = combination else return sound.size < 2
   sound.size >= 2
     and combined.members == sound.map(member => member.name)
     and combined.findings.are_right(survey, options)
+    and (any best in sound {
+      best.name == combined.best_member
+        and every member in sound { not outdoes(member.searches, best.searches) }
+    })
     and every node, guess in combined.findings.guesses {
       (every member in candidates {
         member.verdict == :overestimates or member.guesses[node] <= guess
