@@ -84,3 +84,11 @@ test "it says what combining saves over the best member" {
   expect text_of(lures, [listed("a", [0, 0, 9]), listed("b", [0, 0, 0, 9])])
     .ends_with("Combined, they take 1 expansion. The best alone, a, takes 2.")
 }
+
+test "it says when a start is left out of what combining saves" {
+  // From town 0 the combination goes straight to the goal, and each member is lured out of sight.
+  lures = road_map([0, 9], [1], [(9, 1, 1), (0, 1, 5), (0, 2, 1), (0, 3, 1)])
+  estimates = [listed("a", [0, 0, 9]), listed("b", [0, 0, 0, 9])]
+  expect text_of(lures, estimates, Options { max_states: 2 }).lines().last()
+    == "Combined, they take 1 expansion. The best alone, a, takes 1. That leaves out 1 start, where a search didn't finish."
+}
