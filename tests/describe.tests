@@ -1,4 +1,5 @@
 import auditor { Estimate, Instance, Options, audit, describe }
+import ./model { expect_agreement_of_several }
 import ./roads { endless_road, listed, road_map }
 
 fn text_of(
@@ -91,4 +92,26 @@ test "it says when a start is left out of what combining saves" {
   estimates = [listed("a", [0, 0, 9]), listed("b", [0, 0, 0, 9])]
   expect text_of(lures, estimates, Options { max_states: 2 }).lines().last()
     == "Combined, they take 1 expansion. The best alone, a, takes 1. That leaves out 1 start, where a search didn't finish."
+}
+
+// The number that follows "leaves out", on each line that has those words.
+fn counts_left_out(text: Str) -> List<Int> {
+  text.lines().filter_map(line => line.cut_text("leaves out ").1?.cut(' ').0.to_int())
+}
+
+test "every effort that leaves starts out says how many" {
+  for seed in 0..2_000 {
+    options = Options { max_states: 4 + seed % 29, max_reopenings: seed % 3 }
+    report = expect_agreement_of_several(u64(seed), options)
+    var efforts = report.findings.map(found => found.effort)
+    if report.combination is some(combination) {
+      efforts.push(combination.findings.effort)
+
+      // With no start to compare, the text gives no gain at all.
+      if combination.gain.starts_compared > 0 { efforts.push(combination.gain) }
+    }
+
+    expect counts_left_out(describe(report, town => "T{town}"))
+      == efforts.map(effort => effort.starts_left_out).filter(count => count > 0)
+  }
 }
