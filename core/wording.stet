@@ -4,6 +4,7 @@ import ./combination { Combination }
 import ./findings { Findings }
 import ./report { Report }
 import ./route { Route }
+import ./searches { Effort }
 
 // A longer route is printed without its middle.
 const moves_shown = 10
@@ -95,10 +96,7 @@ fn evidence<State: Key + Copy + Owned>(
     lines.push("  {gave_up.with_noun("search", "searches")} gave up at max_reopenings.")
   }
 
-  if found.effort.starts_left_out > 0 {
-    left_out = found.effort.starts_left_out.with_noun("start", "starts")
-    lines.push("  The effort leaves out {left_out}, where a search didn't finish.")
-  }
+  if omission(found.effort) is some(words) { lines.push("  The effort {words}.") }
 
   if not lines.is_empty() { lines.insert(0, "{found.name}:") }
   lines
@@ -122,5 +120,12 @@ fn gain_text<State: Key + Copy + Owned>(combination: Combination<State>) -> Text
 
   combined = gain.expanded.with_noun("expansion", "expansions")
   alone = gain.rival_expanded.with_commas()
-  "Combined, they take {combined}. The best alone, {combination.best_member}, takes {alone}."
+  totals =
+    "Combined, they take {combined}. The best alone, {combination.best_member}, takes {alone}."
+  if omission(gain) is some(words) { "{totals} That {words}." } else { totals }
+}
+
+fn omission(effort: Effort) -> Text? {
+  if effort.starts_left_out == 0 { return none }
+  "leaves out {effort.starts_left_out.with_noun("start", "starts")}, where a search didn't finish"
 }
