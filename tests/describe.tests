@@ -115,3 +115,30 @@ test "every effort that leaves starts out says how many" {
       == efforts.map(effort => effort.starts_left_out).filter(count => count > 0)
   }
 }
+
+// A road to the goal splits into two branches that join again. The estimate scares a search away
+// from the cheap one. Returns the lines that show the two routes.
+fn detour_lines(before: Size, dear: Size, cheap: Size, after: Size) -> List<Text> {
+  routes = [(100, dear, 99), (200, cheap, 1)].map(((first, length, cost)) => {
+    towns = List.filled_by(before + 1, i => i)
+      + List.filled_by(length, i => first + i)
+      + List.filled_by(after + 1, i => 300 + i)
+    List.filled_by(
+      towns.size - 1,
+      i => (towns[i], towns[i + 1], if i == before { cost } else { 1 }),
+    )
+  })
+
+  scared = listed("h", List.filled(200, 0) + [999])
+  text_of(road_map([0], [300 + after], routes[0] + routes[1]), [scared])
+    .lines()
+    .last_items(2)
+    .map(line => line.trim())
+}
+
+test "a detour's routes are shown where they part, even in the middle" {
+  expect detour_lines(9, 1, 1, 9) == [
+    "T0 > T1 > T2 > T3 > T4 > T5 > (3 more) > T9 > T100 > (5 more) > T305 > T306 > T307 > T308 > T309",
+    "T0 > T1 > T2 > T3 > T4 > T5 > (3 more) > T9 > T200 > (5 more) > T305 > T306 > T307 > T308 > T309",
+  ]
+}
