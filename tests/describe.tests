@@ -116,24 +116,26 @@ test "every effort that leaves starts out says how many" {
   }
 }
 
+// The towns along a route that has one branch of its own, which are numbered from `first`.
+fn towns_via(first: Int, before: Size, branch: Size, after: Size) -> List<Int> {
+  List.filled_by(before + 1, i => i)
+    + List.filled_by(branch, i => first + i)
+    + List.filled_by(after + 1, i => 300 + i)
+}
+
 // A road to the goal splits into two branches that join again. The estimate scares a search away
 // from the cheap one. Returns the lines that show the two routes.
 fn detour_lines(before: Size, dear: Size, cheap: Size, after: Size) -> List<Text> {
-  routes = [(100, dear, 99), (200, cheap, 1)].map(((first, length, cost)) => {
-    towns = List.filled_by(before + 1, i => i)
-      + List.filled_by(length, i => first + i)
-      + List.filled_by(after + 1, i => 300 + i)
-    List.filled_by(
-      towns.size - 1,
-      i => (towns[i], towns[i + 1], if i == before { cost } else { 1 }),
-    )
-  })
+  var roads = List<(Int, Int, Int)>()
+  for (first, branch, toll) in [(100, dear, 99), (200, cheap, 1)] {
+    towns = towns_via(first, before, branch, after)
+    for i in 1..towns.size {
+      roads.push((towns[i - 1], towns[i], if towns[i] == first { toll } else { 1 }))
+    }
+  }
 
-  scared = listed("h", List.filled(200, 0) + [999])
-  text_of(road_map([0], [300 + after], routes[0] + routes[1]), [scared])
-    .lines()
-    .last_items(2)
-    .map(line => line.trim())
+  text = text_of(road_map([0], [300 + after], roads), [listed("h", List.filled(200, 0) + [999])])
+  text.lines().last_items(2).map(line => line.trim())
 }
 
 test "a detour's routes are shown where they part, even in the middle" {
@@ -141,4 +143,37 @@ test "a detour's routes are shown where they part, even in the middle" {
     "T0 > T1 > T2 > T3 > T4 > T5 > (3 more) > T9 > T100 > (5 more) > T305 > T306 > T307 > T308 > T309",
     "T0 > T1 > T2 > T3 > T4 > T5 > (3 more) > T9 > T200 > (5 more) > T305 > T306 > T307 > T308 > T309",
   ]
+}
+
+// Reads a printed route back, with none for each town that it leaves out.
+fn towns_shown(line: Str) -> List<Int?> {
+  var towns = List<Int?>()
+  for stop in line.split_text(" > ") {
+    if stop.strip_prefix("(")?.strip_suffix(" more)")?.to_int() is some(hidden) {
+      towns.grow_by(hidden, none)
+    } else {
+      towns.push(stop.trim_prefix("T").to_int() else panic("a stop is a town"))
+    }
+  }
+
+  towns
+}
+
+type Stretch = Int where 0 <= it <= 14
+type Branch = Int where 1 <= it <= 14
+
+test "a detour's routes are short and true, and can be told apart wherever they part" (
+  before: Stretch,
+  dear: Branch,
+  cheap: Branch,
+  after: Stretch,
+) {
+  lines = detour_lines(before, dear, cheap, after)
+  for i, (first, branch) in [(100, dear), (200, cheap)] {
+    towns = towns_via(first, before, branch, after)
+    shown = towns_shown(lines[i])
+    expect shown.size == towns.size and shown.count(town => town is not none) <= 13
+    for at, town in shown { expect town is none or town == towns[at] }
+    expect shown[before] == before and shown[before + 1] == first
+  }
 }
