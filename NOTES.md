@@ -27,4 +27,4 @@
 - A start that's listed twice is searched from, and counted, twice.
 - The best member of a combination is the one whose own searches finished from the most starts, and then the one whose finished searches expanded the least beyond the combination's from the same starts. A tie goes to the first.
 - A summary covers the estimates that were supplied, and not their combination, whose members may differ between instances.
-- `describe` shows the worst overestimate, the first inconsistent step and the first detour of each estimate, and leaves out the middle of a route of more than ten moves.
+- `describe` shows the worst overestimate, the first inconsistent step and the first detour of each estimate, and leaves out the middle of a route of more than ten moves. It keeps the move where a detour's two routes first part.

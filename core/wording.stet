@@ -6,8 +6,8 @@ import ./report { Report }
 import ./route { Route }
 import ./searches { Effort }
 
-// A longer route is printed without its middle.
-const moves_shown = 10
+// A long route is printed with this many moves at each end, and without its middle.
+const end_moves = 5
 
 pub fn report_text<State: Key + Copy + Owned>(
   report: Report<State>,
@@ -86,8 +86,9 @@ fn evidence<State: Key + Copy + Owned>(
     lines.push(
       "  A search returned the first of these routes, which costs {returned.cost} and not {cheaper.cost}:"
     )
-    lines.push("    {route_text(returned, show)}")
-    lines.push("    {route_text(cheaper, show)}")
+    parting = moves_in_common(returned, cheaper)
+    lines.push("    {route_text(returned, show, parting)}")
+    lines.push("    {route_text(cheaper, show, parting)}")
     break
   }
 
@@ -102,13 +103,31 @@ fn evidence<State: Key + Copy + Owned>(
   lines
 }
 
-fn route_text<State: Copy>(route: Route<State>, show: fn(State) -> Text) -> Text {
-  var stops: List<Text> = [show(route.start)]
+// How many moves two routes make before they part.
+fn moves_in_common<State: Equal>(a: Route<State>, b: Route<State>) -> Size {
+  shorter = min(a.moves.size, b.moves.size)
+  for i in 0..shorter {
+    if a.moves[i] != b.moves[i] { return i }
+  }
+
+  shorter
+}
+
+// Both ends of the move at position `kept` are shown, even if it's in the middle.
+fn route_text<State: Copy>(route: Route<State>, show: fn(State) -> Text, kept: Size = 0) -> Text {
+  var stops: List<Text> = [show(route.start)], hidden = 0
   if route.moves.is_empty() { return "{stops[0]} is a goal" }
-  hidden = max(route.moves.size - moves_shown, 0)
-  for move in route.moves.first_items(moves_shown / 2) { stops.push(show(move.to)) }
-  if hidden > 0 { stops.push("({hidden.with_commas()} more)") }
-  for i in moves_shown / 2 + hidden..route.moves.size { stops.push(show(route.moves[i].to)) }
+  for i, move in route.moves {
+    if end_moves <= i < route.moves.size - end_moves and i != kept - 1 and i != kept {
+      hidden += 1
+      continue
+    }
+
+    if hidden > 0 { stops.push("({hidden.with_commas()} more)") }
+    hidden = 0
+    stops.push(show(move.to))
+  }
+
   stops.join(" > ")
 }
 
