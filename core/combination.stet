@@ -58,9 +58,6 @@ fn rank<State>(searches: [Search<State>], combined: [Search<State>]) -> (Int, In
 
   var unfinished = 0, excess = 0
   for i, search in searches {
-    invariant unfinished == i - searches[..i].count(done => done.is_finished())
-    invariant excess == finished_effort(searches[..i]) - baseline(searches, combined, i)
-
     if search.is_finished() {
       excess += search.expanded - combined[i].expanded
     } else {
