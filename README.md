@@ -63,20 +63,20 @@ A state can be any type that can be a Map's key. `moves`, `is_goal` and `guess` 
 
 | Option | Default | Meaning |
 |-|-|-|
-| `max_states` | 1,000,000 | The most states whose moves are explored. Beyond that nothing is certified, but the overestimates and detours that were found are still real. |
+| `max_states` | 1,000,000 | The most states whose moves are explored. Every state that those moves lead to is kept too, so lower it if a state has dozens of moves. Beyond that nothing is certified, but the overestimates and detours that were found are still real. |
 | `reopens` | true | Set it to false if your own search never expands a state twice. |
 | `max_reopenings` | 1,000,000 | A search gives up beyond this, since an inconsistent estimate can make A* exponential. |
 
-It fails with a `Refusal` if there are no starts, a cost or a guess is negative, two estimates share a name, or the dearest moves of all the states add up to more than an Int holds. The 8-puzzle's 181,440 states take about 0.3 s and 50 MB with two starts and two estimates. Each start adds a search for each estimate, and one with none.
+It fails with a `Refusal` if there are no starts, a cost or a guess is negative, two estimates share a name, or the dearest moves of all the states add up to more than an Int holds. The 8-puzzle's 181,440 states take about 0.3 s and 50 MB with two starts and two estimates. Each start adds a search for each estimate, and one with none, so keep the starts to a sample.
 
 ## What's proved
-These are proved for any moves, goals and guesses on Int states, whenever `audit` returns a report. They hold for each estimate and for the combination (core/laws.stet).
+These are proved for any moves, goals and guesses on Int states, whenever `audit` returns a report. They hold for each estimate and for the combination (core/laws.stet). They cover only the states that your starts lead to, so even a certified or safely scaled estimate may be too high elsewhere.
 - Every overestimate has a route of your own moves that ends at a goal and costs less than your guess. So a state that can't reach a goal is never listed.
-- An estimate is certified only if every state that the starts lead to was explored. They all are, if there are no more than `max_states`, and the verdict follows from that and from the faults that are listed.
+- An estimate is certified only if every state that the starts lead to was explored. An instance with no more than `max_states` states is always explored completely. The verdict depends only on that and on the faults that are listed.
 - On an instance that was explored completely, no overestimate is missed. So a certified estimate never exceeds the cost of any route to a goal, and a consistent one never falls by more than a move costs.
 - Every explored move that's inconsistent is listed, and every listed one is a real move that is.
-- An estimate that's scaled by its safe factor never overestimates. Scaled by more than a `:safe` or `:at_most` factor, and before rounding, it exceeds the cost of a real route from a state that the starts lead to.
-- Each search reports the route that the package's A* returned, given those guesses and your options. If that's `:found(cost)`, no explored route is cheaper. If it's a detour, both routes are real and begin at the search's start, and the returned one costs more.
+- An estimate that's scaled by its safe factor never overestimates. Any factor above a `:safe` or `:at_most` one makes it overestimate somewhere, unless rounding down hides that.
+- Each search is judged by the route that the package's A* returned, given your guesses and options. `:found(cost)` is that route's cost, and no explored route is cheaper. A detour has that route and a cheaper one, and both are real and begin at the search's start.
 
 So are these.
 - There's a combination just when two or more estimates weren't caught overestimating. Its guess is the highest of theirs, and it's certified whenever the instance was explored completely (core/combination.stet, core/laws.stet).
@@ -91,9 +91,9 @@ The proofs stop there. They don't say that an audit ends, or that it never panic
 **Only tested.** A plain model, on thousands of random graphs with up to five estimates and every option, covers:
 - that valid input is accepted
 - that the search really is A*: which route it returns, what it expands, and when it stops short
-- the effort saved, the combination's gain, any other choice between its members, and the worst overestimate
+- the effort saved, the combination's gain, which member is best if they tie or finish from different starts, and the worst overestimate
 - the order of the lists, the report's counts, and that a ratio is in lowest terms
 - that no overestimate along explored moves is missed on an instance that was cut short
 - a summary's totals from start to end
 
-Generated cases cover costs and guesses up to the largest Int. Examples cover the other refusals, `percent_saved`, `findings_for`, `from_edges` and the text.
+Generated cases cover costs and guesses up to the largest Int, how a detour is printed, and that the text says how many starts an effort leaves out. Examples cover the other refusals, `percent_saved`, `findings_for`, `from_edges` and the rest of the text.
