@@ -4,14 +4,20 @@
 - **What is an instance?** Taken to be one set of moves and goals with its sample starts, and every state that those starts lead to. To have each start certified or not by itself, make an instance of each.
 - **What is combining?** Taken to be the highest of the guesses, among the estimates that weren't caught overestimating. Adding estimates up is safe only for some problems, so a user who wants that offers the sum as one more candidate.
 - **Which search?** A*. It reopens a state when it finds a cheaper way there, unless the user turns that off.
-- **May an estimate be negative?** Taken as no. A negative guess at a goal never overestimates, yet it can end a search on a longer route, so a certificate would mislead. The audit is refused, and the refusal holds the state.
+- **May an estimate be negative?** Taken as no. A negative guess at a goal never overestimates, yet it can end a search on a longer route, so a certificate would mislead. The audit is refused, and the refusal holds the state. One such guess, even at a dead end, costs the user the findings for every other estimate. It could be a verdict of its own instead.
+- **Should an instance with no reachable goal certify anything?** Taken as yes, since nothing there is an overestimate. So a mistyped goal makes every estimate `:consistent`, with any scale safe. `describe` says why, but `is_certified` and a summary's `certified_on` give no hint. The audit could be refused instead.
+- **Should `max_states` bound memory?** Taken as no: it counts explored states, and all that their moves lead to are kept too. At the default, an endless instance with 18 new states a step takes 2 GB, and one with 50 takes 5.6 GB. Counting found states would bound it, but would explore less.
+- **Should the states that no start leads to be checked?** Taken as no. The way to cover them is to make them starts, and each start is searched from: all 40,000 cells of a 200 by 200 grid take over two minutes. There could be a second list of states, which are checked but not searched from.
+- **Should the combination leave out inconsistent estimates when `reopens` is off?** Taken as no. So it can return a longer route where one member alone wouldn't, and the best member can be one that did. Those detours are reported, but effort doesn't count them against it.
 
 ## Rules that must always hold
+These are about the states that the starts lead to.
+
 1. Every overestimate comes with a real path to a goal that costs less than the estimate.
 2. A state that can't reach a goal never counts as an overestimate.
 3. An estimate is certified for an instance only when that instance was explored completely.
 4. Nothing is missed: a certified estimate never exceeds the cost of any route to a goal, and every explored step that is inconsistent is listed.
-5. An estimate that is scaled by its safe factor never overestimates, and no larger factor is safe.
+5. An estimate that is scaled by its safe factor never overestimates, and before rounding no larger factor is safe.
 6. A search is said to have returned a longer route only if it really did, and a cheaper route from the same start is shown. A search that returned a longer route than an explored one is always said to have.
 7. The combination guesses the highest of the estimates that weren't caught overestimating, and rules 1 to 6 hold for it too. No member does better alone than the one that's called the best.
 8. `cheapest_route` has a cheapest explored route whenever there is one.
@@ -22,7 +28,6 @@
 - Moves out of a goal are explored like any others. An instance that goes on forever beyond its goals is never complete, unless `moves` returns nothing there.
 - Exploring is breadth first. The states just beyond `max_states` are counted, and tested as goals and for overestimates, though their moves aren't asked for.
 - An inconsistent step is listed even among states that can't reach a goal.
-- If no goal can be reached at all, every estimate is certified on a complete instance, and `describe` says why.
 - A search ends when it takes a goal from its queue, which isn't counted as an expansion. Among equal priorities it takes the state with the higher cost so far, and then the one that was queued first.
 - A start that's listed twice is searched from, and counted, twice.
 - The best member of a combination is the one whose own searches finished from the most starts, and then the one whose finished searches expanded the least beyond the combination's from the same starts. A tie goes to the first.
