@@ -9,6 +9,9 @@ const solved: Board = [1, 2, 3, 4, 5, 6, 7, 8, 0]
 // The only two boards that take 31 moves, which is the most.
 const hardest: List<Board> = [[8, 6, 7, 2, 5, 4, 3, 0, 1], [6, 4, 7, 8, 5, 0, 3, 2, 1]]
 
+// Swapping two tiles makes a board that can't be solved.
+const unsolvable: Board = [2, 1, 3, 4, 5, 6, 7, 8, 0]
+
 fn squares_apart(a: Int, b: Int) -> Int { (a / 3 - b / 3).abs() + (a % 3 - b % 3).abs() }
 
 fn slides(board: Board) -> List<Move<Board>> {
@@ -36,6 +39,8 @@ fn manhattan(board: Board, counts_gap: Bool) -> Int {
   total
 }
 
+fn tenfold(board: Board) -> Int { 10 * manhattan(board, false) }
+
 fn check(holds: Bool, what: Str) {
   if not holds { panic("expected that {what}") }
 }
@@ -51,4 +56,8 @@ fn main() {
   check(report.findings[0].verdict == :consistent, "the Manhattan distance is consistent")
   check(report.findings[0].searches.all(search => search.outcome == :found(31)), "31 is the least")
   check("{report.findings[1].scale}" == "1/2", "counting the gap can double the cost")
+
+  stuck = Instance { starts: [unsolvable], moves: slides, is_goal: is_solved }
+  untested = auditor.audit(stuck, [Estimate { name: "tenfold", guess: tenfold }]).findings[0]
+  check(not untested.verdict.is_certified, "a board that can't be solved certifies nothing")
 }
