@@ -83,6 +83,10 @@ spec fn is_reachable(state: Int, instance: Instance<Int>) -> Bool {
   any walk: Walk { walk.leads_to(state, instance) }
 }
 
+internal spec fn leads_to_a_goal(instance: Instance<Int>) -> Bool {
+  any state: Int { is_reachable(state, instance) and instance.is_goal(state) }
+}
+
 // Rules 1 and 2. A state that can't reach a goal has no such route, so it's never listed.
 pub proof fn overestimates_have_cheaper_routes(audited: Audited, which: Candidate, position: Size) {
   require audited.has(which), position < audited.findings(which).overestimates.size
@@ -111,6 +115,19 @@ pub proof fn complete_means_explored(audited: Audited, walk: Walk, state: Int) {
   claim audited.report.surveyed().space.has_explored(state)
 
   stays_inside(audited.report.surveyed(), walk.start, walk.moves, walk.moves.size)
+}
+
+// The laws about routes to a goal are true of any estimate where there are none. So nothing is
+// certified there, and no factor is called safe.
+pub proof fn approval_needs_a_goal(audited: Audited, which: Candidate) {
+  require audited.has(which)
+
+  spec found = audited.findings(which)
+  claim if found.verdict.is_certified or found.scale is :safe(_) | :unlimited {
+    leads_to_a_goal(audited.instance)
+  }
+
+  found_goal_is_reachable(audited.report.surveyed().space)
 }
 
 // Rule 3 isn't kept by certifying nothing. If the starts lead to no more states than max_states,
@@ -416,6 +433,14 @@ proof fn found_is_reachable(space: Space<Int>, state: Int) {
 
   if space.states.position(state) is some(node) {
     prove walk_to(space, node).leads_to(state, space.instance)
+  }
+}
+
+proof fn found_goal_is_reachable(space: Space<Int>) {
+  claim if space.graph.is_goal.has(true) { leads_to_a_goal(space.instance) }
+
+  if space.graph.is_goal.find(true) is some(node) {
+    found_is_reachable(space, space.states.key_at(node))
   }
 }
 
