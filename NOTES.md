@@ -5,7 +5,6 @@
 - **What is combining?** Taken to be the highest of the guesses, among the estimates that weren't caught overestimating. Adding estimates up is safe only for some problems, so a user who wants that offers the sum as one more candidate.
 - **Which search?** A*. It reopens a state when it finds a cheaper way there, unless the user turns that off.
 - **May an estimate be negative?** Taken as no. A negative guess at a goal never overestimates, yet it can end a search on a longer route, so a certificate would mislead. The audit is refused, and the refusal holds the state. One such guess, even at a dead end, costs the user the findings for every other estimate. It could be a verdict of its own instead.
-- **Should an instance with no reachable goal certify anything?** Taken as yes, since nothing there is an overestimate. So a mistyped goal makes every estimate `:consistent`, with any scale safe. `describe` says why, but `is_certified` and a summary's `certified_on` give no hint. The audit could be refused instead.
 - **Should `max_states` bound memory?** Taken as no: it counts explored states, and all that their moves lead to are kept too. At the default, an endless instance with 18 new states a step takes 2 GB, and one with 50 takes 5.6 GB. Counting found states would bound it, but would explore less.
 - **Should the states that no start leads to be checked?** Taken as no. The way to cover them is to make them starts, and each start is searched from: all 40,000 cells of a 200 by 200 grid take over two minutes. There could be a second list of states, which are checked but not searched from.
 - **Should the combination leave out inconsistent estimates when `reopens` is off?** Taken as no. So it can return a longer route where one member alone wouldn't, and the best member can be one that did. Those detours are reported, but effort doesn't count them against it.
@@ -15,7 +14,7 @@ These are about the states that the starts lead to.
 
 1. Every overestimate comes with a real path to a goal that costs less than the estimate.
 2. A state that can't reach a goal never counts as an overestimate.
-3. An estimate is certified for an instance only when that instance was explored completely.
+3. An estimate is certified for an instance only when that instance was explored completely and has a goal among its states.
 4. Nothing is missed: a certified estimate never exceeds the cost of any route to a goal, and every explored step that is inconsistent is listed.
 5. An estimate that is scaled by its safe factor never overestimates, and before rounding no larger factor is safe.
 6. A search is said to have returned a longer route only if it really did, and a cheaper route from the same start is shown. A search that returned a longer route than an explored one is always said to have.

@@ -49,11 +49,11 @@ A state can be any type that can be a Map's key. `moves`, `is_goal` and `guess` 
 
 | Field | What it holds |
 |-|-|
-| `verdict` | `:consistent` and `:admissible` are certified (`verdict.is_certified`). An admissible estimate has inconsistent steps, so a search has to reopen states to be sure of a cheapest route. `:overestimates` was caught. `:undecided` wasn't, but the instance wasn't explored completely. |
+| `verdict` | `:consistent` and `:admissible` are certified (`verdict.is_certified`). An admissible estimate has inconsistent steps, so a search has to reopen states to be sure of a cheapest route. `:overestimates` was caught. `:undecided` wasn't, but the instance wasn't explored completely. `:no_goal` means that it was, and none of its states is a goal, as with an unsolvable puzzle or a mistyped goal. One goal is enough to avoid that, even if some starts can't reach it. |
 | `overestimates` | Each has a `state`, its `guess`, and a `route()` to a goal whose `cost` is less. `worst_overestimate()` picks the largest excess. |
 | `inconsistencies` | Each move across which the guess falls by more than the move costs. |
 | `searches` | An A* search from each start. `detours()` picks those whose outcome is `:detour(returned, cheaper)`. |
-| `scale` | `:safe(ratio)` is the largest factor that never overestimates, and `ratio.times(guess)` applies it. It may be above 1, and it doesn't promise consistency. `:unlimited` means that any factor will do. An instance that was cut short gives only `:at_most(ratio)` or `:unknown`. |
+| `scale` | `:safe(ratio)` is the largest factor that never overestimates, and `ratio.times(guess)` applies it. It may be above 1, and it doesn't promise consistency. `:unlimited` means that any factor will do. An instance that was cut short gives only `:at_most(ratio)` or `:unknown`, and one with no goal gives `:unknown`. |
 | `effort` | The states that those searches expanded, against the same searches with no estimate: `saved()` and `percent_saved()`. A start is left out if either search from it didn't finish, and `starts_left_out` counts those. |
 
 `report.combination` audits the highest of the guesses that weren't caught overestimating, if there are two or more, and its `gain` compares that with the best of them alone. `report.cheapest_route(state)` is a cheapest route along explored moves. To audit several instances, make `var summary = auditor.Summary()` and call `summary.add(report)` for each. `summary.by_name` then has each estimate's totals, and one scale for all of them.
@@ -72,14 +72,14 @@ It fails with a `Refusal` if there are no starts, a cost or a guess is negative,
 ## What's proved
 These are proved for any moves, goals and guesses on Int states, whenever `audit` returns a report. They hold for each estimate and for the combination (core/laws.stet). They cover only the states that your starts lead to, so even a certified or safely scaled estimate may be too high elsewhere.
 - Every overestimate has a route of your own moves that ends at a goal and costs less than your guess. So a state that can't reach a goal is never listed.
-- An estimate is certified only if every state that the starts lead to was explored. An instance with no more than `max_states` states is always explored completely. The verdict depends only on that and on the faults that are listed.
+- An estimate is certified only if every state that the starts lead to was explored, and one of them is a goal. A factor is called safe only then too. An instance with no more than `max_states` states is always explored completely. The verdict depends only on whether it was, on whether the starts lead to a goal, and on the faults that are listed.
 - On an instance that was explored completely, no overestimate is missed. So a certified estimate never exceeds the cost of any route to a goal, and a consistent one never falls by more than a move costs.
 - Every explored move that's inconsistent is listed, and every listed one is a real move that is.
 - An estimate that's scaled by its safe factor never overestimates. Any factor above a `:safe` or `:at_most` one makes it overestimate somewhere, unless rounding down hides that.
 - Each search is judged by the route that the package's A* returned, given your guesses and options. `:found(cost)` is that route's cost, and no explored route is cheaper. A detour has that route and a cheaper one, and both are real and begin at the search's start.
 
 So are these.
-- There's a combination just when two or more estimates weren't caught overestimating. Its guess is the highest of theirs, and it's certified whenever the instance was explored completely (core/combination.stet, core/laws.stet).
+- There's a combination just when two or more estimates weren't caught overestimating. Its guess is the highest of theirs, and it's certified whenever the instance was explored completely and has a goal (core/combination.stet, core/laws.stet).
 - No member of a combination finishes from more starts than its `best_member`, or from the same starts with fewer expansions (core/combination.stet).
 - `cheapest_route` returns a real route whenever explored moves lead to a goal from a state that was found, and no explored route is cheaper. On a complete instance, no route at all is (core/report.stet, core/laws.stet).
 - A summary's `:safe` factor never overestimates on any instance that the estimate was audited on, and it's the factor of one of them (core/summary_laws.stet). Adding a report adds each estimate's findings to its own totals, and leaves the others alone (core/summary.stet).

@@ -124,3 +124,13 @@ pub spec fn is_best(graph: Graph, ways: [Way?], node: Int) -> Bool {
       }
     }
 }
+
+pub proof fn a_way_needs_a_goal(graph: Graph, ways: [Way?], node: Int) {
+  require are_cheapest(graph, ways), 0 <= node < ways.size
+  claim if ways[node] is not none { graph.has_goal() }
+  decreases ways[node]?.steps else 0
+
+  if ways[node] is some(way) and way.steps > 0 {
+    a_way_needs_a_goal(graph, ways, graph.exits[node][way.exit].to)
+  }
+}

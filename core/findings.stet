@@ -1,4 +1,5 @@
 // All that an audit finds out about one estimate on one instance.
+import ./distances { a_way_needs_a_goal }
 import ./flaws {
   Inconsistency, Overestimate, are_guesses_of, are_the_inconsistencies, find_inconsistencies,
   find_overestimates, guesses_of,
@@ -11,19 +12,27 @@ import ./survey { Survey }
 
 // An estimate that's `admissible` never overestimates, but it has inconsistent steps, so A* needs
 // to reopen states to be sure of a cheapest route. With one that's `consistent`, it doesn't.
-// `undecided` means that no overestimate was found, but some states weren't explored.
+// `undecided` means that no overestimate was found, but some states weren't explored. `no_goal`
+// means that they all were and none is a goal, so there was no true cost to compare a guess with.
 pub table Verdict | is_certified: Bool {
   consistent      | true
   admissible      | true
   overestimates   | false
   undecided       | false
+  no_goal         | false
 }
 
-table verdict_for(has_overestimate: Bool, is_complete: Bool, has_inconsistency: Bool) -> Verdict {
-  true  | _     | _     => :overestimates
-  false | false | _     => :undecided
-  false | true  | true  => :admissible
-  false | true  | false => :consistent
+table verdict_for(
+  has_overestimate: Bool,
+  is_complete: Bool,
+  has_goal: Bool,
+  has_inconsistency: Bool,
+) -> Verdict {
+  true  | _     | _     | _     => :overestimates
+  false | false | _     | _     => :undecided
+  false | true  | false | _     => :no_goal
+  false | true  | true  | true  => :admissible
+  false | true  | true  | false => :consistent
 }
 
 pub type Findings<State: Key + Copy + Owned> {
@@ -54,16 +63,26 @@ internal fn Findings.of(
   claim result.name == name and result.guesses == old guesses and result.are_right(survey, options)
 
   is_complete = survey.space.graph.is_complete()
+  has_goal = survey.space.graph.has_goal()
+  prove every node, way in survey.ways { has_goal or way is none } by {
+    a_way_needs_a_goal(survey.space.graph, survey.ways, node)
+  }
+
   overestimates = find_overestimates(survey, guesses)
   inconsistencies = find_inconsistencies(survey.space, guesses)
   searches = search_all(survey, guesses, options)
   effort = Effort.between(searches, blind)
   Findings {
     name,
-    verdict: verdict_for(not overestimates.is_empty(), is_complete, not inconsistencies.is_empty()),
+    verdict: verdict_for(
+      not overestimates.is_empty(),
+      is_complete,
+      has_goal,
+      not inconsistencies.is_empty(),
+    ),
     overestimates,
     inconsistencies,
-    scale: Scale.of(tightest_ratio(survey.ways, guesses), is_complete),
+    scale: Scale.of(tightest_ratio(survey.ways, guesses), is_complete and has_goal),
     searches,
     effort,
     guesses,
@@ -86,6 +105,8 @@ internal spec fn Findings.are_right(self, survey: Survey<State>, options: Option
   space = survey.space
   if @guesses.size != space.states.size { return false }
   is_complete = space.graph.exits.size == space.states.size
+  has_goal = any is_goal in space.graph.is_goal { is_goal }
+  is_settled = is_complete and has_goal
   are_real = every over in @overestimates {
     identical(over.instance(), space.instance)
       and space.states.position(over.state) is some(node)
@@ -100,17 +121,18 @@ internal spec fn Findings.are_right(self, survey: Survey<State>, options: Option
   }
 
   is_scale_right = match @scale {
-    :safe(ratio) => is_complete and is_tightest(ratio, survey.ways, @guesses)
-    :unlimited => is_complete and is_tightest(none, survey.ways, @guesses)
+    :safe(ratio) => is_settled and is_tightest(ratio, survey.ways, @guesses)
+    :unlimited => is_settled and is_tightest(none, survey.ways, @guesses)
     :at_most(ratio) => not is_complete and is_tightest(ratio, survey.ways, @guesses)
-    :unknown => not is_complete and is_tightest(none, survey.ways, @guesses)
+    :unknown => not is_settled and is_tightest(none, survey.ways, @guesses)
   }
 
   are_real
     and are_all_listed
     and are_the_inconsistencies(@inconsistencies, space, @guesses)
     and is_scale_right
-    and @verdict.is_certified == (is_complete and @overestimates.is_empty())
+    and @verdict.is_certified == (is_settled and @overestimates.is_empty())
+    and (@verdict == :no_goal) == (is_complete and not has_goal)
     and (@verdict == :overestimates) == not @overestimates.is_empty()
     and (@verdict == :consistent) == (@verdict.is_certified and @inconsistencies.is_empty())
     and @searches.size == space.instance.starts.size

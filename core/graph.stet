@@ -12,6 +12,8 @@ pub fn Graph.node_count(self) -> Size { @is_goal.size }
 
 pub fn Graph.is_complete(self) -> Bool { @exits.size == @is_goal.size }
 
+pub fn Graph.has_goal(self) -> Bool { @is_goal.has(true) }
+
 // Whether every route that repeats no node is sure to have a cost that fits in an Int. Such a route
 // leaves each node at most once, so it can't cost more than all the dearest exits together.
 pub fn Graph.costs_fit(self) -> Bool {

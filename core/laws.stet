@@ -127,7 +127,7 @@ pub proof fn approval_needs_a_goal(audited: Audited, which: Candidate) {
     leads_to_a_goal(audited.instance)
   }
 
-  found_goal_is_reachable(audited.report.surveyed().space)
+  goal_is_found(audited)
 }
 
 // Rule 3 isn't kept by certifying nothing. If the starts lead to no more states than max_states,
@@ -158,11 +158,15 @@ pub proof fn verdicts_follow_the_faults(audited: Audited, which: Candidate) {
       Verdict.overestimates
     } else if not audited.report.is_complete() {
       Verdict.undecided
+    } else if not leads_to_a_goal(audited.instance) {
+      Verdict.no_goal
     } else if not found.inconsistencies.is_empty() {
       Verdict.admissible
     } else {
       Verdict.consistent
     }
+
+  goal_is_found(audited)
 }
 
 // Rule 4.
@@ -350,12 +354,15 @@ pub proof fn no_detour_is_missed(
   no_route_is_cheaper(survey, other)
 }
 
-// Rule 7. Combining never brings in an overestimate, so on a complete instance it's always
-// certified.
+// Rule 7. Combining never brings in an overestimate, so on a complete instance that has a goal it's
+// always certified.
 pub proof fn combination_is_sound(audited: Audited) {
   require audited.has(:combined)
   claim audited.findings(:combined).overestimates.is_empty()
-  claim audited.findings(:combined).verdict.is_certified == audited.report.is_complete()
+  claim audited.findings(:combined).verdict.is_certified
+    == (audited.report.is_complete() and leads_to_a_goal(audited.instance))
+
+  goal_is_found(audited)
 
   // Some member makes the same guess, and would have been caught there.
   spec survey = audited.report.surveyed()
@@ -436,11 +443,23 @@ proof fn found_is_reachable(space: Space<Int>, state: Int) {
   }
 }
 
-proof fn found_goal_is_reachable(space: Space<Int>) {
-  claim if space.graph.is_goal.has(true) { leads_to_a_goal(space.instance) }
+// A complete report has found a goal just if the starts lead to one.
+proof fn goal_is_found(audited: Audited) {
+  spec space = audited.report.surveyed().space
+  claim if audited.report.is_complete() {
+    space.graph.has_goal() == leads_to_a_goal(audited.instance)
+  }
 
   if space.graph.is_goal.find(true) is some(node) {
     found_is_reachable(space, space.states.key_at(node))
+  } else if audited.report.is_complete() {
+    prove every state: Int {
+      every walk: Walk {
+        if walk.leads_to(state, audited.instance) { not audited.instance.is_goal(state) }
+      }
+    } by {
+      complete_means_explored(audited, walk, state)
+    }
   }
 }
 

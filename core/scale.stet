@@ -32,7 +32,7 @@ fn Ratio.in_lowest_terms(self) -> Ratio {
   Ratio { numerator: @numerator / divisor, denominator: @denominator / divisor }
 }
 
-// Only an instance that was explored completely can show that a factor is safe.
+// Only an instance that was explored completely, and has a goal, can show that a factor is safe.
 pub type Scale =
   // This factor is safe, and no larger one is. Above 1, the estimate has room to grow.
   | safe(Ratio)
@@ -40,7 +40,7 @@ pub type Scale =
   | unlimited
   // No larger factor is safe, and the states that weren't explored may need a smaller one.
   | at_most(Ratio)
-  // The states that were explored set no limit, but the rest may.
+  // The states that were explored set no limit, but the rest may. Or there's no goal to set one.
   | unknown
 
 pub Scale is Shown {
@@ -54,7 +54,7 @@ pub Scale is Shown {
   }
 }
 
-internal table Scale.of(limit: Ratio?, is_complete: Bool) -> Scale {
+internal table Scale.of(limit: Ratio?, is_settled: Bool) -> Scale {
   some(ratio) | true  => :safe(ratio)
   none        | true  => :unlimited
   some(ratio) | false => :at_most(ratio)

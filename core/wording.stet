@@ -46,7 +46,7 @@ fn coverage<State: Key + Copy + Owned>(report: Report<State>) -> Text {
   }
 
   if stranded == report.state_count() {
-    return "Explored completely: {size}. No goal was reached, so no guess could be too high."
+    return "Explored completely: {size}. No goal was reached, so nothing is certified."
   }
 
   "Explored completely: {size}, with {stranded.with_noun("dead end", "dead ends")}."

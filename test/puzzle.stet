@@ -59,5 +59,5 @@ fn main() {
 
   stuck = Instance { starts: [unsolvable], moves: slides, is_goal: is_solved }
   untested = auditor.audit(stuck, [Estimate { name: "tenfold", guess: tenfold }]).findings[0]
-  check(not untested.verdict.is_certified, "a board that can't be solved certifies nothing")
+  check(untested.verdict == :no_goal, "a board that can't be solved certifies nothing")
 }

@@ -46,7 +46,7 @@ test "an overestimate is still caught on an instance that was cut short" {
 
 test "where no goal can be reached, nothing is overestimated" {
   found = audit(road_map([0], [], [(0, 1, 1)]), [listed("high", [9, 9])]).findings[0]
-  expect found.verdict == :consistent and found.scale == :unlimited
+  expect found.overestimates.is_empty() and found.verdict == :no_goal and found.scale == :unknown
   expect found.searches[0].outcome == :no_route
 }
 

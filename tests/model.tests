@@ -130,6 +130,8 @@ fn view_of(world: World, limit: Int) -> View {
   View { towns, explored, roads, costs: true_costs(world, roads) }
 }
 
+fn sees_a_goal(world: World, view: View) -> Bool { view.towns.any(town => world.goals.has(town)) }
+
 fn expect_flaws(world: World, view: View, found: Findings<Int>) {
   guesses = world.guesses
   too_high = view.towns.filter(town => view.costs[town] is some(cost) and guesses[town] > cost)
@@ -154,6 +156,8 @@ fn expect_flaws(world: World, view: View, found: Findings<Int>) {
       "overestimates"
     } else if view.towns != view.explored {
       "undecided"
+    } else if not sees_a_goal(world, view) {
+      "no_goal"
     } else if steep.is_empty() {
       "consistent"
     } else {
@@ -168,7 +172,8 @@ fn expect_scale(world: World, view: View, found: Findings<Int>) {
     .filter_map(town => view.costs[town].map(cost => F64(cost) / F64(world.guesses[town])))
     .min_by(ratio => ratio)
 
-  expect (found.scale is :safe(_) | :unlimited) == (view.towns == view.explored)
+  expect (found.scale is :safe(_) | :unlimited)
+    == (view.towns == view.explored and sees_a_goal(world, view))
   match found.scale {
     :safe(ratio) | :at_most(ratio) => {
       expect F64(ratio.numerator) / F64(ratio.denominator) == lowest
@@ -281,7 +286,7 @@ test "it agrees on enough worlds to meet every verdict, detours and reopenings" 
     reopened += found.searches.sum(search => search.reopened)
   }
 
-  expect verdicts.size == 4 and detours >= 10 and reopened >= 10
+  expect verdicts.size == 5 and detours >= 10 and reopened >= 10
 }
 
 test "a certified estimate never leads a search astray" (seed: u64, reopens: Bool) {
