@@ -20,7 +20,7 @@ These are about the states that the starts lead to.
 6. A search is said to have returned a longer route only if it really did, and a cheaper route from the same start is shown. A search that returned a longer route than an explored one is always said to have.
 7. The combination guesses the highest of the estimates that weren't caught overestimating, and rules 1 to 6 hold for it too. No member does better alone than the one that's called the best.
 8. `cheapest_route` has a cheapest explored route whenever there is one.
-9. A summary's safe factor is safe on each instance that the estimate was audited on.
+9. A summary's safe factor is safe on every instance that was added with that estimate, and an instance with no goal never changes a factor that the others gave.
 
 ## Other rules
 - A move may cost 0, lead back to its own state, or run beside another move to the same state.

@@ -56,7 +56,7 @@ A state can be any type that can be a Map's key. `moves`, `is_goal` and `guess` 
 | `scale` | `:safe(ratio)` is the largest factor that never overestimates, and `ratio.times(guess)` applies it. It may be above 1, and it doesn't promise consistency. `:unlimited` means that any factor will do. An instance that was cut short gives only `:at_most(ratio)` or `:unknown`, and one with no goal gives `:unknown`. |
 | `effort` | The states that those searches expanded, against the same searches with no estimate: `saved()` and `percent_saved()`. A start is left out if either search from it didn't finish, and `starts_left_out` counts those. |
 
-`report.combination` audits the highest of the guesses that weren't caught overestimating, if there are two or more, and its `gain` compares that with the best of them alone. `report.cheapest_route(state)` is a cheapest route along explored moves. To audit several instances, make `var summary = auditor.Summary()` and call `summary.add(report)` for each. `summary.by_name` then has each estimate's totals, and one scale for all of them.
+`report.combination` audits the highest of the guesses that weren't caught overestimating, if there are two or more, and its `gain` compares that with the best of them alone. `report.cheapest_route(state)` is a cheapest route along explored moves. To audit several instances, make `var summary = auditor.Summary()` and call `summary.add(report)` for each. `summary.by_name` then has each estimate's totals, and one scale for all of them. An instance whose verdict is `:no_goal` counts in `instances`, `no_goal_on` and the effort, but has no say in that scale. If there are no others, the scale is `:unknown`.
 
 ## Options and refusals
 `audit` takes an `Options { … }` as its third argument.
@@ -82,7 +82,7 @@ So are these.
 - There's a combination just when two or more estimates weren't caught overestimating. Its guess is the highest of theirs, and it's certified whenever the instance was explored completely and has a goal (core/combination.stet, core/laws.stet).
 - No member of a combination finishes from more starts than its `best_member`, or from the same starts with fewer expansions (core/combination.stet).
 - `cheapest_route` returns a real route whenever explored moves lead to a goal from a state that was found, and no explored route is cheaper. On a complete instance, no route at all is (core/report.stet, core/laws.stet).
-- A summary's `:safe` factor never overestimates on any instance that the estimate was audited on, and it's the factor of one of them (core/summary_laws.stet). Adding a report adds each estimate's findings to its own totals, and leaves the others alone (core/summary.stet).
+- A summary's `:safe` factor never overestimates on any instance that the estimate was audited on, and it's the factor of one of them. An instance with no goal never changes the scale that the others give, wherever it comes, and with no others the scale is `:unknown` (core/summary_laws.stet). Adding a report adds each estimate's findings to its own totals, and leaves the others alone (core/summary.stet).
 
 The proofs stop there. They don't say that an audit ends, or that it never panics or refuses, and for other types of state the laws aren't stated.
 

@@ -130,6 +130,22 @@ pub proof fn approval_needs_a_goal(audited: Audited, which: Candidate) {
   goal_is_found(audited)
 }
 
+pub proof fn no_goal_means_no_route(
+  audited: Audited,
+  which: Candidate,
+  walk: Walk,
+  route: Route<Int>,
+) {
+  require audited.has(which), audited.findings(which).verdict == :no_goal
+  require walk.leads_to(route.start, audited.instance)
+  claim not reaches_goal(audited.instance, route)
+
+  if reaches_goal(audited.instance, route) {
+    complete_means_explored(audited, walk, route.start)
+    stays_inside(audited.report.surveyed(), route.start, route.moves, route.moves.size)
+  }
+}
+
 // Rule 3 isn't kept by certifying nothing. If the starts lead to no more states than max_states,
 // the instance is explored completely.
 pub proof fn small_instances_are_complete(audited: Audited, states: [Int]) {

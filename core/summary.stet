@@ -4,11 +4,13 @@ import ./report { Report }
 import ./scale { Scale }
 import ./searches { Effort }
 
-// The scale is for all the instances at once, so one that was cut short leaves no factor safe.
+// The scale is for all the instances at once, so one that was cut short leaves no factor safe. One
+// with no goal has no say in it, and if there are no others it's `:unknown`.
 pub data Totals {
   instances: Size = 0,
   certified_on: Size = 0,
   overestimated_on: Size = 0,
+  no_goal_on: Size = 0,
   detours: Size = 0,
   scale: Scale = :unlimited,
   effort: Effort = Effort {},
@@ -51,13 +53,22 @@ pub fn Summary.add<State: Key + Copy + Owned>(edit self, report: Report<State>) 
 fn Totals.add<State: Key + Copy + Owned>(edit self, found: Findings<State>) {
   claim @are_sum_of(old self, found)
 
+  if not @has_scale() {
+    @scale = found.scale
+  } else if found.verdict != :no_goal {
+    @scale = @scale.stricter(found.scale)
+  }
+
   @instances += 1
   if found.verdict.is_certified { @certified_on += 1 }
   if found.verdict == :overestimates { @overestimated_on += 1 }
+  if found.verdict == :no_goal { @no_goal_on += 1 }
   @detours += found.detours().size
-  @scale = @scale.stricter(found.scale)
   @effort = @effort.plus(found.effort)
 }
+
+// Whether any instance has had a say in the scale.
+internal fn Totals.has_scale(self) -> Bool { @instances > @no_goal_on }
 
 internal spec fn Totals.are_sum_of<State: Key + Copy + Owned>(
   self,
@@ -69,8 +80,15 @@ internal spec fn Totals.are_sum_of<State: Key + Copy + Owned>(
   @instances == before.instances + 1
     and @certified_on == before.certified_on + one_if(found.verdict is :consistent | :admissible)
     and @overestimated_on == before.overestimated_on + one_if(found.verdict is :overestimates)
+    and @no_goal_on == before.no_goal_on + one_if(found.verdict is :no_goal)
     and @detours == before.detours + found.searches.count(search => search.outcome is :detour(_, _))
-    and @scale.is_stricter_of(before.scale, found.scale)
+    and (if before.instances <= before.no_goal_on {
+      @scale == found.scale
+    } else if found.verdict is :no_goal {
+      @scale == before.scale
+    } else {
+      @scale.is_stricter_of(before.scale, found.scale)
+    })
     and @effort.expanded == before.effort.expanded + found.effort.expanded
     and @effort.rival_expanded == before.effort.rival_expanded + found.effort.rival_expanded
     and @effort.starts_compared == before.effort.starts_compared + found.effort.starts_compared

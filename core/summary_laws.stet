@@ -1,15 +1,16 @@
 // Rule 9, about the one scale that a summary gives an estimate on all its instances. Like
 // laws.stet, this file is only here for its proofs.
-import ./laws { Audited, Walk, scaling_is_safe }
+import ./findings { Findings }
+import ./laws { Audited, Walk, no_goal_means_no_route, scaling_is_safe }
 import ./route { Route, reaches_goal }
 import ./scale { Ratio, Scale }
-import ./summary { Summary }
+import ./summary { Summary, Totals }
 
 // A summary, with the audits whose reports were added to it.
 pub type Summarized { audits: List<Audited>, summary: Summary }
   claim every audited in @audits {
     every found in audited.report.findings {
-      @summary.by_name.get(found.name) is some(totals) and totals.scale.is_within(found.scale)
+      @summary.by_name.get(found.name) is some(totals) and heeds(totals, found)
     }
   }
 
@@ -22,6 +23,38 @@ pub type Summarized { audits: List<Audited>, summary: Summary }
     }
   }
 
+  // An estimate has no scale until it meets an instance that has a goal or was cut short.
+  claim every name: Text {
+    if @summary.by_name.get(name) is some(totals) {
+      totals.no_goal_on <= totals.instances
+        and if totals.has_scale() {
+          any audited in @audits {
+            any found in audited.report.findings {
+              found.name == name and found.verdict != :no_goal
+            }
+          }
+        } else {
+          totals.scale == :unknown
+        }
+    }
+  }
+
+  // After that, only an instance that was cut short can leave no factor safe. So the scale doesn't
+  // depend on the instances with no goal, or on the order.
+  claim every name: Text {
+    if @summary.by_name.get(name) is some(totals) and totals.has_scale() {
+      totals.scale.is_settled() or any audited in @audits {
+        not audited.report.is_complete()
+          and any found in audited.report.findings { found.name == name }
+      }
+    }
+  }
+
+// Unless the findings had no goal, the totals' scale is at least as strict as theirs.
+spec fn heeds(totals: Totals, found: Findings<Int>) -> Bool {
+  found.verdict == :no_goal or (totals.has_scale() and totals.scale.is_within(found.scale))
+}
+
 // These two are all that a user can do to a Summary, so the claims hold of every one.
 pub fn Summarized.new() -> Summarized { Summarized { audits: [], summary: Summary() } }
 
@@ -29,16 +62,18 @@ pub fn Summarized.add(edit self, take audited: Audited) {
   spec before = @summary.by_name
   @summary.add(audited.report)
   prove every found in audited.report.findings {
-    @summary.by_name.get(found.name) is some(totals) and totals.scale.is_within(found.scale)
+    @summary.by_name.get(found.name) is some(totals) and heeds(totals, found)
   }
 
   prove every earlier in @audits {
     every found in earlier.report.findings {
-      @summary.by_name.get(found.name) is some(totals) and totals.scale.is_within(found.scale)
+      @summary.by_name.get(found.name) is some(totals) and heeds(totals, found)
     }
   } by {
     if before.get(found.name) is some(was) and @summary.by_name.get(found.name) is some(now) {
-      if was != now { within_is_transitive(now.scale, was.scale, found.scale) }
+      if found.verdict != :no_goal and was.scale != now.scale {
+        within_is_transitive(now.scale, was.scale, found.scale)
+      }
     }
   }
 
@@ -67,6 +102,10 @@ pub proof fn summary_scale_is_safe(
   claim if scale is :unlimited { guess == 0 }
 
   scaling_is_safe(audited, :supplied(position), walk, route)
+  if audited.report.findings[position].verdict == :no_goal {
+    no_goal_means_no_route(audited, :supplied(position), walk, route)
+  }
+
   spec own = audited.report.findings[position].scale
   prove scale.is_within(own)
   if scale is :safe(ratio) and own is :safe(limit) { less_is_safe(guess, route.cost, ratio, limit) }

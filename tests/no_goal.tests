@@ -1,6 +1,7 @@
 // Instances that were explored completely, and have no goal among their states.
-import auditor { Options, Ratio, Report, Summary, audit, describe }
+import auditor { Effort, Options, Ratio, Report, Totals, audit, describe }
 import ./roads { listed, road_map }
+import ./summary { summary_of }
 
 // Roads lead from 0 to 1 to 2. The estimate "a" is far too high at 0, if a goal lies ahead.
 fn line(starts: [Int], goal: Int, options: Options = Options {}) -> Report<Int> {
@@ -19,9 +20,9 @@ test "a mistyped goal certifies nothing, and calls no factor safe" {
     expect found.verdict == :no_goal and not found.verdict.is_certified and found.scale == :unknown
   }
 
-  var summary = Summary()
-  summary.add(report)
-  expect summary.by_name["a"].certified_on == 0 and summary.by_name["a"].scale == :unknown
+  effort = Effort { expanded: 3, rival_expanded: 3, starts_compared: 1 }
+  expect summary_of([report]).by_name[each("a", "b")]
+    == Totals { instances: 1, certified_on: 0, no_goal_on: 1, scale: :unknown, effort }
 }
 
 test "with no goal, steps are still checked and searches are still made" {
@@ -57,4 +58,30 @@ test "one goal is enough, even if another start can't reach it" {
   expect report.findings.map(found => found.verdict) == [:admissible, :consistent]
   expect report.findings.all(found => found.scale == :unlimited)
   expect first_line(report) == "Explored completely: 4 states and 2 moves, with 3 dead ends."
+}
+
+test "an instance with no goal has no say in a summary's scale, wherever it comes" {
+  goals: List<Int> = each([9, 2], [2, 9], [9, 9, 2], [9, 2, 9])
+  summary = summary_of(goals.map(goal => line([0], goal)))
+  (a, b) = (summary.by_name["a"], summary.by_name["b"])
+  for totals in [a, b] {
+    expect (totals.instances, totals.no_goal_on) == (goals.size, goals.size - 1)
+  }
+
+  expect (a.overestimated_on, a.certified_on) == (1, 0) and a.scale == :safe(one_fiftieth)
+  expect b.certified_on == 1 and b.scale == :unlimited
+}
+
+test "an instance that was cut short before any goal still leaves no factor safe" {
+  (cut, whole) = (line([0], 9, Options { max_states: 2 }), line([0], 2))
+  summary = summary_of(each([cut, whole], [whole, cut]))
+  (a, b) = (summary.by_name["a"], summary.by_name["b"])
+  expect a.no_goal_on == 0 and b.no_goal_on == 0
+  expect "{a.scale}" == "at most 1/50" and b.scale == :unknown
+}
+
+test "an instance with no goal doesn't hide one that was cut short" {
+  reports = [line([0], 9), line([0], 9, Options { max_states: 2 }), line([0], 2)]
+  order = each([0, 1, 2], [0, 2, 1], [1, 0, 2], [1, 2, 0], [2, 0, 1], [2, 1, 0])
+  expect summary_of(order.map(i => reports[i])).by_name["a"].scale == :at_most(one_fiftieth)
 }

@@ -7,7 +7,7 @@ fn one_road(cost: Int) -> Report<Int> {
   audit(road_map([0], [1], [(0, 1, cost)]), [listed("h", [6]), listed("zero", [])])
 }
 
-fn summary_of(reports: [Report<Int>]) -> Summary {
+pub fn summary_of(reports: [Report<Int>]) -> Summary {
   var summary = Summary()
   for report in reports { summary.add(report) }
   summary
@@ -59,7 +59,7 @@ fn plain_scale(scales: [Scale]) -> Scale {
   })
 
   lowest = ratios.min_by(ratio => F64(ratio.numerator) / F64(ratio.denominator))
-  if scales.all(scale => scale is :safe(_) | :unlimited) {
+  if not scales.is_empty() and scales.all(scale => scale is :safe(_) | :unlimited) {
     if lowest is some(ratio) { :safe(ratio) } else { :unlimited }
   } else {
     if lowest is some(ratio) { :at_most(ratio) } else { :unknown }
@@ -71,8 +71,9 @@ fn plain_totals(all: [Findings<Int>]) -> Totals {
     instances: all.size,
     certified_on: all.count(found => found.verdict is :consistent | :admissible),
     overestimated_on: all.count(found => not found.overestimates.is_empty()),
+    no_goal_on: all.count(found => found.verdict is :no_goal),
     detours: all.flat_map(found => found.searches).count(search => search.outcome is :detour(_, _)),
-    scale: plain_scale(all.map(found => found.scale)),
+    scale: plain_scale(all.filter(found => found.verdict != :no_goal).map(found => found.scale)),
     effort: Effort {
       expanded: all.sum(found => found.effort.expanded),
       rival_expanded: all.sum(found => found.effort.rival_expanded),
