@@ -400,6 +400,14 @@ pub proof fn cheapest_route_is_cheapest(audited: Audited, walk: Walk, other: Rou
   is_covered(audited, walk, other)
 }
 
+// Rule 10. However many states the starts lead to, max_states bounds those that are kept. Only the
+// moves of the last state to be explored can go beyond it.
+pub proof fn kept_states_are_bounded(audited: Audited, most_moves: Int) {
+  require every state: Int { audited.instance.moves(state).size <= most_moves }
+  claim audited.report.state_count()
+    <= audited.instance.starts.size + 4 * audited.options.max_states + most_moves
+}
+
 // Whichever the candidate is, its findings are about its own guesses.
 proof fn is_audited(audited: Audited, which: Candidate) {
   require audited.has(which)
