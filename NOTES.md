@@ -5,7 +5,6 @@
 - **What is combining?** Taken to be the highest of the guesses, among the estimates that weren't caught overestimating. Adding estimates up is safe only for some problems, so a user who wants that offers the sum as one more candidate.
 - **Which search?** A*. It reopens a state when it finds a cheaper way there, unless the user turns that off.
 - **May an estimate be negative?** Taken as no. A negative guess at a goal never overestimates, yet it can end a search on a longer route, so a certificate would mislead. The audit is refused, and the refusal holds the state. One such guess, even at a dead end, costs the user the findings for every other estimate. It could be a verdict of its own instead.
-- **Should `max_states` bound memory?** Taken as no: it counts explored states, and all that their moves lead to are kept too. At the default, an endless instance with 18 new states a step takes 2 GB, and one with 50 takes 5.6 GB. Counting found states would bound it, but would explore less.
 - **Should the states that no start leads to be checked?** Taken as no. The way to cover them is to make them starts, and each start is searched from: all 40,000 cells of a 200 by 200 grid take over two minutes. There could be a second list of states, which are checked but not searched from.
 - **Should the combination leave out inconsistent estimates when `reopens` is off?** Taken as no. So it can return a longer route where one member alone wouldn't, and the best member can be one that did. Those detours are reported, but effort doesn't count them against it.
 
@@ -21,11 +20,12 @@ These are about the states that the starts lead to.
 7. The combination guesses the highest of the estimates that weren't caught overestimating, and rules 1 to 6 hold for it too. No member does better alone than the one that's called the best.
 8. `cheapest_route` has a cheapest explored route whenever there is one.
 9. A summary's safe factor is safe on every instance that was added with that estimate, and an instance with no goal never changes a factor that the others gave.
+10. An instance with no more than `max_states` states is always explored completely. However large it is, a report keeps no more states than its starts, four times `max_states`, and those that one state's moves lead to.
 
 ## Other rules
 - A move may cost 0, lead back to its own state, or run beside another move to the same state.
 - Moves out of a goal are explored like any others. An instance that goes on forever beyond its goals is never complete, unless `moves` returns nothing there.
-- Exploring is breadth first. The states just beyond `max_states` are counted, and tested as goals and for overestimates, though their moves aren't asked for.
+- Exploring is breadth first. Where it's cut short, the states that were only found are counted, and tested as goals and for overestimates, though their moves aren't asked for.
 - An inconsistent step is listed even among states that can't reach a goal.
 - A search ends when it takes a goal from its queue, which isn't counted as an expansion. Among equal priorities it takes the state with the higher cost so far, and then the one that was queued first.
 - A start that's listed twice is searched from, and counted, twice.

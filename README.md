@@ -63,7 +63,7 @@ A state can be any type that can be a Map's key. `moves`, `is_goal` and `guess` 
 
 | Option | Default | Meaning |
 |-|-|-|
-| `max_states` | 1,000,000 | The most states whose moves are explored. Every state that those moves lead to is kept too, so lower it if a state has dozens of moves. Beyond that nothing is certified, but the overestimates and detours that were found are still real. |
+| `max_states` | 1,000,000 | The most states whose moves are explored. Every state that those moves lead to is kept too, so exploring also stops once the states found, not counting the starts, number more than four times `max_states`. That's checked before each state's moves are asked for, and a state's moves are always kept whole. If either limit cuts an instance short, nothing is certified, but the overestimates and detours that were found are still real. |
 | `reopens` | true | Set it to false if your own search never expands a state twice. |
 | `max_reopenings` | 1,000,000 | A search gives up beyond this, since an inconsistent estimate can make A* exponential. |
 
@@ -79,6 +79,7 @@ These are proved for any moves, goals and guesses on Int states, whenever `audit
 - Each search is judged by the route that the package's A* returned, given your guesses and options. `:found(cost)` is that route's cost, and no explored route is cheaper. A detour has that route and a cheaper one, and both are real and begin at the search's start.
 
 So are these.
+- A report keeps no more states than its starts, four times `max_states`, and the moves of one state. Exploring stops before `max_states` only if it's complete, or has found more than four times that many besides the starts (core/laws.stet, core/space.stet).
 - There's a combination just when two or more estimates weren't caught overestimating. Its guess is the highest of theirs, and it's certified whenever the instance was explored completely and has a goal (core/combination.stet, core/laws.stet).
 - No member of a combination finishes from more starts than its `best_member`, or from the same starts with fewer expansions (core/combination.stet).
 - `cheapest_route` returns a real route whenever explored moves lead to a goal from a state that was found, and no explored route is cheaper. On a complete instance, no route at all is (core/report.stet, core/laws.stet).
@@ -92,7 +93,7 @@ The proofs stop there. They don't say that an audit ends, or that it never panic
 - that valid input is accepted
 - that the search really is A*: which route it returns, what it expands, and when it stops short
 - the effort saved, the combination's gain, which member is best if they tie or finish from different starts, and the worst overestimate
-- the order of the lists, the report's counts, and that a ratio is in lowest terms
+- the exact state at which exploring stops, the order of the lists, the report's counts, and that a ratio is in lowest terms
 - that no overestimate along explored moves is missed on an instance that was cut short
 - a summary's totals from start to end
 

@@ -35,6 +35,7 @@ pub Refusal<State> is Shown {
 
 pub data Options {
   // The most states whose moves are listed. An instance with more isn't explored completely.
+  // Exploring also stops once the states found, apart from the starts, are over four times this.
   max_states: Size = 1_000_000,
 
   // Whether a search expands a state again when it finds a cheaper way there. Turn this off if your

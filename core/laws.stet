@@ -405,7 +405,7 @@ pub proof fn cheapest_route_is_cheapest(audited: Audited, walk: Walk, other: Rou
 pub proof fn kept_states_are_bounded(audited: Audited, most_moves: Int) {
   require every state: Int { audited.instance.moves(state).size <= most_moves }
   claim audited.report.state_count()
-    <= audited.instance.starts.size + 4 * audited.options.max_states + most_moves
+    <= Set.of(audited.instance.starts).size + 4 * audited.options.max_states + most_moves
 }
 
 // Whichever the candidate is, its findings are about its own guesses.

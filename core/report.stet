@@ -100,8 +100,7 @@ pub spec fn is_about<State: Key + Copy + Owned>(
   options: Options,
 ) -> Bool {
   identical(report.survey.space.instance, instance)
-    and report.survey.space.graph.exits.size
-      == min(report.survey.space.states.size, options.max_states)
+    and report.survey.space.stops_at(options.max_states)
     and report.findings.size == estimates.size
     and (every i, found in report.findings {
       found.name == estimates[i].name

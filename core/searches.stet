@@ -13,7 +13,7 @@ pub type Outcome<State> =
   | detour(returned: Route<State>, cheaper: Route<State>)
   // No goal can be reached from the start.
   | no_route
-  // It needed the moves of a state that was beyond max_states.
+  // It needed the moves of a state that was found, but that max_states left unexplored.
   | left_explored_states
   // It reached max_reopenings.
   | gave_up

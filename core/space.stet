@@ -3,6 +3,9 @@ import ./graph { Edge, Graph }
 import ./instance { Instance, Move, Refusal }
 import ./route { Route, state_after }
 
+// Exploring stops once it has found more than this many times max_states, apart from the starts.
+const found_factor = 4
+
 // A state's position in `states` is its node in the graph.
 pub type Space<State: Key + Copy + Owned> {
   pub readonly instance: Instance<State>,
@@ -29,7 +32,7 @@ pub spec fn was_led_to(node: Int, starts: [Size], exits: [List<Edge>]) -> Bool {
   }
 }
 
-// Whether the state's moves were listed. The states just beyond max_states are only found.
+// Whether the state's moves were listed. Where exploring stopped short, some are only found.
 pub spec fn Space.has_explored(self, state: State) -> Bool {
   @states.position(state) is some(node) and node < @graph.exits.size
 }
@@ -53,21 +56,34 @@ pub spec fn mirrors<State: Key>(edges: [Edge], moves: [Move<State>], states: Set
   }
 }
 
-// Lists the moves of at most max_states states, nearest to the starts first.
+// Whether exploring went as far as max_states allows. It may stop short of that many states only if
+// it found too many, and it hadn't before the last state's moves.
+pub spec fn Space.stops_at(self, max_states: Size) -> Bool {
+  explored = @graph.exits.size
+  found = @states.size - Set.of(@instance.starts).size
+  explored <= max_states
+    and (explored == min(@states.size, max_states) or found > 4 * max_states)
+    and found <= 4 * max_states + (@graph.exits.last()?.size else 0)
+}
+
+// Lists the moves of at most max_states states, nearest to the starts first. It stops sooner if
+// they lead to too many others, since those are all kept.
 pub fn Space.explore(instance: Instance<State>, max_states: Size) -> Space<State>
     fails Refusal<State> {
-  claim if succeeds { identical(result.instance, instance) }
   claim if succeeds {
-    result.graph.exits.size == min(result.states.size, max_states)
+    identical(result.instance, instance) and result.stops_at(max_states)
   }
 
   // With no starts, any estimate at all would be certified.
   if instance.starts.is_empty() { fail :no_starts }
 
-  var states = Set<State>(), starts = List<Size>(), exits = List<List<Edge>>()
-  for start in instance.starts { starts.push(node_for(edit states, start)) }
+  var states = Set.of(instance.starts), exits = List<List<Edge>>()
+  starts: List<Size> =
+    instance.starts.map(start => states.position(start) else panic("a start was added"))
 
-  while exits.size < min(states.size, max_states) {
+  most_states = states.size + found_factor * max_states
+  while exits.size < min(states.size, max_states) and states.size <= most_states {
+    invariant states.size <= most_states + (exits.last()?.size else 0)
     invariant stand_for(starts, instance.starts, states)
     invariant every node, edges in exits {
       mirrors(edges, instance.moves(states.key_at(node)), states)
@@ -90,6 +106,7 @@ fn edges_from<State: Key + Copy + Owned>(
 ) -> List<Edge> fails Refusal<State> {
   require node < states.size
   claim extends(states, old states)
+  claim if succeeds { states.size <= (old states).size + result.size }
   claim if succeeds { mirrors(result, instance.moves(states.key_at(node)), states) }
   claim if succeeds {
     every added in (old states).size..states.size {

@@ -13,9 +13,7 @@ pub type Survey<State: Key + Copy + Owned> {
 pub fn Survey.of(instance: Instance<State>, max_states: Size) -> Survey<State>
     fails Refusal<State> {
   claim if succeeds { identical(result.space.instance, instance) }
-  claim if succeeds {
-    result.space.graph.exits.size == min(result.space.states.size, max_states)
-  }
+  claim if succeeds { result.space.stops_at(max_states) }
 
   space = Space.explore(instance, max_states)
   ways = cheapest_ways(space.graph)

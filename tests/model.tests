@@ -46,6 +46,21 @@ fn long_world(edit rng: random.Rng) -> World {
   World { town_count, roads, starts, goals: [town_count - 1], guesses: [] }
 }
 
+// Each town has up to twenty roads, so a small limit often finds over four times as many towns.
+// Starts are often listed twice.
+fn wide_world(seed: u64) -> World {
+  var rng = random.new(seed)
+  town_count = 1 + rng.below(40)
+  var roads = List<Road>()
+  for from in 0..town_count {
+    for _ in 0..rng.below(21) { roads.push((from, rng.below(town_count), rng.below(6))) }
+  }
+
+  starts = List.filled_by(1 + rng.below(5), _ => rng.below(min(town_count, 4)))
+  world = World { town_count, roads, starts, goals: [town_count - 1], guesses: [] }
+  World { ..world, guesses: random_guesses(world, edit rng) }
+}
+
 // The guesses are scattered below the true costs, and half the time noise is added to them, so that
 // every verdict comes up often.
 fn random_guesses(world: World, edit rng: random.Rng) -> List<Int> {
@@ -72,18 +87,20 @@ fn true_costs(world: World, roads: [Road]) -> List<Int?> {
   costs
 }
 
-// The towns in breadth-first order, following the roads of only the first `limit` of them.
-fn towns_found(world: World, limit: Int) -> List<Int> {
-  var towns = List<Int>()
+// The towns that are found and those that are explored, in breadth-first order.
+fn explore(world: World, limit: Int) -> (List<Int>, List<Int>) {
+  var towns = List<Int>(), explored = List<Int>()
   for start in world.starts { towns.push_unique(start) }
   for i in 0..limit {
+    if towns.count(town => not world.starts.has(town)) > 4 * limit { break }
     town = towns.get(i) else break
+    explored.push(town)
     for (from, to, _) in world.roads {
       if from == town { towns.push_unique(to) }
     }
   }
 
-  towns
+  (towns, explored)
 }
 
 data Open { town: Int, cost: Int }
@@ -124,8 +141,7 @@ fn is_real(world: World, route: Route<Int>, start: Int) -> Bool {
 data View { towns: List<Int>, explored: List<Int>, roads: List<Road>, costs: List<Int?> }
 
 fn view_of(world: World, limit: Int) -> View {
-  towns = towns_found(world, limit)
-  explored = copy towns.first_items(limit)
+  (towns, explored) = explore(world, limit)
   roads = explored.flat_map(town => world.roads.filter(road => road.0 == town))
   View { towns, explored, roads, costs: true_costs(world, roads) }
 }
@@ -287,6 +303,19 @@ test "it agrees on enough worlds to meet every verdict, detours and reopenings" 
   }
 
   expect verdicts.size == 5 and detours >= 10 and reopened >= 10
+}
+
+test "it agrees on wide worlds, where exploring often stops for the towns that it found" {
+  var stopped_early = 0
+  for seed in 0..1_000 {
+    world = wide_world(u64(seed))
+    max_states = seed % 8
+    _ = expect_agreement(world, max_states, seed % 3 == 0)
+    (towns, explored) = explore(world, max_states)
+    if explored.size < min(towns.size, max_states) { stopped_early += 1 }
+  }
+
+  expect stopped_early >= 50
 }
 
 test "a certified estimate never leads a search astray" (seed: u64, reopens: Bool) {
