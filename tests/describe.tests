@@ -124,13 +124,21 @@ fn towns_via(first: Int, before: Size, branch: Size, after: Size) -> List<Int> {
 }
 
 // A road to the goal splits into two branches that join again. The estimate scares a search away
-// from the cheap one. Returns the lines that show the two routes.
-fn detour_lines(before: Size, dear: Size, cheap: Size, after: Size) -> List<Text> {
+// from the cheap one. The dear one's toll is on the move into it, or else on the move out of it, so
+// that the routes part on moves that cost the same. Returns the lines that show the two routes.
+fn detour_lines(
+  before: Size,
+  dear: Size,
+  cheap: Size,
+  after: Size,
+  pays_to_enter: Bool = true,
+) -> List<Text> {
   var roads = List<(Int, Int, Int)>()
   for (first, branch, toll) in [(100, dear, 99), (200, cheap, 1)] {
     towns = towns_via(first, before, branch, after)
+    toll_town = if pays_to_enter { first } else { 300 }
     for i in 1..towns.size {
-      roads.push((towns[i - 1], towns[i], if towns[i] == first { toll } else { 1 }))
+      roads.push((towns[i - 1], towns[i], if towns[i] == toll_town { toll } else { 1 }))
     }
   }
 
@@ -142,6 +150,16 @@ test "a detour's routes are shown where they part, even in the middle" {
   expect detour_lines(9, 1, 1, 9) == [
     "T0 > T1 > T2 > T3 > T4 > T5 > (3 more) > T9 > T100 > (5 more) > T305 > T306 > T307 > T308 > T309",
     "T0 > T1 > T2 > T3 > T4 > T5 > (3 more) > T9 > T200 > (5 more) > T305 > T306 > T307 > T308 > T309",
+  ]
+}
+
+test "a detour's routes are shown where they part, even if every move costs the same" {
+  roads = List.filled_by(14, town => (town, town + 1, 1)) + [(6, 15, 1), (15, 16, 1), (16, 8, 1)]
+  report = audit(road_map([0], [14], roads), [listed("h", List.filled(7, 0) + [50])])
+  expect describe(report, town => "{town}").lines().last_items(3).map(line => line.trim()) == [
+    "A search returned the first of these routes, which costs 15 and not 14:",
+    "0 > 1 > 2 > 3 > 4 > 5 > 6 > 15 > (3 more) > 10 > 11 > 12 > 13 > 14",
+    "0 > 1 > 2 > 3 > 4 > 5 > 6 > 7 > (2 more) > 10 > 11 > 12 > 13 > 14",
   ]
 }
 
@@ -168,7 +186,7 @@ test "a detour's routes are short and true, and can be told apart wherever they 
   cheap: Branch,
   after: Stretch,
 ) {
-  lines = detour_lines(before, dear, cheap, after)
+  lines = detour_lines(before, dear, cheap, after, pays_to_enter: each(true, false))
   for i, (first, branch) in [(100, dear), (200, cheap)] {
     towns = towns_via(first, before, branch, after)
     shown = towns_shown(lines[i])
