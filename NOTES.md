@@ -1,12 +1,7 @@
 # Notes
 
 ## Open questions about the spec
-- **What is an instance?** Taken to be one set of moves and goals with its sample starts, and every state that those starts lead to. To have each start certified or not by itself, make an instance of each.
-- **What is combining?** Taken to be the highest of the guesses, among the estimates that weren't caught overestimating. Adding estimates up is safe only for some problems, so a user who wants that offers the sum as one more candidate.
-- **Which search?** A*. It reopens a state when it finds a cheaper way there, unless the user turns that off.
-- **May an estimate be negative?** Taken as no. A negative guess at a goal never overestimates, yet it can end a search on a longer route, so a certificate would mislead. The audit is refused, and the refusal holds the state. One such guess, even at a dead end, costs the user the findings for every other estimate. It could be a verdict of its own instead.
-- **Should the states that no start leads to be checked?** Taken as no. The way to cover them is to make them starts, and each start is searched from: all 40,000 cells of a 200 by 200 grid take over two minutes. There could be a second list of states, which are checked but not searched from.
-- **Should the combination leave out inconsistent estimates when `reopens` is off?** Taken as no. So it can return a longer route where one member alone wouldn't, and the best member can be one that did. Those detours are reported, but effort doesn't count them against it.
+There are none.
 
 ## Rules that must always hold
 These are about the states that the starts lead to.
@@ -23,6 +18,11 @@ These are about the states that the starts lead to.
 10. An instance with no more than `max_states` states is always explored completely. However large it is, a report keeps no more states than its starts, four times `max_states`, and those that one state's moves lead to.
 
 ## Other rules
+- An instance is one set of moves and goals, with all its starts. To have each start certified or not by itself, make an instance of each.
+- States that no start leads to aren't checked. The way to cover them is to make them starts.
+- Combining takes the highest guess of the estimates that weren't caught overestimating, whether `reopens` is on or off. With it off, the combination or its best member can return a longer route where another member wouldn't. That detour is reported, but effort doesn't count it against them.
+- The search is A*. It reopens a state when it finds a cheaper way there, unless the user turns that off.
+- A negative guess, even at a dead end, refuses the whole audit, and the refusal holds the state. At a goal, such a guess could end a search on a longer route without overestimating.
 - A move may cost 0, lead back to its own state, or run beside another move to the same state.
 - Moves out of a goal are explored like any others. An instance that goes on forever beyond its goals is never complete, unless `moves` returns nothing there.
 - Exploring is breadth first. Where it's cut short, the states that were only found are counted, and tested as goals and for overestimates, though their moves aren't asked for.
