@@ -1,7 +1,7 @@
 # Notes
 
 ## Open questions about the spec
-There are none.
+- **Should the number of moves be limited too?** Taken as no, since an instance with no more than `max_states` states has to be explored completely. So moves to states that were already found still take memory without limit. At the default, an endless instance with 50 moves a state, of which one leads somewhere new, takes 2.9 GB.
 
 ## Rules that must always hold
 These are about the states that the starts lead to.

@@ -67,7 +67,7 @@ A state can be any type that can be a Map's key. `moves`, `is_goal` and `guess` 
 | `reopens` | true | Set it to false if your own search never expands a state twice. |
 | `max_reopenings` | 1,000,000 | A search gives up beyond this, since an inconsistent estimate can make A* exponential. |
 
-It fails with a `Refusal` if there are no starts, a cost or a guess is negative, two estimates share a name, or the dearest moves of all the states add up to more than an Int holds. The 8-puzzle's 181,440 states take about 0.3 s and 50 MB with two starts and two estimates. Each start adds a search for each estimate, and one with none, so keep the starts to a sample.
+It fails with a `Refusal` if there are no starts, a cost or a guess is negative, two estimates share a name, or the dearest moves of all the states add up to more than an Int holds. The 8-puzzle's 181,440 states take about 0.3 s and 50 MB with two starts and two estimates. Each start adds a search for each estimate, and one with none, so keep the starts to a sample. At the default `max_states`, an endless instance whose moves all lead to new states stops at about four million states and 700 MB. Moves aren't limited, and each takes about 60 bytes, so lower `max_states` if a state has dozens of moves to states that were already found.
 
 ## What's proved
 These are proved for any moves, goals and guesses on Int states, whenever `audit` returns a report. They hold for each estimate and for the combination (core/laws.stet). They cover only the states that your starts lead to, so even a certified or safely scaled estimate may be too high elsewhere.
