@@ -130,6 +130,7 @@ pub proof fn approval_needs_a_goal(audited: Audited, which: Candidate) {
   goal_is_found(audited)
 }
 
+// With no route to exceed, such an instance can be left out of a summary's scale without harm.
 pub proof fn no_goal_means_no_route(
   audited: Audited,
   which: Candidate,

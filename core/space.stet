@@ -70,9 +70,8 @@ pub spec fn Space.stops_at(self, max_states: Size) -> Bool {
 // they lead to too many others, since those are all kept.
 pub fn Space.explore(instance: Instance<State>, max_states: Size) -> Space<State>
     fails Refusal<State> {
-  claim if succeeds {
-    identical(result.instance, instance) and result.stops_at(max_states)
-  }
+  claim if succeeds { identical(result.instance, instance) }
+  claim if succeeds { result.stops_at(max_states) }
 
   // With no starts, any estimate at all would be certified.
   if instance.starts.is_empty() { fail :no_starts }
