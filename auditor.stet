@@ -12,6 +12,7 @@ import ./core/findings
 import ./core/flaws
 import ./core/graph
 import ./core/instance as given
+import ./core/lengths
 import ./core/report
 import ./core/route
 import ./core/scale
@@ -38,6 +39,7 @@ pub type Cost = graph.Cost
 pub type Search<State> = searches.Search<State>
 pub type Outcome<State> = searches.Outcome<State>
 pub type Effort = searches.Effort
+pub type Lengths = lengths.Lengths
 pub type Combination<State: Key + Copy + Owned> = combination.Combination<State>
 pub type Summary = summary.Summary
 pub type Totals = summary.Totals

@@ -6,6 +6,7 @@ import ./flaws {
 }
 import ./graph { Cost }
 import ./instance { Estimate, Instance, Options, Refusal }
+import ./lengths { Lengths }
 import ./scale { Scale, is_tightest, tightest_ratio }
 import ./searches { Effort, Search, is_fairly_judged, search_all }
 import ./survey { Survey }
@@ -47,6 +48,7 @@ pub type Findings<State: Key + Copy + Owned> {
   // There's a search for each start, in order. Their rival is the same search with no estimate.
   pub readonly searches: List<Search<State>>,
   pub readonly effort: Effort,
+  pub readonly lengths: Lengths,
 
   // The estimate's guess at each node.
   internal guesses: List<Cost>,
@@ -72,6 +74,7 @@ internal fn Findings.of(
   inconsistencies = find_inconsistencies(survey.space, guesses)
   searches = search_all(survey, guesses, options)
   effort = Effort.between(searches, blind)
+  lengths = Lengths.of(searches)
   Findings {
     name,
     verdict: verdict_for(
@@ -85,6 +88,7 @@ internal fn Findings.of(
     scale: Scale.of(tightest_ratio(survey.ways, guesses), is_complete and has_goal),
     searches,
     effort,
+    lengths,
     guesses,
   }
 }

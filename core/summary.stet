@@ -1,5 +1,6 @@
 // Totals for each estimate over several instances.
 import ./findings { Findings }
+import ./lengths { Lengths }
 import ./report { Report }
 import ./scale { Scale }
 import ./searches { Effort }
@@ -14,6 +15,7 @@ pub data Totals {
   detours: Size = 0,
   scale: Scale = :unlimited,
   effort: Effort = Effort {},
+  lengths: Lengths = Lengths {},
 }
 
 // Estimates are matched up by name. It keeps nothing of a report, which can be dropped once it's
@@ -65,6 +67,7 @@ fn Totals.add<State: Key + Copy + Owned>(edit self, found: Findings<State>) {
   if found.verdict == :no_goal { @no_goal_on += 1 }
   @detours += found.detours().size
   @effort = @effort.plus(found.effort)
+  @lengths = @lengths.plus(found.lengths)
 }
 
 // Whether any instance has had a say in the scale.
@@ -93,6 +96,8 @@ internal spec fn Totals.are_sum_of<State: Key + Copy + Owned>(
     and @effort.rival_expanded == before.effort.rival_expanded + found.effort.rival_expanded
     and @effort.starts_compared == before.effort.starts_compared + found.effort.starts_compared
     and @effort.starts_left_out == before.effort.starts_left_out + found.effort.starts_left_out
+    and @lengths.returned == before.lengths.returned + found.lengths.returned
+    and @lengths.cheapest == before.lengths.cheapest + found.lengths.cheapest
 }
 
 spec fn one_if(holds: Bool) -> Int {

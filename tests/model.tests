@@ -256,10 +256,28 @@ fn expect_searches(world: World, view: View, found: Findings<Int>, options: Opti
   expect found.effort == plain_effort(world, view, List.filled(world.town_count, 0), options)
 }
 
+// The cost of each route that's returned, and that of the cheapest from its start.
+fn returned_costs(world: World, view: View, options: Options) -> List<(Int, Int)> {
+  world.starts.filter_map(start => {
+    (try attempt(world, view, world.guesses, start, options).cost, try view.costs[start])
+  })
+}
+
+fn expect_lengths(world: World, view: View, found: Findings<Int>, options: Options) {
+  costs = returned_costs(world, view, options)
+  (returned, cheapest) = (costs.sum(pair => pair.0), costs.sum(pair => pair.1))
+  expect found.lengths.returned == returned and found.lengths.cheapest == cheapest
+  expect (found.lengths.percent_longer() is none) == (cheapest == 0)
+  if found.lengths.percent_longer() is some(percent) {
+    expect (99 + percent) * cheapest < 100 * returned <= (100 + percent) * cheapest
+  }
+}
+
 fn expect_findings(world: World, view: View, found: Findings<Int>, options: Options) {
   expect_flaws(world, view, found)
   expect_scale(world, view, found)
   expect_searches(world, view, found, options)
+  expect_lengths(world, view, found, options)
 }
 
 // A town that wasn't found has no route, even if it's a goal.

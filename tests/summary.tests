@@ -1,4 +1,4 @@
-import auditor { Effort, Findings, Options, Ratio, Report, Scale, Summary, Totals, audit }
+import auditor { Effort, Findings, Lengths, Options, Ratio, Report, Scale, Summary, Totals, audit }
 import ./model { expect_agreement_of_several }
 import ./roads { endless_road, listed, road_map }
 
@@ -22,6 +22,7 @@ test "the strictest instance sets the scale, wherever it comes" {
     overestimated_on: 2,
     scale: :safe(Ratio { numerator: 2, denominator: 3 }),
     effort: Effort { expanded: 3, rival_expanded: 3, starts_compared: 3 },
+    lengths: Lengths { returned: 21, cheapest: 21 },
   }
 }
 
@@ -79,6 +80,10 @@ fn plain_totals(all: [Findings<Int>]) -> Totals {
       rival_expanded: all.sum(found => found.effort.rival_expanded),
       starts_compared: all.sum(found => found.effort.starts_compared),
       starts_left_out: all.sum(found => found.effort.starts_left_out),
+    },
+    lengths: Lengths {
+      returned: all.sum(found => found.lengths.returned),
+      cheapest: all.sum(found => found.lengths.cheapest),
     },
   }
 }

@@ -1,0 +1,59 @@
+// Trading route length for search effort. The goal is 9 throughout.
+import auditor { Lengths, Options, Report, audit }
+import ./roads { listed, road_map }
+import ./summary { summary_of }
+
+// The estimate misleads a search from each start, and knows that town 4 is a dead end.
+fn two_detours(options: Options = Options {}) -> Report<Int> {
+  roads = road_map(
+    [0, 2],
+    [9],
+    [(0, 1, 50), (1, 9, 50), (0, 9, 110), (2, 3, 5), (3, 9, 5), (2, 9, 15), (0, 4, 1), (4, 5, 1)],
+  )
+
+  audit(roads, [listed("a", [0, 75, 0, 12, 1_000])], options)
+}
+
+// The routes through towns 1, 2 and 3 cost 25, 24 and 31.
+fn three_routes(options: Options, goal: Int = 9) -> Report<Int> {
+  roads =
+    road_map([0], [goal], [(0, 1, 15), (1, 9, 10), (0, 2, 4), (2, 9, 20), (0, 3, 3), (3, 9, 28)])
+  audit(roads, [listed("a", [0, 10, 20]), listed("b", [0, 0, 0, 28])], options)
+}
+
+fn dear_road(options: Options) -> Report<Int> {
+  audit(road_map([0, 0, 0], [9], [(0, 9, 1 << 62)]), [listed("a", [1])], options)
+}
+
+test "route lengths are totaled, and the percent is rounded up" {
+  lengths = two_detours().findings[0].lengths
+  expect lengths == Lengths { returned: 125, cheapest: 110 } and lengths.percent_longer() == 14
+}
+
+test "a search that returns no route adds no length" {
+  report = each(three_routes(Options { max_states: 1 }), three_routes(Options {}, goal: 8))
+  combination = report.combination else panic("neither estimate was caught")
+  for found in report.findings + [combination.findings] {
+    expect found.lengths == Lengths {} and found.lengths.percent_longer() is none
+  }
+}
+
+test "totals are exact beyond the largest Int" {
+  lengths = dear_road(Options {}).findings[0].lengths
+  expect lengths.returned == 13_835_058_055_282_163_712 and lengths.cheapest == lengths.returned
+  expect lengths.percent_longer() == 0
+}
+
+test "a percent is exact beyond the largest Int, and there's none of a free route" {
+  cheap = each(0, 1)
+  roads = road_map([0], [9], [(0, 9, 1 << 62), (0, 1, cheap), (1, 9, 0)])
+  lengths = audit(roads, [listed("a", [0, Int.max_value()])]).findings[0].lengths
+  expect lengths == Lengths { returned: 1 << 62, cheapest: cheap }
+  expect lengths.percent_longer()
+    == if cheap == 0 { none } else { some(461_168_601_842_738_790_300) }
+}
+
+test "a summary totals the route lengths" {
+  lengths = summary_of([two_detours(), three_routes(Options {})]).by_name["a"].lengths
+  expect lengths == Lengths { returned: 149, cheapest: 134 } and lengths.percent_longer() == 12
+}
