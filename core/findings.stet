@@ -103,6 +103,22 @@ pub fn Findings.detours(self) -> List<Search<State>> {
   @searches.filter(search => search.outcome is :detour(_, _))
 }
 
+// The detour with the highest ratio of returned to cheapest cost. A tie goes to the first.
+pub fn Findings.worst_detour(self) -> Search<State>? {
+  var worst: Size? = none, worst_returned = 1, worst_cheapest = 1
+  for i, search in @searches {
+    :detour(returned, cheaper) = search.outcome else continue
+
+    // Without division, a cheapest cost of 0 comes out worst of all.
+    if i128(returned.cost) * worst_cheapest <= i128(worst_returned) * cheaper.cost { continue }
+    worst = i
+    worst_returned = returned.cost
+    worst_cheapest = cheaper.cost
+  }
+
+  @searches[try worst]
+}
+
 // What the findings promise about the survey. laws.stet turns that into promises about the
 // instance.
 internal spec fn Findings.are_right(self, survey: Survey<State>, options: Options) -> Bool {

@@ -81,15 +81,13 @@ fn evidence<State: Key + Copy + Owned>(
     lines.push("  It falls from {fall}, on a move that costs {step.move.cost}.")
   }
 
-  for search in found.searches {
-    :detour(returned, cheaper) = search.outcome else continue
+  if found.worst_detour()?.outcome is some(:detour(returned, cheaper)) {
     lines.push(
       "  A search returned the first of these routes, which costs {returned.cost} and not {cheaper.cost}:"
     )
     parting = moves_in_common(returned, cheaper)
     lines.push("    {route_text(returned, show, parting)}")
     lines.push("    {route_text(cheaper, show, parting)}")
-    break
   }
 
   gave_up = found.searches.count(search => search.outcome is :gave_up)

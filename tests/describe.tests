@@ -73,7 +73,7 @@ test "only a long route loses its middle" {
   expect route_shown(12) == "T0 > T1 > T2 > T3 > T4 > T5 > (2 more) > T8 > T9 > T10 > T11 > T12"
 }
 
-test "it shows the worst overestimate, and only the first detour" {
+test "it shows the worst overestimate, and only one detour" {
   instance = road_map([0, 4], [3], [(0, 1, 1), (0, 2, 3), (1, 2, 1), (2, 3, 3), (4, 0, 1)])
   text = text_of(instance, [listed("h", [7, 9, 0, 1, 0])])
   expect text.count("It guesses") == 1 and text.contains("It guesses 9 at T1")

@@ -256,21 +256,31 @@ fn expect_searches(world: World, view: View, found: Findings<Int>, options: Opti
   expect found.effort == plain_effort(world, view, List.filled(world.town_count, 0), options)
 }
 
-// The cost of each route that's returned, and that of the cheapest from its start.
-fn returned_costs(world: World, view: View, options: Options) -> List<(Int, Int)> {
+// A search that returned a route.
+data Trip { start: Int, returned: Int, cheapest: Int }
+
+fn trips_of(world: World, view: View, options: Options) -> List<Trip> {
   world.starts.filter_map(start => {
-    (try attempt(world, view, world.guesses, start, options).cost, try view.costs[start])
+    returned = try attempt(world, view, world.guesses, start, options).cost
+    Trip { start, returned, cheapest: try view.costs[start] }
   })
 }
 
 fn expect_lengths(world: World, view: View, found: Findings<Int>, options: Options) {
-  costs = returned_costs(world, view, options)
-  (returned, cheapest) = (costs.sum(pair => pair.0), costs.sum(pair => pair.1))
+  trips = trips_of(world, view, options)
+  (returned, cheapest) = (trips.sum(trip => trip.returned), trips.sum(trip => trip.cheapest))
   expect found.lengths.returned == returned and found.lengths.cheapest == cheapest
   expect (found.lengths.percent_longer() is none) == (cheapest == 0)
   if found.lengths.percent_longer() is some(percent) {
     expect (99 + percent) * cheapest < 100 * returned <= (100 + percent) * cheapest
   }
+
+  // A float that's divided by 0 is infinite. The sort is stable, so a tie goes to the first.
+  ranking = trips
+    .filter(trip => trip.returned > trip.cheapest)
+    .sorted_by(trip => -F64(trip.returned) / F64(trip.cheapest))
+
+  expect found.worst_detour()?.start == ranking.first()?.start
 }
 
 fn expect_findings(world: World, view: View, found: Findings<Int>, options: Options) {

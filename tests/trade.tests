@@ -1,6 +1,6 @@
 // Trading route length for search effort. The goal is 9 throughout.
-import auditor { Lengths, Options, Report, audit }
-import ./roads { listed, road_map }
+import auditor { Lengths, Options, Report, audit, describe }
+import ./roads { Road, listed, road_map }
 import ./summary { summary_of }
 
 // The estimate misleads a search from each start, and knows that town 4 is a dead end.
@@ -56,4 +56,37 @@ test "a percent is exact beyond the largest Int, and there's none of a free rout
 test "a summary totals the route lengths" {
   lengths = summary_of([two_detours(), three_routes(Options {})]).by_name["a"].lengths
   expect lengths == Lengths { returned: 149, cheapest: 134 } and lengths.percent_longer() == 12
+}
+
+fn text_of(report: Report<Int>) -> Text { describe(report, town => "{town}") }
+
+test "the text shows the worst detour, and not the first" {
+  report = two_detours()
+  expect report.findings[0].worst_detour()?.start == 2
+  expect text_of(report).count("A search returned") == 1
+  expect text_of(report).contains("which costs 15 and not 10:\n    2 > 9\n    2 > 3 > 9")
+}
+
+// Each pair makes a start of its own, from which a search returns the first cost and not the
+// second. Returns the position of the worst.
+fn worst_of(costs: [(Int, Int)]) -> Int? {
+  var roads = List<Road>()
+  for start, (returned, cheapest) in costs {
+    roads.extend([(start, 9, returned), (start, 8, cheapest)])
+  }
+
+  instance = road_map(List.filled_by(costs.size, start => start), [9], roads + [(8, 9, 0)])
+  scary = listed("a", List.filled(8, 0) + [Int.max_value()])
+  audit(instance, [scary]).findings[0].worst_detour()?.start
+}
+
+test "a detour from a free route is worst of all, and a tie goes to the first" {
+  expect worst_of([(900, 1), (1, 0), (7, 0), (999, 1)]) == 1
+  expect worst_of([(5, 4), (3, 2), (30, 20)]) == 1
+  expect worst_of([(5, 5), (0, 0)]) is none
+}
+
+test "detours that a float couldn't tell apart are compared exactly" {
+  huge = 1 << 61
+  expect worst_of([(huge + 2, huge + 1), (huge + 1, huge), (huge + 3, huge + 2)]) == 1
 }
