@@ -7,7 +7,8 @@ import ./flaws {
 import ./graph { Cost }
 import ./instance { Estimate, Instance, Options, Refusal }
 import ./lengths { Lengths }
-import ./scale { Scale, is_tightest, tightest_ratio }
+import ./promise { promise_for }
+import ./scale { Ratio, Scale, is_tightest, tightest_ratio }
 import ./searches { Effort, Search, is_fairly_judged, search_all }
 import ./survey { Survey }
 
@@ -45,6 +46,9 @@ pub type Findings<State: Key + Copy + Owned> {
   pub readonly inconsistencies: List<Inconsistency<State>>,
   pub readonly scale: Scale,
 
+  // From any state, a search's route costs at most this many times the cheapest.
+  pub readonly promise: Ratio?,
+
   // There's a search for each start, in order. Their rival is the same search with no estimate.
   pub readonly searches: List<Search<State>>,
   pub readonly effort: Effort,
@@ -72,6 +76,7 @@ internal fn Findings.of(
 
   overestimates = find_overestimates(survey, guesses)
   inconsistencies = find_inconsistencies(survey.space, guesses)
+  scale = Scale.of(tightest_ratio(survey.ways, guesses), is_complete and has_goal)
   searches = search_all(survey, guesses, options)
   effort = Effort.between(searches, blind)
   lengths = Lengths.of(searches)
@@ -85,7 +90,8 @@ internal fn Findings.of(
     ),
     overestimates,
     inconsistencies,
-    scale: Scale.of(tightest_ratio(survey.ways, guesses), is_complete and has_goal),
+    scale,
+    promise: promise_for(survey.space.graph, survey.ways, guesses, scale, options.reopens),
     searches,
     effort,
     lengths,

@@ -25,7 +25,7 @@ pub fn Ratio.is_below(self, other: Ratio) -> Bool {
   i128(@numerator) * other.denominator < i128(other.numerator) * @denominator
 }
 
-fn Ratio.in_lowest_terms(self) -> Ratio {
+internal fn Ratio.in_lowest_terms(self) -> Ratio {
   claim result.numerator * @denominator == @numerator * result.denominator
 
   divisor = @numerator.gcd(@denominator)

@@ -1,6 +1,6 @@
 // Compares whole audits of random road maps with a slow, plain model that shares none of their
 // code.
-import auditor { Combination, Effort, Findings, Options, Outcome, Report, Route, audit }
+import auditor { Combination, Effort, Findings, Options, Outcome, Ratio, Report, Route, audit }
 import random
 import ./roads { Road, listed, road_map }
 
@@ -283,11 +283,62 @@ fn expect_lengths(world: World, view: View, found: Findings<Int>, options: Optio
   expect found.worst_detour()?.start == ranking.first()?.start
 }
 
+fn is_settled(world: World, view: View) -> Bool {
+  view.towns == view.explored and sees_a_goal(world, view)
+}
+
+// Each pair is an amount that's guessed, and the cost that it's measured against. A goal's guess is
+// measured against 0.
+fn demands(world: World, view: View, reopens: Bool) -> List<(Int, Int)> {
+  guesses = world.guesses
+  if reopens {
+    return view.towns.filter_map(town => (guesses[town], try view.costs[town]))
+  }
+
+  at_goals = view.towns.filter(town => world.goals.has(town)).map(town => (guesses[town], 0))
+  into_live = view.roads.filter(road => view.costs[road.1] is not none)
+  at_goals + into_live.map(((from, to, cost)) => (guesses[from] - guesses[to], cost))
+}
+
+// Of the fractions that could be the answer, returns those that pass a test, from the smallest up.
+fn ratios_that(passes: fn(Ratio) -> Bool, fractions: [(Int, Int)]) -> List<Ratio> {
+  fractions
+    .filter(((over, under)) => over >= 0 and under > 0)
+    .map(((over, under)) => Ratio {
+      numerator: over / over.gcd(under),
+      denominator: under / over.gcd(under),
+    })
+    .filter(passes)
+    .sorted_by(ratio => F64(ratio.numerator) / F64(ratio.denominator))
+}
+
+fn plain_promise(world: World, view: View, reopens: Bool) -> Ratio? {
+  if not is_settled(world, view) { return none }
+  pairs = demands(world, view, reopens) + [(1, 1)]
+  ratios_that(
+    ratio => pairs.all(((amount, cost)) => amount * ratio.denominator <= cost * ratio.numerator),
+    pairs,
+  ).first()
+}
+
+fn expect_promise(world: World, view: View, found: Findings<Int>, reopens: Bool) {
+  expect found.promise == plain_promise(world, view, reopens)
+
+  // It's kept from every town, and not just from the starts.
+  promise = found.promise else return
+  for town in view.towns {
+    returned = plain_search(world, world.guesses, town, reopens).0 else continue
+    expect view.costs[town] is some(cheapest)
+      and returned * promise.denominator <= cheapest * promise.numerator
+  }
+}
+
 fn expect_findings(world: World, view: View, found: Findings<Int>, options: Options) {
   expect_flaws(world, view, found)
   expect_scale(world, view, found)
   expect_searches(world, view, found, options)
   expect_lengths(world, view, found, options)
+  expect_promise(world, view, found, options.reopens)
 }
 
 // A town that wasn't found has no route, even if it's a goal.

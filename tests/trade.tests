@@ -1,5 +1,5 @@
 // Trading route length for search effort. The goal is 9 throughout.
-import auditor { Lengths, Options, Report, audit, describe }
+import auditor { Lengths, Options, Ratio, Report, audit, describe }
 import ./roads { Road, listed, road_map }
 import ./summary { summary_of }
 
@@ -21,6 +21,24 @@ fn three_routes(options: Options, goal: Int = 9) -> Report<Int> {
   audit(roads, [listed("a", [0, 10, 20]), listed("b", [0, 0, 0, 28])], options)
 }
 
+// The estimate is admissible, but has a search reach town 2 the dear way first.
+fn shortcut(options: Options) -> Report<Int> {
+  roads = road_map([0], [9], [(0, 1, 1), (1, 2, 1), (0, 2, 3), (2, 9, 3)])
+  audit(roads, [listed("a", [0, 4])], options)
+}
+
+// "a" is exact, "b" is one too high everywhere, and "z" is 0.
+fn one_route(options: Options) -> Report<Int> {
+  b = listed("b", [25, 11, 0, 0, 0, 0, 0, 0, 0, 1])
+  audit(
+    road_map([0], [9], [(0, 1, 14), (1, 9, 10)]),
+    [listed("a", [24, 10]), b, listed("z", [])],
+    options,
+  )
+}
+
+fn ratio(numerator: Size, denominator: Size = 1) -> Ratio { Ratio { numerator, denominator } }
+
 fn dear_road(options: Options) -> Report<Int> {
   audit(road_map([0, 0, 0], [9], [(0, 9, 1 << 62)]), [listed("a", [1])], options)
 }
@@ -30,11 +48,12 @@ test "route lengths are totaled, and the percent is rounded up" {
   expect lengths == Lengths { returned: 125, cheapest: 110 } and lengths.percent_longer() == 14
 }
 
-test "a search that returns no route adds no length" {
+test "a search that returns no route adds no length, and an unsettled instance promises nothing" {
   report = each(three_routes(Options { max_states: 1 }), three_routes(Options {}, goal: 8))
   combination = report.combination else panic("neither estimate was caught")
   for found in report.findings + [combination.findings] {
     expect found.lengths == Lengths {} and found.lengths.percent_longer() is none
+    expect found.promise is none
   }
 }
 
@@ -89,4 +108,26 @@ test "a detour from a free route is worst of all, and a tie goes to the first" {
 test "detours that a float couldn't tell apart are compared exactly" {
   huge = 1 << 61
   expect worst_of([(huge + 2, huge + 1), (huge + 1, huge), (huge + 3, huge + 2)]) == 1
+}
+
+test "a promise covers the worst state, and ignores dead ends" {
+  expect two_detours(Options { reopens: each(true, false) }).findings[0].promise == ratio(12, 5)
+}
+
+test "an admissible estimate promises less if the search doesn't reopen" {
+  expect shortcut(Options {}).findings[0].promise == ratio(1)
+  found = shortcut(Options { reopens: false }).findings[0]
+  expect found.verdict == :admissible and found.promise == ratio(4)
+  expect found.lengths == Lengths { returned: 6, cheapest: 5 }
+}
+
+test "a guess above 0 at a goal leaves no promise" {
+  report = one_route(Options { reopens: each(true, false) })
+  expect report.findings.map(found => found.promise) == [ratio(1), none, ratio(1)]
+}
+
+test "a fall across a free move leaves no promise, unless the search reopens" {
+  roads = road_map([0], [9], [(0, 1, 0), (1, 9, 5)])
+  expect audit(roads, [listed("a", [1])]).findings[0].promise == ratio(1)
+  expect audit(roads, [listed("a", [1])], Options { reopens: false }).findings[0].promise is none
 }
