@@ -18,6 +18,7 @@ import ./core/route
 import ./core/scale
 import ./core/searches
 import ./core/summary
+import ./core/weight
 import ./core/wording
 
 // What you supply.
@@ -25,6 +26,7 @@ pub type Instance<State> = given.Instance<State>
 pub type Move<State> = given.Move<State>
 pub type Estimate<State> = given.Estimate<State>
 pub type Options = given.Options
+pub type Percent = given.Percent
 
 // What you get back.
 pub type Report<State: Key + Copy + Owned> = report.Report<State>
@@ -35,6 +37,7 @@ pub type Inconsistency<State> = flaws.Inconsistency<State>
 pub type Route<State> = route.Route<State>
 pub type Scale = scale.Scale
 pub type Ratio = scale.Ratio
+pub type Weight = weight.Weight
 pub type Cost = graph.Cost
 pub type Search<State> = searches.Search<State>
 pub type Outcome<State> = searches.Outcome<State>

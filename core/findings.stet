@@ -11,6 +11,7 @@ import ./promise { promise_for }
 import ./scale { Ratio, Scale, is_tightest, tightest_ratio }
 import ./searches { Effort, Search, is_fairly_judged, search_all }
 import ./survey { Survey }
+import ./weight { Weight, weight_for }
 
 // An estimate that's `admissible` never overestimates, but it has inconsistent steps, so A* needs
 // to reopen states to be sure of a cheapest route. With one that's `consistent`, it doesn't.
@@ -48,6 +49,7 @@ pub type Findings<State: Key + Copy + Owned> {
 
   // From any state, a search's route costs at most this many times the cheapest.
   pub readonly promise: Ratio?,
+  pub readonly weight: Weight,
 
   // There's a search for each start, in order. Their rival is the same search with no estimate.
   pub readonly searches: List<Search<State>>,
@@ -92,6 +94,7 @@ internal fn Findings.of(
     inconsistencies,
     scale,
     promise: promise_for(survey.space.graph, survey.ways, guesses, scale, options.reopens),
+    weight: weight_for(survey.space.graph, survey.ways, guesses, scale, options),
     searches,
     effort,
     lengths,

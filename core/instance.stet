@@ -33,6 +33,8 @@ pub Refusal<State> is Shown {
   }
 }
 
+pub type Percent = Int where it >= 0
+
 pub data Options {
   // The most states whose moves are listed. An instance with more isn't explored completely.
   // Exploring also stops once the states found, apart from the starts, are over four times this.
@@ -45,4 +47,7 @@ pub data Options {
   // A search gives up rather than reopen states more often than this. An inconsistent estimate can
   // cause exponentially many reopenings, even among a few dozen states.
   max_reopenings: Size = 1_000_000,
+
+  // How much longer than the cheapest a route may be. With one, each estimate gets a weight.
+  tolerance: Percent? = none,
 }

@@ -1,6 +1,8 @@
 // Compares whole audits of random road maps with a slow, plain model that shares none of their
 // code.
-import auditor { Combination, Effort, Findings, Options, Outcome, Ratio, Report, Route, audit }
+import auditor {
+  Combination, Effort, Findings, Options, Outcome, Ratio, Report, Route, Weight, audit,
+}
 import random
 import ./roads { Road, listed, road_map }
 
@@ -333,12 +335,33 @@ fn expect_promise(world: World, view: View, found: Findings<Int>, reopens: Bool)
   }
 }
 
+fn plain_weight(world: World, view: View, options: Options) -> Weight {
+  tolerance = options.tolerance else return :unknown
+  if not is_settled(world, view) { return :unknown }
+
+  // These are in hundredths.
+  pairs = demands(world, view, options.reopens).map(((amount, cost)) => {
+    allowed = cost * (100 + tolerance)
+    (if options.reopens { allowed } else { allowed - allowed % 100 }, 100 * amount)
+  })
+
+  largest = ratios_that(
+    ratio => pairs.all(
+      ((allowed, amount)) => amount * ratio.numerator <= allowed * ratio.denominator
+    ),
+    pairs,
+  ).last()
+
+  if largest is some(ratio) { :factor(ratio) } else { :unlimited }
+}
+
 fn expect_findings(world: World, view: View, found: Findings<Int>, options: Options) {
   expect_flaws(world, view, found)
   expect_scale(world, view, found)
   expect_searches(world, view, found, options)
   expect_lengths(world, view, found, options)
   expect_promise(world, view, found, options.reopens)
+  expect found.weight == plain_weight(world, view, options)
 }
 
 // A town that wasn't found has no route, even if it's a goal.
@@ -495,14 +518,23 @@ fn expect_combination(
 }
 
 type Reopenings = Int where 0 <= it <= 4
+pub type Tolerance = Int where 0 <= it <= 300
 
 test "several estimates and their combination agree with the model, under any options" (
   seed: u64,
   max_states: u8,
   reopens: Bool,
   max_reopenings: Reopenings,
+  tolerance: Tolerance?,
 ) {
-  _ = expect_agreement_of_several(seed, Options { max_states, reopens, max_reopenings })
+  options = Options {
+    max_states,
+    reopens,
+    max_reopenings,
+    tolerance: tolerance.map(percent => percent),
+  }
+
+  _ = expect_agreement_of_several(seed, options)
 }
 
 test "they agree on enough worlds for each option to matter to a combination" {
@@ -524,4 +556,27 @@ test "they agree on enough worlds for each option to matter to a combination" {
   }
 
   expect large >= 5 and misled >= 5 and reopened >= 5 and gave_up >= 5 and left >= 5
+}
+
+// Small tolerances are the likeliest to be lost in rounding.
+pub fn tolerant_options(seed: Size) -> Options {
+  Options {
+    max_states: 12 + seed % 29,
+    reopens: seed % 2 == 0,
+    max_reopenings: seed % 3,
+    tolerance: [0, 1, 10, 20, 50, 100, 250][seed % 7],
+  }
+}
+
+test "they agree on enough worlds with a tolerance to meet every kind of weight" {
+  var kinds = Set<(Text, Bool)>()
+  for seed in 0..2_000 {
+    options = tolerant_options(seed)
+    report = expect_agreement_of_several(u64(seed), options)
+    for found in report.findings { kinds.add(("{found.weight}", options.reopens)) }
+  }
+
+  for kind in ["0", "1", "1/2", "3/2", "any", "unknown"] {
+    expect kinds.has((kind, true)) and kinds.has((kind, false))
+  }
 }

@@ -37,6 +37,9 @@ fn one_route(options: Options) -> Report<Int> {
   )
 }
 
+fn cut_short() -> Report<Int> { three_routes(Options { tolerance: 20, max_states: 1 }) }
+fn without_goal() -> Report<Int> { three_routes(Options { tolerance: 20 }, goal: 8) }
+
 fn ratio(numerator: Size, denominator: Size = 1) -> Ratio { Ratio { numerator, denominator } }
 
 fn dear_road(options: Options) -> Report<Int> {
@@ -48,12 +51,12 @@ test "route lengths are totaled, and the percent is rounded up" {
   expect lengths == Lengths { returned: 125, cheapest: 110 } and lengths.percent_longer() == 14
 }
 
-test "a search that returns no route adds no length, and an unsettled instance promises nothing" {
-  report = each(three_routes(Options { max_states: 1 }), three_routes(Options {}, goal: 8))
+test "an instance that was cut short or has no goal gives no length, promise or weight" {
+  report = each(cut_short(), without_goal())
   combination = report.combination else panic("neither estimate was caught")
   for found in report.findings + [combination.findings] {
     expect found.lengths == Lengths {} and found.lengths.percent_longer() is none
-    expect found.promise is none
+    expect found.promise is none and found.weight == :unknown
   }
 }
 
@@ -130,4 +133,37 @@ test "a fall across a free move leaves no promise, unless the search reopens" {
   roads = road_map([0], [9], [(0, 1, 0), (1, 9, 5)])
   expect audit(roads, [listed("a", [1])]).findings[0].promise == ratio(1)
   expect audit(roads, [listed("a", [1])], Options { reopens: false }).findings[0].promise is none
+}
+
+fn weights(report: Report<Int>) -> List<Text> { report.findings.map(found => "{found.weight}") }
+
+test "a weight needs a tolerance, and is the safe scale times the limit" {
+  expect weights(two_detours()) == ["unknown"]
+  expect weights(two_detours(Options { tolerance: 0 })) == ["5/12"]
+  expect weights(shortcut(Options { tolerance: 0 })) == ["1"]
+  expect weights(one_route(Options { tolerance: 10 })) == ["11/10", "0", "any"]
+
+  report = three_routes(Options { tolerance: 20 })
+  expect weights(report) == ["6/5", "6/5"]
+  expect report.combination?.findings.weight == :factor(ratio(6, 5))
+}
+
+test "without reopening, a weight keeps each fall within its allowance, rounded down" {
+  expect weights(shortcut(Options { tolerance: 0, reopens: false })) == ["1/4"]
+  expect weights(one_route(Options { tolerance: 10, reopens: false })) == ["15/14", "0", "any"]
+}
+
+test "a weight that doesn't fit is unknown" {
+  found = dear_road(Options { tolerance: 10 }).findings[0]
+  expect found.weight == :unknown and found.promise == ratio(1)
+}
+
+test "a weight is known if its lowest terms fit, however large the steps to it" {
+  options = Options { tolerance: Int.max_value() - 7, reopens: each(true, false) }
+  report = audit(
+    road_map([0], [9], [(0, 1, 1 << 61), (1, 9, 1 << 62)]),
+    [listed("a", [3 << 61, 1 << 62])],
+    options,
+  )
+  expect weights(report) == ["92233720368547759"]
 }
