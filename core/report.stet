@@ -7,6 +7,7 @@ import ./instance { Estimate, Instance, Options, Refusal }
 import ./route { Route, reaches_goal }
 import ./searches { search_all }
 import ./survey { Survey, no_route_is_cheaper }
+import ./weighted { weighted_versions }
 
 pub type Report<State: Key + Copy + Owned> {
   // There's one for each estimate, in order.
@@ -14,6 +15,10 @@ pub type Report<State: Key + Copy + Owned> {
 
   // This is none unless two or more estimates were free of overestimates.
   pub readonly combination: Combination<State>?,
+
+  // Each estimate, and the combination, scaled by its weight, under a name such as "rows * 6/5".
+  // There's none for a weight that isn't a ratio, or is 1.
+  pub readonly weighted: List<Findings<State>>,
   survey: Frozen<Survey<State>>,
 }
   claim every i, found in @findings {
@@ -39,7 +44,8 @@ pub fn compile<State: Key + Copy + Owned>(
   }
 
   combination = combine(findings, survey, blind, options)
-  Report { findings, combination, survey }
+  weighted = weighted_versions(findings, combination, survey, blind, options)
+  Report { findings, combination, weighted, survey }
 }
 
 // Findings are looked up by name, so a second estimate of that name would go unseen.

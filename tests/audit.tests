@@ -1,4 +1,7 @@
-import auditor { Cost, Estimate, Instance, Move, Options, Ratio, Refusal, audit, from_edges }
+import auditor {
+  Cost, Estimate, Instance, Move, Options, Percent, Ratio, Refusal, audit, from_edges,
+}
+import ./model { is_within_limit }
 import ./roads { endless_road, listed, road_map }
 
 // The true costs are 5, 4, 3 and 0. Town 4 is a dead end.
@@ -77,6 +80,22 @@ test "huge costs and guesses never overflow, and only costs that might are refus
     expect audit(instance, estimates) fails :costs_too_large
   } else {
     expect audit(instance, estimates, Options { reopens }).is_complete()
+  }
+}
+
+test "with huge costs, guesses and tolerances, a weighted version keeps within the limit" (
+  edges: Edges,
+  guesses: [Cost; 3],
+  reopens: Bool,
+  tolerance: Percent,
+) {
+  // A quarter of each cost is small enough for any four of them to fit.
+  instance = from_edges([0, 1, 2, 3], [3], edges.map(edge => (edge.0, edge.1, edge.2 / 4)))
+  options = Options { reopens, tolerance }
+  report = audit(instance, [listed("h", guesses.map(guess => guess)), listed("zero", [])], options)
+  for found in report.weighted {
+    expect is_within_limit(found.promise, options)
+    expect found.lengths.percent_longer().map(percent => percent <= tolerance) else true
   }
 }
 

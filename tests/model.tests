@@ -481,11 +481,49 @@ pub fn expect_agreement_of_several(seed: u64, options: Options) -> Report<Int> {
   })
 
   expect (report.combination is none) == (members.size < 2)
+  var originals = candidates
   if report.combination is some(combination) {
     expect_combination(world, view, members, combination, options)
+    originals.push((combination.findings.name, highest_guesses(world, members)))
   }
 
+  expect_weighted(world, view, originals, report, options)
   report
+}
+
+fn expect_weighted(
+  world: World,
+  view: View,
+  originals: [(Text, List<Int>)],
+  report: Report<Int>,
+  options: Options,
+) {
+  var versions = List<(Text, List<Int>)>()
+  for (name, guesses) in originals {
+    :factor(ratio) = plain_weight(World { ..world, guesses }, view, options) else continue
+    if "{ratio}" == "1" { continue }
+    versions.push(
+      ("{name} * {ratio}", guesses.map(guess => guess * ratio.numerator / ratio.denominator))
+    )
+  }
+
+  expect report.weighted.map(found => found.name) == versions.map(version => version.0)
+  for i, (_, guesses) in versions {
+    expect_findings(World { ..world, guesses }, view, report.weighted[i], options)
+    expect is_within_limit(report.weighted[i].promise, options)
+  }
+}
+
+pub fn is_within_limit(promise: Ratio?, options: Options) -> Bool {
+  promise is some(ratio)
+    and options.tolerance is some(tolerance)
+    and 100 * i128(ratio.numerator) <= (100 + i128(tolerance)) * ratio.denominator
+}
+
+fn highest_guesses(world: World, members: [(Text, List<Int>)]) -> List<Int> {
+  List.filled_by(world.town_count, town => {
+    members.map(member => member.1[town]).max() else panic("there are members")
+  })
 }
 
 fn expect_combination(
@@ -495,10 +533,7 @@ fn expect_combination(
   combination: Combination<Int>,
   options: Options,
 ) {
-  guesses = List.filled_by(world.town_count, town => {
-    members.map(member => member.1[town]).max() else panic("there are members")
-  })
-
+  guesses = highest_guesses(world, members)
   highest = World { ..world, guesses }
   expect combination.members == members.map(member => member.0)
   expect_findings(highest, view, combination.findings, options)

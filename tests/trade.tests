@@ -58,6 +58,8 @@ test "an instance that was cut short or has no goal gives no length, promise or 
     expect found.lengths == Lengths {} and found.lengths.percent_longer() is none
     expect found.promise is none and found.weight == :unknown
   }
+
+  expect report.weighted.is_empty()
 }
 
 test "totals are exact beyond the largest Int" {
@@ -166,4 +168,49 @@ test "a weight is known if its lowest terms fit, however large the steps to it" 
     options,
   )
   expect weights(report) == ["92233720368547759"]
+}
+
+fn weighted_names(report: Report<Int>) -> List<Text> { report.weighted.map(found => found.name) }
+
+test "only a weight that's a ratio other than 1 has a weighted version" {
+  expect two_detours().weighted.is_empty()
+    and shortcut(Options { tolerance: 0 }).weighted.is_empty()
+  expect dear_road(Options { tolerance: 10 }).weighted.is_empty()
+  expect weighted_names(one_route(Options { tolerance: 10 }))
+    == ["a * 11/10", "b * 0", "max(a, z) * 11/10"]
+}
+
+test "a weighted version is audited like any other, and joins no combination or summary" {
+  report = two_detours(Options { tolerance: 0 })
+  expect weighted_names(report) == ["a * 5/12"]
+  found = report.weighted[0]
+  expect found.verdict == :admissible and found.promise == ratio(1)
+  expect found.effort.expanded == 4 and found.lengths.percent_longer() == 0
+  expect report.combination is none and summary_of([report]).by_name.keys() == ["a"]
+}
+
+test "without reopening, a weighted version's falls are within the limit" {
+  mended = shortcut(Options { tolerance: 0, reopens: false }).weighted[0]
+  expect mended.name == "a * 1/4" and mended.verdict == :consistent and mended.promise == ratio(1)
+
+  report = one_route(Options { tolerance: 10, reopens: false })
+  expect weighted_names(report) == ["a * 15/14", "b * 0", "max(a, z) * 15/14"]
+  expect report.weighted.map(found => found.promise) == [ratio(15, 14), ratio(1), ratio(15, 14)]
+}
+
+test "a weight of 0 mends a guess at a goal" {
+  found = one_route(Options { tolerance: 10, reopens: each(true, false) }).weighted[1]
+  expect found.name == "b * 0" and found.promise == ratio(1)
+}
+
+test "a guess that stands for infinity can be weighted" {
+  roads = road_map([0], [9], [(0, 1, 1), (0, 9, 5)])
+  found = audit(roads, [listed("a", [5, Int.max_value()])], Options { tolerance: 100 }).weighted[0]
+  expect found.name == "a * 2" and found.promise == ratio(2) and found.effort.expanded == 1
+}
+
+test "a weighted version may share its name with an estimate" {
+  estimates = [listed("a", [1]), listed("a * 2", [])]
+  report = audit(road_map([0], [9], [(0, 9, 2)]), estimates, Options { tolerance: 0 })
+  expect report.weighted[0].name == "a * 2" and report.findings_for("a * 2")?.weight == :unlimited
 }
