@@ -3,6 +3,10 @@ import ./scale { Ratio }
 
 pub data Fraction { numerator: i128, denominator: i128 } where numerator >= 0, denominator >= 1
 
+pub fn Fraction.from_ratio(ratio: Ratio) -> Fraction {
+  Fraction { numerator: ratio.numerator, denominator: ratio.denominator }
+}
+
 pub fn Fraction.is_below(self, other: Fraction) -> Bool {
   // The product may not fit even in an i128. If the quotient doesn't, it's above any numerator.
   scaled = @numerator.mul_div(other.denominator, @denominator, :floor) else return false

@@ -3,7 +3,8 @@ import ./combination { Combination, combine, combines }
 import ./findings { Findings }
 import ./flaws { are_guesses_of, guesses_of }
 import ./graph { Cost }
-import ./instance { Estimate, Instance, Options, Refusal }
+import ./instance { Estimate, Instance, Options, Percent, Refusal }
+import ./recommendation { recommend }
 import ./route { Route, reaches_goal }
 import ./searches { search_all }
 import ./survey { Survey, no_route_is_cheaper }
@@ -19,6 +20,7 @@ pub type Report<State: Key + Copy + Owned> {
   // Each estimate, and the combination, scaled by its weight, under a name such as "rows * 6/5".
   // There's none for a weight that isn't a ratio, or is 1.
   pub readonly weighted: List<Findings<State>>,
+  internal tolerance: Percent?,
   survey: Frozen<Survey<State>>,
 }
   claim every i, found in @findings {
@@ -45,7 +47,7 @@ pub fn compile<State: Key + Copy + Owned>(
 
   combination = combine(findings, survey, blind, options)
   weighted = weighted_versions(findings, combination, survey, blind, options)
-  Report { findings, combination, weighted, survey }
+  Report { findings, combination, weighted, tolerance: options.tolerance, survey }
 }
 
 // Findings are looked up by name, so a second estimate of that name would go unseen.
@@ -64,6 +66,23 @@ fn check_names<State: Key + Copy + Owned>(estimates: [Estimate<State>]) fails Re
 
 pub fn Report.findings_for(self, name: Str) -> read Findings<State>? {
   @findings.first_where(found => found.name == name)
+}
+
+// Of the estimates, the combination and the weighted versions whose promise is within the limit and
+// whose searches all finished, the one with the fewest expansions. A tie goes to the lower total
+// cost, and then to the earlier one. There's none without a tolerance.
+pub fn Report.recommended(self) -> read Findings<State>? {
+  rows = @rows()
+  rows[try recommend(rows, try @tolerance)]
+}
+
+// All that was audited, in the order of the text's table.
+internal fn Report.rows(self) -> List<read Findings<State>> {
+  var rows = List<read Findings<State>>()
+  for found in @findings { rows.push(found) }
+  if @combination is some(combination) { rows.push(combination.findings) }
+  for found in @weighted { rows.push(found) }
+  rows
 }
 
 // Whether the moves of every state that the starts lead to were explored.

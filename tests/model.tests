@@ -491,6 +491,7 @@ pub fn expect_agreement_of_several(seed: u64, options: Options) -> Report<Int> {
   report
 }
 
+// Covers the weighted versions of these estimates, and the recommendation.
 fn expect_weighted(
   world: World,
   view: View,
@@ -512,6 +513,29 @@ fn expect_weighted(
     expect_findings(World { ..world, guesses }, view, report.weighted[i], options)
     expect is_within_limit(report.weighted[i].promise, options)
   }
+
+  expect report.recommended()?.name
+    == plain_recommendation(world, view, originals + versions, options)
+}
+
+fn plain_recommendation(
+  world: World,
+  view: View,
+  rows: [(Text, List<Int>)],
+  options: Options,
+) -> Text? {
+  var ranking = List<(Int, Int, Int)>()
+  for i, (_, guesses) in rows {
+    promise = plain_promise(World { ..world, guesses }, view, options.reopens)
+    attempts = world.starts.map(start => attempt(world, view, guesses, start, options))
+    if is_within_limit(promise, options) and attempts.all(each => each.stop is none) {
+      ranking.push(
+        (attempts.sum(each => each.expanded.size), attempts.sum(each => each.cost else 0), i)
+      )
+    }
+  }
+
+  rows[try ranking.sorted().first()?.2].0
 }
 
 pub fn is_within_limit(promise: Ratio?, options: Options) -> Bool {
@@ -603,14 +627,18 @@ pub fn tolerant_options(seed: Size) -> Options {
   }
 }
 
-test "they agree on enough worlds with a tolerance to meet every kind of weight" {
-  var kinds = Set<(Text, Bool)>()
+test "they agree on enough worlds with a tolerance to meet every kind of weight and recommendation" {
+  var kinds = Set<(Text, Bool)>(), advice = Set<(Bool, Bool)>()
   for seed in 0..2_000 {
     options = tolerant_options(seed)
     report = expect_agreement_of_several(u64(seed), options)
     for found in report.findings { kinds.add(("{found.weight}", options.reopens)) }
+    if report.recommended() is some(best) {
+      advice.add((best.name.contains("max"), best.name.contains("*")))
+    }
   }
 
+  expect advice.size == 4
   for kind in ["0", "1", "1/2", "3/2", "any", "unknown"] {
     expect kinds.has((kind, true)) and kinds.has((kind, false))
   }

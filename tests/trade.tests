@@ -59,7 +59,7 @@ test "an instance that was cut short or has no goal gives no length, promise or 
     expect found.promise is none and found.weight == :unknown
   }
 
-  expect report.weighted.is_empty()
+  expect report.weighted.is_empty() and report.recommended() is none
 }
 
 test "totals are exact beyond the largest Int" {
@@ -213,4 +213,46 @@ test "a weighted version may share its name with an estimate" {
   estimates = [listed("a", [1]), listed("a * 2", [])]
   report = audit(road_map([0], [9], [(0, 9, 2)]), estimates, Options { tolerance: 0 })
   expect report.weighted[0].name == "a * 2" and report.findings_for("a * 2")?.weight == :unlimited
+}
+
+test "an estimate that searches less isn't recommended if it promises too little" {
+  report = two_detours(Options { tolerance: 0 })
+  expect report.findings[0].effort.expanded == 2 and report.recommended()?.name == "a * 5/12"
+  expect shortcut(Options { tolerance: 0 }).recommended()?.name == "a"
+  expect shortcut(Options { tolerance: 0, reopens: false }).recommended()?.name == "a * 1/4"
+}
+
+test "a promise that's exactly the limit is within it" {
+  expect two_detours(Options { tolerance: each(140, Int.max_value()) }).recommended()?.name == "a"
+  expect two_detours(Options { tolerance: 139 }).recommended()?.name == "a * 239/240"
+}
+
+test "nothing is recommended without a tolerance" {
+  expect each(two_detours(), shortcut(Options {})).recommended() is none
+}
+
+test "a tie on expansions goes to the lower cost, and then to the earlier row" {
+  expect three_routes(Options { tolerance: 20 }).recommended()?.name == "max(a, b)"
+
+  report = one_route(Options { tolerance: 10, reopens: each(true, false) })
+  expect (report.findings + report.weighted).all(found => found.effort.expanded == 2)
+  expect report.combination?.findings.effort.expanded == 2 and report.recommended()?.name == "a"
+}
+
+test "a later row wins a tie on expansions if its route costs less" {
+  roads = road_map([0], [9], [(0, 1, 1), (1, 9, 10), (0, 2, 1), (2, 9, 9)])
+  estimates = [listed("dear", [0, 0, 10]), listed("cheap", [0, 10])]
+  report = audit(roads, estimates, Options { tolerance: 20 })
+  expect report.findings.map(found => (found.effort.expanded, found.lengths.returned))
+    == [(2, 11), (2, 10)]
+  expect report.recommended()?.name == "cheap"
+}
+
+test "an estimate whose weight is unknown can still be recommended" {
+  expect dear_road(Options { tolerance: 10 }).recommended()?.name == "a"
+}
+
+test "an estimate whose search gave up isn't recommended" {
+  report = shortcut(Options { tolerance: 0, max_reopenings: 0 })
+  expect report.findings[0].promise == ratio(1) and report.recommended() is none
 }
