@@ -18,6 +18,11 @@ pub fn promise_for(
   if reopens { promise_by_guesses(scale.limit()) } else { promise_by_falls(graph, ways, guesses) }
 }
 
+// The promise for two instances together.
+pub fn higher_promise(a: Ratio?, b: Ratio?) -> Ratio? {
+  if (try a).is_below(try b) { b } else { a }
+}
+
 // A search that reopens states is only misled as far as a guess exceeds its true cost, and the
 // worst case of that is what limits the safe scale.
 fn promise_by_guesses(tightest: Ratio?) -> Ratio? {

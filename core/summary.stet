@@ -1,12 +1,15 @@
 // Totals for each estimate over several instances.
 import ./findings { Findings }
 import ./lengths { Lengths }
+import ./promise { higher_promise }
 import ./report { Report }
-import ./scale { Scale }
+import ./scale { Ratio, Scale }
 import ./searches { Effort }
+import ./weight { Weight }
 
 // The scale is for all the instances at once, so one that was cut short leaves no factor safe. One
-// with no goal has no say in it, and if there are no others it's `:unknown`.
+// with no goal has no say in it, and if there are no others it's `:unknown`. The same goes
+// for the promise, which is the highest of the instances', and the weight, which is the lowest.
 pub data Totals {
   instances: Size = 0,
   certified_on: Size = 0,
@@ -14,6 +17,8 @@ pub data Totals {
   no_goal_on: Size = 0,
   detours: Size = 0,
   scale: Scale = :unlimited,
+  promise: Ratio? = none,
+  weight: Weight = :unknown,
   effort: Effort = Effort {},
   lengths: Lengths = Lengths {},
 }
@@ -57,8 +62,12 @@ fn Totals.add<State: Key + Copy + Owned>(edit self, found: Findings<State>) {
 
   if not @has_scale() {
     @scale = found.scale
+    @promise = found.promise
+    @weight = found.weight
   } else if found.verdict != :no_goal {
     @scale = @scale.stricter(found.scale)
+    @promise = higher_promise(@promise, found.promise)
+    @weight = @weight.lower(found.weight)
   }
 
   @instances += 1
@@ -70,7 +79,7 @@ fn Totals.add<State: Key + Copy + Owned>(edit self, found: Findings<State>) {
   @lengths = @lengths.plus(found.lengths)
 }
 
-// Whether any instance has had a say in the scale.
+// Whether any instance has had a say in the scale, the promise and the weight.
 internal fn Totals.has_scale(self) -> Bool { @instances > @no_goal_on }
 
 internal spec fn Totals.are_sum_of<State: Key + Copy + Owned>(

@@ -23,6 +23,15 @@ pub Weight is Shown {
   }
 }
 
+// The weight for two instances together.
+internal table Weight.lower(self, other: Weight) -> Weight {
+  :unknown   | _          => :unknown
+  _          | :unknown   => :unknown
+  :unlimited | _          => other
+  _          | :unlimited => self
+  :factor(a) | :factor(b) => if b.is_below(a) { other } else { self }
+}
+
 // How many times the cheapest cost a route may cost.
 pub fn limit_for(tolerance: Percent) -> Fraction {
   Fraction { numerator: 100 + i128(tolerance), denominator: 100 }

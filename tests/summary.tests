@@ -1,5 +1,7 @@
-import auditor { Effort, Findings, Lengths, Options, Ratio, Report, Scale, Summary, Totals, audit }
-import ./model { expect_agreement_of_several }
+import auditor {
+  Effort, Findings, Lengths, Options, Ratio, Report, Scale, Summary, Totals, Weight, audit,
+}
+import ./model { expect_agreement_of_several, tolerant_options }
 import ./roads { endless_road, listed, road_map }
 
 // One road leads to the goal, where the estimate "h" guesses 6.
@@ -21,6 +23,7 @@ test "the strictest instance sets the scale, wherever it comes" {
     certified_on: 1,
     overestimated_on: 2,
     scale: :safe(Ratio { numerator: 2, denominator: 3 }),
+    promise: Ratio { numerator: 3, denominator: 2 },
     effort: Effort { expanded: 3, rival_expanded: 3, starts_compared: 3 },
     lengths: Lengths { returned: 21, cheapest: 21 },
   }
@@ -53,13 +56,15 @@ test "each verdict is counted as what it is, and detours add up" {
 }
 
 // These numbers are small enough for a float's quotient to be the same for equal fractions.
+fn quotient(ratio: Ratio) -> F64 { F64(ratio.numerator) / F64(ratio.denominator) }
+
 fn plain_scale(scales: [Scale]) -> Scale {
   ratios = scales.filter_map(scale => match scale {
     :safe(ratio) | :at_most(ratio) => some(ratio)
     :unlimited | :unknown => none
   })
 
-  lowest = ratios.min_by(ratio => F64(ratio.numerator) / F64(ratio.denominator))
+  lowest = ratios.min_by(quotient)
   if not scales.is_empty() and scales.all(scale => scale is :safe(_) | :unlimited) {
     if lowest is some(ratio) { :safe(ratio) } else { :unlimited }
   } else {
@@ -67,14 +72,28 @@ fn plain_scale(scales: [Scale]) -> Scale {
   }
 }
 
+fn plain_promise(promises: [Ratio?]) -> Ratio? {
+  if promises.has(none) { return none }
+  promises.filter_map(promise => promise).max_by(quotient)
+}
+
+fn plain_weight(weights: [Weight]) -> Weight {
+  if weights.is_empty() or weights.has(:unknown) { return :unknown }
+  ratios = weights.filter_map(weight => if weight is :factor(ratio) { some(ratio) } else { none })
+  if ratios.min_by(quotient) is some(lowest) { :factor(lowest) } else { :unlimited }
+}
+
 fn plain_totals(all: [Findings<Int>]) -> Totals {
+  with_a_say = all.filter(found => found.verdict != :no_goal)
   Totals {
     instances: all.size,
     certified_on: all.count(found => found.verdict is :consistent | :admissible),
     overestimated_on: all.count(found => not found.overestimates.is_empty()),
     no_goal_on: all.count(found => found.verdict is :no_goal),
     detours: all.flat_map(found => found.searches).count(search => search.outcome is :detour(_, _)),
-    scale: plain_scale(all.filter(found => found.verdict != :no_goal).map(found => found.scale)),
+    scale: plain_scale(with_a_say.map(found => found.scale)),
+    promise: plain_promise(with_a_say.map(found => found.promise)),
+    weight: plain_weight(with_a_say.map(found => found.weight)),
     effort: Effort {
       expanded: all.sum(found => found.effort.expanded),
       rival_expanded: all.sum(found => found.effort.rival_expanded),
@@ -92,10 +111,20 @@ fn plain_totals(all: [Findings<Int>]) -> Totals {
 type Instances = List<(u64, u8)> where it.size <= 8
 
 test "a summary agrees with adding up each name's findings at the end" (instances: Instances) {
-  reports = instances.map(((seed, max_states)) => {
+  expect_plain_totals(instances.map(((seed, max_states)) => {
     expect_agreement_of_several(seed, Options { max_states })
-  })
+  }))
+}
 
+test "it agrees where each instance has a tolerance of its own" {
+  for seed in 0..500 {
+    expect_plain_totals(List.filled_by(3, i => {
+      expect_agreement_of_several(u64(3 * seed + i), tolerant_options(seed + i))
+    }))
+  }
+}
+
+fn expect_plain_totals(reports: [Report<Int>]) {
   groups = reports.flat_map(report => report.findings).group_by(found => found.name)
   summary = summary_of(reports)
   expect summary.by_name.keys() == groups.keys()

@@ -256,3 +256,39 @@ test "an estimate whose search gave up isn't recommended" {
   report = shortcut(Options { tolerance: 0, max_reopenings: 0 })
   expect report.findings[0].promise == ratio(1) and report.recommended() is none
 }
+
+fn exacting() -> Report<Int> { two_detours(Options { tolerance: 0 }) }
+fn lenient() -> Report<Int> { three_routes(Options { tolerance: 20 }) }
+
+test "a summary has the highest promise and the lowest weight of the instances with a goal" {
+  reports: List<Report<Int>> = each(
+    [exacting(), lenient()],
+    [lenient(), exacting()],
+    [without_goal(), exacting(), lenient()],
+    [exacting(), lenient(), without_goal()],
+  )
+
+  summary = summary_of(reports)
+  expect summary.by_name.keys() == ["a", "b"]
+  totals = summary.by_name["a"]
+  expect totals.lengths == Lengths { returned: 149, cheapest: 134 }
+  expect totals.promise == ratio(12, 5) and totals.weight == :factor(ratio(5, 12))
+}
+
+test "an instance that was cut short leaves a summary no promise or weight, wherever it comes" {
+  var reports: List<Report<Int>> = [exacting(), lenient()]
+  reports.insert(each(0, 1, 2), cut_short())
+  totals = summary_of(reports).by_name["a"]
+  expect totals.lengths == Lengths { returned: 149, cheapest: 134 }
+  expect totals.promise is none and totals.weight == :unknown
+}
+
+test "an instance with no tolerance leaves a summary its promise, but no weight" {
+  totals = summary_of([exacting(), three_routes(Options {})]).by_name["a"]
+  expect totals.promise == ratio(12, 5) and totals.weight == :unknown
+}
+
+test "a summary of only instances with no goal has no promise or weight" {
+  totals = summary_of([without_goal(), without_goal()]).by_name["a"]
+  expect totals.promise is none and totals.weight == :unknown
+}
