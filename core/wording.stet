@@ -15,27 +15,33 @@ pub fn report_text<State: Key + Copy + Owned>(
 ) -> Text {
   var rows: List<List<Text>> = [
     [
-      "estimate", "verdict", "too high", "inconsistent", "detours", "safe scale", "expanded",
-      "saved",
+      "estimate", "verdict", "too high", "inconsistent", "detours", "longer", "promise",
+      "safe scale", "expanded", "saved",
     ],
   ]
 
-  var notes = List<Text>()
-  for found in report.findings {
-    rows.push(row(found))
-    notes.append(evidence(found, show))
-  }
+  for found in report.rows() { rows.push(row(found)) }
 
+  var notes = List<Text>()
+  for found in report.findings { notes.append(notes_on(found, evidence(found, show))) }
   if report.combination is some(combination) {
-    rows.push(row(combination.findings))
-    notes.append(evidence(combination.findings, show))
+    notes.append(notes_on(combination.findings, evidence(combination.findings, show)))
     notes.push(gain_text(combination))
   }
 
-  overview = unicode.format_table(rows, [:left, :left] + List<unicode.Align>.filled(6, :right))
+  for found in report.weighted { notes.append(notes_on(found, [])) }
+
+  overview = unicode.format_table(rows, [:left, :left] + List<unicode.Align>.filled(8, :right))
   var parts: List<Text> = [coverage(report), overview.trim_end()]
   if not notes.is_empty() { parts.push(notes.join("\n")) }
+  if advice(report) is some(words) { parts.push(words) }
   parts.join("\n\n")
+}
+
+fn advice<State: Key + Copy + Owned>(report: Report<State>) -> Text? {
+  routes = "routes at most {try report.tolerance}% longer"
+  best = report.recommended() else return "Nothing can be recommended for {routes}."
+  "For {routes}, use {best.name}."
 }
 
 fn coverage<State: Key + Copy + Owned>(report: Report<State>) -> Text {
@@ -59,6 +65,8 @@ fn row<State: Key + Copy + Owned>(found: Findings<State>) -> List<Text> {
     found.overestimates.size.with_commas(),
     found.inconsistencies.size.with_commas(),
     found.detours().size.with_commas(),
+    if found.lengths.percent_longer() is some(percent) { "{percent}%" } else { "-" },
+    if found.promise is some(promise) { "{promise}" } else { "-" },
     "{found.scale}",
     if found.effort.starts_compared == 0 { "-" } else { found.effort.expanded.with_commas() },
     if found.effort.percent_saved() is some(percent) { "{percent}%" } else { "-" },
@@ -90,6 +98,15 @@ fn evidence<State: Key + Copy + Owned>(
     lines.push("    {route_text(cheaper, show, parting)}")
   }
 
+  lines
+}
+
+// Puts the examples under the estimate's name, and warns of any searches that its row leaves out.
+fn notes_on<State: Key + Copy + Owned>(
+  found: Findings<State>,
+  take examples: List<Text>,
+) -> List<Text> {
+  var lines = examples
   gave_up = found.searches.count(search => search.outcome is :gave_up)
   if gave_up > 0 {
     lines.push("  {gave_up.with_noun("search", "searches")} gave up at max_reopenings.")

@@ -19,11 +19,11 @@ test "a report has a row for each estimate, and an example of each fault" {
   expect text_of(shortcut(), estimates) == """
     Explored completely: 5 states and 5 moves, with 1 dead end.
 
-    estimate          verdict        too high  inconsistent  detours  safe scale  expanded  saved
-    exact             consistent            0             0        0           1         3    25%
-    zero              consistent            0             0        0         any         4     0%
-    wild              overestimates         2             3        1         1/2         3    25%
-    max(exact, zero)  consistent            0             0        0           1         3    25%
+    estimate          verdict        too high  inconsistent  detours  longer  promise  safe scale  expanded  saved
+    exact             consistent            0             0        0      0%        1           1         3    25%
+    zero              consistent            0             0        0      0%        1         any         4     0%
+    wild              overestimates         2             3        1     20%        2         1/2         3    25%
+    max(exact, zero)  consistent            0             0        0      0%        1           1         3    25%
 
     wild:
       It guesses 8 at T1, but this route costs 4:
@@ -41,10 +41,10 @@ test "it says when the instance was cut short, and claims no saving" {
     == """
       Stopped at max_states, with 4 states and 3 moves found, so nothing is certified.
 
-      estimate   verdict    too high  inconsistent  detours  safe scale  expanded  saved
-      a          undecided         0             0        0     unknown         -      -
-      b          undecided         0             0        0     unknown         -      -
-      max(a, b)  undecided         0             0        0     unknown         -      -
+      estimate   verdict    too high  inconsistent  detours  longer  promise  safe scale  expanded  saved
+      a          undecided         0             0        0       -        -     unknown         -      -
+      b          undecided         0             0        0       -        -     unknown         -      -
+      max(a, b)  undecided         0             0        0       -        -     unknown         -      -
 
       a:
         The effort leaves out 1 start, where a search didn't finish.

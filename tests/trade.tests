@@ -292,3 +292,45 @@ test "a summary of only instances with no goal has no promise or weight" {
   totals = summary_of([without_goal(), without_goal()]).by_name["a"]
   expect totals.promise is none and totals.weight == :unknown
 }
+
+test "weighted versions come last in the table, with no examples, and the advice ends the text" {
+  expect text_of(lenient()) == """
+    Explored completely: 5 states and 6 moves, with 0 dead ends.
+
+    estimate         verdict        too high  inconsistent  detours  longer  promise  safe scale  expanded  saved
+    a                consistent            0             0        0      0%        1           1         3    25%
+    b                consistent            0             0        0      0%        1           1         3    25%
+    max(a, b)        consistent            0             0        0      0%        1           1         2    50%
+    a * 6/5          overestimates         2             2        1      5%      6/5         5/6         3    25%
+    b * 6/5          overestimates         1             1        0      0%    33/28       28/33         3    25%
+    max(a, b) * 6/5  overestimates         3             3        1      5%      6/5         5/6         2    50%
+
+    Combined, they take 2 expansions. The best alone, a, takes 3.
+
+    For routes at most 20% longer, use max(a, b).
+    """
+
+  report = lenient()
+  expect (report.findings + report.weighted).map(found => found.lengths.returned)
+    == [24, 24, 25, 24, 25]
+  expect report.combination?.findings.lengths.returned == 24
+}
+
+test "the text gives advice only with a tolerance, and says when there's none to give" {
+  expect text_of(exacting()).lines().last() == "For routes at most 0% longer, use a * 5/12."
+  expect text_of(each(cut_short(), without_goal())).lines().last()
+    == "Nothing can be recommended for routes at most 20% longer."
+  expect not text_of(two_detours()).contains("routes at most")
+}
+
+test "the text still warns that a weighted version's search gave up" {
+  roads = road_map([0], [9], [(0, 1, 1), (1, 2, 1), (0, 2, 3), (2, 9, 3)])
+  report = audit(roads, [listed("a", [0, 1])], Options { tolerance: 0, max_reopenings: 0 })
+  expect text_of(report).lines().last_items(5) == [
+    "a * 4:",
+    "  1 search gave up at max_reopenings.",
+    "  The effort leaves out 1 start, where a search didn't finish.",
+    "",
+    "For routes at most 0% longer, use a.",
+  ]
+}
