@@ -25,6 +25,8 @@ pub fn Fraction.to_ratio(self) -> Ratio? {
 // std has this only for narrower integers.
 fn gcd(a: i128, b: i128) -> i128 {
   require a >= 0, b >= 1
+  claim terminates
+  decreases a
 
   if a == 0 { b } else { gcd(b % a, a) }
 }
