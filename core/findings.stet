@@ -7,7 +7,7 @@ import ./flaws {
 import ./graph { Cost }
 import ./instance { Estimate, Instance, Options, Refusal }
 import ./lengths { Lengths }
-import ./promise { promise_for }
+import ./promise { is_least_promise, promise_for }
 import ./scale { Ratio, Scale, is_tightest, tightest_ratio }
 import ./searches { Effort, Search, is_fairly_judged, search_all }
 import ./survey { Survey }
@@ -156,10 +156,17 @@ internal spec fn Findings.are_right(self, survey: Survey<State>, options: Option
     :unknown => not is_settled and is_tightest(none, survey.ways, @guesses)
   }
 
+  is_promise_right = if is_settled {
+    is_least_promise(@promise, space.graph, survey.ways, @guesses, options.reopens)
+  } else {
+    @promise is none
+  }
+
   are_real
     and are_all_listed
     and are_the_inconsistencies(@inconsistencies, space, @guesses)
     and is_scale_right
+    and is_promise_right
     and @verdict.is_certified == (is_settled and @overestimates.is_empty())
     and (@verdict == :no_goal) == (is_complete and not has_goal)
     and (@verdict == :overestimates) == not @overestimates.is_empty()

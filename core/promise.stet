@@ -1,7 +1,8 @@
 // How many times the cheapest cost a search's route may cost, from any state.
 import ./distances { Way }
+import ./fraction { Fraction }
 import ./graph { Cost, Graph }
-import ./scale { Ratio, Scale }
+import ./scale { Ratio, Scale, is_tightest }
 
 const one = Ratio { numerator: 1, denominator: 1 }
 
@@ -14,6 +15,13 @@ pub fn promise_for(
   scale: Scale,
   reopens: Bool,
 ) -> Ratio? {
+  proved require lines_up(graph, ways, guesses), is_tightest(scale.limit(), ways, guesses)
+  claim if scale.is_settled() {
+    is_least_promise(result, graph, ways, guesses, reopens)
+  } else {
+    result is none
+  }
+
   if not scale.is_settled() { return none }
   if reopens { promise_by_guesses(scale.limit()) } else { promise_by_falls(graph, ways, guesses) }
 }
@@ -37,10 +45,42 @@ fn promise_by_guesses(tightest: Ratio?) -> Ratio? {
 
 // One that doesn't can also be misled by a guess that falls steeply on the way to a goal.
 fn promise_by_falls(graph: Graph, ways: [Way?], guesses: [Cost]) -> Ratio? {
+  proved require lines_up(graph, ways, guesses)
+  claim is_least_promise(result, graph, ways, guesses, false)
+
   var promise = one
   for node, edges in graph.exits {
+    invariant promise.numerator >= promise.denominator
+    invariant every done in 0..node {
+      falls_gently(done, promise.numerator, promise.denominator, graph, ways, guesses)
+    }
+
+    invariant every bound: Fraction {
+      if supports(bound.numerator, bound.denominator, graph, ways, guesses, false) {
+        bound.admits(promise)
+      }
+    }
+
     if graph.is_goal[node] and guesses[node] > 0 { return none }
-    for edge in edges {
+    for exit, edge in edges {
+      invariant promise.numerator >= promise.denominator
+      invariant every done in 0..node {
+        falls_gently(done, promise.numerator, promise.denominator, graph, ways, guesses)
+      }
+
+      invariant every earlier in edges[..exit] {
+        if ways[earlier.to] is not none {
+          (guesses[node] - guesses[earlier.to]) * promise.denominator
+            <= earlier.cost * promise.numerator
+        }
+      }
+
+      invariant every bound: Fraction {
+        if supports(bound.numerator, bound.denominator, graph, ways, guesses, false) {
+          bound.admits(promise)
+        }
+      }
+
       fall = guesses[node] - guesses[edge.to]
       if fall <= edge.cost or ways[edge.to] is none { continue }
       if edge.cost == 0 { return none }
@@ -50,4 +90,69 @@ fn promise_by_falls(graph: Graph, ways: [Way?], guesses: [Cost]) -> Ratio? {
   }
 
   promise.in_lowest_terms()
+}
+
+// Whether there's a way and a guess for each node.
+pub spec fn lines_up(graph: Graph, ways: [Way?], guesses: [Cost]) -> Bool {
+  graph.is_well_formed() and ways.size == graph.is_goal.size and guesses.size == ways.size
+}
+
+// The promise meets the conditions, and so does no smaller fraction. If there's no promise, no
+// fraction does.
+pub spec fn is_least_promise(
+  promise: Ratio?,
+  graph: Graph,
+  ways: [Way?],
+  guesses: [Cost],
+  reopens: Bool,
+) -> Bool {
+  opaque
+
+  lines_up(graph, ways, guesses)
+    and (if promise is some(ratio) {
+      supports(ratio.numerator, ratio.denominator, graph, ways, guesses, reopens)
+    })
+    and every bound: Fraction {
+      if supports(bound.numerator, bound.denominator, graph, ways, guesses, reopens) {
+        promise is some(ratio) and bound.admits(ratio)
+      }
+    }
+}
+
+// Whether the guesses meet the conditions for a promise of `over / under`.
+pub spec fn supports(
+  over: Int,
+  under: Int,
+  graph: Graph,
+  ways: [Way?],
+  guesses: [Cost],
+  reopens: Bool,
+) -> Bool {
+  require lines_up(graph, ways, guesses)
+
+  over >= under >= 1
+    and if reopens {
+      every node, guess in guesses {
+        if ways[node] is some(way) { guess * under <= way.cost * over }
+      }
+    } else {
+      every node in 0..graph.exits.size { falls_gently(node, over, under, graph, ways, guesses) }
+    }
+}
+
+pub spec fn falls_gently(
+  node: Int,
+  over: Int,
+  under: Int,
+  graph: Graph,
+  ways: [Way?],
+  guesses: [Cost],
+) -> Bool {
+  require lines_up(graph, ways, guesses), 0 <= node < graph.exits.size
+
+  (if graph.is_goal[node] { guesses[node] == 0 }) and every edge in graph.exits[node] {
+    if ways[edge.to] is not none {
+      (guesses[node] - guesses[edge.to]) * under <= edge.cost * over
+    }
+  }
 }
