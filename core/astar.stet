@@ -16,20 +16,21 @@ data Step { from: Size, exit: Size }
 // A cost and a guess may both be near the largest Int, and their sum fits in a u64.
 data Queued { priority: u64, cost: Cost, arrival: Size, node: Size }
 
+// With a Map, a short search takes a short time however large the graph is.
+data Frontier { visits: Map<Size, Visit> = Map(), queue: Heap<Queued> = Heap(), arrivals: Size = 0 }
+
 pub fn run(graph: Graph, guesses: [Cost], start: Size, options: Options) -> Run {
   require guesses.size == graph.node_count(), start < guesses.size
 
-  // With a Map, a short search takes a short time however large the graph is.
-  var visits = Map<Size, Visit>(), queue = Heap<Queued>()
-  var expanded = 0, reopened = 0, arrival = 0
-  visits[start] = Visit { cost: 0, last_step: none }
-  queue.push(Queued { priority: u64(guesses[start]), cost: 0, arrival, node: start }, goes_first)
+  var frontier = Frontier {}, expanded = 0, reopened = 0
+  frontier.visits[start] = Visit { cost: 0, last_step: none }
+  frontier.enqueue(start, 0, guesses)
 
-  while queue.pop(goes_first) is some(Queued { cost, node, .. }) {
-    edit visit = visits[node]
+  while frontier.queue.pop(goes_first) is some(Queued { cost, node, .. }) {
+    edit visit = frontier.visits[node]
     if cost > visit.cost { continue }  // A cheaper way was queued since.
     if graph.is_goal[node] {
-      return Run { ending: :found(exits_to(node, visits)), expanded, reopened }
+      return Run { ending: :found(exits_to(node, frontier.visits)), expanded, reopened }
     }
 
     if node >= graph.exits.size {
@@ -43,16 +44,31 @@ pub fn run(graph: Graph, guesses: [Cost], start: Size, options: Options) -> Run 
 
     visit.was_expanded = true
     expanded += 1
-    for exit, edge in graph.exits[node] {
-      offer = Visit { cost: cost + edge.cost, last_step: Step { from: node, exit } }
-      if not accept(edit visits, edge.to, offer, options.reopens) { continue }
-      arrival += 1
-      priority = u64(offer.cost) + u64(guesses[edge.to])
-      queue.push(Queued { priority, cost: offer.cost, arrival, node: edge.to }, goes_first)
-    }
+    frontier.expand(node, cost, graph, guesses, options.reopens)
   }
 
   Run { ending: :no_route, expanded, reopened }
+}
+
+// Offers a way to each node that this one leads to. `cost` is that of the way to this one.
+fn Frontier.expand(
+  edit self,
+  node: Size,
+  cost: Cost,
+  graph: Graph,
+  guesses: [Cost],
+  reopens: Bool,
+) {
+  for exit, edge in graph.exits[node] {
+    offer = Visit { cost: cost + edge.cost, last_step: Step { from: node, exit } }
+    if accept(edit @visits, edge.to, offer, reopens) { @enqueue(edge.to, offer.cost, guesses) }
+  }
+}
+
+fn Frontier.enqueue(edit self, node: Size, cost: Cost, guesses: [Cost]) {
+  priority = u64(cost) + u64(guesses[node])
+  @queue.push(Queued { priority, cost, arrival: @arrivals, node }, goes_first)
+  @arrivals += 1
 }
 
 // A tie goes to the node that has come further, and then to the one that was queued first.
