@@ -1,5 +1,7 @@
 // A* over an explored graph. It takes the same steps as it would on the instance itself, and stops
 // if the next one would need moves that weren't explored.
+part astar_proof
+
 import ./graph { Cost, Graph }
 import ./instance { Options }
 
@@ -27,10 +29,15 @@ pub fn run(graph: Graph, guesses: [Cost], start: Size, options: Options) -> Run 
   frontier.enqueue(start, 0, guesses)
 
   while frontier.queue.pop(goes_first) is some(Queued { cost, node, .. }) {
+    invariant are_linked(frontier.visits, graph, start)
+    invariant frontier.is_ordered(guesses)
+    invariant frontier.tracks_all_but(none, graph, options.reopens)
+
     edit visit = frontier.visits[node]
     if cost > visit.cost { continue }  // A cheaper way was queued since.
     if graph.is_goal[node] {
-      return Run { ending: :found(exits_to(node, frontier.visits)), expanded, reopened }
+      exits = exits_to(node, frontier.visits, proof_only(graph), proof_only(start))
+      return Run { ending: :found(exits), expanded, reopened }
     }
 
     if node >= graph.exits.size {
@@ -59,13 +66,40 @@ fn Frontier.expand(
   guesses: [Cost],
   reopens: Bool,
 ) {
+  proved require node < graph.exits.size, node < graph.is_goal.size, not graph.is_goal[node]
+  proved require @visits.get(node)?.cost == cost
+  proved require @is_ordered(guesses), @tracks_all_but(node, graph, reopens)
+  claim @is_ordered(guesses) and @tracks_all_but(none, graph, reopens)
+  claim improves(@visits, old @visits, reopens)
+  claim every start: Size {
+    if are_linked(old @visits, graph, start) { are_linked(@visits, graph, start) }
+  }
+
   for exit, edge in graph.exits[node] {
+    invariant @visits.get(node)?.cost == cost
+    invariant @is_ordered(guesses)
+    invariant @tracks_all_but(node, graph, reopens)
+    invariant improves(@visits, old @visits, reopens)
+    invariant every start: Size {
+      if are_linked(old @visits, graph, start) { are_linked(@visits, graph, start) }
+    }
+
+    invariant every tried in graph.exits[node][..exit] {
+      was_offered(tried.to, cost + tried.cost, @visits, reopens)
+    }
+
     offer = Visit { cost: cost + edge.cost, last_step: Step { from: node, exit } }
     if accept(edit @visits, edge.to, offer, reopens) { @enqueue(edge.to, offer.cost, guesses) }
   }
 }
 
 fn Frontier.enqueue(edit self, node: Size, cost: Cost, guesses: [Cost]) {
+  proved require @is_ordered(guesses), @visits.get(node)?.cost == cost
+  claim @is_ordered(guesses) and @is_waiting(node) and identical(@visits, old @visits)
+  claim every other: Size {
+    if (old self).is_waiting(other) { @is_waiting(other) }
+  }
+
   priority = u64(cost) + u64(guesses[node])
   @queue.push(Queued { priority, cost, arrival: @arrivals, node }, goes_first)
   @arrivals += 1
@@ -88,9 +122,21 @@ fn accept(edit visits: Map<Size, Visit>, node: Size, offer: Visit, reopens: Bool
   true
 }
 
-fn exits_to(goal: Size, visits: Map<Size, Visit>) -> List<Size> {
+fn exits_to(
+  goal: Size,
+  visits: Map<Size, Visit>,
+  graph: ProofOnly<Graph>,
+  start: ProofOnly<Size>,
+) -> List<Size> {
+  proved require are_linked(visits, graph, start), visits.has(goal)
+  claim graph.cost_along(start, result) is some(cost) and cost <= visits[goal].cost
+
   var exits = List<Size>(), node = goal
   while visits[node].last_step is some(step) {
+    invariant visits.has(node)
+    invariant graph.cost_along(node, exits.reversed()) is some(rest)
+      and visits[node].cost + rest <= visits[goal].cost
+
     exits.push(step.exit)
     node = step.from
   }

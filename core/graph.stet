@@ -33,3 +33,14 @@ pub spec fn Graph.is_well_formed(self) -> Bool {
       every edge in edges { edge.to < @is_goal.size }
     }
 }
+
+pub spec fn Graph.edge(self, node: Size, exit: Size) -> Edge? { @exits.get(node)?.get(exit) }
+
+// What it costs to take these exits in turn from a node, or none if one of them isn't there.
+pub spec fn Graph.cost_along(self, node: Size, exits: [Size]) -> Int? {
+  decreases exits.size
+
+  exit = exits.first() else return 0
+  edge = try @edge(node, exit)
+  edge.cost + try @cost_along(edge.to, exits[1..])
+}
