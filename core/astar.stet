@@ -2,8 +2,10 @@
 // if the next one would need moves that weren't explored.
 part astar_proof
 
+import ./distances { Way, are_cheapest }
 import ./graph { Cost, Graph }
 import ./instance { Options }
+import ./promise { Bound }
 
 // A route is given as the number of the exit to take from each node in turn.
 pub type Ending = found(exits: List<Size>) | no_route | left_explored_states | gave_up
@@ -24,6 +26,16 @@ data Frontier { visits: Map<Size, Visit> = Map(), queue: Heap<Queued> = Heap(), 
 pub fn run(graph: Graph, guesses: [Cost], start: Size, options: Options) -> Run {
   require guesses.size == graph.node_count(), start < guesses.size
 
+  // If the guesses meet the conditions for a promise, the route keeps it.
+  claim every bound: Bound {
+    if bound.applies(graph, guesses, options.reopens)
+        and bound.ways[start] is some(way)
+        and result.ending is :found(exits) {
+      graph.cost_along(start, exits) is some(cost)
+        and cost * bound.ratio.denominator <= way.cost * bound.ratio.numerator
+    }
+  }
+
   var frontier = Frontier {}, expanded = 0, reopened = 0
   frontier.visits[start] = Visit { cost: 0, last_step: none }
   frontier.enqueue(start, 0, guesses)
@@ -32,9 +44,27 @@ pub fn run(graph: Graph, guesses: [Cost], start: Size, options: Options) -> Run 
     invariant are_linked(frontier.visits, graph, start)
     invariant frontier.is_ordered(guesses)
     invariant frontier.tracks_all_but(none, graph, options.reopens)
+    invariant every bound: Bound {
+      if not options.reopens and bound.applies(graph, guesses, false) {
+        expanded_on_budget(bound, frontier.visits, graph, start)
+      }
+    }
 
+    spec visits = frontier.visits
     edit visit = frontier.visits[node]
     if cost > visit.cost { continue }  // A cheaper way was queued since.
+    prove is_next(node, visits, graph, guesses, options.reopens)
+    prove every bound: Bound {
+      if bound.applies(graph, guesses, options.reopens)
+          and bound.ways[start] is not none
+          and (graph.is_goal[node]
+            or (not options.reopens and is_on_way(node, start, graph, bound.ways))) {
+        is_on_budget(bound, node, cost, start)
+      }
+    } by {
+      next_is_on_budget(bound, node, start, start, visits, graph, guesses, options.reopens)
+    }
+
     if graph.is_goal[node] {
       exits = exits_to(node, frontier.visits, proof_only(graph), proof_only(start))
       return Run { ending: :found(exits), expanded, reopened }

@@ -76,3 +76,133 @@ spec fn improves(later: Map<Size, Visit>, earlier: Map<Size, Visit>, reopens: Bo
     }
   }
 }
+
+// Whether the cheapest way from one node passes through the other.
+spec fn is_on_way(node: Size, from: Size, graph: Graph, ways: [Way?]) -> Bool {
+  require are_cheapest(graph, ways), from < ways.size
+  decreases ways[from]?.steps else 0
+
+  way = ways[from] else return false
+  node == from or (way.steps > 0 and is_on_way(node, graph.exits[from][way.exit].to, graph, ways))
+}
+
+// Whether reaching the node at this cost leaves enough to finish within the bound, even if the rest
+// of the way costs as much as the bound allows for it.
+spec fn is_on_budget(bound: Bound, node: Size, cost: Int, start: Size) -> Bool {
+  bound.ways.get(start) is some(some(whole))
+    and bound.ways.get(node) is some(some(rest))
+    and cost * bound.ratio.denominator + rest.cost * bound.ratio.numerator
+      <= whole.cost * bound.ratio.numerator
+}
+
+// Without reopening, a node's cost is final once it's expanded, so it has to be on budget by then.
+spec fn expanded_on_budget(
+  bound: Bound,
+  visits: Map<Size, Visit>,
+  graph: Graph,
+  start: Size,
+) -> Bool {
+  require are_cheapest(graph, bound.ways), start < bound.ways.size
+
+  every node: Size {
+    if visits.get(node) is some(visit)
+        and visit.was_expanded
+        and is_on_way(node, start, graph, bound.ways) {
+      is_on_budget(bound, node, visit.cost, start)
+    }
+  }
+}
+
+// Whether no visit that's still open has a lower priority than this node's.
+spec fn is_next(
+  node: Size,
+  visits: Map<Size, Visit>,
+  graph: Graph,
+  guesses: [Cost],
+  reopens: Bool,
+) -> Bool {
+  node < guesses.size and visits.get(node) is some(next) and every other in 0..guesses.size {
+    if visits.get(other) is some(visit) and not is_closed(other, visits, graph, reopens) {
+      next.cost + guesses[node] <= visit.cost + guesses[other]
+    }
+  }
+}
+
+// The next node is on budget if it's a goal or, without reopening, if it's on the cheapest way.
+// This goes along that way from `from`, until it meets a node that's open.
+proof fn next_is_on_budget(
+  bound: Bound,
+  node: Size,
+  from: Size,
+  start: Size,
+  visits: Map<Size, Visit>,
+  graph: Graph,
+  guesses: [Cost],
+  reopens: Bool,
+) {
+  require bound.applies(graph, guesses, reopens), start < guesses.size, from < guesses.size
+  require is_next(node, visits, graph, guesses, reopens)
+  require reopens or expanded_on_budget(bound, visits, graph, start)
+  require is_on_way(from, start, graph, bound.ways)
+  require visits.get(from) is some(visit) and is_on_budget(bound, from, visit.cost, start)
+  require graph.is_goal[node] or (not reopens and is_on_way(node, from, graph, bound.ways))
+  claim is_on_budget(bound, node, visits[node].cost, start)
+  decreases bound.ways[from]?.steps else 0
+
+  if node != from and bound.ways[from] is some(way) {
+    if is_closed(from, visits, graph, reopens) {
+      spec edge = graph.exits[from][way.exit]
+      way_goes_on(from, start, graph, bound.ways)
+      prove was_offered(edge.to, visits[from].cost + edge.cost, visits, reopens)
+      prove is_on_budget(bound, edge.to, visits[edge.to].cost, start)
+      next_is_on_budget(bound, node, edge.to, start, visits, graph, guesses, reopens)
+    } else if graph.is_goal[node] {
+      guess_is_bounded(bound, from, graph, guesses, reopens)
+    } else {
+      fall_is_bounded(bound, node, from, graph, guesses)
+    }
+  }
+}
+
+proof fn way_goes_on(node: Size, from: Size, graph: Graph, ways: [Way?]) {
+  require are_cheapest(graph, ways),
+    from < ways.size,
+    node < ways.size,
+    is_on_way(node, from, graph, ways)
+  claim if ways[node] is some(way) and way.steps > 0 {
+    is_on_way(graph.exits[node][way.exit].to, from, graph, ways)
+  }
+
+  decreases ways[from]?.steps else 0
+
+  if node != from and ways[from] is some(way) {
+    way_goes_on(node, graph.exits[from][way.exit].to, graph, ways)
+  }
+}
+
+proof fn guess_is_bounded(bound: Bound, node: Size, graph: Graph, guesses: [Cost], reopens: Bool) {
+  require bound.applies(graph, guesses, reopens), node < guesses.size
+  claim if bound.ways[node] is some(way) {
+    guesses[node] * bound.ratio.denominator <= way.cost * bound.ratio.numerator
+  }
+
+  decreases bound.ways[node]?.steps else 0
+
+  if not reopens and bound.ways[node] is some(way) and way.steps > 0 {
+    guess_is_bounded(bound, graph.exits[node][way.exit].to, graph, guesses, reopens)
+  }
+}
+
+proof fn fall_is_bounded(bound: Bound, node: Size, from: Size, graph: Graph, guesses: [Cost]) {
+  require bound.applies(graph, guesses, false), from < guesses.size, node < guesses.size
+  require is_on_way(node, from, graph, bound.ways)
+  claim bound.ways[from] is some(whole)
+    and bound.ways[node] is some(rest)
+    and (guesses[from] - guesses[node]) * bound.ratio.denominator
+      <= (whole.cost - rest.cost) * bound.ratio.numerator
+  decreases bound.ways[from]?.steps else 0
+
+  if node != from and bound.ways[from] is some(way) {
+    fall_is_bounded(bound, node, graph.exits[from][way.exit].to, graph, guesses)
+  }
+}

@@ -1,5 +1,5 @@
 // How many times the cheapest cost a search's route may cost, from any state.
-import ./distances { Way }
+import ./distances { Way, are_cheapest }
 import ./fraction { Fraction }
 import ./graph { Cost, Graph }
 import ./scale { Ratio, Scale, is_tightest }
@@ -155,4 +155,14 @@ pub spec fn falls_gently(
       (guesses[node] - guesses[edge.to]) * under <= edge.cost * over
     }
   }
+}
+
+// A limit on how many times the cheapest cost a route may cost, with those cheapest costs.
+pub data Bound { ratio: Fraction, ways: List<Way?> }
+
+pub spec fn Bound.applies(self, graph: Graph, guesses: [Cost], reopens: Bool) -> Bool {
+  graph.exits.size == graph.is_goal.size
+    and are_cheapest(graph, @ways)
+    and lines_up(graph, @ways, guesses)
+    and supports(@ratio.numerator, @ratio.denominator, graph, @ways, guesses, reopens)
 }
