@@ -3,11 +3,15 @@
 //
 // An Audited is what `audit` claims to give: a report, with the arguments that it was made from.
 // Each law takes a Candidate, so it holds for the combination too.
+part trade_laws
+
 import ./astar
 import ./distances { Way }
 import ./findings { Findings, Verdict }
+import ./fraction { Fraction }
 import ./graph { Cost }
 import ./instance { Estimate, Instance, Move, Options }
+import ./promise { Bound }
 import ./report { Report, is_about }
 import ./route { Route, can_follow, moves_along, reaches_goal, state_after, total_cost }
 import ./scale { Ratio }

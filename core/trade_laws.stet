@@ -1,0 +1,70 @@
+// The rules about trading route length for search effort.
+part of laws
+
+// The moves that A* returns from a state with the audit's options, if it returns any. `guesses` has
+// a guess for each state that was found.
+internal spec fn Audited.search(self, guesses: [Cost], state: Int) -> [Move<Int>]? {
+  space = @report.surveyed().space
+  node = try space.states.position(state)
+  if guesses.size != space.states.size { return none }
+  :found(exits) = astar.run(space.graph, guesses, node, @options).ending else return none
+  moves_along(@instance, state, exits)
+}
+
+// Rule 11. It holds against any route at all, and so against the cheapest.
+pub proof fn promise_is_kept(audited: Audited, which: Candidate, walk: Walk, other: Route<Int>) {
+  require audited.has(which)
+  require walk.leads_to(other.start, audited.instance), reaches_goal(audited.instance, other)
+
+  spec found = audited.findings(which)
+  claim if found.promise is some(promise)
+      and audited.search(found.guesses, other.start) is some(moves) {
+    total_cost(moves) * promise.denominator <= other.cost * promise.numerator
+  }
+
+  if found.promise is some(promise) {
+    spec ratio = Fraction { numerator: promise.numerator, denominator: promise.denominator }
+    bound_is_kept(audited, found.guesses, ratio, walk, other)
+  }
+}
+
+internal proof fn bound_is_kept(
+  audited: Audited,
+  guesses: [Cost],
+  ratio: Fraction,
+  walk: Walk,
+  other: Route<Int>,
+) {
+  spec survey = audited.report.surveyed()
+  spec bound = Bound { ratio, ways: survey.ways }
+
+  require bound.applies(survey.space.graph, guesses, audited.options.reopens)
+  require walk.leads_to(other.start, audited.instance), reaches_goal(audited.instance, other)
+
+  claim if audited.search(guesses, other.start) is some(moves) {
+    total_cost(moves) * ratio.denominator <= other.cost * ratio.numerator
+  }
+
+  is_no_cheaper(audited, walk, other)
+  if survey.space.states.position(other.start) is some(node)
+      and astar.run(survey.space.graph, guesses, node, audited.options).ending is :found(exits) {
+    prove survey.space.graph.cost_along(node, exits) is some(cost)
+      and bound.ways[node] is some(way)
+      and cost * ratio.denominator <= way.cost * ratio.numerator
+    costs_agree(survey.space, node, exits, exits.size)
+  }
+}
+
+// The moves along the first `count` exits cost what those edges do.
+proof fn costs_agree(space: Space<Int>, node: Size, exits: [Size], count: Int) {
+  require node < space.states.size, 0 <= count <= exits.size
+  require space.graph.cost_along(node, exits) is not none
+
+  spec start = space.states.key_at(node)
+  spec moves = moves_along(space.instance, start, exits[..count])
+  claim space.states.position(state_after(start, moves, moves.size)) is some(at)
+    and space.graph.cost_along(at, exits[count..]) is some(rest)
+    and space.graph.cost_along(node, exits) == total_cost(moves) + rest
+
+  if count > 0 { costs_agree(space, node, exits, count - 1) }
+}
