@@ -11,7 +11,7 @@ import ./promise { is_least_promise, promise_for }
 import ./scale { Ratio, Scale, is_tightest, tightest_ratio }
 import ./searches { Effort, Search, is_fairly_judged, search_all }
 import ./survey { Survey }
-import ./weight { Weight, weight_for }
+import ./weight { Weight, is_right_weight, weight_for }
 
 // An estimate that's `admissible` never overestimates, but it has inconsistent steps, so A* needs
 // to reopen states to be sure of a cheapest route. With one that's `consistent`, it doesn't.
@@ -167,6 +167,8 @@ internal spec fn Findings.are_right(self, survey: Survey<State>, options: Option
     and are_the_inconsistencies(@inconsistencies, space, @guesses)
     and is_scale_right
     and is_promise_right
+    and (@weight == :unknown
+      or (is_settled and is_right_weight(@weight, space.graph, survey.ways, @guesses, options)))
     and @verdict.is_certified == (is_settled and @overestimates.is_empty())
     and (@verdict == :no_goal) == (is_complete and not has_goal)
     and (@verdict == :overestimates) == not @overestimates.is_empty()

@@ -13,13 +13,42 @@ pub spec fn Fraction.admits(self, ratio: Ratio) -> Bool {
 }
 
 pub fn Fraction.is_below(self, other: Fraction) -> Bool {
-  // The product may not fit even in an i128. If the quotient doesn't, it's above any numerator.
-  scaled = @numerator.mul_div(other.denominator, @denominator, :floor) else return false
-  scaled < other.numerator
+  claim result == (@numerator * other.denominator < other.numerator * @denominator)
+
+  // The cross products may not fit even in an i128, so the whole parts are compared first.
+  (whole, other_whole) = (@numerator / @denominator, other.numerator / other.denominator)
+  proof parts_decide(self, other)
+  proof parts_decide(other, self)
+  if whole != other_whole { return whole < other_whole }
+  rest = other.denominator.mul_div(@numerator % @denominator, @denominator, :floor) else never
+  rest < other.numerator % other.denominator
+}
+
+proof fn parts_decide(a: Fraction, b: Fraction) {
+  spec a_whole = a.numerator / a.denominator
+  spec b_whole = b.numerator / b.denominator
+  spec a_rest = a.numerator % a.denominator
+  spec b_rest = b.numerator % b.denominator
+  spec gap = b.numerator * a.denominator - a.numerator * b.denominator
+  claim if a_whole < b_whole { gap > 0 }
+  claim if a_whole == b_whole { gap == b_rest * a.denominator - a_rest * b.denominator }
+
+  prove a.numerator * b.denominator
+    == a_whole * a.denominator * b.denominator + a_rest * b.denominator
+  prove b.numerator * a.denominator
+    == b_whole * a.denominator * b.denominator + b_rest * a.denominator
+  prove a_rest * b.denominator < a.denominator * b.denominator
+  prove if a_whole < b_whole {
+    (a_whole + 1) * a.denominator * b.denominator <= b_whole * a.denominator * b.denominator
+  }
 }
 
 // The same number in lowest terms, or none if those don't fit.
 pub fn Fraction.to_ratio(self) -> Ratio? {
+  claim if result is some(ratio) {
+    ratio.numerator * @denominator == @numerator * ratio.denominator
+  }
+
   divisor = gcd(@numerator, @denominator)
   Ratio {
     numerator: try Int.of(@numerator / divisor),
@@ -31,6 +60,7 @@ pub fn Fraction.to_ratio(self) -> Ratio? {
 // allow(deep-input): Euclid's algorithm takes under 200 steps on numbers of this width.
 fn gcd(a: i128, b: i128) -> i128 {
   require a >= 0, b >= 1
+  claim result >= 1 and a % result == 0 and b % result == 0
   claim terminates
   decreases a
 

@@ -3,7 +3,8 @@ import ./distances { Way }
 import ./fraction { Fraction }
 import ./graph { Cost, Graph }
 import ./instance { Options, Percent }
-import ./scale { Ratio, Scale }
+import ./promise { lines_up }
+import ./scale { Ratio, Scale, is_tightest }
 
 pub type Weight =
   // Scaled by this factor or a smaller one, the estimate keeps its routes within the limit.
@@ -34,6 +35,8 @@ internal table Weight.lower(self, other: Weight) -> Weight {
 
 // How many times the cheapest cost a route may cost.
 pub fn limit_for(tolerance: Percent) -> Fraction {
+  claim result.numerator == 100 + tolerance and result.denominator == 100
+
   Fraction { numerator: 100 + i128(tolerance), denominator: 100 }
 }
 
@@ -45,6 +48,10 @@ pub fn weight_for(
   scale: Scale,
   options: Options,
 ) -> Weight {
+  proved require lines_up(graph, ways, guesses), is_tightest(scale.limit(), ways, guesses)
+  claim result == :unknown
+    or (scale.is_settled() and is_right_weight(result, graph, ways, guesses, options))
+
   tolerance = options.tolerance else return :unknown
   if not scale.is_settled() { return :unknown }
 
@@ -69,13 +76,34 @@ fn factor_by_guesses(tightest: Ratio?, limit: Fraction) -> Fraction? {
 }
 
 fn factor_by_falls(graph: Graph, ways: [Way?], guesses: [Cost], limit: Fraction) -> Fraction? {
+  proved require lines_up(graph, ways, guesses)
+  claim every other: Fraction {
+    is_at_most(other, result) == every node in 0..graph.exits.size {
+      falls_within(node, other, limit, graph, ways, guesses)
+    }
+  }
+
   var largest: Fraction? = none
   for node, edges in graph.exits {
+    invariant every other: Fraction {
+      is_at_most(other, largest)
+        == every done in 0..node { falls_within(done, other, limit, graph, ways, guesses) }
+    }
+
     if graph.is_goal[node] and guesses[node] > 0 {
       return Fraction { numerator: 0, denominator: 1 }
     }
 
-    for edge in edges {
+    for exit, edge in edges {
+      invariant every other: Fraction {
+        is_at_most(other, largest)
+          == ((every done in 0..node { falls_within(done, other, limit, graph, ways, guesses) })
+            and every earlier in edges[..exit] {
+              ways[earlier.to] is none
+                or is_allowed(guesses[node] - guesses[earlier.to], earlier.cost, other, limit)
+            })
+      }
+
       fall = guesses[node] - guesses[edge.to]
       if fall <= 0 or ways[edge.to] is none { continue }
 
@@ -88,4 +116,83 @@ fn factor_by_falls(graph: Graph, ways: [Way?], guesses: [Cost], limit: Fraction)
   }
 
   largest
+}
+
+spec fn is_at_most(factor: Fraction, largest: Fraction?) -> Bool {
+  most = largest else return true
+  factor.numerator * most.denominator <= most.numerator * factor.denominator
+}
+
+// The factors that keep within the limit are just those up to the weight.
+pub spec fn is_right_weight(
+  weight: Weight,
+  graph: Graph,
+  ways: [Way?],
+  guesses: [Cost],
+  options: Options,
+) -> Bool {
+  opaque
+
+  lines_up(graph, ways, guesses) and options.tolerance is some(tolerance) and every factor: Ratio {
+    weight.allows(factor) == keeps_within(
+      Fraction.from_ratio(factor),
+      limit_for(tolerance),
+      graph,
+      ways,
+      guesses,
+      options.reopens,
+    )
+  }
+}
+
+internal spec fn Weight.allows(self, factor: Ratio) -> Bool {
+  match self {
+    :factor(most) => factor.numerator * most.denominator <= most.numerator * factor.denominator
+    :unlimited => true
+    :unknown => false
+  }
+}
+
+// Whether the guesses, times the factor and before rounding, meet the conditions for a weight.
+pub spec fn keeps_within(
+  factor: Fraction,
+  limit: Fraction,
+  graph: Graph,
+  ways: [Way?],
+  guesses: [Cost],
+  reopens: Bool,
+) -> Bool {
+  require lines_up(graph, ways, guesses)
+
+  if reopens {
+    every node, guess in guesses {
+      if ways[node] is some(way) {
+        guess * factor.numerator * limit.denominator
+          <= way.cost * limit.numerator * factor.denominator
+      }
+    }
+  } else {
+    every node in 0..graph.exits.size { falls_within(node, factor, limit, graph, ways, guesses) }
+  }
+}
+
+spec fn falls_within(
+  node: Int,
+  factor: Fraction,
+  limit: Fraction,
+  graph: Graph,
+  ways: [Way?],
+  guesses: [Cost],
+) -> Bool {
+  require lines_up(graph, ways, guesses), 0 <= node < graph.exits.size
+
+  (if graph.is_goal[node] { guesses[node] == 0 or factor.numerator == 0 })
+    and every edge in graph.exits[node] {
+      ways[edge.to] is none
+        or is_allowed(guesses[node] - guesses[edge.to], edge.cost, factor, limit)
+    }
+}
+
+spec fn is_allowed(fall: Int, cost: Int, factor: Fraction, limit: Fraction) -> Bool {
+  fall * factor.numerator <= cost * limit.numerator / limit.denominator * factor.denominator
 }
