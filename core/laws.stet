@@ -2,7 +2,7 @@
 // here for its proofs.
 //
 // An Audited is what `audit` claims to give: a report, with the arguments that it was made from.
-// Each law takes a Candidate, so it holds for the combination too.
+// Each law takes a Candidate, so it holds for the combination and the weighted versions too.
 part trade_laws
 
 import ./astar
@@ -17,6 +17,8 @@ import ./route { Route, can_follow, moves_along, reaches_goal, state_after, tota
 import ./scale { Ratio }
 import ./space { Space }
 import ./survey { Survey, no_route_is_cheaper }
+import ./weight { weighting_supports_limit }
+import ./weighted { is_version_of }
 
 pub type Audited {
   pub readonly instance: Instance<Int>,
@@ -26,14 +28,22 @@ pub type Audited {
 }
   claim is_about(@report, @instance, @estimates, @options)
 
-// One of the user's estimates, by position, or their combination.
-pub type Candidate = supplied(Size) | combined
+// One of the user's estimates, by position, their combination, or a weighted version. A version's
+// original is an estimate's position, or none for the combination.
+pub type Candidate = supplied(Size) | combined | weighted(position: Size, original: Size?)
 
 spec fn Audited.has(self, which: Candidate) -> Bool {
   match which {
     :supplied(position) => position < @estimates.size
     :combined => @report.combination is not none
+    :weighted(position, original) => position < @report.weighted.size
+      and @original(original) is some(found)
+      and is_version_of(@report.weighted[position], found, @report.surveyed(), @options)
   }
+}
+
+spec fn Audited.original(self, position: Size?) -> Findings<Int>? {
+  if position is some(i) { @report.findings.get(i) } else { @report.combination?.findings }
 }
 
 spec fn Audited.findings(self, which: Candidate) -> Findings<Int> {
@@ -43,6 +53,7 @@ spec fn Audited.findings(self, which: Candidate) -> Findings<Int> {
     :supplied(position) => @report.findings[position]
     // The `require` rules out the `else`, but a spec function can't panic.
     :combined => @report.combination?.findings else @report.findings[0]
+    :weighted(position, _) => @report.weighted[position]
   }
 }
 
@@ -52,6 +63,19 @@ spec fn Audited.guess(self, which: Candidate, state: Int) -> Int {
   match which {
     :supplied(position) => @estimates[position].guess(state)
     :combined => @highest_guess(state, @estimates.size)
+    :weighted(_, original) => {
+      guess = if original is some(i) {
+        @estimates[i].guess(state)
+      } else {
+        @highest_guess(state, @estimates.size)
+      }
+
+      if @original(original)?.weight is some(:factor(weight)) {
+        weight.scales(guess)
+      } else {
+        guess
+      }
+    }
   }
 }
 

@@ -8,7 +8,7 @@ import ./recommendation { recommend }
 import ./route { Route, reaches_goal }
 import ./searches { search_all }
 import ./survey { Survey, no_route_is_cheaper }
-import ./weighted { weighted_versions }
+import ./weighted { are_the_versions, weighted_versions }
 
 pub type Report<State: Key + Copy + Owned> {
   // There's one for each estimate, in order.
@@ -133,4 +133,7 @@ pub spec fn is_about<State: Key + Copy + Owned>(
         and are_guesses_of(found.guesses, report.survey.space, estimates[i])
     })
     and combines(report.combination, report.findings, report.survey, options)
+    and are_the_versions(
+      report.weighted, report.findings, report.combination, report.survey, options,
+    )
 }

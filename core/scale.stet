@@ -19,6 +19,11 @@ pub fn Ratio.times(self, guess: Cost) -> Cost {
   Int.of(i128(guess) * @numerator / @denominator) else Int.max_value()
 }
 
+// What `times` returns, for claims about numbers that have no limit.
+internal spec fn Ratio.scales(self, guess: Int) -> Int {
+  min(guess * @numerator / @denominator, Int.max_value())
+}
+
 pub fn Ratio.is_below(self, other: Ratio) -> Bool {
   claim result == (@numerator * other.denominator < other.numerator * @denominator)
 

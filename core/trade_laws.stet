@@ -28,6 +28,35 @@ pub proof fn promise_is_kept(audited: Audited, which: Candidate, walk: Walk, oth
   }
 }
 
+// Every weighted version is a Candidate, so the other laws hold for it.
+pub proof fn versions_have_originals(audited: Audited, position: Size) {
+  require position < audited.report.weighted.size
+  claim audited.has(:weighted(position, none))
+    or any i in 0..audited.estimates.size { audited.has(:weighted(position, i)) }
+}
+
+// Rule 12.
+pub proof fn versions_keep_within_the_limit(audited: Audited, position: Size, original: Size?) {
+  require audited.has(:weighted(position, original))
+  claim audited.options.tolerance is some(tolerance)
+    and audited.report.weighted[position].promise is some(promise)
+    and 100 * promise.numerator <= (100 + tolerance) * promise.denominator
+
+  spec survey = audited.report.surveyed()
+  spec version = audited.report.weighted[position]
+  if audited.original(original) is some(found)
+      and found.weight is :factor(factor)
+      and audited.options.tolerance is some(tolerance) {
+    prove found.are_right(survey, audited.options)
+    weighting_supports_limit(
+      found.weight, factor, version.guesses, survey.space.graph, survey.ways, found.guesses,
+      audited.options,
+    )
+    spec limit = Fraction { numerator: 100 + tolerance, denominator: 100 }
+    prove version.promise is some(promise) and limit.admits(promise)
+  }
+}
+
 internal proof fn bound_is_kept(
   audited: Audited,
   guesses: [Cost],

@@ -3,7 +3,7 @@ import ./distances { Way }
 import ./fraction { Fraction }
 import ./graph { Cost, Graph }
 import ./instance { Options, Percent }
-import ./promise { lines_up }
+import ./promise { falls_gently, lines_up, supports }
 import ./scale { Ratio, Scale, is_tightest }
 
 pub type Weight =
@@ -195,4 +195,73 @@ spec fn falls_within(
 
 spec fn is_allowed(fall: Int, cost: Int, factor: Fraction, limit: Fraction) -> Bool {
   fall * factor.numerator <= cost * limit.numerator / limit.denominator * factor.denominator
+}
+
+// Whether each guess was multiplied by the factor, rounding down and stopping at the largest Int.
+pub spec fn are_scaled(scaled: [Cost], guesses: [Cost], factor: Ratio) -> Bool {
+  scaled.size == guesses.size
+    and every node, guess in guesses { scaled[node] == factor.scales(guess) }
+}
+
+// Even after rounding, a factor that the weight allows meets the conditions for a promise of the
+// limit.
+pub proof fn weighting_supports_limit(
+  weight: Weight,
+  factor: Ratio,
+  scaled: [Cost],
+  graph: Graph,
+  ways: [Way?],
+  guesses: [Cost],
+  options: Options,
+) {
+  require is_right_weight(weight, graph, ways, guesses, options), weight.allows(factor)
+  require are_scaled(scaled, guesses, factor)
+  claim lines_up(graph, ways, scaled)
+    and options.tolerance is some(tolerance)
+    and supports(100 + tolerance, 100, graph, ways, scaled, options.reopens)
+
+  if options.tolerance is some(tolerance) {
+    spec limit = limit_for(tolerance)
+    prove keeps_within(Fraction.from_ratio(factor), limit, graph, ways, guesses, options.reopens)
+    if options.reopens {
+      prove every node, guess in scaled {
+        if ways[node] is some(way) { guess * 100 <= way.cost * (100 + tolerance) }
+      } by {
+        if ways[node] is some(way) {
+          scaling_rounds_down(guesses[node], way.cost * (100 + tolerance), factor)
+        }
+      }
+    } else {
+      prove every node, edges in graph.exits {
+        every edge in edges {
+          if ways[edge.to] is not none {
+            scaled[node] - scaled[edge.to] <= edge.cost * (100 + tolerance) / 100
+          }
+        }
+      } by {
+        prove falls_within(node, Fraction.from_ratio(factor), limit, graph, ways, guesses)
+        scaling_keeps_a_whole_allowance(
+          guesses[node],
+          guesses[edge.to],
+          edge.cost * (100 + tolerance) / 100,
+          factor,
+        )
+      }
+
+      prove every node in 0..graph.exits.size {
+        falls_gently(node, 100 + tolerance, 100, graph, ways, scaled)
+      }
+    }
+  }
+}
+
+proof fn scaling_rounds_down(guess: Int, hundredths: Int, factor: Ratio) {
+  require guess >= 0, guess * factor.numerator * 100 <= hundredths * factor.denominator
+  claim factor.scales(guess) * 100 <= hundredths
+}
+
+proof fn scaling_keeps_a_whole_allowance(before: Int, after: Int, allowance: Int, factor: Ratio) {
+  require before >= 0, after >= 0, allowance >= 0
+  require (before - after) * factor.numerator <= allowance * factor.denominator
+  claim factor.scales(before) - factor.scales(after) <= allowance
 }
