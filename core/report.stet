@@ -4,7 +4,7 @@ import ./findings { Findings }
 import ./flaws { are_guesses_of, guesses_of }
 import ./graph { Cost }
 import ./instance { Estimate, Instance, Options, Percent, Refusal }
-import ./recommendation { recommend }
+import ./recommendation { beats, is_eligible, recommend }
 import ./route { Route, reaches_goal }
 import ./searches { search_all }
 import ./survey { Survey, no_route_is_cheaper }
@@ -72,12 +72,26 @@ pub fn Report.findings_for(self, name: Str) -> read Findings<State>? {
 // whose searches all finished, the one with the fewest expansions. A tie goes to the lower total
 // cost, and then to the earlier one. There's none without a tolerance.
 pub fn Report.recommended(self) -> read Findings<State>? {
+  claim if result is some(best) {
+    @tolerance is some(tolerance)
+      and is_eligible(best, tolerance)
+      and any row in @listed() { identical(row, best) }
+  }
+
+  claim every row in @listed() {
+    if @tolerance is some(tolerance) and is_eligible(row, tolerance) {
+      result is some(best) and not beats(row, best)
+    }
+  }
+
   rows = @rows()
   rows[try recommend(rows, try @tolerance)]
 }
 
 // All that was audited, in the order of the text's table.
 internal fn Report.rows(self) -> List<read Findings<State>> {
+  claim result.size == @listed().size and every i, row in @listed() { identical(result[i], row) }
+
   var rows = List<read Findings<State>>()
   for found in @findings { rows.push(found) }
   if @combination is some(combination) { rows.push(combination.findings) }
@@ -116,6 +130,12 @@ pub fn Report.cheapest_route(self, state: State) -> Route<State>? {
   @survey.route_from(try @survey.space.states.position(state))
 }
 
+internal spec fn Report.listed(self) -> [Findings<State>] {
+  @findings
+    + (if @combination is some(combination) { [combination.findings] } else { [] })
+    + @weighted
+}
+
 internal spec fn Report.surveyed(self) -> Survey<State> { @survey }
 
 pub spec fn is_about<State: Key + Copy + Owned>(
@@ -126,6 +146,7 @@ pub spec fn is_about<State: Key + Copy + Owned>(
 ) -> Bool {
   identical(report.survey.space.instance, instance)
     and report.survey.space.stops_at(options.max_states)
+    and report.tolerance == options.tolerance
     and report.findings.size == estimates.size
     and (every i, found in report.findings {
       found.name == estimates[i].name

@@ -57,6 +57,35 @@ pub proof fn versions_keep_within_the_limit(audited: Audited, position: Size, or
   }
 }
 
+// The rest of rule 12, and what it means for a user. The recommendation is one of the candidates,
+// so its routes keep within the limit from every state.
+pub proof fn recommendation_keeps_within_the_limit(
+  audited: Audited,
+  walk: Walk,
+  other: Route<Int>,
+) {
+  require walk.leads_to(other.start, audited.instance), reaches_goal(audited.instance, other)
+  claim if audited.report.recommended() is some(best) {
+    audited.options.tolerance is some(tolerance)
+      and best.promise is some(promise)
+      and 100 * promise.numerator <= (100 + tolerance) * promise.denominator
+      and if audited.search(best.guesses, other.start) is some(moves) {
+        100 * total_cost(moves) <= (100 + tolerance) * other.cost
+      }
+  }
+
+  if audited.report.recommended() is some(best) and best.promise is some(promise) {
+    prove best.are_right(audited.report.surveyed(), audited.options)
+    is_no_cheaper(audited, walk, other)
+    spec ratio = Fraction { numerator: promise.numerator, denominator: promise.denominator }
+    bound_is_kept(audited, best.guesses, ratio, walk, other)
+    if audited.search(best.guesses, other.start) is some(moves)
+        and audited.options.tolerance is some(tolerance) {
+      looser_is_kept(total_cost(moves), other.cost, promise, 100 + tolerance, 100)
+    }
+  }
+}
+
 internal proof fn bound_is_kept(
   audited: Audited,
   guesses: [Cost],
@@ -82,6 +111,12 @@ internal proof fn bound_is_kept(
       and cost * ratio.denominator <= way.cost * ratio.numerator
     costs_agree(survey.space, node, exits, exits.size)
   }
+}
+
+internal proof fn looser_is_kept(cost: Int, cheapest: Int, promise: Ratio, over: Int, under: Int) {
+  require cheapest >= 0, cost * promise.denominator <= cheapest * promise.numerator
+  require under >= 1, promise.numerator * under <= over * promise.denominator
+  claim cost * under <= cheapest * over
 }
 
 // The moves along the first `count` exits cost what those edges do.
