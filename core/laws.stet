@@ -17,7 +17,7 @@ import ./route { Route, can_follow, moves_along, reaches_goal, state_after, tota
 import ./scale { Ratio }
 import ./space { Space }
 import ./survey { Survey, no_route_is_cheaper }
-import ./weight { weighting_supports_limit }
+import ./weight { are_scaled, weighting_supports_limit }
 import ./weighted { is_version_of }
 
 pub type Audited {
@@ -450,7 +450,7 @@ proof fn is_audited(audited: Audited, which: Candidate) {
   }
 }
 
-proof fn is_no_cheaper(audited: Audited, walk: Walk, route: Route<Int>) {
+internal proof fn is_no_cheaper(audited: Audited, walk: Walk, route: Route<Int>) {
   require audited.report.is_complete()
   require walk.leads_to(route.start, audited.instance), reaches_goal(audited.instance, route)
 

@@ -28,7 +28,23 @@ pub fn promise_for(
 
 // The promise for two instances together.
 pub fn higher_promise(a: Ratio?, b: Ratio?) -> Ratio? {
+  claim is_higher_of(result, a, b)
+
   if (try a).is_below(try b) { b } else { a }
+}
+
+// Whether it's the higher of two promises, and is missing just if either is.
+pub spec fn is_higher_of(promise: Ratio?, a: Ratio?, b: Ratio?) -> Bool {
+  follows_from(promise, a) and follows_from(promise, b) and (promise == a or promise == b)
+}
+
+// Whether a search that keeps the other promise keeps this one too.
+pub spec fn follows_from(promise: Ratio?, other: Ratio?) -> Bool {
+  opaque
+
+  ours = promise else return true
+  other is some(theirs)
+    and theirs.numerator * ours.denominator <= ours.numerator * theirs.denominator
 }
 
 // A search that reopens states is only misled as far as a guess exceeds its true cost, and the

@@ -1,7 +1,7 @@
 // Totals for each estimate over several instances.
 import ./findings { Findings }
 import ./lengths { Lengths }
-import ./promise { higher_promise }
+import ./promise { higher_promise, is_higher_of }
 import ./report { Report }
 import ./scale { Ratio, Scale }
 import ./searches { Effort }
@@ -95,11 +95,13 @@ internal spec fn Totals.are_sum_of<State: Key + Copy + Owned>(
     and @no_goal_on == before.no_goal_on + one_if(found.verdict is :no_goal)
     and @detours == before.detours + found.searches.count(search => search.outcome is :detour(_, _))
     and (if before.instances <= before.no_goal_on {
-      @scale == found.scale
+      @scale == found.scale and @promise == found.promise and @weight == found.weight
     } else if found.verdict is :no_goal {
-      @scale == before.scale
+      @scale == before.scale and @promise == before.promise and @weight == before.weight
     } else {
       @scale.is_stricter_of(before.scale, found.scale)
+        and is_higher_of(@promise, before.promise, found.promise)
+        and @weight.is_lower_of(before.weight, found.weight)
     })
     and @effort.expanded == before.effort.expanded + found.effort.expanded
     and @effort.rival_expanded == before.effort.rival_expanded + found.effort.rival_expanded

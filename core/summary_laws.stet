@@ -1,10 +1,16 @@
-// Rule 9, about the one scale that a summary gives an estimate on all its instances. Like
-// laws.stet, this file is only here for its proofs.
+// Rules 9 and 13, about the one scale, promise and weight that a summary gives an estimate on all
+// its instances. Like laws.stet, this file is only here for its proofs.
 import ./findings { Findings }
-import ./laws { Audited, Walk, no_goal_means_no_route, scaling_is_safe }
-import ./route { Route, reaches_goal }
+import ./graph { Cost }
+import ./laws {
+  Audited, Walk, is_no_cheaper, looser_is_kept, no_goal_means_no_route, promise_is_kept,
+  scaling_is_safe, weight_keeps_within_the_limit,
+}
+import ./promise { follows_from }
+import ./route { Route, reaches_goal, total_cost }
 import ./scale { Ratio, Scale }
 import ./summary { Summary, Totals }
+import ./weight { Weight, are_scaled }
 
 // A summary, with the audits whose reports were added to it.
 pub type Summarized { audits: List<Audited>, summary: Summary }
@@ -50,9 +56,14 @@ pub type Summarized { audits: List<Audited>, summary: Summary }
     }
   }
 
-// Unless the findings had no goal, the totals' scale is at least as strict as theirs.
+// Unless the findings had no goal, the totals' scale and weight are at least as strict as theirs,
+// and the totals promise no more than they do.
 spec fn heeds(totals: Totals, found: Findings<Int>) -> Bool {
-  found.verdict == :no_goal or (totals.has_scale() and totals.scale.is_within(found.scale))
+  found.verdict == :no_goal
+    or (totals.has_scale()
+      and totals.scale.is_within(found.scale)
+      and follows_from(totals.promise, found.promise)
+      and totals.weight.is_within(found.weight))
 }
 
 // These two are all that a user can do to a Summary, so the claims hold of every one.
@@ -74,6 +85,9 @@ pub fn Summarized.add(edit self, take audited: Audited) {
       if found.verdict != :no_goal and was.scale != now.scale {
         within_is_transitive(now.scale, was.scale, found.scale)
       }
+
+      promises_are_transitive(now.promise, was.promise, found.promise)
+      weights_are_transitive(now.weight, was.weight, found.weight)
     }
   }
 
@@ -109,6 +123,85 @@ pub proof fn summary_scale_is_safe(
   spec own = audited.report.findings[position].scale
   prove scale.is_within(own)
   if scale is :safe(ratio) and own is :safe(limit) { less_is_safe(guess, route.cost, ratio, limit) }
+}
+
+pub proof fn summary_promise_is_kept(
+  summarized: Summarized,
+  instance: Size,
+  position: Size,
+  walk: Walk,
+  other: Route<Int>,
+) {
+  require instance < summarized.audits.size
+
+  spec audited = summarized.audits[instance]
+
+  require position < audited.estimates.size
+  require walk.leads_to(other.start, audited.instance), reaches_goal(audited.instance, other)
+
+  spec found = audited.report.findings[position]
+  spec totals = summarized.summary.by_name[audited.estimates[position].name]
+  claim if totals.promise is some(promise)
+      and audited.search(found.guesses, other.start) is some(moves) {
+    total_cost(moves) * promise.denominator <= other.cost * promise.numerator
+  }
+
+  promise_is_kept(audited, :supplied(position), walk, other)
+  if found.verdict == :no_goal {
+    no_goal_means_no_route(audited, :supplied(position), walk, other)
+  }
+
+  prove follows_from(totals.promise, found.promise)
+  if totals.promise is some(promise)
+      and found.promise is some(own)
+      and audited.search(found.guesses, other.start) is some(moves) {
+    is_no_cheaper(audited, walk, other)
+    looser_is_kept(total_cost(moves), other.cost, own, promise.numerator, promise.denominator)
+  }
+}
+
+// Scaled by the summary's weight or less, the estimate keeps within each instance's own limit.
+pub proof fn summary_weight_keeps_within_the_limit(
+  summarized: Summarized,
+  instance: Size,
+  position: Size,
+  factor: Ratio,
+  scaled: [Cost],
+  walk: Walk,
+  other: Route<Int>,
+) {
+  require instance < summarized.audits.size
+
+  spec audited = summarized.audits[instance]
+
+  require position < audited.estimates.size
+  require walk.leads_to(other.start, audited.instance), reaches_goal(audited.instance, other)
+
+  spec found = audited.report.findings[position]
+  spec totals = summarized.summary.by_name[audited.estimates[position].name]
+
+  require totals.weight.allows(factor), are_scaled(scaled, found.guesses, factor)
+
+  claim audited.options.tolerance is some(tolerance)
+    and if audited.search(scaled, other.start) is some(moves) {
+      100 * total_cost(moves) <= (100 + tolerance) * other.cost
+    }
+
+  if found.verdict == :no_goal {
+    no_goal_means_no_route(audited, :supplied(position), walk, other)
+  }
+
+  prove totals.weight.is_within(found.weight)
+  weights_are_transitive(:factor(factor), totals.weight, found.weight)
+  weight_keeps_within_the_limit(audited, :supplied(position), factor, scaled, walk, other)
+}
+
+proof fn promises_are_transitive(a: Ratio?, b: Ratio?, c: Ratio?) {
+  claim if follows_from(a, b) and follows_from(b, c) { follows_from(a, c) }
+}
+
+proof fn weights_are_transitive(a: Weight, b: Weight, c: Weight) {
+  claim if a.is_within(b) and b.is_within(c) { a.is_within(c) }
 }
 
 proof fn within_is_transitive(a: Scale, b: Scale, c: Scale) {

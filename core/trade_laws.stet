@@ -28,6 +28,42 @@ pub proof fn promise_is_kept(audited: Audited, which: Candidate, walk: Walk, oth
   }
 }
 
+// Scaled by its weight or less, an estimate keeps its routes within the limit.
+pub proof fn weight_keeps_within_the_limit(
+  audited: Audited,
+  which: Candidate,
+  factor: Ratio,
+  scaled: [Cost],
+  walk: Walk,
+  other: Route<Int>,
+) {
+  require audited.has(which)
+  require walk.leads_to(other.start, audited.instance), reaches_goal(audited.instance, other)
+
+  spec found = audited.findings(which)
+
+  require found.weight.allows(factor), are_scaled(scaled, found.guesses, factor)
+
+  claim audited.options.tolerance is some(tolerance)
+    and if audited.search(scaled, other.start) is some(moves) {
+      100 * total_cost(moves) <= (100 + tolerance) * other.cost
+    }
+
+  spec survey = audited.report.surveyed()
+  weighting_supports_limit(
+    found.weight, factor, scaled, survey.space.graph, survey.ways, found.guesses, audited.options,
+  )
+  if audited.options.tolerance is some(tolerance) {
+    bound_is_kept(
+      audited,
+      scaled,
+      Fraction { numerator: 100 + tolerance, denominator: 100 },
+      walk,
+      other,
+    )
+  }
+}
+
 // Every weighted version is a Candidate, so the other laws hold for it.
 pub proof fn versions_have_originals(audited: Audited, position: Size) {
   require position < audited.report.weighted.size
@@ -86,7 +122,7 @@ pub proof fn recommendation_keeps_within_the_limit(
   }
 }
 
-internal proof fn bound_is_kept(
+proof fn bound_is_kept(
   audited: Audited,
   guesses: [Cost],
   ratio: Fraction,

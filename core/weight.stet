@@ -33,6 +33,22 @@ internal table Weight.lower(self, other: Weight) -> Weight {
   :factor(a) | :factor(b) => if b.is_below(a) { other } else { self }
 }
 
+// Whether it's the lower of two weights, and is unknown just if either is.
+internal spec fn Weight.is_lower_of(self, a: Weight, b: Weight) -> Bool {
+  @is_within(a) and @is_within(b) and (self == a or self == b)
+}
+
+// Whether the other weight allows every factor that this one does.
+internal spec fn Weight.is_within(self, other: Weight) -> Bool {
+  opaque
+
+  match self {
+    :factor(ratio) => other.allows(ratio)
+    :unlimited => other is :unlimited
+    :unknown => true
+  }
+}
+
 // How many times the cheapest cost a route may cost.
 pub fn limit_for(tolerance: Percent) -> Fraction {
   claim result.numerator == 100 + tolerance and result.denominator == 100
