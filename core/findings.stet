@@ -167,6 +167,7 @@ internal spec fn Findings.are_right(self, survey: Survey<State>, options: Option
     and are_the_inconsistencies(@inconsistencies, space, @guesses)
     and is_scale_right
     and is_promise_right
+    and @lengths.are_totals_of(@searches)
     and (@weight == :unknown
       or (is_settled and is_right_weight(@weight, space.graph, survey.ways, @guesses, options)))
     and @verdict.is_certified == (is_settled and @overestimates.is_empty())
