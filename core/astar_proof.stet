@@ -153,7 +153,8 @@ proof fn next_is_on_budget(
     if is_closed(from, visits, graph, reopens) {
       spec edge = graph.exits[from][way.exit]
       way_goes_on(from, start, graph, bound.ways)
-      prove was_offered(edge.to, visits[from].cost + edge.cost, visits, reopens)
+
+      // The next node on the way either took this offer, or was on budget when it was expanded.
       prove is_on_budget(bound, edge.to, visits[edge.to].cost, start)
       next_is_on_budget(bound, node, edge.to, start, visits, graph, guesses, reopens)
     } else if graph.is_goal[node] {

@@ -33,14 +33,8 @@ proof fn parts_decide(a: Fraction, b: Fraction) {
   claim if a_whole < b_whole { gap > 0 }
   claim if a_whole == b_whole { gap == b_rest * a.denominator - a_rest * b.denominator }
 
-  prove a.numerator * b.denominator
-    == a_whole * a.denominator * b.denominator + a_rest * b.denominator
   prove b.numerator * a.denominator
     == b_whole * a.denominator * b.denominator + b_rest * a.denominator
-  prove a_rest * b.denominator < a.denominator * b.denominator
-  prove if a_whole < b_whole {
-    (a_whole + 1) * a.denominator * b.denominator <= b_whole * a.denominator * b.denominator
-  }
 }
 
 // The same number in lowest terms, or none if those don't fit.

@@ -66,17 +66,6 @@ fn promise_by_falls(graph: Graph, ways: [Way?], guesses: [Cost]) -> Ratio? {
 
   var promise = one
   for node, edges in graph.exits {
-    invariant promise.numerator >= promise.denominator
-    invariant every done in 0..node {
-      falls_gently(done, promise.numerator, promise.denominator, graph, ways, guesses)
-    }
-
-    invariant every bound: Fraction {
-      if supports(bound.numerator, bound.denominator, graph, ways, guesses, false) {
-        bound.admits(promise)
-      }
-    }
-
     if graph.is_goal[node] and guesses[node] > 0 { return none }
     for exit, edge in edges {
       invariant promise.numerator >= promise.denominator

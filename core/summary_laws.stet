@@ -156,6 +156,8 @@ pub proof fn summary_promise_is_kept(
       and found.promise is some(own)
       and audited.search(found.guesses, other.start) is some(moves) {
     is_no_cheaper(audited, walk, other)
+
+    // The search keeps the instance's own promise, and the summary's is no lower.
     looser_is_kept(total_cost(moves), other.cost, own, promise.numerator, promise.denominator)
   }
 }
@@ -192,7 +194,6 @@ pub proof fn summary_weight_keeps_within_the_limit(
   }
 
   prove totals.weight.is_within(found.weight)
-  weights_are_transitive(:factor(factor), totals.weight, found.weight)
   weight_keeps_within_the_limit(audited, :supplied(position), factor, scaled, walk, other)
 }
 

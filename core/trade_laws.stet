@@ -142,9 +142,6 @@ proof fn bound_is_kept(
   is_no_cheaper(audited, walk, other)
   if survey.space.states.position(other.start) is some(node)
       and astar.run(survey.space.graph, guesses, node, audited.options).ending is :found(exits) {
-    prove survey.space.graph.cost_along(node, exits) is some(cost)
-      and bound.ways[node] is some(way)
-      and cost * ratio.denominator <= way.cost * ratio.numerator
     costs_agree(survey.space, node, exits, exits.size)
   }
 }

@@ -3,7 +3,7 @@ import ./distances { Way }
 import ./fraction { Fraction }
 import ./graph { Cost, Graph }
 import ./instance { Options, Percent }
-import ./promise { falls_gently, lines_up, supports }
+import ./promise { lines_up, supports }
 import ./scale { Ratio, Scale, is_tightest }
 
 pub type Weight =
@@ -101,11 +101,6 @@ fn factor_by_falls(graph: Graph, ways: [Way?], guesses: [Cost], limit: Fraction)
 
   var largest: Fraction? = none
   for node, edges in graph.exits {
-    invariant every other: Fraction {
-      is_at_most(other, largest)
-        == every done in 0..node { falls_within(done, other, limit, graph, ways, guesses) }
-    }
-
     if graph.is_goal[node] and guesses[node] > 0 {
       return Fraction { numerator: 0, denominator: 1 }
     }
@@ -236,44 +231,22 @@ pub proof fn weighting_supports_limit(
     and options.tolerance is some(tolerance)
     and supports(100 + tolerance, 100, graph, ways, scaled, options.reopens)
 
-  if options.tolerance is some(tolerance) {
-    spec limit = limit_for(tolerance)
-    prove keeps_within(Fraction.from_ratio(factor), limit, graph, ways, guesses, options.reopens)
-    if options.reopens {
-      prove every node, guess in scaled {
-        if ways[node] is some(way) { guess * 100 <= way.cost * (100 + tolerance) }
-      } by {
-        if ways[node] is some(way) {
-          scaling_rounds_down(guesses[node], way.cost * (100 + tolerance), factor)
+  if not options.reopens and options.tolerance is some(tolerance) {
+    prove every node, edges in graph.exits {
+      every edge in edges {
+        if ways[edge.to] is not none {
+          scaled[node] - scaled[edge.to] <= edge.cost * (100 + tolerance) / 100
         }
       }
-    } else {
-      prove every node, edges in graph.exits {
-        every edge in edges {
-          if ways[edge.to] is not none {
-            scaled[node] - scaled[edge.to] <= edge.cost * (100 + tolerance) / 100
-          }
-        }
-      } by {
-        prove falls_within(node, Fraction.from_ratio(factor), limit, graph, ways, guesses)
-        scaling_keeps_a_whole_allowance(
-          guesses[node],
-          guesses[edge.to],
-          edge.cost * (100 + tolerance) / 100,
-          factor,
-        )
-      }
-
-      prove every node in 0..graph.exits.size {
-        falls_gently(node, 100 + tolerance, 100, graph, ways, scaled)
-      }
+    } by {
+      scaling_keeps_a_whole_allowance(
+        guesses[node],
+        guesses[edge.to],
+        edge.cost * (100 + tolerance) / 100,
+        factor,
+      )
     }
   }
-}
-
-proof fn scaling_rounds_down(guess: Int, hundredths: Int, factor: Ratio) {
-  require guess >= 0, guess * factor.numerator * 100 <= hundredths * factor.denominator
-  claim factor.scales(guess) * 100 <= hundredths
 }
 
 proof fn scaling_keeps_a_whole_allowance(before: Int, after: Int, allowance: Int, factor: Ratio) {
