@@ -27,20 +27,18 @@ These are about the states that the starts lead to.
 - The search is A*. It reopens a state when it finds a cheaper way there, unless the user turns that off.
 - A negative guess, even at a dead end, refuses the whole audit, and the refusal holds the state. At a goal, such a guess could end a search on a longer route without overestimating.
 - A move may cost 0, lead back to its own state, or run beside another move to the same state.
-- Only states are limited, and not moves.
 - Moves out of a goal are explored like any others. An instance that goes on forever beyond its goals is never complete, unless `moves` returns nothing there.
 - Exploring is breadth first. Where it's cut short, the states that were only found are counted, and tested as goals and for overestimates, though their moves aren't asked for.
 - An inconsistent step is listed even among states that can't reach a goal.
 - A search ends when it takes a goal from its queue, which isn't counted as an expansion. Among equal priorities it takes the state with the higher cost so far, and then the one that was queued first.
 - A start that's listed twice is searched from, and counted, twice.
 - The best member of a combination is the one whose own searches finished from the most starts, and then the one whose finished searches expanded the least beyond the combination's from the same starts. A tie goes to the first.
-- Route lengths are totaled over the searches that returned a route. The percent longer is rounded up, and there's none if the cheapest routes total 0.
-- The worst detour has the highest ratio of returned to cheapest cost. A cheapest cost of 0 is worst of all, and a tie goes to the first.
+- A detour whose cheapest route costs 0 is worst of all, and a tie goes to the first.
 - A promise is the smallest ratio, at least 1, that meets a condition on the live states, which are those that can reach a goal. With `reopens` on, no live state's guess exceeds the ratio times its true cost. With it off, every goal's guess is 0, and across no move into a live state does the guess fall by more than the ratio times the move's cost. There's none if no ratio will do, or the instance was cut short or has no goal.
-- The limit is 1 plus the tolerance. With `reopens` on, a weight is the safe scale times the limit. With it off, it's the largest factor that, before the guess is rounded, keeps every goal's guess 0 and each such fall within the limit times the move's cost, rounded down. It's "any" if every factor will do. It's unknown with no tolerance, on an instance that was cut short or has no goal, or if its lowest terms don't fit in a ratio.
-- A weight that's a ratio other than 1 gives a weighted version, whose guesses are rounded down, and stop at the largest Int. It has a `weight` like any other findings, but no version is made from that.
+- The limit is 1 plus the tolerance. With `reopens` on, a weight is the safe scale times the limit. With it off, it's the largest factor that, before the guess is rounded, keeps every goal's guess 0 and each such fall within the limit times the move's cost, rounded down. It's unknown for its size only if its lowest terms don't fit in a ratio.
+- A weighted version's guesses are rounded down, and stop at the largest Int. It has a `weight` like any other findings, but no version is made from that.
 - A weighted version may have the same name as an estimate that was supplied. `findings_for` finds only the supplied one.
-- The recommendation is the row with the fewest expansions, of those whose promise is within the limit and whose searches all finished. A tie goes to the lower total cost, and then to the earlier row.
+- Among rows that tie on expansions, the recommendation goes to the lower total cost, and then to the earlier row.
 - A summary covers the estimates that were supplied, and not their weighted versions or their combination, whose members may differ between instances.
-- A summary has each estimate's highest promise and lowest weight. An instance with no goal has no say in those. If any other lacks one, or there are no others, so does the summary.
+- `describe` puts weighted versions last, in their originals' order, with no examples beneath. With a tolerance, it ends with the recommendation, or says that there's none.
 - `describe` shows the worst overestimate, the first inconsistent step and the worst detour of each estimate and the combination, and leaves out the middle of a route of more than ten moves. It keeps the move where a detour's two routes first part.

@@ -1,6 +1,6 @@
 # auditor
 
-A Stet package that compares a pathfinding estimate with the true remaining costs on small instances. You give it moves, goals, sample starts and candidate estimates. It explores every state that the starts lead to, computes true distances backward from the goals, and checks each estimate on every state and move. It reports overestimates, inconsistent steps, searches that really returned a longer route, a safe scaling factor, and the effort that each estimate and their combination save.
+A Stet package that compares a pathfinding estimate with the true remaining costs on small instances. You give it moves, goals, sample starts and candidate estimates. It explores every state that the starts lead to, computes true distances backward from the goals, and checks each estimate on every state and move. It reports overestimates, inconsistent steps, searches that really returned a longer route, a safe scaling factor, and the effort that each estimate and their combination save. If slightly longer routes will do, it says how far to scale each estimate up, and which to use.
 
 ## Using it
 Add it to your program with `stet add PATH/TO/THIS/FOLDER me/auditor`.
@@ -29,17 +29,17 @@ fn main() {
 ```text
 Explored completely: 24 states and 35 moves, with 4 dead ends.
 
-estimate  verdict        too high  inconsistent  detours  safe scale  expanded  saved
-gap       overestimates        10            10        2         1/5        19    36%
-one       consistent            0             0        0           1        20    33%
+estimate  verdict        too high  inconsistent  detours  longer  promise  safe scale  expanded  saved
+gap       overestimates        10            10        2     65%        5         1/5        19    36%
+one       consistent            0             0        0      0%        1           1        20    33%
 
 gap:
   It guesses 19 at 1, but this route costs 8:
     1 > 2 > 4 > 5 > 10 > 20
   It falls from 17 at 3 to 14 at 6, on a move that costs 2.
-  A search returned the first of these routes, which costs 11 and not 8:
-    1 > 2 > 4 > 8 > 16 > 17 > 18 > 19 > 20
-    1 > 2 > 4 > 5 > 10 > 20
+  A search returned the first of these routes, which costs 12 and not 6:
+    3 > 6 > 12 > 13 > 14 > 15 > 16 > 17 > 18 > 19 > 20
+    3 > 4 > 5 > 10 > 20
 ```
 
 A state can be any type that can be a Map's key. `moves`, `is_goal` and `guess` are named functions, and `gap(_, 20)` shows how to pass one your own data. For a graph that's already written out, `from_edges(starts, goals, [(from, to, cost), …])` makes the instance. demo/main.stet audits a map with a tunnel, and then mends the estimate by its safe factor.
@@ -52,11 +52,29 @@ A state can be any type that can be a Map's key. `moves`, `is_goal` and `guess` 
 | `verdict` | `:consistent` and `:admissible` are certified (`verdict.is_certified`). An admissible estimate has inconsistent steps, so a search has to reopen states to be sure of a cheapest route. `:overestimates` was caught. `:undecided` wasn't, but the instance wasn't explored completely. `:no_goal` means that it was, and none of its states is a goal, as with an unsolvable puzzle or a mistyped goal. One goal is enough to avoid that, even if some starts can't reach it. |
 | `overestimates` | Each has a `state`, its `guess`, and a `route()` to a goal whose `cost` is less. `worst_overestimate()` picks the largest excess. |
 | `inconsistencies` | Each move across which the guess falls by more than the move costs. |
-| `searches` | An A* search from each start. `detours()` picks those whose outcome is `:detour(returned, cheaper)`. |
+| `searches` | An A* search from each start. `detours()` picks those whose outcome is `:detour(returned, cheaper)`, and `worst_detour()` the one with the highest ratio of those two costs. |
+| `lengths` | Over the searches that returned a route, what those routes cost (`returned`) and what the cheapest explored ones cost (`cheapest`). `percent_longer()` is rounded up, and is none if `cheapest` is 0. All three are i128s, so they're exact. |
+| `promise` | How many times the cheapest cost a search's route may cost, from any state that the starts lead to. It depends on `reopens`. It's none if the guesses allow no such promise, as when one is above 0 at a goal, or if the instance was cut short or has no goal. |
+| `weight` | With a `tolerance`, `:factor(ratio)` is the factor to scale the estimate by, and `:unlimited` means that any will do. It's `:unknown` with no tolerance, on an instance that was cut short or has no goal, or if the factor doesn't fit in a `Ratio`. |
 | `scale` | `:safe(ratio)` is the largest factor that never overestimates, and `ratio.times(guess)` applies it. It may be above 1, and it doesn't promise consistency. `:unlimited` means that any factor will do. An instance that was cut short gives only `:at_most(ratio)` or `:unknown`, and one with no goal gives `:unknown`. |
 | `effort` | The states that those searches expanded, against the same searches with no estimate: `saved()` and `percent_saved()`. A start is left out if either search from it didn't finish, and `starts_left_out` counts those. |
 
-`report.combination` audits the highest of the guesses that weren't caught overestimating, if there are two or more, and its `gain` compares that with the best of them alone. `report.cheapest_route(state)` is a cheapest route along explored moves. To audit several instances, make `var summary = auditor.Summary()` and call `summary.add(report)` for each. `summary.by_name` then has each estimate's totals, and one scale for all of them. An instance whose verdict is `:no_goal` counts in `instances`, `no_goal_on` and the effort, but has no say in that scale. If there are no others, the scale is `:unknown`.
+`report.combination` audits the highest of the guesses that weren't caught overestimating, if there are two or more, and its `gain` compares that with the best of them alone. `report.cheapest_route(state)` is a cheapest route along explored moves. To audit several instances, make `var summary = auditor.Summary()` and call `summary.add(report)` for each. `summary.by_name` then has each estimate's totals, with one scale, the highest promise and the lowest weight for all of them. An instance whose verdict is `:no_goal` counts in `instances`, `no_goal_on` and the effort, but has no say in those three. If there are no others, the scale and the weight are `:unknown`, and there's no promise. One other instance that lacks a promise or a weight leaves the summary without it too.
+
+## Trading route length for effort
+If routes may be up to 5% longer than the cheapest, pass `Options { tolerance: 5 }`. The limit is then 21/20. Each estimate, and the combination, gets a `weight` that keeps its routes within that limit. Where that's a ratio other than 1, the estimate is audited again with each guess scaled by `ratio.times(guess)`, and those findings are in `report.weighted`. They join neither the combination nor a summary.
+
+`report.recommended()` gives the findings with the fewest expansions, of all those whose promise is within the limit and whose searches all finished. There may be none. This is from test/terrain.stet:
+
+```text
+estimate           verdict        too high  inconsistent  detours  longer  promise  safe scale   expanded  saved
+manhattan          consistent            0             0        0      0%        1           1  1,401,798    29%
+manhattan * 21/20  overestimates   999,999     1,998,000        2      2%    21/20       20/21      3,476    99%
+
+For routes at most 5% longer, use manhattan * 21/20.
+```
+
+`longer` and `expanded` are measured from your starts, while `promise` holds from every state that they lead to. NOTES.md has the exact conditions for a promise and a weight.
 
 ## Options and refusals
 `audit` takes an `Options { … }` as its third argument.
@@ -66,24 +84,31 @@ A state can be any type that can be a Map's key. `moves`, `is_goal` and `guess` 
 | `max_states` | 1,000,000 | The most states whose moves are explored. Every state that those moves lead to is kept too, so exploring also stops once the states found, not counting the starts, number more than four times `max_states`. That's checked before each state's moves are asked for, and a state's moves are always kept whole. If either limit cuts an instance short, nothing is certified, but the overestimates and detours that were found are still real. |
 | `reopens` | true | Set it to false if your own search never expands a state twice. |
 | `max_reopenings` | 1,000,000 | A search gives up beyond this, since an inconsistent estimate can make A* exponential. |
+| `tolerance` | none | A whole percent, 0 or more, by which a route may be longer than the cheapest. |
 
-It fails with a `Refusal` if there are no starts, a cost or a guess is negative, two estimates share a name, or the dearest moves of all the states add up to more than an Int holds. The 8-puzzle's 181,440 states take about 0.3 s and 50 MB with two starts and two estimates. Each start adds a search for each estimate, and one with none, so keep the starts to a sample. At the default `max_states`, an endless instance whose moves all lead to new states stops at about four million states and 700 MB. Moves aren't limited, and each takes about 60 bytes, so lower `max_states` if a state has dozens of moves to states that were already found.
+It fails with a `Refusal` if there are no starts, a cost or a guess is negative, two estimates share a name, or the dearest moves of all the states add up to more than an Int holds. The 8-puzzle's 181,440 states take about 0.3 s and 50 MB with two starts and two estimates. Each start adds a search for each estimate, and one with none, so keep the starts to a sample. A weighted version takes as much time and memory as another estimate, and usually lists many overestimates. At the default `max_states`, an endless instance whose moves all lead to new states stops at about four million states and 700 MB. Moves aren't limited, and each takes about 60 bytes, so lower `max_states` if a state has dozens of moves to states that were already found.
 
 ## What's proved
-These are proved for any moves, goals and guesses on Int states, whenever `audit` returns a report. They hold for each estimate and for the combination (core/laws.stet). They cover only the states that your starts lead to, so even a certified or safely scaled estimate may be too high elsewhere.
+These are proved for any moves, goals and guesses on Int states, whenever `audit` returns a report. They hold for each estimate, the combination and each weighted version (core/laws.stet, core/trade_laws.stet). They cover only the states that your starts lead to, so even a certified or safely scaled estimate may be too high elsewhere.
 - Every overestimate has a route of your own moves that ends at a goal and costs less than your guess. So a state that can't reach a goal is never listed.
 - An estimate is certified only if every state that the starts lead to was explored, and one of them is a goal. A factor is called safe only then too. An instance with no more than `max_states` states is always explored completely. The verdict depends only on whether it was, on whether the starts lead to a goal, and on the faults that are listed.
 - On an instance that was explored completely, no overestimate is missed. So a certified estimate never exceeds the cost of any route to a goal, and a consistent one never falls by more than a move costs.
 - Every explored move that's inconsistent is listed, and every listed one is a real move that is.
 - An estimate that's scaled by its safe factor never overestimates. Any factor above a `:safe` or `:at_most` one makes it overestimate somewhere, unless rounding down hides that.
 - Each search is judged by the route that the package's A* returned, given your guesses and options. `:found(cost)` is that route's cost, and no explored route is cheaper. A detour has that route and a cheaper one, and both are real and begin at the search's start.
+- The route lengths are the exact totals of those searches' costs, and the percent is rounded up (core/lengths.stet).
+- From any state, the package's A* with your options never returns a route that costs more than the promise times the cheapest (core/astar_proof.stet). On a complete instance with a goal, the promise is the smallest ratio that meets its conditions, and is missing only if none does (core/promise.stet).
+- A weight that isn't `:unknown` is the largest factor that meets its conditions (core/weight.stet). Scaled by that or less, the estimate keeps its routes within the limit from any state. When a weight is `:unknown` is only tested.
 
 So are these.
 - A report keeps no more states than its starts, four times `max_states`, and the moves of one state. Exploring stops before `max_states` only if it's complete, or has found more than four times that many besides the starts (core/laws.stet, core/space.stet).
 - There's a combination just when two or more estimates weren't caught overestimating. Its guess is the highest of theirs, and it's certified whenever the instance was explored completely and has a goal (core/combination.stet, core/laws.stet).
 - No member of a combination finishes from more starts than its `best_member`, or from the same starts with fewer expansions (core/combination.stet).
+- Each weight of an estimate or the combination that's a ratio other than 1 has a weighted version, with the guesses scaled by it. Every weighted version is one of those, and its promise is within the limit (core/weighted.stet, core/trade_laws.stet).
+- With a tolerance, there's a recommendation just if some row's promise is within the limit and its searches all finished. It's such a row, so its routes keep within the limit from any state. No other such row takes fewer expansions, or as many for a lower total cost (core/report.stet, core/trade_laws.stet).
 - `cheapest_route` returns a real route whenever explored moves lead to a goal from a state that was found, and no explored route is cheaper. On a complete instance, no route at all is (core/report.stet, core/laws.stet).
 - A summary's `:safe` factor never overestimates on any instance that the estimate was audited on, and it's the factor of one of them. An instance with no goal never changes the scale that the others give, wherever it comes, and with no others the scale is `:unknown` (core/summary_laws.stet). Adding a report adds each estimate's findings to its own totals, and leaves the others alone (core/summary.stet).
+- A summary's promise holds on every instance that the estimate was audited on. Scaled by the summary's weight or less, the estimate keeps within each of those instances' limits (core/summary_laws.stet).
 
 The proofs stop there. They don't say that an audit ends, or that it never panics or refuses, and for other types of state the laws aren't stated.
 
@@ -92,9 +117,10 @@ The proofs stop there. They don't say that an audit ends, or that it never panic
 **Only tested.** A plain model, on thousands of random graphs with up to five estimates and every option, covers:
 - that valid input is accepted
 - that the search really is A*: which route it returns, what it expands, and when it stops short
-- the effort saved, the combination's gain, which member is best if they tie or finish from different starts, and the worst overestimate
+- the effort saved, the combination's gain, which member is best if they tie or finish from different starts, and the worst overestimate and detour
+- when a weight is unknown, the names and order of the weighted versions, and that a full tie for the recommendation goes to the earlier row
 - the exact state at which exploring stops, the order of the lists, the report's counts, and that a ratio is in lowest terms
 - that no overestimate along explored moves is missed on an instance that was cut short
 - a summary's totals from start to end
 
-Generated cases cover costs and guesses up to the largest Int, how a detour is printed, and that the text says how many starts an effort leaves out. Examples cover the other refusals, `percent_saved`, `findings_for`, `from_edges` and the rest of the text.
+Generated cases cover costs, guesses and tolerances up to the largest Int, how a detour is printed, and that the text says how many starts an effort leaves out. Examples cover a weight that doesn't fit, the other refusals, `percent_saved`, `findings_for`, `from_edges` and the rest of the text.

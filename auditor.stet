@@ -1,6 +1,7 @@
 // Compares a pathfinding estimate with the true remaining costs on a small instance. It finds
 // overestimates, inconsistent steps and searches that return longer routes, and measures how much
-// search effort the estimate saves.
+// search effort the estimate saves. Given a tolerance for longer routes, it recommends an estimate
+// and a factor to scale it by.
 //
 // A State is any type that can be a Map's key.
 
