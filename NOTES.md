@@ -1,7 +1,8 @@
 # Notes
 
 ## Open questions about the spec
-- **Does "no examples beneath" a weighted version also drop its warnings?** Taken as no. If one of its searches gave up, the text still says so, and how many starts its effort leaves out. Otherwise its row would look cheaper than it is.
+- **Should a weight be rounded up even where that breaks the limit?** Taken as no, since rules 12 and 13 outrank rounding to the nearest. If a guess is 300 where the true cost is 200, the weight at tolerance 0 is 2/3. The nearest with one place is 0.7, which guesses 210 and can return a longer route, so the weight is 0.6. If the guess is 3 and the cost 2, then 0.7 still guesses 2, and the weight is 0.7.
+- **With `reopens` off, is it enough that the nearest number itself keeps within the limit?** Taken as no: every smaller factor has to as well. A summary may take a smaller weight from another instance, and rule 13 has to hold for that one too. On moves that cost 14 and 10, with guesses of 24 and 10 and tolerance 10, 1.1 keeps within the limit but 1.09 doesn't. So with one place, the weight of 15/14 becomes 1.0.
 
 ## Rules that must always hold
 These are about the states that the starts lead to.
@@ -19,6 +20,8 @@ These are about the states that the starts lead to.
 11. From any state, a search with the audit's options never returns a route that costs more than the promise times the cheapest.
 12. A weighted version's promise is always within the limit, and so is the recommended one's.
 13. A summary's promise holds, and its weight keeps within each instance's limit, on every instance that was added with that estimate.
+14. The decimal in a weighted version's name is exactly the factor that it was audited with.
+15. A rounded weight differs from the exact one by less than one in its last place.
 
 ## Other rules
 - An instance is one set of moves and goals, with all its starts. To have each start certified or not by itself, make an instance of each.
@@ -35,10 +38,12 @@ These are about the states that the starts lead to.
 - The best member of a combination is the one whose own searches finished from the most starts, and then the one whose finished searches expanded the least beyond the combination's from the same starts. A tie goes to the first.
 - A detour whose cheapest route costs 0 is worst of all, and a tie goes to the first.
 - A promise is the smallest ratio, at least 1, that meets a condition on the live states, which are those that can reach a goal. With `reopens` on, no live state's guess exceeds the ratio times its true cost. With it off, every goal's guess is 0, and across no move into a live state does the guess fall by more than the ratio times the move's cost. There's none if no ratio will do, or the instance was cut short or has no goal.
-- The limit is 1 plus the tolerance. With `reopens` on, a weight is the safe scale times the limit. With it off, it's the largest factor that, before the guess is rounded, keeps every goal's guess 0 and each such fall within the limit times the move's cost, rounded down. It's unknown for its size only if its lowest terms don't fit in a ratio.
+- The limit is 1 plus the tolerance. With `reopens` on, an exact weight is the safe scale times the limit. With it off, it's the largest factor that, before the guess is rounded, keeps every goal's guess 0 and each such fall within the limit times the move's cost, rounded down. It's unknown for its size only if its lowest terms don't fit in a ratio.
+- With `weight_places`, from 0 to 9, each exact weight that's a ratio is rounded to the nearest number with that many places, and a half goes up. It's rounded down instead just if the guesses, scaled by that number or by some smaller factor, would have no promise within the limit. It's still a ratio in lowest terms, and is unknown if the nearest number, or the one that replaces it, doesn't fit. A weight that's "any" or unknown stays so, and safe scales and promises stay exact.
+- A weighted version is scaled by the rounded weight, and there's none if that's 1. Its name has exactly `weight_places` places, as in "a * 1.20", and no point if that's 0.
 - A weighted version's guesses are rounded down, and stop at the largest Int. It has a `weight` like any other findings, but no version is made from that.
 - A weighted version may have the same name as an estimate that was supplied. `findings_for` finds only the supplied one.
 - Among rows that tie on expansions, the recommendation goes to the lower total cost, and then to the earlier row.
-- A summary covers the estimates that were supplied, and not their weighted versions or their combination, whose members may differ between instances.
-- `describe` puts weighted versions last, in their originals' order, with no examples beneath. With a tolerance, it ends with the recommendation, or says that there's none.
+- A summary covers the estimates that were supplied, and not their weighted versions or their combination, whose members may differ between instances. It takes the lowest weight, even if the instances were given different places.
+- `describe` puts weighted versions last, in their originals' order, with no examples beneath. It still warns if one of their searches gave up, and says how many starts that leaves out. With a tolerance, it ends with the recommendation, or says that there's none.
 - `describe` shows the worst overestimate, the first inconsistent step and the worst detour of each estimate and the combination, and leaves out the middle of a route of more than ten moves. It keeps the move where a detour's two routes first part.
