@@ -8,6 +8,7 @@
 pub module
 
 import ./core/combination
+import ./core/decimals
 import ./core/edge_list
 import ./core/findings
 import ./core/flaws
@@ -28,6 +29,7 @@ pub type Move<State> = given.Move<State>
 pub type Estimate<State> = given.Estimate<State>
 pub type Options = given.Options
 pub type Percent = given.Percent
+pub type Places = decimals.Places
 
 // What you get back.
 pub type Report<State: Key + Copy + Owned> = report.Report<State>

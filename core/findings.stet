@@ -8,6 +8,7 @@ import ./graph { Cost }
 import ./instance { Estimate, Instance, Options, Refusal }
 import ./lengths { Lengths }
 import ./promise { is_least_promise, promise_for }
+import ./rounding { rounded_weight }
 import ./scale { Ratio, Scale, is_tightest, tightest_ratio }
 import ./searches { Effort, Search, is_fairly_judged, search_all }
 import ./survey { Survey }
@@ -79,6 +80,7 @@ internal fn Findings.of(
   overestimates = find_overestimates(survey, guesses)
   inconsistencies = find_inconsistencies(survey.space, guesses)
   scale = Scale.of(tightest_ratio(survey.ways, guesses), is_complete and has_goal)
+  exact_weight = weight_for(survey.space.graph, survey.ways, guesses, scale, options)
   searches = search_all(survey, guesses, options)
   effort = Effort.between(searches, blind)
   lengths = Lengths.of(searches)
@@ -94,7 +96,7 @@ internal fn Findings.of(
     inconsistencies,
     scale,
     promise: promise_for(survey.space.graph, survey.ways, guesses, scale, options.reopens),
-    weight: weight_for(survey.space.graph, survey.ways, guesses, scale, options),
+    weight: rounded_weight(exact_weight, options),
     searches,
     effort,
     lengths,

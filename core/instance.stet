@@ -1,4 +1,5 @@
 // What the user supplies: a problem to search and estimates for it, and why they may be refused.
+import ./decimals { Places }
 
 // A cost may be 0, but not negative.
 pub data Move<State> { to: State, cost: Int }
@@ -50,4 +51,7 @@ pub data Options {
 
   // How much longer than the cheapest a route may be. With one, each estimate gets a weight.
   tolerance: Percent? = none,
+
+  // Rounds each weight to this many decimal places, which a weighted version's name then shows.
+  weight_places: Places? = none,
 }

@@ -17,8 +17,8 @@ pub type Report<State: Key + Copy + Owned> {
   // This is none unless two or more estimates were free of overestimates.
   pub readonly combination: Combination<State>?,
 
-  // Each estimate, and the combination, scaled by its weight, under a name such as "rows * 6/5".
-  // There's none for a weight that isn't a ratio, or is 1.
+  // Each estimate, and the combination, scaled by its weight, under a name such as "rows * 6/5"
+  // or "rows * 1.20". There's none for a weight that isn't a ratio, or is 1.
   pub readonly weighted: List<Findings<State>>,
   internal tolerance: Percent?,
   survey: Frozen<Survey<State>>,

@@ -1,5 +1,6 @@
 // Audits each estimate again, scaled by its weight.
 import ./combination { Combination }
+import ./decimals { decimal_text }
 import ./findings { Findings }
 import ./graph { Cost }
 import ./instance { Options }
@@ -40,7 +41,13 @@ fn version_of<State: Key + Copy + Owned>(
   if weight.numerator == weight.denominator { return none }
 
   guesses: List<Cost> = original.guesses.map(guess => weight.times(guess))
-  Findings.of("{original.name} * {weight}", guesses, survey, blind, options)
+  factor = if options.weight_places is some(places) {
+    decimal_text(weight, places)
+  } else {
+    "{weight}"
+  }
+
+  Findings.of("{original.name} * {factor}", guesses, survey, blind, options)
 }
 
 // Each version comes from one of the originals, and each original that needs a version has one.

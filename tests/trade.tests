@@ -1,5 +1,5 @@
 // Trading route length for search effort. The goal is 9 throughout.
-import auditor { Lengths, Options, Ratio, Report, audit, describe }
+import auditor { Cost, Lengths, Options, Ratio, Report, audit, describe }
 import ./roads { Road, listed, road_map }
 import ./summary { summary_of }
 
@@ -28,7 +28,7 @@ fn shortcut(options: Options) -> Report<Int> {
 }
 
 // "a" is exact, "b" is one too high everywhere, and "z" is 0.
-fn one_route(options: Options) -> Report<Int> {
+pub fn one_route(options: Options) -> Report<Int> {
   b = listed("b", [25, 11, 0, 0, 0, 0, 0, 0, 0, 1])
   audit(
     road_map([0], [9], [(0, 1, 14), (1, 9, 10)]),
@@ -40,7 +40,7 @@ fn one_route(options: Options) -> Report<Int> {
 fn cut_short() -> Report<Int> { three_routes(Options { tolerance: 20, max_states: 1 }) }
 fn without_goal() -> Report<Int> { three_routes(Options { tolerance: 20 }, goal: 8) }
 
-fn ratio(numerator: Size, denominator: Size = 1) -> Ratio { Ratio { numerator, denominator } }
+pub fn ratio(numerator: Cost, denominator: Size = 1) -> Ratio { Ratio { numerator, denominator } }
 
 fn dear_road(options: Options) -> Report<Int> {
   audit(road_map([0, 0, 0], [9], [(0, 9, 1 << 62)]), [listed("a", [1])], options)
@@ -82,7 +82,7 @@ test "a summary totals the route lengths" {
   expect lengths == Lengths { returned: 149, cheapest: 134 } and lengths.percent_longer() == 12
 }
 
-fn text_of(report: Report<Int>) -> Text { describe(report, town => "{town}") }
+pub fn text_of(report: Report<Int>) -> Text { describe(report, town => "{town}") }
 
 test "the text shows the worst detour, and not the first" {
   report = two_detours()
@@ -137,7 +137,7 @@ test "a fall across a free move leaves no promise, unless the search reopens" {
   expect audit(roads, [listed("a", [1])], Options { reopens: false }).findings[0].promise is none
 }
 
-fn weights(report: Report<Int>) -> List<Text> { report.findings.map(found => "{found.weight}") }
+pub fn weights(report: Report<Int>) -> List<Text> { report.findings.map(found => "{found.weight}") }
 
 test "a weight needs a tolerance, and is the safe scale times the limit" {
   expect weights(two_detours()) == ["unknown"]
@@ -170,7 +170,9 @@ test "a weight is known if its lowest terms fit, however large the steps to it" 
   expect weights(report) == ["92233720368547759"]
 }
 
-fn weighted_names(report: Report<Int>) -> List<Text> { report.weighted.map(found => found.name) }
+pub fn weighted_names(report: Report<Int>) -> List<Text> {
+  report.weighted.map(found => found.name)
+}
 
 test "only a weight that's a ratio other than 1 has a weighted version" {
   expect two_detours().weighted.is_empty()

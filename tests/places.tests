@@ -1,0 +1,124 @@
+// Giving weights as decimals. The start is 0 and the goal is 9 throughout.
+import auditor { Options, Places, Ratio, Report, audit }
+import ./roads { listed, road_map }
+import ./summary { summary_of }
+import ./trade { one_route, ratio, text_of, weighted_names, weights }
+
+fn with_places(weight_places: Places?) -> Options { Options { tolerance: 0, weight_places } }
+
+// The closer the weight is to 4/3, the less of the dear route a search expands.
+fn fork(options: Options) -> Report<Int> {
+  roads = road_map([0], [9], [(0, 1, 100), (1, 9, 400), (0, 2, 50), (2, 3, 50), (3, 9, 900)])
+  audit(roads, [listed("a", [0, 300, 340, 330])], options)
+}
+
+// The routes cost 25 and 24.
+fn two_routes() -> Report<Int> {
+  roads = road_map([0], [9], [(0, 1, 15), (1, 9, 10), (0, 2, 4), (2, 9, 20)])
+  audit(roads, [listed("a", [0, 10, 20])], Options { tolerance: 20, weight_places: 3 })
+}
+
+fn one_move(cost: Int, guess: Int, options: Options) -> Report<Int> {
+  audit(road_map([0], [9], [(0, 9, cost)]), [listed("a", [guess])], options)
+}
+
+test "a weighted version is named for the rounded weight, and audited with it" {
+  report = fork(with_places(2))
+  (found, version) = (report.findings[0], report.weighted[0])
+  expect found.effort.expanded == 4 and found.scale == :safe(ratio(4, 3))
+  expect found.weight == :factor(ratio(133, 100)) and weighted_names(report) == ["a * 1.33"]
+  expect version.verdict == :consistent and version.promise == ratio(1)
+  expect version.scale == :safe(ratio(400, 399)) and version.effort.expanded == 2
+  expect text_of(report).lines().last() == "For routes at most 0% longer, use a * 1.33."
+}
+
+test "without places, the weight is exact" {
+  report = fork(with_places(none))
+  expect weights(report) == ["4/3"] and report.recommended()?.name == "a * 4/3"
+}
+
+test "fewer places can cost effort" {
+  report = fork(with_places(1))
+  expect weights(report) == ["13/10"] and report.recommended()?.name == "a * 1.3"
+  expect report.weighted[0].scale == :safe(ratio(40, 39))
+  expect report.weighted[0].effort.expanded == 3
+}
+
+test "a weight that's rounded to 1 has no weighted version" {
+  report = fork(with_places(0))
+  expect weights(report) == ["1"] and report.weighted.is_empty()
+  expect report.recommended()?.name == "a"
+}
+
+test "a name keeps its trailing zeros, and the text's promises and safe scales stay exact" {
+  report = two_routes()
+  expect weights(report) == ["6/5"]
+  expect report.weighted[0].lengths.returned == 25 and report.weighted[0].lengths.cheapest == 24
+  expect text_of(report) == """
+    Explored completely: 4 states and 4 moves, with 0 dead ends.
+
+    estimate   verdict        too high  inconsistent  detours  longer  promise  safe scale  expanded  saved
+    a          consistent            0             0        0      0%        1           1         2    33%
+    a * 1.200  overestimates         2             2        1      5%      6/5         5/6         2    33%
+
+    For routes at most 20% longer, use a.
+    """
+}
+
+test "without reopening, each estimate's weight is rounded, and so is the combination's" {
+  report = one_route(Options { tolerance: 10, reopens: false, weight_places: 2 })
+  expect weights(report) == ["107/100", "0", "any"]
+  expect report.combination?.findings.weight == :factor(ratio(107, 100))
+  expect weighted_names(report) == ["a * 1.07", "b * 0.00", "max(a, z) * 1.07"]
+  expect report.weighted.map(found => found.promise) == [ratio(15, 14), ratio(1), ratio(15, 14)]
+  expect report.recommended()?.name == "a"
+}
+
+test "a name has a 0 before its point, and no point if there are no places" {
+  places = each(0, 1)
+  estimates = [listed("a", [30]), listed("b", [3])]
+  report = audit(road_map([0], [9], [(0, 9, 10)]), estimates, with_places(places))
+  if places == 1 {
+    expect weights(report) == ["3/10", "33/10"] and weighted_names(report) == ["a * 0.3", "b * 3.3"]
+  } else {
+    expect weights(report) == ["0", "3"] and weighted_names(report) == ["a * 0", "b * 3"]
+  }
+
+  expect report.findings.map(found => found.scale) == [:safe(ratio(1, 3)), :safe(ratio(10, 3))]
+  expect report.recommended()?.name == "b"
+}
+
+test "places change nothing without a tolerance, or on an instance that was cut short" {
+  options = each(Options {}, Options { tolerance: 0, max_states: 1 })
+  report = fork(Options { ..options, weight_places: 2 })
+  expect weights(report) == ["unknown"]
+  expect report.weighted.is_empty() and report.recommended() is none
+  expect text_of(report) == text_of(fork(options))
+}
+
+fn lowest_weight(reports: [Report<Int>]) -> Text { "{summary_of(reports).by_name["a"].weight}" }
+
+test "a summary has the lowest weight, whatever places each instance was given" {
+  expect lowest_weight([fork(with_places(2)), fork(with_places(1))]) == "13/10"
+  expect lowest_weight([fork(with_places(none)), fork(with_places(2))]) == "133/100"
+  expect lowest_weight([fork(with_places(2)), two_routes()]) == "6/5"
+}
+
+test "a weight that doesn't fit once it's rounded is unknown" {
+  whole = one_move(1 << 62, 3, with_places(0))
+  expect whole.findings[0].weight == :factor(ratio(1_537_228_672_809_129_301))
+  expect weighted_names(whole) == ["a * 1537228672809129301"]
+
+  tenths = one_move(1 << 62, 3, with_places(1))
+  expect weights(tenths) == ["unknown"] and tenths.weighted.is_empty()
+  expect whole.recommended()?.name == "a" and tenths.recommended()?.name == "a"
+}
+
+test "a weight that's unknown for its size stays so, though it would fit once rounded" {
+  options = Options { tolerance: 10, weight_places: each(none, some(0)) }
+  expect weights(one_move(1 << 62, 3, options)) == ["unknown"]
+}
+
+test "a weighted version's own weight is rounded too" {
+  expect fork(with_places(2)).weighted[0].weight == :factor(ratio(1))
+}
