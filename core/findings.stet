@@ -96,7 +96,7 @@ internal fn Findings.of(
     inconsistencies,
     scale,
     promise: promise_for(survey.space.graph, survey.ways, guesses, scale, options.reopens),
-    weight: rounded_weight(exact_weight, options),
+    weight: rounded_weight(exact_weight, survey.space.graph, survey.ways, guesses, options),
     searches,
     effort,
     lengths,

@@ -56,6 +56,11 @@ pub fn limit_for(tolerance: Percent) -> Fraction {
   Fraction { numerator: 100 + i128(tolerance), denominator: 100 }
 }
 
+// The limit times a cost, rounded down.
+pub fn allowance_for(cost: Cost, limit: Fraction) -> i128 {
+  cost * limit.numerator / limit.denominator
+}
+
 // `scale` is the guesses' safe scale.
 pub fn weight_for(
   graph: Graph,
@@ -119,8 +124,7 @@ fn factor_by_falls(graph: Graph, ways: [Way?], guesses: [Cost], limit: Fraction)
       if fall <= 0 or ways[edge.to] is none { continue }
 
       // Rounding the two guesses down can round their fall up, so it's allowed a whole number.
-      allowance = edge.cost * limit.numerator / limit.denominator
-      factor = Fraction { numerator: allowance, denominator: fall }
+      factor = Fraction { numerator: allowance_for(edge.cost, limit), denominator: fall }
       if largest is some(known) and not factor.is_below(known) { continue }
       largest = factor
     }

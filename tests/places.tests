@@ -122,3 +122,60 @@ test "a weight that's unknown for its size stays so, though it would fit once ro
 test "a weighted version's own weight is rounded too" {
   expect fork(with_places(2)).weighted[0].weight == :factor(ratio(1))
 }
+
+fn in_tenths(reopens: Bool) -> Options { Options { tolerance: 0, reopens, weight_places: 1 } }
+
+test "a weight is rounded up where the scaled guesses still keep within the limit" {
+  report = one_move(2, 3, in_tenths(each(true, false)))
+  expect weights(report) == ["7/10"] and weighted_names(report) == ["a * 0.7"]
+  expect report.weighted[0].promise == ratio(1)
+}
+
+test "a half goes up" {
+  expect weighted_names(one_move(5, 4, in_tenths(each(true, false)))) == ["a * 1.3"]
+}
+
+test "a dead end doesn't stop a weight from being rounded up" {
+  roads = road_map([0], [9], [(0, 9, 2), (0, 1, 0), (1, 2, 0)])
+  report = audit(roads, [listed("a", [3, 1_000])], in_tenths(each(true, false)))
+  expect weights(report) == ["7/10"]
+}
+
+// Scaled by 0.7, the estimate would send a search down the road that costs 305, and not 300.
+fn close_call(options: Options) -> Report<Int> {
+  roads = road_map([0], [9], [(0, 1, 100), (1, 9, 200), (0, 9, 305)])
+  audit(roads, [listed("a", [0, 300])], options)
+}
+
+test "a weight is rounded down where the nearest would break the limit" {
+  report = close_call(in_tenths(each(true, false)))
+  expect weighted_names(report) == ["a * 0.6"] and report.recommended()?.name == "a * 0.6"
+  expect report.weighted[0].promise == ratio(1) and report.weighted[0].detours().is_empty()
+  expect lowest_weight([report]) == "3/5"
+}
+
+test "an estimate that's too high isn't given a weight of 1" {
+  expect weighted_names(close_call(with_places(0))) == ["a * 0"]
+}
+
+test "without reopening, a weight isn't rounded up past a factor that breaks the limit" {
+  // Scaled by 1.1, the guesses fall from 26 to 11, which is allowed. By 1.09, they fall to 10.
+  options = Options { tolerance: 10, reopens: false, weight_places: 1 }
+  other = one_move(109, 100, with_places(2))
+  expect weights(other) == ["109/100"] and lowest_weight([one_route(options), other]) == "1"
+}
+
+test "a weight that's rounded up is unknown just if that number doesn't fit" {
+  // These end in .7 and .8, and only fifths fit.
+  expect weights(one_move(3_000_000_000_000_000_002, 3, with_places(1))) == ["unknown"]
+  expect weights(one_move(4_000_000_000_000_000_003, 4, with_places(1)))
+    == ["5000000000000000004/5"]
+}
+
+test "a weight is unknown if the nearest breaks the limit, and the number below doesn't fit" {
+  roads = road_map([0], [9], [(0, 1, 4_000_000_000_000_000_003), (1, 9, 2_000_000_000_000_000_000)])
+  (estimates, options) = ([listed("a", [5, 1])], in_tenths(false))
+  expect weights(audit(roads, estimates, Options { ..options, weight_places: none }))
+    == ["4000000000000000003/4"]
+  expect weights(audit(roads, estimates, options)) == ["unknown"]
+}
