@@ -1,5 +1,5 @@
 import auditor {
-  Cost, Estimate, Instance, Move, Options, Percent, Ratio, Refusal, audit, from_edges,
+  Cost, Estimate, Instance, Move, Options, Percent, Places, Ratio, Refusal, audit, from_edges,
 }
 import ./model { is_within_limit }
 import ./roads { endless_road, listed, road_map }
@@ -88,10 +88,11 @@ test "with huge costs, guesses and tolerances, a weighted version keeps within t
   guesses: [Cost; 3],
   reopens: Bool,
   tolerance: Percent,
+  weight_places: Places?,
 ) {
   // A quarter of each cost is small enough for any four of them to fit.
   instance = from_edges([0, 1, 2, 3], [3], edges.map(edge => (edge.0, edge.1, edge.2 / 4)))
-  options = Options { reopens, tolerance }
+  options = Options { reopens, tolerance, weight_places }
   report = audit(instance, [listed("h", guesses.map(guess => guess)), listed("zero", [])], options)
   for found in report.weighted {
     expect is_within_limit(found.promise, options)

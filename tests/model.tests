@@ -1,7 +1,7 @@
 // Compares whole audits of random road maps with a slow, plain model that shares none of their
 // code.
 import auditor {
-  Combination, Effort, Findings, Options, Outcome, Ratio, Report, Route, Weight, audit,
+  Combination, Effort, Findings, Options, Outcome, Places, Ratio, Report, Route, Weight, audit,
 }
 import random
 import ./roads { Road, listed, road_map }
@@ -335,7 +335,7 @@ fn expect_promise(world: World, view: View, found: Findings<Int>, reopens: Bool)
   }
 }
 
-fn plain_weight(world: World, view: View, options: Options) -> Weight {
+fn plain_exact_weight(world: World, view: View, options: Options) -> Weight {
   tolerance = options.tolerance else return :unknown
   if not is_settled(world, view) { return :unknown }
 
@@ -353,6 +353,47 @@ fn plain_weight(world: World, view: View, options: Options) -> Weight {
   ).last()
 
   if largest is some(ratio) { :factor(ratio) } else { :unlimited }
+}
+
+fn plain_weight(world: World, view: View, options: Options) -> Weight {
+  weight = plain_exact_weight(world, view, options)
+  places = options.weight_places else return weight
+  :factor(exact) = weight else return weight
+
+  per_one = 10.pow(places)
+  below = exact.numerator * per_one / exact.denominator
+  is_nearer_above = 2 * exact.numerator * per_one >= (2 * below + 1) * exact.denominator
+  goes_up = is_nearer_above
+    and factors_between(world, exact, Ratio { numerator: below + 1, denominator: per_one }).all(
+      factor => is_within_limit(
+        plain_promise(scaled_by(world, factor), view, options.reopens),
+        options,
+      )
+    )
+
+  units = if goes_up { below + 1 } else { below }
+  :factor(Ratio {
+    numerator: units / units.gcd(per_one),
+    denominator: per_one / units.gcd(per_one),
+  })
+}
+
+// Each factor above `low`, and up to `high`, at which some scaled guess changes.
+fn factors_between(world: World, low: Ratio, high: Ratio) -> List<Ratio> {
+  var factors = List<Ratio>()
+  for guess in world.guesses {
+    for scaled in scaled_guess(guess, low) + 1..=scaled_guess(guess, high) {
+      factors.push(Ratio { numerator: scaled, denominator: guess })
+    }
+  }
+
+  factors
+}
+
+fn scaled_guess(guess: Int, factor: Ratio) -> Int { guess * factor.numerator / factor.denominator }
+
+fn scaled_by(world: World, factor: Ratio) -> World {
+  World { ..world, guesses: world.guesses.map(guess => scaled_guess(guess, factor)) }
 }
 
 fn expect_findings(world: World, view: View, found: Findings<Int>, options: Options) {
@@ -503,9 +544,11 @@ fn expect_weighted(
   for (name, guesses) in originals {
     :factor(ratio) = plain_weight(World { ..world, guesses }, view, options) else continue
     if "{ratio}" == "1" { continue }
-    versions.push(
-      ("{name} * {ratio}", guesses.map(guess => guess * ratio.numerator / ratio.denominator))
-    )
+
+    // These numbers are small enough for a float to be right to nine places.
+    quotient = F64(ratio.numerator) / F64(ratio.denominator)
+    factor = options.weight_places.map(places => quotient.to_fixed(places)) else "{ratio}"
+    versions.push(("{name} * {factor}", guesses.map(guess => scaled_guess(guess, ratio))))
   }
 
   expect report.weighted.map(found => found.name) == versions.map(version => version.0)
@@ -585,12 +628,14 @@ test "several estimates and their combination agree with the model, under any op
   reopens: Bool,
   max_reopenings: Reopenings,
   tolerance: Tolerance?,
+  weight_places: Places?,
 ) {
   options = Options {
     max_states,
     reopens,
     max_reopenings,
     tolerance: tolerance.map(percent => percent),
+    weight_places,
   }
 
   _ = expect_agreement_of_several(seed, options)
@@ -641,5 +686,35 @@ test "they agree on enough worlds with a tolerance to meet every kind of weight 
   expect advice.size == 4
   for kind in ["0", "1", "1/2", "3/2", "any", "unknown"] {
     expect kinds.has((kind, true)) and kinds.has((kind, false))
+  }
+}
+
+// The fewer the places, the likelier that rounding up would break the limit.
+pub fn decimal_options(seed: Size) -> Options {
+  Options { ..tolerant_options(seed), weight_places: [0, 0, 1, 2, 9][seed % 5] }
+}
+
+test "they agree on enough worlds with places for weights to go up, and to be kept from it" {
+  var went_up = List<Bool>(), kept_down = List<Bool>()
+  for seed in 0..4_000 {
+    options = decimal_options(seed)
+    report = expect_agreement_of_several(u64(seed), options)
+    unrounded = expect_agreement_of_several(u64(seed), tolerant_options(seed))
+    per_one = 10.pow(options.weight_places else never)
+    for i, found in report.findings {
+      (:factor(rounded), :factor(exact)) =
+        (found.weight, unrounded.findings[i].weight) else continue
+      rise =
+        per_one * (rounded.numerator * exact.denominator - exact.numerator * rounded.denominator)
+      last_place = rounded.denominator * exact.denominator
+      expect rise.abs() < last_place
+      if rise > 0 { went_up.push(options.reopens) }
+      if -2 * rise >= last_place { kept_down.push(options.reopens) }
+    }
+  }
+
+  for reopens in [true, false] {
+    expect went_up.count(each => each == reopens) >= 20
+    expect kept_down.count(each => each == reopens) >= 20
   }
 }

@@ -1,7 +1,7 @@
 import auditor {
   Effort, Findings, Lengths, Options, Ratio, Report, Scale, Summary, Totals, Weight, audit,
 }
-import ./model { expect_agreement_of_several, tolerant_options }
+import ./model { decimal_options, expect_agreement_of_several, tolerant_options }
 import ./roads { endless_road, listed, road_map }
 
 // One road leads to the goal, where the estimate "h" guesses 6.
@@ -120,6 +120,14 @@ test "it agrees where each instance has a tolerance of its own" {
   for seed in 0..500 {
     expect_plain_totals(List.filled_by(3, i => {
       expect_agreement_of_several(u64(3 * seed + i), tolerant_options(seed + i))
+    }))
+  }
+}
+
+test "it agrees where each instance has places of its own" {
+  for seed in 0..500 {
+    expect_plain_totals(List.filled_by(3, i => {
+      expect_agreement_of_several(u64(3 * seed + i), decimal_options(seed + i))
     }))
   }
 }
