@@ -8,11 +8,11 @@ import ./graph { Cost }
 import ./instance { Estimate, Instance, Options, Refusal }
 import ./lengths { Lengths }
 import ./promise { is_least_promise, promise_for }
-import ./rounding { rounded_weight }
+import ./rounding { is_rightly_rounded, rounded_weight }
 import ./scale { Ratio, Scale, is_tightest, tightest_ratio }
 import ./searches { Effort, Search, is_fairly_judged, search_all }
 import ./survey { Survey }
-import ./weight { Weight, is_right_weight, weight_for }
+import ./weight { Weight, weight_for }
 
 // An estimate that's `admissible` never overestimates, but it has inconsistent steps, so A* needs
 // to reopen states to be sure of a cheapest route. With one that's `consistent`, it doesn't.
@@ -171,7 +171,7 @@ internal spec fn Findings.are_right(self, survey: Survey<State>, options: Option
     and is_promise_right
     and @lengths.are_totals_of(@searches)
     and (@weight == :unknown
-      or (is_settled and is_right_weight(@weight, space.graph, survey.ways, @guesses, options)))
+      or (is_settled and is_rightly_rounded(@weight, space.graph, survey.ways, @guesses, options)))
     and @verdict.is_certified == (is_settled and @overestimates.is_empty())
     and (@verdict == :no_goal) == (is_complete and not has_goal)
     and (@verdict == :overestimates) == not @overestimates.is_empty()

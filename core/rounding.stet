@@ -1,11 +1,16 @@
 // Rounds a weight to the decimal places that were asked for, without letting it break the limit.
-import ./decimals { round_to }
+part rounding_proof
+
+import ./decimals { is_in_units, nearest_units, round_to, units_below }
 import ./distances { Way }
 import ./fraction { Fraction }
 import ./graph { Cost, Graph }
 import ./instance { Options }
+import ./promise { lines_up, supports }
 import ./scale { Ratio }
-import ./weight { Weight, allowance_for, limit_for }
+import ./weight {
+  Weight, allowance_for, are_scaled, is_right_weight, limit_for, weighting_supports_limit,
+}
 
 // Rounds to the nearest, unless that's up and would break the limit. Then it rounds down.
 pub fn rounded_weight(
@@ -15,6 +20,10 @@ pub fn rounded_weight(
   guesses: [Cost],
   options: Options,
 ) -> Weight {
+  proved require weight == :unknown or is_right_weight(weight, graph, ways, guesses, options)
+  claim if options.weight_places is none or weight is not :factor(_) { result == weight }
+  claim result == :unknown or is_rightly_rounded(result, graph, ways, guesses, options)
+
   places = options.weight_places else return weight
   tolerance = options.tolerance else return weight
   :factor(exact) = weight else return weight
@@ -35,9 +44,24 @@ pub fn rounded_weight(
 
 // This and the next say whether the factor, and every smaller one, keeps within the limit.
 fn guesses_have_room(factor: Ratio, limit: Fraction, ways: [Way?], guesses: [Cost]) -> Bool {
+  proved require ways.size == guesses.size
+  claim result == every lower: Ratio {
+    if not factor.is_below(lower) { guesses_stay_within(lower, limit, ways, guesses) }
+  }
+
   for node, guess in guesses {
     way = ways[node] else continue
     if factor.times(guess) > allowance_for(way.cost, limit) { return false }
+  }
+
+  prove every lower: Ratio {
+    if not factor.is_below(lower) {
+      every guess in guesses { lower.scales(guess) <= factor.scales(guess) }
+    }
+  } by {
+    prove every guess in guesses { lower.scales(guess) <= factor.scales(guess) } by {
+      less_scales_less(guess, lower, factor)
+    }
   }
 
   true
@@ -50,10 +74,30 @@ fn falls_have_room(
   ways: [Way?],
   guesses: [Cost],
 ) -> Bool {
+  proved require lines_up(graph, ways, guesses)
+  claim result == every lower: Ratio {
+    if not factor.is_below(lower) { falls_stay_within(lower, limit, graph, ways, guesses) }
+  }
+
   for node, edges in graph.exits {
     scaled = factor.times(guesses[node])
     if graph.is_goal[node] and scaled > 0 { return false }
-    for edge in edges {
+    prove every lower: Ratio {
+      if not factor.is_below(lower) { lower.scales(guesses[node]) <= scaled }
+    } by {
+      less_scales_less(guesses[node], lower, factor)
+    }
+
+    for exit, edge in edges {
+      invariant every lower: Ratio {
+        if not factor.is_below(lower) {
+          every earlier in edges[..exit] {
+            ways[earlier.to] is none
+              or falls_little(guesses[node], guesses[earlier.to], earlier.cost, lower, limit)
+          }
+        }
+      }
+
       fall = guesses[node] - guesses[edge.to]
       if fall <= 0 or ways[edge.to] is none { continue }
 
@@ -61,9 +105,108 @@ fn falls_have_room(
       // smallest factor that gives the same guess here, where the fall is at its steepest.
       smallest = Fraction { numerator: scaled, denominator: guesses[node] }
       allowed = Fraction { numerator: allowance_for(edge.cost, limit), denominator: fall }
+      proof smallest_factor_decides(guesses[node], guesses[edge.to], edge.cost, factor, limit)
       if allowed.is_below(smallest) { return false }
     }
   }
 
   true
+}
+
+// Without places, the weight is the exact one. With them, it's the nearest number to that if every
+// factor up to the nearest keeps within the limit, and otherwise it's the number below.
+pub spec fn is_rightly_rounded(
+  weight: Weight,
+  graph: Graph,
+  ways: [Way?],
+  guesses: [Cost],
+  options: Options,
+) -> Bool {
+  opaque
+
+  if options.weight_places is not none and weight is :factor(rounded) {
+    any exact: Ratio {
+      is_rounding_of(rounded, exact, graph, ways, guesses, options)
+    }
+  } else {
+    is_right_weight(weight, graph, ways, guesses, options)
+  }
+}
+
+pub spec fn is_rounding_of(
+  rounded: Ratio,
+  exact: Ratio,
+  graph: Graph,
+  ways: [Way?],
+  guesses: [Cost],
+  options: Options,
+) -> Bool {
+  places = options.weight_places else return false
+  tolerance = options.tolerance else return false
+  if not lines_up(graph, ways, guesses) { return false }
+
+  nearest = nearest_units(exact, places)
+  is_harmless = every factor: Ratio {
+    if factor.numerator * 10.power(places) <= nearest * factor.denominator {
+      stays_within(factor, limit_for(tolerance), graph, ways, guesses, options.reopens)
+    }
+  }
+
+  is_right_weight(:factor(exact), graph, ways, guesses, options)
+    and is_in_units(rounded, if is_harmless { nearest } else { units_below(exact, places) }, places)
+}
+
+// Whether the guesses, scaled by the factor and rounded down, can promise the limit.
+spec fn stays_within(
+  factor: Ratio,
+  limit: Fraction,
+  graph: Graph,
+  ways: [Way?],
+  guesses: [Cost],
+  reopens: Bool,
+) -> Bool {
+  require lines_up(graph, ways, guesses)
+
+  if reopens {
+    guesses_stay_within(factor, limit, ways, guesses)
+  } else {
+    falls_stay_within(factor, limit, graph, ways, guesses)
+  }
+}
+
+spec fn guesses_stay_within(factor: Ratio, limit: Fraction, ways: [Way?], guesses: [Cost]) -> Bool {
+  require ways.size == guesses.size
+
+  every node, guess in guesses {
+    if ways[node] is some(way) {
+      factor.scales(guess) * limit.denominator <= way.cost * limit.numerator
+    }
+  }
+}
+
+spec fn falls_stay_within(
+  factor: Ratio,
+  limit: Fraction,
+  graph: Graph,
+  ways: [Way?],
+  guesses: [Cost],
+) -> Bool {
+  require lines_up(graph, ways, guesses)
+
+  every node, edges in graph.exits {
+    (if graph.is_goal[node] { factor.scales(guesses[node]) == 0 }) and every edge in edges {
+      ways[edge.to] is none
+        or falls_little(guesses[node], guesses[edge.to], edge.cost, factor, limit)
+    }
+  }
+}
+
+spec fn falls_little(
+  before: Cost,
+  after: Cost,
+  cost: Cost,
+  factor: Ratio,
+  limit: Fraction,
+) -> Bool {
+  (factor.scales(before) - factor.scales(after)) * limit.denominator <= cost * limit.numerator
 }

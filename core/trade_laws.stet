@@ -50,7 +50,7 @@ pub proof fn weight_keeps_within_the_limit(
     }
 
   spec survey = audited.report.surveyed()
-  weighting_supports_limit(
+  rounded_weighting_supports_limit(
     found.weight, factor, scaled, survey.space.graph, survey.ways, found.guesses, audited.options,
   )
   if audited.options.tolerance is some(tolerance) {
@@ -62,6 +62,42 @@ pub proof fn weight_keeps_within_the_limit(
       other,
     )
   }
+}
+
+// Rule 15.
+pub proof fn rounded_weight_is_close(audited: Audited, which: Candidate) {
+  require audited.has(which)
+
+  spec found = audited.findings(which)
+  spec survey = audited.report.surveyed()
+  claim if audited.options.weight_places is some(places) and found.weight is :factor(rounded) {
+    any exact: Ratio {
+      is_right_weight(
+        :factor(exact),
+        survey.space.graph,
+        survey.ways,
+        found.guesses,
+        audited.options,
+      ) and are_close(rounded, exact, places)
+    }
+  }
+
+  prove found.are_right(survey, audited.options)
+  if audited.options.weight_places is some(places) and found.weight is :factor(rounded) {
+    prove every exact: Ratio {
+      if is_rounding_of(
+        rounded, exact, survey.space.graph, survey.ways, found.guesses, audited.options,
+      ) {
+        are_close(rounded, exact, places)
+      }
+    }
+  }
+}
+
+// Whether they differ by less than one in the last place.
+spec fn are_close(a: Ratio, b: Ratio, places: Int) -> Bool {
+  gap = (a.numerator * b.denominator - b.numerator * a.denominator) * 10.power(places)
+  -a.denominator * b.denominator < gap < a.denominator * b.denominator
 }
 
 // Every weighted version is a Candidate, so the other laws hold for it.
@@ -84,7 +120,7 @@ pub proof fn versions_keep_within_the_limit(audited: Audited, position: Size, or
       and found.weight is :factor(factor)
       and audited.options.tolerance is some(tolerance) {
     prove found.are_right(survey, audited.options)
-    weighting_supports_limit(
+    rounded_weighting_supports_limit(
       found.weight, factor, version.guesses, survey.space.graph, survey.ways, found.guesses,
       audited.options,
     )
