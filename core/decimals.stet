@@ -32,9 +32,42 @@ pub spec fn nearest_units(ratio: Ratio, places: Places) -> Int {
 
 // Writes exactly that many places, and no point if there are none. The ratio can't need more.
 pub fn decimal_text(ratio: Ratio, places: Places) -> Text {
+  claim if has_places(ratio, places) { spells(result, ratio, places) }
+
   whole = ratio.numerator / ratio.denominator
+  proof number_reads_back(whole, 0)
   if places == 0 { return "{whole}" }
   rest = 10.pow(places).mul_div(ratio.numerator % ratio.denominator, ratio.denominator, :floor)
     else never
+  proof number_reads_back(rest, places)
+  proof digits_fit(rest, places)
+  prove if has_places(ratio, places) { is_in_units(ratio, whole * 10.power(places) + rest, places) }
   "{whole}.{rest.zero_pad(places)}"
+}
+
+pub spec fn has_places(ratio: Ratio, places: Places) -> Bool {
+  is_in_units(ratio, units_below(ratio, places), places)
+}
+
+// Whether the text is a decimal with exactly that many places, whose value is exactly the ratio.
+pub spec fn spells(text: [u8], ratio: Ratio, places: Places) -> Bool {
+  opaque
+
+  if places == 0 {
+    return text.parse_digits(10) is some(whole) and is_in_units(ratio, whole, 0)
+  }
+
+  point = text.size - places - 1
+  point >= 0
+    and text[point] == '.'
+    and text[..point].parse_digits(10) is some(whole)
+    and text[point + 1..].parse_digits(10) is some(rest)
+    and is_in_units(ratio, whole * 10.power(places) + rest, places)
+}
+
+proof fn digits_fit(number: Int, count: Int) {
+  require count >= 1, 0 <= number < 10.power(count)
+  claim decimal(number).size <= count
+
+  if number >= 10 { digits_fit(number / 10, count - 1) }
 }

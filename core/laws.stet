@@ -6,6 +6,7 @@
 part trade_laws
 
 import ./astar
+import ./decimals { has_places }
 import ./distances { Way }
 import ./findings { Findings, Verdict }
 import ./fraction { Fraction }
@@ -19,7 +20,7 @@ import ./scale { Ratio }
 import ./space { Space }
 import ./survey { Survey, no_route_is_cheaper }
 import ./weight { are_scaled, is_right_weight }
-import ./weighted { is_version_of }
+import ./weighted { is_version_of, names_factor }
 
 pub type Audited {
   pub readonly instance: Instance<Int>,

@@ -107,6 +107,33 @@ pub proof fn versions_have_originals(audited: Audited, position: Size) {
     or any i in 0..audited.estimates.size { audited.has(:weighted(position, i)) }
 }
 
+// Rule 14. The other laws are about these same guesses.
+pub proof fn names_give_the_audited_factor(audited: Audited, position: Size, original: Size?) {
+  require audited.has(:weighted(position, original))
+
+  spec version = audited.report.weighted[position]
+  claim if audited.options.weight_places is some(places) {
+    audited.original(original) is some(found)
+      and found.weight is :factor(factor)
+      and names_factor(version.name, found.name, factor, places)
+      and are_scaled(version.guesses, found.guesses, factor)
+  }
+
+  spec survey = audited.report.surveyed()
+  if audited.original(original) is some(found)
+      and found.weight is :factor(factor)
+      and audited.options.weight_places is some(places) {
+    prove found.are_right(survey, audited.options)
+    prove every exact: Ratio {
+      if is_rounding_of(
+        factor, exact, survey.space.graph, survey.ways, found.guesses, audited.options,
+      ) {
+        has_places(factor, places)
+      }
+    }
+  }
+}
+
 // Rule 12.
 pub proof fn versions_keep_within_the_limit(audited: Audited, position: Size, original: Size?) {
   require audited.has(:weighted(position, original))

@@ -1,9 +1,10 @@
 // Audits each estimate again, scaled by its weight.
 import ./combination { Combination }
-import ./decimals { decimal_text }
+import ./decimals { Places, decimal_text, has_places, spells }
 import ./findings { Findings }
 import ./graph { Cost }
 import ./instance { Options }
+import ./scale { Ratio }
 import ./searches { Search }
 import ./survey { Survey }
 import ./weight { are_scaled }
@@ -92,4 +93,13 @@ internal spec fn is_version_of<State: Key + Copy + Owned>(
     and original.weight is :factor(weight)
     and are_scaled(version.guesses, original.guesses, weight)
     and version.are_right(survey, options)
+    and if options.weight_places is some(places) and has_places(weight, places) {
+      names_factor(version.name, original.name, weight, places)
+    }
+}
+
+// Whether the name is the original's, then " * ", and then the factor as a decimal.
+internal spec fn names_factor(name: [u8], original: [u8], factor: Ratio, places: Places) -> Bool {
+  prefix = original + " * "
+  prefix.is_prefix_of(name) and spells(name[prefix.size..], factor, places)
 }
