@@ -24,6 +24,9 @@ fn steps(cell: Cell) -> List<Move<Cell>> {
 fn is_goal(cell: Cell) -> Bool { cell == goal }
 fn manhattan(cell: Cell) -> Int { 100 * (goal.x - cell.x + goal.y - cell.y) }
 
+// Its exact weight is 35/3. That's rounded up, but only after every cell has been checked.
+fn rough(cell: Cell) -> Int { 9 * manhattan(cell) / 100 }
+
 fn check(holds: Bool, what: Str) {
   if not holds { panic("expected that {what}") }
 }
@@ -44,5 +47,13 @@ fn main() {
     check(best.promise == Ratio { numerator: 21, denominator: 20 }, "it promises the limit")
     check(best.lengths.percent_longer() is some(1..=5), "its routes are a little longer")
     check(10 * best.effort.expanded < report.findings[0].effort.expanded, "it searches far less")
+  }
+
+  for reopens in [true, false] {
+    options = Options { reopens, tolerance: 5, weight_places: 4 }
+    report = auditor.audit(terrain, [Estimate { name: "rough", guess: rough }], options)
+    best = report.recommended() else panic("expected a recommendation")
+    check(best.name == "rough * 11.6667", "the weight is rounded up")
+    check(best.promise == Ratio { numerator: 21, denominator: 20 }, "it promises the limit")
   }
 }
