@@ -40,8 +40,6 @@ pub fn decimal_text(ratio: Ratio, places: Places) -> Text {
   rest = 10.pow(places).mul_div(ratio.numerator % ratio.denominator, ratio.denominator, :floor)
     else never
   proof number_reads_back(rest, places)
-  proof digits_fit(rest, places)
-  prove if has_places(ratio, places) { is_in_units(ratio, whole * 10.power(places) + rest, places) }
   "{whole}.{rest.zero_pad(places)}"
 }
 
@@ -63,11 +61,4 @@ pub spec fn spells(text: [u8], ratio: Ratio, places: Places) -> Bool {
     and text[..point].parse_digits(10) is some(whole)
     and text[point + 1..].parse_digits(10) is some(rest)
     and is_in_units(ratio, whole * 10.power(places) + rest, places)
-}
-
-proof fn digits_fit(number: Int, count: Int) {
-  require count >= 1, 0 <= number < 10.power(count)
-  claim decimal(number).size <= count
-
-  if number >= 10 { digits_fit(number / 10, count - 1) }
 }

@@ -7,7 +7,6 @@ proof fn less_scales_less(guess: Cost, lower: Ratio, factor: Ratio) {
 
   spec scaled = lower.scales(guess)
   prove scaled * lower.denominator <= guess * lower.numerator
-  is_reached(scaled, guess, lower, factor)
 }
 
 // If a ratio takes the guess to some number, then any factor that's no lower does.
@@ -15,11 +14,6 @@ proof fn is_reached(target: Int, guess: Cost, lower: Ratio, factor: Ratio) {
   require target <= Int.max_value(), target * lower.denominator <= guess * lower.numerator
   require lower.numerator * factor.denominator <= factor.numerator * lower.denominator
   claim target <= factor.scales(guess)
-
-  prove guess * lower.numerator * factor.denominator <= guess * factor.numerator * lower.denominator
-  prove target * lower.denominator * factor.denominator
-    <= guess * lower.numerator * factor.denominator
-  prove target * factor.denominator <= guess * factor.numerator
 }
 
 proof fn smallest_factor_decides(
@@ -43,17 +37,17 @@ proof fn smallest_factor_decides(
     } by {
       less_scales_less(before, lower, factor)
       spec scaled = lower.scales(before)
-      prove scaled * (before - after) <= allowance * before
-      prove scaled * lower.denominator <= before * lower.numerator
+
+      // The smallest factor that gives this guess leaves the next one within the allowance.
       prove (scaled - allowance) * before <= scaled * after
       is_reached(scaled - allowance, after, Ratio { numerator: scaled, denominator: before }, lower)
     }
   } else {
     spec smallest = Ratio { numerator: factor.scales(before), denominator: before }
-    prove not factor.is_below(smallest)
-    prove smallest.scales(before) == factor.scales(before)
+
+    // This factor is no higher and gives the same guess, but its fall is too steep.
+    prove not factor.is_below(smallest) and smallest.scales(before) == factor.scales(before)
     prove smallest.scales(before) - smallest.scales(after) > allowance
-    prove not falls_little(before, after, cost, smallest, limit)
   }
 }
 

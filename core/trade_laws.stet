@@ -123,7 +123,6 @@ pub proof fn names_give_the_audited_factor(audited: Audited, position: Size, ori
   if audited.original(original) is some(found)
       and found.weight is :factor(factor)
       and audited.options.weight_places is some(places) {
-    prove found.are_right(survey, audited.options)
     prove every exact: Ratio {
       if is_rounding_of(
         factor, exact, survey.space.graph, survey.ways, found.guesses, audited.options,
@@ -151,8 +150,6 @@ pub proof fn versions_keep_within_the_limit(audited: Audited, position: Size, or
       found.weight, factor, version.guesses, survey.space.graph, survey.ways, found.guesses,
       audited.options,
     )
-    spec limit = Fraction { numerator: 100 + tolerance, denominator: 100 }
-    prove version.promise is some(promise) and limit.admits(promise)
   }
 }
 
