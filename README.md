@@ -55,7 +55,7 @@ A state can be any type that can be a Map's key. `moves`, `is_goal` and `guess` 
 | `searches` | An A* search from each start. `detours()` picks those whose outcome is `:detour(returned, cheaper)`, and `worst_detour()` the one with the highest ratio of those two costs. |
 | `lengths` | Over the searches that returned a route, what those routes cost (`returned`) and what the cheapest explored ones cost (`cheapest`). `percent_longer()` is rounded up, and is none if `cheapest` is 0. All three are i128s, so they're exact. |
 | `promise` | How many times the cheapest cost a search's route may cost, from any state that the starts lead to. It depends on `reopens`. It's none if the guesses allow no such promise, as when one is above 0 at a goal, or if the instance was cut short or has no goal. |
-| `weight` | With a `tolerance`, `:factor(ratio)` is the factor to scale the estimate by, and `:unlimited` means that any will do. It's `:unknown` with no tolerance, on an instance that was cut short or has no goal, or if the factor doesn't fit in a `Ratio`. |
+| `weight` | With a `tolerance`, `:factor(ratio)` is the factor to scale the estimate by, and `:unlimited` means that any will do. It's `:unknown` with no tolerance, on an instance that was cut short or has no goal, or if the factor doesn't fit in a `Ratio`, before or after `weight_places` rounds it. |
 | `scale` | `:safe(ratio)` is the largest factor that never overestimates, and `ratio.times(guess)` applies it. It may be above 1, and it doesn't promise consistency. `:unlimited` means that any factor will do. An instance that was cut short gives only `:at_most(ratio)` or `:unknown`, and one with no goal gives `:unknown`. |
 | `effort` | The states that those searches expanded, against the same searches with no estimate: `saved()` and `percent_saved()`. A start is left out if either search from it didn't finish, and `starts_left_out` counts those. |
 
@@ -76,6 +76,10 @@ For routes at most 5% longer, use manhattan * 21/20.
 
 `longer` and `expanded` are measured from your starts, while `promise` holds from every state that they lead to. NOTES.md has the exact conditions for a promise and a weight.
 
+If your route finder reads its weight as a decimal, add `weight_places`. With `Options { tolerance: 5, weight_places: 4 }`, a weight of 504691/377020 is rounded to 1.3386. The version is audited with just that factor, and is named `crow * 1.3386`. Its original's `weight` is the same number as a ratio, 6693/5000. Safe scales and promises aren't rounded.
+
+A weight goes to the nearest number, and a half goes up, **unless going up would break the limit.** Then it goes down. So 2/3 with one place is 0.7 if the scaled guesses keep within the limit at 0.7 and at every smaller factor, and is otherwise 0.6.
+
 ## Options and refusals
 `audit` takes an `Options { … }` as its third argument.
 
@@ -85,6 +89,7 @@ For routes at most 5% longer, use manhattan * 21/20.
 | `reopens` | true | Set it to false if your own search never expands a state twice. |
 | `max_reopenings` | 1,000,000 | A search gives up beyond this, since an inconsistent estimate can make A* exponential. |
 | `tolerance` | none | A whole percent, 0 or more, by which a route may be longer than the cheapest. |
+| `weight_places` | none | How many decimal places, from 0 to 9, each weight is rounded to. It does nothing without a `tolerance`. |
 
 It fails with a `Refusal` if there are no starts, a cost or a guess is negative, two estimates share a name, or the dearest moves of all the states add up to more than an Int holds. The 8-puzzle's 181,440 states take about 0.3 s and 50 MB with two starts and two estimates. Each start adds a search for each estimate, and one with none, so keep the starts to a sample. A weighted version takes as much time and memory as another estimate, and usually lists many overestimates. At the default `max_states`, an endless instance whose moves all lead to new states stops at about four million states and 700 MB. Moves aren't limited, and each takes about 60 bytes, so lower `max_states` if a state has dozens of moves to states that were already found.
 
@@ -98,13 +103,15 @@ These are proved for any moves, goals and guesses on Int states, whenever `audit
 - Each search is judged by the route that the package's A* returned, given your guesses and options. `:found(cost)` is that route's cost, and no explored route is cheaper. A detour has that route and a cheaper one, and both are real and begin at the search's start.
 - The route lengths are the exact totals of those searches' costs, and the percent is rounded up (core/lengths.stet).
 - From any state, the package's A* with your options never returns a route that costs more than the promise times the cheapest (core/astar_proof.stet). On a complete instance with a goal, the promise is the smallest ratio that meets its conditions, and is missing only if none does (core/promise.stet).
-- A weight that isn't `:unknown` is the largest factor that meets its conditions (core/weight.stet). Scaled by that or less, the estimate keeps its routes within the limit from any state. When a weight is `:unknown` is only tested.
+- Without `weight_places`, a weight that isn't `:unknown` is the largest factor that meets its conditions (core/weight.stet). With it, a ratio is the nearest number to that factor if every factor up to the nearest allows a promise within the limit, and is otherwise the number below. Either way, it's less than one in its last place from the exact factor (core/rounding.stet).
+- Scaled by its weight or less, rounded or not, the estimate keeps its routes within the limit from any state. When a weight is `:unknown` is only tested.
 
 So are these.
 - A report keeps no more states than its starts, four times `max_states`, and the moves of one state. Exploring stops before `max_states` only if it's complete, or has found more than four times that many besides the starts (core/laws.stet, core/space.stet).
 - There's a combination just when two or more estimates weren't caught overestimating. Its guess is the highest of theirs, and it's certified whenever the instance was explored completely and has a goal (core/combination.stet, core/laws.stet).
 - No member of a combination finishes from more starts than its `best_member`, or from the same starts with fewer expansions (core/combination.stet).
 - Each weight of an estimate or the combination that's a ratio other than 1 has a weighted version, with the guesses scaled by it. Every weighted version is one of those, and its promise is within the limit (core/weighted.stet, core/trade_laws.stet).
+- With `weight_places`, a weighted version's name is its original's, then " * ", and then a decimal with exactly that many places. That decimal is exactly the factor that its guesses were scaled by (core/decimals.stet, core/trade_laws.stet).
 - With a tolerance, there's a recommendation just if some row's promise is within the limit and its searches all finished. It's such a row, so its routes keep within the limit from any state. No other such row takes fewer expansions, or as many for a lower total cost (core/report.stet, core/trade_laws.stet).
 - `cheapest_route` returns a real route whenever explored moves lead to a goal from a state that was found, and no explored route is cheaper. On a complete instance, no route at all is (core/report.stet, core/laws.stet).
 - A summary's `:safe` factor never overestimates on any instance that the estimate was audited on, and it's the factor of one of them. An instance with no goal never changes the scale that the others give, wherever it comes, and with no others the scale is `:unknown` (core/summary_laws.stet). Adding a report adds each estimate's findings to its own totals, and leaves the others alone (core/summary.stet).
@@ -118,7 +125,7 @@ The proofs stop there. They don't say that an audit ends, or that it never panic
 - that valid input is accepted
 - that the search really is A*: which route it returns, what it expands, and when it stops short
 - the effort saved, the combination's gain, which member is best if they tie or finish from different starts, and the worst overestimate and detour
-- when a weight is unknown, the names and order of the weighted versions, and that a full tie for the recommendation goes to the earlier row
+- when a weight is unknown, the order of the weighted versions, their names without `weight_places`, that a decimal has no extra zeros in front, and that a full tie for the recommendation goes to the earlier row
 - the exact state at which exploring stops, the order of the lists, the report's counts, and that a ratio is in lowest terms
 - that no overestimate along explored moves is missed on an instance that was cut short
 - a summary's totals from start to end
