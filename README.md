@@ -76,7 +76,7 @@ For routes at most 5% longer, use manhattan * 21/20.
 
 `longer` and `expanded` are measured from your starts, while `promise` holds from every state that they lead to. NOTES.md has the exact conditions for a promise and a weight.
 
-If your route finder reads its weight as a decimal, add `weight_places`. With `Options { tolerance: 5, weight_places: 4 }`, a weight of 504691/377020 is rounded to 1.3386. The version is audited with just that factor, and is named `crow * 1.3386`. Its original's `weight` is the same number as a ratio, 6693/5000. Safe scales and promises aren't rounded.
+If your route finder reads its weight as a decimal, add `weight_places`. With `Options { tolerance: 5, weight_places: 4 }`, a weight of 504691/377020 is rounded to 1.3386. The version is audited with just that factor, and is named `crow * 1.3386`. Its original's `weight` is the same number as a ratio, 6693/5000. Safe scales and promises aren't rounded. Have your route finder round each scaled guess down, as the audit does.
 
 A weight goes to the nearest number, and a half goes up, **unless going up would break the limit.** Then it goes down. So 2/3 with one place is 0.7 if the scaled guesses keep within the limit at 0.7 and at every smaller factor, and is otherwise 0.6.
 
@@ -91,33 +91,50 @@ A weight goes to the nearest number, and a half goes up, **unless going up would
 | `tolerance` | none | A whole percent, 0 or more, by which a route may be longer than the cheapest. |
 | `weight_places` | none | How many decimal places, from 0 to 9, each weight is rounded to. It does nothing without a `tolerance`. |
 
-It fails with a `Refusal` if there are no starts, a cost or a guess is negative, two estimates share a name, or the dearest moves of all the states add up to more than an Int holds. The 8-puzzle's 181,440 states take about 0.3 s and 50 MB with two starts and two estimates. Each start adds a search for each estimate, and one with none, so keep the starts to a sample. A weighted version takes as much time and memory as another estimate, and usually lists many overestimates. At the default `max_states`, an endless instance whose moves all lead to new states stops at about four million states and 700 MB. Moves aren't limited, and each takes about 60 bytes, so lower `max_states` if a state has dozens of moves to states that were already found.
+It fails with a `Refusal` if there are no starts, a cost or a guess is negative, two estimates share a name, or the dearest moves of all the states add up to more than an Int holds. The 8-puzzle's 181,440 states take about 0.3 s and 50 MB with two starts and two estimates. Each start adds a search for each estimate, and one with none, so keep the starts to a sample. A weighted version takes as much time and memory as another estimate, and usually lists many overestimates. At the default `max_states`, an endless instance whose moves all lead to new states stops at about four million states and 700 MB. Moves aren't limited, and each takes about 60 bytes, so lower `max_states` if a state has dozens of moves to states that were already found. A search can take far more if it often reopens a state that has thousands of moves.
 
 ## What's proved
-These are proved for any moves, goals and guesses on Int states, whenever `audit` returns a report. They hold for each estimate, the combination and each weighted version (core/laws.stet, core/trade_laws.stet). They cover only the states that your starts lead to, so even a certified or safely scaled estimate may be too high elsewhere.
+The rules below are proved for any moves, goals and guesses on Int states, whenever `audit` returns a report. They hold for each estimate, the combination and each weighted version. They share these limits:
+- They cover only the states that your starts lead to, so even a certified or safely scaled estimate may be too high elsewhere.
+- A search means the package's A*, with the options of that audit. Nothing is proved about your own route finder.
+- Scaling means `ratio.times(guess)`, which rounds down. A guess that's rounded to the nearest, or up, can break the limit.
+- They're about the report, and not the text that `describe` makes of it.
+- They don't say that an audit ends, or that it never panics or refuses. For other types of state, they aren't stated.
+
+**Verdicts and faults** (core/laws.stet)
 - Every overestimate has a route of your own moves that ends at a goal and costs less than your guess. So a state that can't reach a goal is never listed.
-- An estimate is certified only if every state that the starts lead to was explored, and one of them is a goal. A factor is called safe only then too. An instance with no more than `max_states` states is always explored completely. The verdict depends only on whether it was, on whether the starts lead to a goal, and on the faults that are listed.
+- An estimate is certified, or a factor is called safe, only if every state was explored and one of them is a goal.
+- The verdict depends only on the faults that are listed, on whether every state was explored, and on whether one is a goal.
 - On an instance that was explored completely, no overestimate is missed. So a certified estimate never exceeds the cost of any route to a goal, and a consistent one never falls by more than a move costs.
-- Every explored move that's inconsistent is listed, and every listed one is a real move that is.
+- Every explored move that's inconsistent is listed, and every listed move is real and inconsistent.
 - An estimate that's scaled by its safe factor never overestimates. Any factor above a `:safe` or `:at_most` one makes it overestimate somewhere, unless rounding down hides that.
-- Each search is judged by the route that the package's A* returned, given your guesses and options. `:found(cost)` is that route's cost, and no explored route is cheaper. A detour has that route and a cheaper one, and both are real and begin at the search's start.
-- The route lengths are the exact totals of those searches' costs, and the percent is rounded up (core/lengths.stet).
-- From any state, the package's A* with your options never returns a route that costs more than the promise times the cheapest (core/astar_proof.stet). On a complete instance with a goal, the promise is the smallest ratio that meets its conditions, and is missing only if none does (core/promise.stet).
-- Without `weight_places`, a weight that isn't `:unknown` is the largest factor that meets its conditions (core/weight.stet). With it, a ratio is the nearest number to that factor if every factor up to the nearest allows a promise within the limit, and is otherwise the number below. Either way, it's less than one in its last place from the exact factor (core/rounding.stet).
-- Scaled by its weight or less, rounded or not, the estimate keeps its routes within the limit from any state. When a weight is `:unknown` is only tested.
 
-So are these.
-- A report keeps no more states than its starts, four times `max_states`, and the moves of one state. Exploring stops before `max_states` only if it's complete, or has found more than four times that many besides the starts (core/laws.stet, core/space.stet).
-- There's a combination just when two or more estimates weren't caught overestimating. Its guess is the highest of theirs, and it's certified whenever the instance was explored completely and has a goal (core/combination.stet, core/laws.stet).
-- No member of a combination finishes from more starts than its `best_member`, or from the same starts with fewer expansions (core/combination.stet).
-- Each weight of an estimate or the combination that's a ratio other than 1 has a weighted version, with the guesses scaled by it. Every weighted version is one of those, and its promise is within the limit (core/weighted.stet, core/trade_laws.stet).
-- With `weight_places`, a weighted version's name is its original's, then " * ", and then a decimal with exactly that many places. That decimal is exactly the factor that its guesses were scaled by (core/decimals.stet, core/trade_laws.stet).
-- With a tolerance, there's a recommendation just if some row's promise is within the limit and its searches all finished. It's such a row, so its routes keep within the limit from any state. No other such row takes fewer expansions, or as many for a lower total cost (core/report.stet, core/trade_laws.stet).
-- `cheapest_route` returns a real route whenever explored moves lead to a goal from a state that was found, and no explored route is cheaper. On a complete instance, no route at all is (core/report.stet, core/laws.stet).
-- A summary's `:safe` factor never overestimates on any instance that the estimate was audited on, and it's the factor of one of them. An instance with no goal never changes the scale that the others give, wherever it comes, and with no others the scale is `:unknown` (core/summary_laws.stet). Adding a report adds each estimate's findings to its own totals, and leaves the others alone (core/summary.stet).
-- A summary's promise holds on every instance that the estimate was audited on. Scaled by the summary's weight or less, the estimate keeps within each of those instances' limits (core/summary_laws.stet).
+**Exploring and routes** (core/laws.stet, core/space.stet, core/report.stet, core/lengths.stet)
+- An instance with no more than `max_states` states is always explored completely. A larger one is explored to `max_states`, unless more than four times that many are found first, not counting the starts.
+- A report keeps no more states than its starts, four times `max_states`, and those that one state's moves lead to. That bounds the states, and not the memory.
+- `cheapest_route` returns a real route whenever explored moves lead to a goal from a state that was found, and no explored route is cheaper. On a complete instance, no route at all is.
+- `:found(cost)` gives the cost of the route that the search returned, and no explored route is cheaper. A detour has the returned route and a cheaper one, and both are real and begin at the search's start.
+- The route lengths are the exact totals of those costs, and the percent is rounded up.
 
-The proofs stop there. They don't say that an audit ends, or that it never panics or refuses, and for other types of state the laws aren't stated.
+**The combination** (core/combination.stet, core/laws.stet)
+- There's a combination just when two or more estimates weren't caught overestimating. Its guess is the highest of theirs, and it's certified whenever the instance was explored completely and has a goal.
+- No member's searches finish from more starts than those of `best_member`, or from the same starts with fewer expansions.
+
+**Promises and weights** (core/trade_laws.stet, core/promise.stet, core/weight.stet, core/rounding.stet, core/weighted.stet)
+- From any state, a search never returns a route that costs more than the promise times the cheapest.
+- On a complete instance with a goal, the promise is the smallest ratio that meets the conditions in NOTES.md, and is missing only if none does.
+- Scaled by its weight or less, with or without `weight_places`, an estimate keeps its routes within the limit from any state.
+- Without `weight_places`, a weight that isn't `:unknown` is the largest factor that meets the conditions in NOTES.md.
+- With `weight_places`, a weight that's a ratio is the nearest decimal to that factor. It's the decimal below instead just if the nearest, or some smaller factor, couldn't promise the limit. Either way, it's off by less than one in its last place.
+- If the weight of an estimate or the combination is a ratio other than 1, there's a weighted version whose guesses are scaled by it. There are no other versions, and each one's promise is within the limit.
+- With `weight_places`, a version's name is its original's, then " * ", and then a decimal with exactly that many places. That decimal is exactly the factor that its guesses were scaled by.
+- With a tolerance, a row qualifies if its promise is within the limit and its searches all finished. There's a recommendation just if some row does, and it's one of them, so its routes keep within the limit from any state. No other takes fewer expansions, or as many for a lower total cost.
+
+**Summaries** (core/summary.stet, core/summary_laws.stet)
+- Adding a report adds each estimate's findings to its own totals, and leaves the others alone.
+- A summary's `:safe` factor never overestimates on any instance that the estimate was audited on, and it's the factor of one of them.
+- An instance whose verdict is `:no_goal` never changes the scale that the others give, wherever it comes, and with no others the scale is `:unknown`. One that was cut short does count, even if it has no goal, and leaves no factor safe.
+- A summary's promise holds on every instance that the estimate was audited on. Scaled by the summary's weight or less, the estimate keeps within each of those instances' limits.
 
 **Checked on every call.** The algorithm for the distances isn't proved. Its answer is checked, by a check that is proved. It's also checked that a search's route ends at a goal, and that a search says `:no_route` only if no explored route leads to one. A failed check would panic.
 
