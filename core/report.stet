@@ -20,11 +20,11 @@ pub type Report<State: Key + Copy + Owned> {
   // Each estimate, and the combination, scaled by its weight, under a name such as "rows * 6/5"
   // or "rows * 1.20". There's none for a weight that isn't a ratio, or is 1.
   pub readonly weighted: List<Findings<State>>,
-  internal tolerance: Percent?,
+  internal readonly tolerance: Percent?,
   survey: Frozen<Survey<State>>,
 }
-  claim every i, found in @findings {
-    every j in 0..i { @findings[j].name != found.name }
+  claim every i, row in @listed() {
+    every j in 0..i { @listed()[j].name != row.name }
   }
 
 pub fn compile<State: Key + Copy + Owned>(

@@ -497,14 +497,20 @@ test "a combination is audited as the higher guess, and never overestimates" (
   expect_findings(higher, view_of(world, max_states), combination.findings, Options { max_states })
 }
 
+const plain_names: List<Text> = ["h0", "h1", "h2", "h3", "h4"]
+
 // Audits up to five estimates at once.
-pub fn expect_agreement_of_several(seed: u64, options: Options) -> Report<Int> {
+pub fn expect_agreement_of_several(
+  seed: u64,
+  options: Options,
+  names: [Text] = plain_names,
+) -> Report<Int> {
   var rng = random.new(seed)
   world = if rng.below(2) == 0 { random_world(~seed) } else { long_world(edit rng) }
   candidates = List.filled_by(rng.below(6), i => {
     is_patchy = rng.below(2) == 0
     (
-      "h{i}",
+      names[i],
       if is_patchy { patchy_guesses(world, edit rng) } else { random_guesses(world, edit rng) },
     )
   })
@@ -525,11 +531,28 @@ pub fn expect_agreement_of_several(seed: u64, options: Options) -> Report<Int> {
   var originals = candidates
   if report.combination is some(combination) {
     expect_combination(world, view, members, combination, options)
-    originals.push((combination.findings.name, highest_guesses(world, members)))
+    name = first_free("max({combination.members.join(", ")})", "", 0, originals)
+    expect combination.findings.name == name
+    originals.push((name, highest_guesses(world, members)))
   }
 
   expect_weighted(world, view, originals, report, options)
   report
+}
+
+// The name with the fewest pairs of brackets round `inner`, from `fewest` up, that no row has.
+fn first_free(inner: Str, ending: Str, fewest: Size, rows: [(Text, List<Int>)]) -> Text {
+  List
+      .filled_by(rows.size + 1, extra => {
+        "{"(".repeat(fewest + extra)}{inner}{")".repeat(fewest + extra)}{ending}"
+      })
+      .first_where(name => rows.all(row => row.0 != name))
+    else panic("there are more names than rows")
+}
+
+fn is_one_word(name: Str) -> Bool {
+  letters = "abcdefghijklmnopqrstuvwxyz0123456789_"
+  name != "" and name.lower_ascii().bytes.all(byte => letters.bytes.has(byte))
 }
 
 // Covers the weighted versions of these estimates, and the recommendation.
@@ -541,14 +564,21 @@ fn expect_weighted(
   options: Options,
 ) {
   var versions = List<(Text, List<Int>)>()
-  for (name, guesses) in originals {
+  for i, (name, guesses) in originals {
     :factor(ratio) = plain_weight(World { ..world, guesses }, view, options) else continue
     if "{ratio}" == "1" { continue }
 
     // These numbers are small enough for a float to be right to nine places.
     quotient = F64(ratio.numerator) / F64(ratio.denominator)
     factor = options.weight_places.map(places => quotient.to_fixed(places)) else "{ratio}"
-    versions.push(("{name} * {factor}", guesses.map(guess => scaled_guess(guess, ratio))))
+    is_combination = i == report.findings.size
+    brackets = if is_combination or is_one_word(name) { 0 } else { 1 }
+    versions.push(
+      (
+        first_free(name, " * {factor}", brackets, originals + versions),
+        guesses.map(guess => scaled_guess(guess, ratio)),
+      )
+    )
   }
 
   expect report.weighted.map(found => found.name) == versions.map(version => version.0)
@@ -717,4 +747,32 @@ test "they agree on enough worlds with places for weights to go up, and to be ke
     expect went_up.count(each => each == reopens) >= 20
     expect kept_down.count(each => each == reopens) >= 20
   }
+}
+
+// Again and again, one estimate is given a name that the last audit made up.
+test "they agree whatever the estimates are named, and no two rows share a name" {
+  var bracketed_words = 0, bracketed_combinations = 0
+  for seed in 0..1_000 {
+    var rng = random.new(u64(seed))
+    var names: List<Text> = rng.sample(["a", "(a)", "B_2", "a + b", "a, b", "-1", "é", ""], 5)
+    options = if rng.below(2) == 0 { tolerant_options(seed) } else { decimal_options(seed) }
+    for _ in 0..4 {
+      report = expect_agreement_of_several(u64(seed), options, names)
+      var made_up = report.weighted.map(found => found.name)
+      if made_up.any(name => name.starts_with("(B_2) * ")) { bracketed_words += 1 }
+      if report.combination is some(combination) {
+        made_up.push(combination.findings.name)
+        if combination.findings.name.starts_with("(") { bracketed_combinations += 1 }
+      }
+
+      all = report.findings.map(found => found.name) + made_up
+      expect Set.of(all).size == all.size
+      expect made_up.all(name => report.findings_for(name) is none)
+
+      stolen = rng.choice(made_up) else break
+      names[rng.below(report.findings.size)] = stolen
+    }
+  }
+
+  expect bracketed_words >= 10 and bracketed_combinations >= 10
 }
