@@ -22,6 +22,7 @@ These are about the states that the starts lead to.
 13. A summary's promise holds, and its weight keeps within each instance's limit, on every instance that was added with that estimate.
 14. The decimal in a weighted version's name is exactly the factor that it was audited with.
 15. A rounded weight differs from the exact one by less than one in its last place.
+16. No two rows of a report have the same name.
 
 ## Other rules
 - An instance is one set of moves and goals, with all its starts. To have each start certified or not by itself, make an instance of each.
@@ -42,7 +43,8 @@ These are about the states that the starts lead to.
 - With `weight_places`, from 0 to 9, each exact weight that's a ratio is rounded to the nearest number with that many places, and a half goes up. It's rounded down instead just if the guesses, scaled by that number or by some smaller factor, would have no promise within the limit. It's still a ratio in lowest terms, and is unknown if the nearest number, or the one that replaces it, doesn't fit. A weight that's "any" or unknown stays so, and safe scales and promises stay exact.
 - A weighted version is scaled by the rounded weight, and there's none if that's 1. Its name has exactly `weight_places` places, as in "a * 1.20", and no point if that's 0.
 - A weighted version's guesses are rounded down, and stop at the largest Int. It has a `weight` like any other findings, but no version is made from that.
-- A weighted version may have the same name as an estimate that was supplied. `findings_for` finds only the supplied one.
+- A weighted version's name has its original's in brackets, as in "(dx + dy) * 0.7". There are none if the original is the combination, or its name is one word of ASCII letters, digits and underscores. An empty name isn't a word.
+- While the combination's name is that of an earlier row, another pair of brackets goes round it. The same goes for a version, whose brackets go round the part before its own " * ".
 - Among rows that tie on expansions, the recommendation goes to the lower total cost, and then to the earlier row.
 - A summary covers the estimates that were supplied, and not their weighted versions or their combination, whose members may differ between instances. It takes the lowest weight, even if the instances were given different places.
 - `describe` puts weighted versions last, in their originals' order, with no examples beneath. It still warns if one of their searches gave up, and says how many starts that leaves out. With a tolerance, it ends with the recommendation, or says that there's none.

@@ -45,7 +45,7 @@ gap:
 A state can be any type that can be a Map's key. `moves`, `is_goal` and `guess` are named functions, and `gap(_, 20)` shows how to pass one your own data. For a graph that's already written out, `from_edges(starts, goals, [(from, to, cost), …])` makes the instance. demo/main.stet audits a map with a tunnel, and then mends the estimate by its safe factor.
 
 ## Reading a report
-`report.findings` has an entry for each estimate, which `report.findings_for(name)` also finds.
+`report.findings` has an entry for each estimate, which `report.findings_for(name)` also finds. It finds only the estimates that you supplied, whose names never change.
 
 | Field | What it holds |
 |-|-|
@@ -63,6 +63,8 @@ A state can be any type that can be a Map's key. `moves`, `is_goal` and `guess` 
 
 ## Trading route length for effort
 If routes may be up to 5% longer than the cheapest, pass `Options { tolerance: 5 }`. The limit is then 21/20. Each estimate, and the combination, gets a `weight` that keeps its routes within that limit. Where that's a ratio other than 1, the estimate is audited again with each guess scaled by `ratio.times(guess)`, and those findings are in `report.weighted`. They join neither the combination nor a summary.
+
+A version of `crow` has a name like `crow * 21/20`, and one of `dx + dy` has brackets, as in `(dx + dy) * 21/20`. No two rows share a name: if you supply both `a` and `a * 2`, then `a` doubled is `(a) * 2`. The combination gets brackets in the same way if its name is taken.
 
 `report.recommended()` gives the findings with the fewest expansions, of all those whose promise is within the limit and whose searches all finished. There may be none. This is from test/terrain.stet:
 
@@ -120,6 +122,9 @@ The rules below are proved for any moves, goals and guesses on Int states, whene
 - There's a combination just when two or more estimates weren't caught overestimating. Its guess is the highest of theirs, and it's certified whenever the instance was explored completely and has a goal.
 - No member's searches finish from more starts than those of `best_member`, or from the same starts with fewer expansions.
 
+**Names** (core/report.stet)
+- No two rows of a report have the same name, and each supplied estimate keeps its own.
+
 **Promises and weights** (core/trade_laws.stet, core/promise.stet, core/weight.stet, core/rounding.stet, core/weighted.stet)
 - From any state, a search never returns a route that costs more than the promise times the cheapest.
 - On a complete instance with a goal, the promise is the smallest ratio that meets the conditions in NOTES.md, and is missing only if none does.
@@ -127,7 +132,7 @@ The rules below are proved for any moves, goals and guesses on Int states, whene
 - Without `weight_places`, a weight that isn't `:unknown` is the largest factor that meets the conditions in NOTES.md.
 - With `weight_places`, a weight that's a ratio is the nearest decimal to that factor. It's the decimal below instead just if the nearest, or some smaller factor, couldn't promise the limit. Either way, it's off by less than one in its last place.
 - If the weight of an estimate or the combination is a ratio other than 1, there's a weighted version whose guesses are scaled by it. There are no other versions, and each one's promise is within the limit.
-- With `weight_places`, a version's name is its original's, then " * ", and then a decimal with exactly that many places. That decimal is exactly the factor that its guesses were scaled by.
+- With `weight_places`, a version's name is its original's, perhaps in brackets, then " * ", and then a decimal with exactly that many places. That decimal is exactly the factor that its guesses were scaled by.
 - With a tolerance, a row qualifies if its promise is within the limit and its searches all finished. There's a recommendation just if some row does, and it's one of them, so its routes keep within the limit from any state. No other takes fewer expansions, or as many for a lower total cost.
 
 **Summaries** (core/summary.stet, core/summary_laws.stet)
@@ -142,6 +147,7 @@ The rules below are proved for any moves, goals and guesses on Int states, whene
 - that valid input is accepted
 - that the search really is A*: which route it returns, what it expands, and when it stops short
 - the effort saved, the combination's gain, which member is best if they tie or finish from different starts, and the worst overestimate and detour
+- the combination's name, and how many brackets a name gets
 - when a weight is unknown, the order of the weighted versions, their names without `weight_places`, that a decimal has no extra zeros in front, and that a full tie for the recommendation goes to the earlier row
 - the exact state at which exploring stops, the order of the lists, the report's counts, and that a ratio is in lowest terms
 - that no overestimate along explored moves is missed on an instance that was cut short

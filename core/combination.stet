@@ -2,6 +2,7 @@
 import ./findings { Findings }
 import ./graph { Cost }
 import ./instance { Options }
+import ./names { unused_name }
 import ./searches { Effort, Search }
 import ./survey { Survey }
 
@@ -31,13 +32,16 @@ pub fn combine<State: Key + Copy + Owned>(
   }
 
   claim combines(result, candidates, survey, options)
+  claim every candidate in candidates { result?.findings.name != candidate.name }
 
   members = candidates.filter(candidate => candidate.verdict != :overestimates)
   if members.size < 2 { return none }
 
   highest = highest_guesses(members, survey.ways.size)
   names = members.map(member => member.name)
-  findings = Findings.of("max({names.join(", ")})", highest, survey, blind, options)
+  taken = Set.of(candidates.map(candidate => candidate.name))
+  name = unused_name("max({names.join(", ")})", "", taken)
+  findings = Findings.of(name, highest, survey, blind, options)
   best = members.min_by(member => rank(member.searches, findings.searches))
     else panic("there are members")
   prove every member in members { not outdoes(member.searches, best.searches) } by {

@@ -18,7 +18,7 @@ pub type Report<State: Key + Copy + Owned> {
   pub readonly combination: Combination<State>?,
 
   // Each estimate, and the combination, scaled by its weight, under a name such as "rows * 6/5"
-  // or "rows * 1.20". There's none for a weight that isn't a ratio, or is 1.
+  // or "(dx + dy) * 1.20". There's none for a weight that isn't a ratio, or is 1.
   pub readonly weighted: List<Findings<State>>,
   internal readonly tolerance: Percent?,
   survey: Frozen<Survey<State>>,

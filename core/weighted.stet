@@ -4,6 +4,7 @@ import ./decimals { Places, decimal_text, has_places, spells }
 import ./findings { Findings }
 import ./graph { Cost }
 import ./instance { Options }
+import ./names { as_operand, encloses, unused_name }
 import ./scale { Ratio }
 import ./searches { Search }
 import ./survey { Survey }
@@ -18,25 +19,47 @@ pub fn weighted_versions<State: Key + Copy + Owned>(
   options: Options,
 ) -> List<Findings<State>> {
   claim are_the_versions(result, supplied, combination, survey, options)
+  claim have_new_names(result, supplied, combination)
 
-  var versions = supplied.filter_map(original => version_of(original, survey, blind, options))
-  combined = combination else return versions
-  if version_of(combined.findings, survey, blind, options) is some(version) {
+  var taken = Set.of(supplied.map(original => original.name))
+  if combination is some(combined) { taken.add(combined.findings.name) }
+
+  var versions = List<Findings<State>>()
+  for original in supplied {
+    invariant have_new_names(versions, supplied, combination)
+    invariant every row in supplied { taken.has(row.name) }
+    invariant every row in versions { taken.has(row.name) }
+    invariant if combination is some(combined) { taken.has(combined.findings.name) }
+
+    version =
+      version_of(original, as_operand(original.name), taken, survey, blind, options) else continue
+    taken.add(version.name)
+    versions.push(version)
+  }
+
+  // The combination's name already has brackets round its members.
+  combined = combination?.findings else return versions
+  if version_of(combined, combined.name, taken, survey, blind, options) is some(version) {
     versions.push(version)
   }
 
   versions
 }
 
-// There's none unless the weight is a ratio other than 1.
+// There's none unless the weight is a ratio other than 1. Its name is `operand` times that weight.
 fn version_of<State: Key + Copy + Owned>(
   original: Findings<State>,
+  operand: Str,
+  taken: Set<Text>,
   survey: Frozen<Survey<State>>,
   blind: [Search<State>],
   options: Options,
 ) -> Findings<State>? {
+  proved require encloses(operand, original.name)
   claim (result is not none) == needs_version(original)
-  claim if result is some(version) { is_version_of(version, original, survey, options) }
+  claim if result is some(version) {
+    is_version_of(version, original, survey, options) and not taken.has(version.name)
+  }
 
   :factor(weight) = original.weight else return none
   if weight.numerator == weight.denominator { return none }
@@ -48,7 +71,7 @@ fn version_of<State: Key + Copy + Owned>(
     "{weight}"
   }
 
-  Findings.of("{original.name} * {factor}", guesses, survey, blind, options)
+  Findings.of(unused_name(operand, " * {factor}", taken), guesses, survey, blind, options)
 }
 
 // Each version comes from one of the originals, and each original that needs a version has one.
@@ -76,6 +99,18 @@ internal spec fn are_the_versions<State: Key + Copy + Owned>(
     }
 }
 
+spec fn have_new_names<State: Key + Copy + Owned>(
+  versions: [Findings<State>],
+  supplied: [Findings<State>],
+  combination: Combination<State>?,
+) -> Bool {
+  every i, version in versions {
+    (every original in supplied { original.name != version.name })
+      and combination?.findings.name != version.name
+      and every j in 0..i { versions[j].name != version.name }
+  }
+}
+
 spec fn needs_version<State: Key + Copy + Owned>(original: Findings<State>) -> Bool {
   original.weight is :factor(weight) and weight.numerator != weight.denominator
 }
@@ -98,8 +133,11 @@ internal spec fn is_version_of<State: Key + Copy + Owned>(
     }
 }
 
-// Whether the name is the original's, then " * ", and then the factor as a decimal.
+// Whether the name is the original's in any brackets, then " * ", and then the factor as a decimal.
 internal spec fn names_factor(name: [u8], original: [u8], factor: Ratio, places: Places) -> Bool {
-  prefix = original + " * "
-  prefix.is_prefix_of(name) and spells(name[prefix.size..], factor, places)
+  any at in 0..=name.size - 3 {
+    encloses(name[..at], original)
+      and name[at..at + 3] == " * "
+      and spells(name[at + 3..], factor, places)
+  }
 }

@@ -211,10 +211,10 @@ test "a guess that stands for infinity can be weighted" {
   expect found.name == "a * 2" and found.promise == ratio(2) and found.effort.expanded == 1
 }
 
-test "a weighted version may share its name with an estimate" {
+test "an estimate keeps a name that a weighted version would have had" {
   estimates = [listed("a", [1]), listed("a * 2", [])]
   report = audit(road_map([0], [9], [(0, 9, 2)]), estimates, Options { tolerance: 0 })
-  expect report.weighted[0].name == "a * 2" and report.findings_for("a * 2")?.weight == :unlimited
+  expect report.weighted[0].name == "(a) * 2" and report.findings_for("a * 2")?.weight == :unlimited
 }
 
 test "an estimate that searches less isn't recommended if it promises too little" {
