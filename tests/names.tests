@@ -24,6 +24,12 @@ test "a version has its original's name in brackets" {
   expect weighted_names(fork([steep("dx + dy")])) == ["(dx + dy) * 5/7"]
 }
 
+test "the advice gives a version's name as it is, and says to round unless the factor is whole" {
+  expect text_of(fork([steep("dx + dy")], 1)).lines().last()
+    == "For routes at most 0% longer, use (dx + dy) * 0.7, and round each guess down."
+  expect text_of(fork([a()], 1)).lines().last() == "For routes at most 0% longer, use a * 2.0."
+}
+
 test "only one word of ASCII letters, digits and underscores goes without brackets" {
   word = each("Crow_2", "7", "_")
   expect weighted_names(fork([steep(word)], 1)) == ["{word} * 0.7"]
