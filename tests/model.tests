@@ -2,6 +2,7 @@
 // code.
 import auditor {
   Combination, Effort, Findings, Options, Outcome, Places, Ratio, Report, Route, Weight, audit,
+  describe,
 }
 import random
 import ./roads { Road, listed, road_map }
@@ -564,6 +565,7 @@ fn expect_weighted(
   options: Options,
 ) {
   var versions = List<(Text, List<Int>)>()
+  var meanings = Map.of(originals, ((name, guesses)) => (name, Meaning { guesses }))
   for i, (name, guesses) in originals {
     :factor(ratio) = plain_weight(World { ..world, guesses }, view, options) else continue
     if "{ratio}" == "1" { continue }
@@ -573,12 +575,9 @@ fn expect_weighted(
     factor = options.weight_places.map(places => quotient.to_fixed(places)) else "{ratio}"
     is_combination = i == report.findings.size
     brackets = if is_combination or is_one_word(name) { 0 } else { 1 }
-    versions.push(
-      (
-        first_free(name, " * {factor}", brackets, originals + versions),
-        guesses.map(guess => scaled_guess(guess, ratio)),
-      )
-    )
+    version = first_free(name, " * {factor}", brackets, originals + versions)
+    versions.push((version, guesses.map(guess => scaled_guess(guess, ratio))))
+    meanings[version] = Meaning { guesses, factor: ratio }
   }
 
   expect report.weighted.map(found => found.name) == versions.map(version => version.0)
@@ -589,6 +588,35 @@ fn expect_weighted(
 
   expect report.recommended()?.name
     == plain_recommendation(world, view, originals + versions, options)
+  expect_advice_to_be_safe(world, view, meanings, report, options)
+}
+
+// What a row's name tells a user to compute.
+data Meaning { guesses: List<Int>, factor: Ratio = Ratio { numerator: 1, denominator: 1 } }
+
+// A user has only the last line to go by, and may round in any way that it leaves open.
+fn expect_advice_to_be_safe(
+  world: World,
+  view: View,
+  meanings: Map<Text, Meaning>,
+  report: Report<Int>,
+  options: Options,
+) {
+  tolerance = options.tolerance else return
+  line = describe(report, town => "{town}").lines().last() else never
+  advice = line.strip_prefix("For routes at most {tolerance}% longer, use ") else return
+  rounded = advice.strip_suffix(", and round each guess down.")
+  Meaning { guesses, factor } = meanings[rounded else advice.trim_suffix(".")]
+  roundings: List<Round> = if rounded is none { [:floor, :half_up, :ceiling] } else { [:floor] }
+  for rounding in roundings {
+    used =
+      guesses.map(guess => guess.mul_div(factor.numerator, factor.denominator, rounding) else never)
+    for town in view.towns {
+      cheapest = view.costs[town] else continue
+      expect plain_search(world, used, town, options.reopens).0 is some(returned)
+        and 100 * returned <= (100 + tolerance) * cheapest
+    }
+  }
 }
 
 fn plain_recommendation(
