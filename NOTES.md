@@ -47,5 +47,5 @@ These are about the states that the starts lead to.
 - While the combination's name is that of an earlier row, another pair of brackets goes round it. The same goes for a version, whose brackets go round the part before its own " * ".
 - Among rows that tie on expansions, the recommendation goes to the lower total cost, and then to the earlier row.
 - A summary covers the estimates that were supplied, and not their weighted versions or their combination, whose members may differ between instances. It takes the lowest weight, even if the instances were given different places.
-- `describe` puts weighted versions last, in their originals' order, with no examples beneath. It still warns if one of their searches gave up, and says how many starts that leaves out. With a tolerance, it ends with the recommendation, or says that there's none.
+- `describe` puts weighted versions last, in their originals' order, with no examples beneath. It still warns if one of their searches gave up, and says how many starts that leaves out. With a tolerance, it ends with the recommendation, or says that there's none. It says to round each guess down just if that's a weighted version whose factor isn't a whole number.
 - `describe` shows the worst overestimate, the first inconsistent step and the worst detour of each estimate and the combination, and leaves out the middle of a route of more than ten moves. It keeps the move where a detour's two routes first part.

@@ -73,7 +73,7 @@ estimate           verdict        too high  inconsistent  detours  longer  promi
 manhattan          consistent            0             0        0      0%        1           1  1,401,798    29%
 manhattan * 21/20  overestimates   999,999     1,998,000        2      2%    21/20       20/21      3,476    99%
 
-For routes at most 5% longer, use manhattan * 21/20.
+For routes at most 5% longer, use manhattan * 21/20, and round each guess down.
 ```
 
 `longer` and `expanded` are measured from your starts, while `promise` holds from every state that they lead to. NOTES.md has the exact conditions for a promise and a weight.
@@ -149,6 +149,7 @@ The rules below are proved for any moves, goals and guesses on Int states, whene
 - the effort saved, the combination's gain, which member is best if they tie or finish from different starts, and the worst overestimate and detour
 - the combination's name, and how many brackets a name gets
 - when a weight is unknown, the order of the weighted versions, their names without `weight_places`, that a decimal has no extra zeros in front, and that a full tie for the recommendation goes to the earlier row
+- that following the text's last line keeps routes within the limit, with any rounding that it leaves open
 - the exact state at which exploring stops, the order of the lists, the report's counts, and that a ratio is in lowest terms
 - that no overestimate along explored moves is missed on an instance that was cut short
 - a summary's totals from start to end

@@ -59,6 +59,9 @@ pub type Findings<State: Key + Copy + Owned> {
 
   // The estimate's guess at each node.
   internal guesses: List<Cost>,
+
+  // For a weighted version, what its original's guesses were multiplied by.
+  internal factor: Ratio?,
 }
 
 // `blind` has the searches that were made with no estimate.
@@ -68,6 +71,7 @@ internal fn Findings.of(
   survey: Frozen<Survey<State>>,
   blind: [Search<State>],
   options: Options,
+  factor: Ratio? = none,
 ) -> Findings<State> {
   claim result.name == name and result.guesses == old guesses and result.are_right(survey, options)
 
@@ -101,6 +105,7 @@ internal fn Findings.of(
     effort,
     lengths,
     guesses,
+    factor,
   }
 }
 

@@ -71,7 +71,7 @@ fn version_of<State: Key + Copy + Owned>(
     "{weight}"
   }
 
-  Findings.of(unused_name(operand, " * {factor}", taken), guesses, survey, blind, options)
+  Findings.of(unused_name(operand, " * {factor}", taken), guesses, survey, blind, options, weight)
 }
 
 // Each version comes from one of the originals, and each original that needs a version has one.

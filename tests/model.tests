@@ -607,6 +607,7 @@ fn expect_advice_to_be_safe(
   advice = line.strip_prefix("For routes at most {tolerance}% longer, use ") else return
   rounded = advice.strip_suffix(", and round each guess down.")
   Meaning { guesses, factor } = meanings[rounded else advice.trim_suffix(".")]
+  expect (rounded is none) == (factor.denominator == 1)
   roundings: List<Round> = if rounded is none { [:floor, :half_up, :ceiling] } else { [:floor] }
   for rounding in roundings {
     used =

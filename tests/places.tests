@@ -29,7 +29,8 @@ test "a weighted version is named for the rounded weight, and audited with it" {
   expect found.weight == :factor(ratio(133, 100)) and weighted_names(report) == ["a * 1.33"]
   expect version.verdict == :consistent and version.promise == ratio(1)
   expect version.scale == :safe(ratio(400, 399)) and version.effort.expanded == 2
-  expect text_of(report).lines().last() == "For routes at most 0% longer, use a * 1.33."
+  expect text_of(report).lines().last()
+    == "For routes at most 0% longer, use a * 1.33, and round each guess down."
 }
 
 test "without places, the weight is exact" {

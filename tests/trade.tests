@@ -319,7 +319,8 @@ test "weighted versions come last in the table, with no examples, and the advice
 }
 
 test "the text gives advice only with a tolerance, and says when there's none to give" {
-  expect text_of(exacting()).lines().last() == "For routes at most 0% longer, use a * 5/12."
+  expect text_of(exacting()).lines().last()
+    == "For routes at most 0% longer, use a * 5/12, and round each guess down."
   expect text_of(each(cut_short(), without_goal())).lines().last()
     == "Nothing can be recommended for routes at most 20% longer."
   expect not text_of(two_detours()).contains("routes at most")
