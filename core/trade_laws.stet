@@ -182,6 +182,20 @@ pub proof fn recommendation_keeps_within_the_limit(
   }
 }
 
+// Rule 17.
+pub proof fn recommendation_is_no_worse_than_none(audited: Audited) {
+  claim if audited.report.recommended() is some(best) {
+    best.searches.sum(search => search.expanded)
+      <= audited.instance.starts.sum(start => audited.expanded_with_no_estimate(start))
+  }
+}
+
+spec fn Audited.expanded_with_no_estimate(self, start: Int) -> Int {
+  space = @report.surveyed().space
+  node = space.states.position(start) else return 0
+  astar.run(space.graph, List<Cost>.filled(space.states.size, 0), node, @options).expanded
+}
+
 proof fn bound_is_kept(
   audited: Audited,
   guesses: [Cost],

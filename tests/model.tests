@@ -604,7 +604,19 @@ fn expect_advice_to_be_safe(
 ) {
   tolerance = options.tolerance else return
   line = describe(report, town => "{town}").lines().last() else never
-  advice = line.strip_prefix("For routes at most {tolerance}% longer, use ") else return
+  routes = "routes at most {tolerance}% longer"
+  if report.recommended() is none {
+    expect line
+      == if is_settled(world, view) {
+        "For {routes}, search with no estimate."
+      } else {
+        "Nothing can be recommended for {routes}."
+      }
+
+    return
+  }
+
+  advice = line.strip_prefix("For {routes}, use ") else panic("a row is recommended")
   rounded = advice.strip_suffix(", and round each guess down.")
   Meaning { guesses, factor } = meanings[rounded else advice.trim_suffix(".")]
   expect (rounded is none) == (factor.denominator == 1)
@@ -637,7 +649,17 @@ fn plain_recommendation(
     }
   }
 
-  rows[try ranking.sorted().first()?.2].0
+  // The search with no estimate comes after every row, and has no name.
+  if is_settled(world, view) {
+    zeros = List.filled(world.town_count, 0)
+    attempts = world.starts.map(start => attempt(world, view, zeros, start, options))
+    expect attempts.all(each => each.stop is none)
+    ranking.push(
+      (attempts.sum(each => each.expanded.size), attempts.sum(each => each.cost else 0), rows.size)
+    )
+  }
+
+  rows.get(try ranking.sorted().first()?.2)?.0
 }
 
 pub fn is_within_limit(promise: Ratio?, options: Options) -> Bool {
