@@ -23,6 +23,7 @@ These are about the states that the starts lead to.
 14. The decimal in a weighted version's name is exactly the factor that it was audited with.
 15. A rounded weight differs from the exact one by less than one in its last place.
 16. No two rows of a report have the same name.
+17. What's recommended never expands more states than searching with no estimate, in all from the starts.
 
 ## Other rules
 - An instance is one set of moves and goals, with all its starts. To have each start certified or not by itself, make an instance of each.
@@ -45,7 +46,7 @@ These are about the states that the starts lead to.
 - A weighted version's guesses are rounded down, and stop at the largest Int. It has a `weight` like any other findings, but no version is made from that.
 - A weighted version's name has its original's in brackets, as in "(dx + dy) * 0.7". There are none if the original is the combination, or its name is one word of ASCII letters, digits and underscores. An empty name isn't a word.
 - While the combination's name is that of an earlier row, another pair of brackets goes round it. The same goes for a version, whose brackets go round the part before its own " * ".
-- Among rows that tie on expansions, the recommendation goes to the lower total cost, and then to the earlier row.
+- Among rows that tie on expansions, the recommendation goes to the lower total cost, and then to the earlier row. On an instance that was explored completely and has a goal, the search with no estimate is ranked too, after every row. It has no row itself, and if it wins, no findings are recommended.
 - A summary covers the estimates that were supplied, and not their weighted versions or their combination, whose members may differ between instances. It takes the lowest weight, even if the instances were given different places.
-- `describe` puts weighted versions last, in their originals' order, with no examples beneath. It still warns if one of their searches gave up, and says how many starts that leaves out. With a tolerance, it ends with the recommendation, or says that there's none. It says to round each guess down just if that's a weighted version whose factor isn't a whole number.
+- `describe` puts weighted versions last, in their originals' order, with no examples beneath. It still warns if one of their searches gave up, and says how many starts that leaves out. With a tolerance, it ends with the recommended row, or says to search with no estimate, or on an instance that was cut short or has no goal, that nothing can be recommended. It says to round each guess down just if it recommends a weighted version whose factor isn't a whole number.
 - `describe` shows the worst overestimate, the first inconsistent step and the worst detour of each estimate and the combination, and leaves out the middle of a route of more than ten moves. It keeps the move where a detour's two routes first part.

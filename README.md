@@ -66,7 +66,7 @@ If routes may be up to 5% longer than the cheapest, pass `Options { tolerance: 5
 
 A version of `crow` has a name like `crow * 21/20`, and one of `dx + dy` has brackets, as in `(dx + dy) * 21/20`. No two rows share a name: if you supply both `a` and `a * 2`, then `a` doubled is `(a) * 2`. The combination gets brackets in the same way if its name is taken.
 
-`report.recommended()` gives the findings with the fewest expansions, of all those whose promise is within the limit and whose searches all finished. There may be none. This is from test/terrain.stet:
+`report.recommended()` gives the findings with the fewest expansions, of all those whose promise is within the limit and whose searches all finished. It's none if searching with no estimate does better than all of those, and the text then says "search with no estimate". It's also none if the instance was cut short or has no goal, where nothing can be recommended. This is from test/terrain.stet:
 
 ```text
 estimate           verdict        too high  inconsistent  detours  longer  promise  safe scale   expanded  saved
@@ -133,7 +133,8 @@ The rules below are proved for any moves, goals and guesses on Int states, whene
 - With `weight_places`, a weight that's a ratio is the nearest decimal to that factor. It's the decimal below instead just if the nearest, or some smaller factor, couldn't promise the limit. Either way, it's off by less than one in its last place.
 - If the weight of an estimate or the combination is a ratio other than 1, there's a weighted version whose guesses are scaled by it. There are no other versions, and each one's promise is within the limit.
 - With `weight_places`, a version's name is its original's, perhaps in brackets, then " * ", and then a decimal with exactly that many places. That decimal is exactly the factor that its guesses were scaled by.
-- With a tolerance, a row qualifies if its promise is within the limit and its searches all finished. There's a recommendation just if some row does, and it's one of them, so its routes keep within the limit from any state. No other takes fewer expansions, or as many for a lower total cost.
+- With a tolerance, a row qualifies if its promise is within the limit and its searches all finished. One search beats another if it takes fewer expansions in all from your starts, or as many for a lower total cost. There's a recommendation just if some row qualifies and isn't beaten by the search with no estimate. It's one of those rows, so its routes keep within the limit from any state, and no row that qualifies beats it.
+- What's recommended never takes more expansions in all than searching with no estimate. On a complete instance, any route that's returned with no estimate is a cheapest one.
 
 **Summaries** (core/summary.stet, core/summary_laws.stet)
 - Adding a report adds each estimate's findings to its own totals, and leaves the others alone.
@@ -149,6 +150,7 @@ The rules below are proved for any moves, goals and guesses on Int states, whene
 - the effort saved, the combination's gain, which member is best if they tie or finish from different starts, and the worst overestimate and detour
 - the combination's name, and how many brackets a name gets
 - when a weight is unknown, the order of the weighted versions, their names without `weight_places`, that a decimal has no extra zeros in front, and that a full tie for the recommendation goes to the earlier row
+- that a search with no estimate always finishes on a complete instance, and when the text advises it
 - that following the text's last line keeps routes within the limit, with any rounding that it leaves open
 - the exact state at which exploring stops, the order of the lists, the report's counts, and that a ratio is in lowest terms
 - that no overestimate along explored moves is missed on an instance that was cut short

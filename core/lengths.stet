@@ -45,7 +45,7 @@ internal spec fn Lengths.are_totals_of<State>(self, searches: [Search<State>]) -
     and @cheapest == searches.sum(search => cheapest_cost(search))
 }
 
-spec fn returned_cost<State>(search: Search<State>) -> Int {
+internal spec fn returned_cost<State>(search: Search<State>) -> Int {
   match search.outcome {
     :found(cost) => cost
     :detour(returned, _) => returned.cost

@@ -6,7 +6,7 @@ import ./graph { Cost }
 import ./instance { Estimate, Instance, Options, Percent, Refusal }
 import ./recommendation { beats, is_eligible, recommend }
 import ./route { Route, reaches_goal }
-import ./searches { search_all }
+import ./searches { Search, is_fairly_judged, search_all }
 import ./survey { Survey, no_route_is_cheaper }
 import ./weighted { are_the_versions, weighted_versions }
 
@@ -21,6 +21,9 @@ pub type Report<State: Key + Copy + Owned> {
   // or "(dx + dy) * 1.20". There's none for a weight that isn't a ratio, or is 1.
   pub readonly weighted: List<Findings<State>>,
   internal readonly tolerance: Percent?,
+
+  // The search from each start with no estimate.
+  internal readonly blind: List<Search<State>>,
   survey: Frozen<Survey<State>>,
 }
   claim every i, row in @listed() {
@@ -47,7 +50,7 @@ pub fn compile<State: Key + Copy + Owned>(
 
   combination = combine(findings, survey, blind, options)
   weighted = weighted_versions(findings, combination, survey, blind, options)
-  Report { findings, combination, weighted, tolerance: options.tolerance, survey }
+  Report { findings, combination, weighted, tolerance: options.tolerance, blind, survey }
 }
 
 // Findings are looked up by name, so a second estimate of that name would go unseen.
@@ -70,22 +73,28 @@ pub fn Report.findings_for(self, name: Str) -> read Findings<State>? {
 
 // Of the estimates, the combination and the weighted versions whose promise is within the limit and
 // whose searches all finished, the one with the fewest expansions. A tie goes to the lower total
-// cost, and then to the earlier one. There's none without a tolerance.
+// cost, and then to the earlier one. There's none without a tolerance, or if searching with no
+// estimate does better.
 pub fn Report.recommended(self) -> read Findings<State>? {
   claim if result is some(best) {
     @tolerance is some(tolerance)
       and is_eligible(best, tolerance)
+      and not beats(@blind, best.searches)
       and any row in @listed() { identical(row, best) }
   }
 
   claim every row in @listed() {
     if @tolerance is some(tolerance) and is_eligible(row, tolerance) {
-      result is some(best) and not beats(row, best)
+      if result is some(best) {
+        not beats(row.searches, best.searches)
+      } else {
+        beats(@blind, row.searches)
+      }
     }
   }
 
   rows = @rows()
-  rows[try recommend(rows, try @tolerance)]
+  rows[try recommend(rows, @blind, try @tolerance)]
 }
 
 // All that was audited, in the order of the text's table.
@@ -101,6 +110,9 @@ internal fn Report.rows(self) -> List<read Findings<State>> {
 
 // Whether the moves of every state that the starts lead to were explored.
 pub fn Report.is_complete(self) -> Bool { @survey.space.graph.is_complete() }
+
+// Whether the true costs are known, which they have to be for anything to be promised.
+internal fn Report.is_settled(self) -> Bool { @is_complete() and @survey.space.graph.has_goal() }
 
 // The states that were found. Unless the report is complete, some had no moves explored.
 pub fn Report.state_count(self) -> Size { @survey.space.states.size }
@@ -147,6 +159,16 @@ pub spec fn is_about<State: Key + Copy + Owned>(
   identical(report.survey.space.instance, instance)
     and report.survey.space.stops_at(options.max_states)
     and report.tolerance == options.tolerance
+    and report.blind.size == instance.starts.size
+    and (every i, search in report.blind {
+      search.start == instance.starts[i]
+        and is_fairly_judged(
+          search,
+          report.survey,
+          List<Cost>.filled(report.survey.ways.size, 0),
+          options,
+        )
+    })
     and report.findings.size == estimates.size
     and (every i, found in report.findings {
       found.name == estimates[i].name

@@ -196,6 +196,17 @@ spec fn Audited.expanded_with_no_estimate(self, start: Int) -> Int {
   astar.run(space.graph, List<Cost>.filled(space.states.size, 0), node, @options).expanded
 }
 
+// The advice to search with no estimate keeps within any limit, from every state.
+pub proof fn no_estimate_finds_a_cheapest_route(audited: Audited, walk: Walk, other: Route<Int>) {
+  require audited.report.is_complete()
+  require walk.leads_to(other.start, audited.instance), reaches_goal(audited.instance, other)
+
+  spec zeros = List<Cost>.filled(audited.report.state_count(), 0)
+  claim if audited.search(zeros, other.start) is some(moves) { total_cost(moves) <= other.cost }
+
+  bound_is_kept(audited, zeros, Fraction { numerator: 1, denominator: 1 }, walk, other)
+}
+
 proof fn bound_is_kept(
   audited: Audited,
   guesses: [Cost],

@@ -40,7 +40,8 @@ pub fn report_text<State: Key + Copy + Owned>(
 
 fn advice<State: Key + Copy + Owned>(report: Report<State>) -> Text? {
   routes = "routes at most {try report.tolerance}% longer"
-  best = report.recommended() else return "Nothing can be recommended for {routes}."
+  if not report.is_settled() { return "Nothing can be recommended for {routes}." }
+  best = report.recommended() else return "For {routes}, search with no estimate."
 
   // The promise is for guesses that are rounded down, and any other rounding can break it.
   if best.factor is some(factor) and factor.numerator % factor.denominator != 0 {

@@ -220,8 +220,16 @@ test "an estimate keeps a name that a weighted version would have had" {
 test "an estimate that searches less isn't recommended if it promises too little" {
   report = two_detours(Options { tolerance: 0 })
   expect report.findings[0].effort.expanded == 2 and report.recommended()?.name == "a * 5/12"
-  expect shortcut(Options { tolerance: 0 }).recommended()?.name == "a"
   expect shortcut(Options { tolerance: 0, reopens: false }).recommended()?.name == "a * 1/4"
+}
+
+test "an estimate that has a search reopen a town is recommended only if it makes up for that" {
+  expect shortcut(Options { tolerance: 0 }).recommended() is none
+
+  // This is the same map with a dead end, which the estimate avoids.
+  roads = road_map([0], [9], [(0, 1, 1), (1, 2, 1), (0, 2, 3), (2, 9, 3), (0, 3, 1)])
+  expect audit(roads, [listed("a", [0, 4, 0, 99])], Options { tolerance: 0 }).recommended()?.name
+    == "a"
 }
 
 test "a promise that's exactly the limit is within it" {
