@@ -56,6 +56,23 @@ test "it says when the instance was cut short, and claims no saving" {
       """
 }
 
+// The cells under "longer", from the top.
+fn longer_column(text: Str) -> List<Text> {
+  text.split_text("\n\n").list()[1].lines()[1..].map(line => {
+    line.split_text("  ").filter(cell => not cell.is_blank())[5].trim()
+  })
+}
+
+test "a route may be longer than it looks on an instance that was cut short" {
+  roads = road_map([0], [9], [(0, 9, 10), (0, 1, 1), (1, 9, 1)])
+  estimates = [listed("a", [0, 100]), listed("z", [])]
+  expect longer_column(text_of(roads, estimates)) == ["400%", "0%"]
+  expect longer_column(text_of(roads, estimates, Options { max_states: 1 }))
+    == ["at least 0%", "-", "at least 0%"]
+  expect audit(roads, estimates, Options { max_states: 1 }).findings[0].lengths.percent_longer()
+    == 0
+}
+
 test "it says when a search gave up, or there was no goal to reach" {
   expect text_of(shortcut(), [listed("patchy", [0, 4])], Options { max_reopenings: 0 })
     .contains("  1 search gave up at max_reopenings.\n")
