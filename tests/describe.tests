@@ -1,4 +1,4 @@
-import auditor { Estimate, Instance, Options, audit, describe }
+import auditor { Estimate, Findings, Instance, Lengths, Options, audit, describe }
 import ./model { expect_agreement_of_several }
 import ./roads { endless_road, listed, road_map }
 
@@ -71,6 +71,46 @@ test "a route may be longer than it looks on an instance that was cut short" {
     == ["at least 0%", "-", "at least 0%"]
   expect audit(roads, estimates, Options { max_states: 1 }).findings[0].lengths.percent_longer()
     == 0
+}
+
+// How much longer the routes that were returned really are. `whole` is from a complete audit.
+fn true_percent(found: Findings<Int>, whole: Findings<Int>) -> i128? {
+  var lengths = Lengths {}
+  for i, search in found.searches {
+    if search.outcome is not :found(_) | :detour(_, _) { continue }
+    (returned, cheapest) = match whole.searches[i].outcome {
+      :found(cost) => (cost, cost)
+      :detour(longer, cheaper) => (longer.cost, cheaper.cost)
+      else => panic("exploring more doesn't change a search that finished")
+    }
+
+    lengths.returned += returned
+    lengths.cheapest += cheapest
+  }
+
+  lengths.percent_longer()
+}
+
+test "each percent under longer is true of the whole instance, however little was explored" {
+  var understated = 0
+  for seed in 0..2_000 {
+    report = expect_agreement_of_several(u64(seed), Options { max_states: 1 + seed % 12 })
+    whole = expect_agreement_of_several(u64(seed), Options {})
+    cells = longer_column(describe(report, town => "T{town}"))
+    for i, found in report.findings {
+      shown = found.lengths.percent_longer() else {
+        expect cells[i] == "-"
+        continue
+      }
+
+      // There's no true percent if the cheapest routes turn out to be free.
+      truth = true_percent(found, whole.findings[i]) else continue
+      expect cells[i] == "{truth}%" or (cells[i] == "at least {shown}%" and shown <= truth)
+      if shown < truth { understated += 1 }
+    }
+  }
+
+  expect understated >= 10
 }
 
 test "it says when a search gave up, or there was no goal to reach" {
