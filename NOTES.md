@@ -3,6 +3,7 @@
 ## Open questions about the spec
 - **Should a weight be rounded up even where that breaks the limit?** Taken as no, since rules 12 and 13 outrank rounding to the nearest. If a guess is 300 where the true cost is 200, the weight at tolerance 0 is 2/3. The nearest with one place is 0.7, which guesses 210 and can return a longer route, so the weight is 0.6. If the guess is 3 and the cost 2, then 0.7 still guesses 2, and the weight is 0.7.
 - **With `reopens` off, is it enough that the nearest number itself keeps within the limit?** Taken as no: every smaller factor has to as well. A summary may take a smaller weight from another instance, and rule 13 has to hold for that one too. On moves that cost 14 and 10, with guesses of 24 and 10 and tolerance 10, 1.1 keeps within the limit but 1.09 doesn't. So with one place, the weight of 15/14 becomes 1.0.
+- **Should "at least" also cover the starts whose searches didn't finish?** Taken as no: it's a lower bound for the routes that were returned. Exploring more can let other searches finish, and their routes can lower the total's percent. Take the moves 0 to 9 (10), 0 to 1 (1), 1 to 9 (1) and 2 to 9 (1,000), the starts 0, 1 and 2, and a guess of 100 at 1. With `max_states` 2, "longer" shows "at least 267%", and the text says that 1 start is left out. Explored completely, it shows 1%.
 
 ## Rules that must always hold
 These are about the states that the starts lead to.
@@ -49,4 +50,5 @@ These are about the states that the starts lead to.
 - Among rows that tie on expansions, the recommendation goes to the lower total cost, and then to the earlier row. On an instance that was explored completely and has a goal, the search with no estimate is ranked too, after every row. It has no row itself, and if it wins, no findings are recommended.
 - A summary covers the estimates that were supplied, and not their weighted versions or their combination, whose members may differ between instances. It takes the lowest weight, even if the instances were given different places.
 - `describe` puts weighted versions last, in their originals' order, with no examples beneath. It still warns if one of their searches gave up, and says how many starts that leaves out. With a tolerance, it ends with the recommended row, or says to search with no estimate, or on an instance that was cut short or has no goal, that nothing can be recommended. It says to round each guess down just if it recommends a weighted version whose factor isn't a whole number.
+- On an instance that was cut short, `describe` writes each percent under "longer" as in "at least 0%". A "-" stays as it is.
 - `describe` shows the worst overestimate, the first inconsistent step and the worst detour of each estimate and the combination, and leaves out the middle of a route of more than ten moves. It keeps the move where a detour's two routes first part.

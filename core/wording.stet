@@ -20,7 +20,7 @@ pub fn report_text<State: Key + Copy + Owned>(
     ],
   ]
 
-  for found in report.rows() { rows.push(row(found)) }
+  for found in report.rows() { rows.push(row(found, report.is_complete())) }
 
   var notes = List<Text>()
   for found in report.findings { notes.append(notes_on(found, evidence(found, show))) }
@@ -65,14 +65,16 @@ fn coverage<State: Key + Copy + Owned>(report: Report<State>) -> Text {
   "Explored completely: {size}, with {stranded.with_noun("dead end", "dead ends")}."
 }
 
-fn row<State: Key + Copy + Owned>(found: Findings<State>) -> List<Text> {
+fn row<State: Key + Copy + Owned>(found: Findings<State>, is_complete: Bool) -> List<Text> {
+  // A cheaper route may go through states that weren't explored.
+  bound = if is_complete { "" } else { "at least " }
   [
     found.name,
     found.verdict.name,
     found.overestimates.size.with_commas(),
     found.inconsistencies.size.with_commas(),
     found.detours().size.with_commas(),
-    if found.lengths.percent_longer() is some(percent) { "{percent}%" } else { "-" },
+    if found.lengths.percent_longer() is some(percent) { "{bound}{percent}%" } else { "-" },
     if found.promise is some(promise) { "{promise}" } else { "-" },
     "{found.scale}",
     if found.effort.starts_compared == 0 { "-" } else { found.effort.expanded.with_commas() },

@@ -1,4 +1,4 @@
-import auditor { Estimate, Findings, Instance, Lengths, Options, audit, describe }
+import auditor { Estimate, Findings, Instance, Lengths, Options, Report, audit, describe }
 import ./model { expect_agreement_of_several }
 import ./roads { endless_road, listed, road_map }
 
@@ -73,6 +73,13 @@ test "a route may be longer than it looks on an instance that was cut short" {
     == 0
 }
 
+test "at least is about the routes that were returned, and not the starts that were left out" {
+  roads = road_map([0, 1, 2], [9], [(0, 9, 10), (0, 1, 1), (1, 9, 1), (2, 9, 1_000)])
+  estimates = [listed("a", [0, 100])]
+  expect longer_column(text_of(roads, estimates, Options { max_states: 2 })) == ["at least 267%"]
+  expect longer_column(text_of(roads, estimates)) == ["1%"]
+}
+
 // How much longer the routes that were returned really are. `whole` is from a complete audit.
 fn true_percent(found: Findings<Int>, whole: Findings<Int>) -> i128? {
   var lengths = Lengths {}
@@ -91,22 +98,34 @@ fn true_percent(found: Findings<Int>, whole: Findings<Int>) -> i128? {
   lengths.percent_longer()
 }
 
+// Returns how many of the estimates' percents are below the truth.
+fn expect_true_percents(report: Report<Int>, whole: Report<Int>) -> Int {
+  var understated = 0
+  cells = longer_column(describe(report, town => "T{town}"))
+  for i, found in report.findings {
+    shown = found.lengths.percent_longer() else {
+      expect cells[i] == "-"
+      continue
+    }
+
+    expect cells[i].starts_with("at least ") == not report.is_complete()
+
+    // There's no true percent if the cheapest routes turn out to be free.
+    truth = true_percent(found, whole.findings[i]) else continue
+    expect cells[i] == "{truth}%" or (cells[i] == "at least {shown}%" and shown <= truth)
+    if shown < truth { understated += 1 }
+  }
+
+  understated
+}
+
 test "each percent under longer is true of the whole instance, however little was explored" {
   var understated = 0
-  for seed in 0..2_000 {
-    report = expect_agreement_of_several(u64(seed), Options { max_states: 1 + seed % 12 })
+  for seed in 0..1_000 {
     whole = expect_agreement_of_several(u64(seed), Options {})
-    cells = longer_column(describe(report, town => "T{town}"))
-    for i, found in report.findings {
-      shown = found.lengths.percent_longer() else {
-        expect cells[i] == "-"
-        continue
-      }
-
-      // There's no true percent if the cheapest routes turn out to be free.
-      truth = true_percent(found, whole.findings[i]) else continue
-      expect cells[i] == "{truth}%" or (cells[i] == "at least {shown}%" and shown <= truth)
-      if shown < truth { understated += 1 }
+    for max_states in 1..=whole.state_count() {
+      report = expect_agreement_of_several(u64(seed), Options { max_states })
+      understated += expect_true_percents(report, whole)
     }
   }
 
