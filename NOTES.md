@@ -1,8 +1,6 @@
 # Notes
 
 ## Open questions about the spec
-- **Should a weight be rounded up even where that breaks the limit?** Taken as no, since rules 12 and 13 outrank rounding to the nearest. If a guess is 300 where the true cost is 200, the weight at tolerance 0 is 2/3. The nearest with one place is 0.7, which guesses 210 and can return a longer route, so the weight is 0.6. If the guess is 3 and the cost 2, then 0.7 still guesses 2, and the weight is 0.7.
-- **With `reopens` off, is it enough that the nearest number itself keeps within the limit?** Taken as no: every smaller factor has to as well. A summary may take a smaller weight from another instance, and rule 13 has to hold for that one too. On moves that cost 14 and 10, with guesses of 24 and 10 and tolerance 10, 1.1 keeps within the limit but 1.09 doesn't. So with one place, the weight of 15/14 becomes 1.0.
 - **Should "at least" also cover the starts whose searches didn't finish?** Taken as no: it's a lower bound for the routes that were returned. Exploring more can let other searches finish, and their routes can lower the total's percent. Take the moves 0 to 9 (10), 0 to 1 (1), 1 to 9 (1) and 2 to 9 (1,000), the starts 0, 1 and 2, and a guess of 100 at 1. With `max_states` 2, "longer" shows "at least 267%", and the text says that 1 start is left out. Explored completely, it shows 1%.
 
 ## Rules that must always hold
