@@ -1,5 +1,6 @@
-import auditor { Effort, Instance, Options, Outcome, audit }
+import auditor { Effort, Instance, Options, Outcome, Report, audit }
 import ./roads { Road, listed, road_map }
+import ./trade { text_of }
 
 // The goal is 1. Towns 2 to 4 are lures, which are cheap to reach and dear to go on from.
 fn lures() -> Instance<Int> {
@@ -95,4 +96,26 @@ test "the cheaper member is the best, even where only the combination gave up" {
   expect report.findings.map(found => found.effort.expanded) == [8, 7]
   expect report.combination?.findings.searches[0].outcome == :gave_up
   expect report.combination?.best_member == "b"
+}
+
+// From town 0, "a" has a search reopen two towns. From town 4, it avoids a dead end.
+fn two_starts(options: Options) -> Report<Int> {
+  shortcut: List<Road> = [(0, 1, 1), (0, 2, 3), (1, 2, 1), (2, 3, 1), (3, 9, 10)]
+  roads = road_map([0, 4], [9], shortcut + [(4, 9, 5), (4, 5, 1), (5, 6, 1)])
+  audit(roads, [listed("a", [0, 12, 0, 0, 0, 100]), listed("z", [])], options)
+}
+
+test "combining isn't credited with what a member saves alone" {
+  report = two_starts(Options { max_reopenings: 0 })
+  expect report.combination?.best_member == "z"
+  expect report.combination?.gain
+    == Effort { expanded: 1, rival_expanded: 1, starts_compared: 1, starts_left_out: 1 }
+  expect text_of(report).lines().last()
+    == "Combined, they take 1 expansion. The best alone, a, takes 1. That leaves out 1 start, where a search didn't finish."
+}
+
+test "where every search finishes, the gain is against the best member" {
+  combination = two_starts(Options {}).combination
+  expect combination?.best_member == "a"
+  expect combination?.gain == Effort { expanded: 7, rival_expanded: 7, starts_compared: 2 }
 }
