@@ -110,7 +110,8 @@ internal spec fn combines<State: Key + Copy + Owned>(
     and combined.findings.are_right(survey, options)
     and (any best in sound {
       best.name == combined.best_member
-        and every member in sound { not outdoes(member.searches, best.searches) }
+        and (every member in sound { not outdoes(member.searches, best.searches) })
+        and is_fair_gain(combined, sound, counted_starts(combined.findings.searches, best.searches))
     })
     and every node, guess in combined.findings.guesses {
       (every member in candidates {
@@ -120,6 +121,36 @@ internal spec fn combines<State: Key + Copy + Owned>(
           member.verdict != :overestimates and member.guesses[node] == guess
         }
     }
+}
+
+// Whether the gain gives the combination's effort from these starts, and no member that finished
+// from all of them took less than it's compared with.
+spec fn is_fair_gain<State: Key + Copy + Owned>(
+  combination: Combination<State>,
+  members: [Findings<State>],
+  starts: [Int],
+) -> Bool {
+  gain = combination.gain
+  gain.starts_compared == starts.size
+    and gain.expanded == effort_from(combination.findings.searches, starts)
+    and every member in members {
+      if finishes_from(member.searches, starts) {
+        gain.rival_expanded <= effort_from(member.searches, starts)
+      }
+    }
+}
+
+// The positions of the starts from which both searches finished.
+spec fn counted_starts<State>(combined: [Search<State>], best: [Search<State>]) -> [Int] {
+  range_list(0, combined.size).filter(i => finishes_from(combined, [i]) and finishes_from(best, [i]))
+}
+
+spec fn finishes_from<State>(searches: [Search<State>], starts: [Int]) -> Bool {
+  every i in starts { searches.get(i) is some(search) and search.is_finished() }
+}
+
+spec fn effort_from<State>(searches: [Search<State>], starts: [Int]) -> Int {
+  starts.sum(i => searches.get(i)?.expanded else 0)
 }
 
 // Whether more of these searches finished than of the rival's, or the same ones did with less

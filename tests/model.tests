@@ -695,9 +695,24 @@ fn expect_combination(
     (-finished.size, finished.sum(pair => pair[0].expanded.size - pair[1].expanded.size))
   })
 
-  (best, rival) = ranking[0]
-  expect combination.best_member == best
-  expect combination.gain == plain_effort(highest, view, rival, options)
+  best = ranking[0]
+  expect combination.best_member == best.0
+
+  counted = World {
+    ..highest,
+    starts: world.starts.filter(start => {
+      [guesses, best.1].all(used => attempt(world, view, used, start, options).stop is none)
+    }),
+  }
+
+  // The best member is put first, so that it wins a tie.
+  rivals = ([best] + members)
+    .map(((name, own)) => (name, plain_effort(counted, view, own, options)))
+    .filter(((_, effort)) => effort.starts_left_out == 0)
+    .sorted_by(((_, effort)) => effort.rival_expanded)
+
+  starts_left_out = world.starts.size - counted.starts.size
+  expect combination.gain == Effort { ..rivals[0].1, starts_left_out }
 }
 
 type Reopenings = Int where 0 <= it <= 4
