@@ -12,7 +12,7 @@ These are about the states that the starts lead to.
 4. Nothing is missed: a certified estimate never exceeds the cost of any route to a goal, and every explored step that is inconsistent is listed.
 5. An estimate that is scaled by its safe factor never overestimates, and before rounding no larger factor is safe.
 6. A search is said to have returned a longer route only if it really did, and a cheaper route from the same start is shown. A search that returned a longer route than an explored one is always said to have.
-7. The combination guesses the highest of the estimates that weren't caught overestimating, and rules 1 to 6 hold for it too. No member does better alone than the one that's called the best.
+7. The combination guesses the highest of the estimates that weren't caught overestimating, and rules 1 to 6 hold for it too. Over all the starts, no member does better alone than its `best_member`.
 8. `cheapest_route` has a cheapest explored route whenever there is one.
 9. A summary's safe factor is safe on every instance that was added with that estimate, and an instance with no goal never changes a factor that the others gave.
 10. An instance with no more than `max_states` states is always explored completely. However large it is, a report keeps no more states than its starts, four times `max_states`, and those that one state's moves lead to.
@@ -23,6 +23,7 @@ These are about the states that the starts lead to.
 15. A rounded weight differs from the exact one by less than one in its last place.
 16. No two rows of a report have the same name.
 17. What's recommended never expands more states than searching with no estimate, in all from the starts.
+18. From the starts that the gain counts, no member that finished from all of them expanded less than the rival.
 
 ## Other rules
 - An instance is one set of moves and goals, with all its starts. To have each start certified or not by itself, make an instance of each.
@@ -37,6 +38,7 @@ These are about the states that the starts lead to.
 - A search ends when it takes a goal from its queue, which isn't counted as an expansion. Among equal priorities it takes the state with the higher cost so far, and then the one that was queued first.
 - A start that's listed twice is searched from, and counted, twice.
 - The best member of a combination is the one whose own searches finished from the most starts, and then the one whose finished searches expanded the least beyond the combination's from the same starts. A tie goes to the first.
+- The gain counts the starts from which both the combination and its best member finished. The rival is the member that expanded least from those, of the members that finished from all of them. A tie goes to the best member, and then to the first. It's the rival that the text calls "the best alone".
 - A detour whose cheapest route costs 0 is worst of all, and a tie goes to the first.
 - A promise is the smallest ratio, at least 1, that meets a condition on the live states, which are those that can reach a goal. With `reopens` on, no live state's guess exceeds the ratio times its true cost. With it off, every goal's guess is 0, and across no move into a live state does the guess fall by more than the ratio times the move's cost. There's none if no ratio will do, or the instance was cut short or has no goal.
 - The limit is 1 plus the tolerance. With `reopens` on, an exact weight is the safe scale times the limit. With it off, it's the largest factor that, before the guess is rounded, keeps every goal's guess 0 and each such fall within the limit times the move's cost, rounded down. It's unknown for its size only if its lowest terms don't fit in a ratio.

@@ -59,7 +59,7 @@ A state can be any type that can be a Map's key. `moves`, `is_goal` and `guess` 
 | `scale` | `:safe(ratio)` is the largest factor that never overestimates, and `ratio.times(guess)` applies it. It may be above 1, and it doesn't promise consistency. `:unlimited` means that any factor will do. An instance that was cut short gives only `:at_most(ratio)` or `:unknown`, and one with no goal gives `:unknown`. |
 | `effort` | The states that those searches expanded, against the same searches with no estimate: `saved()` and `percent_saved()`. A start is left out if either search from it didn't finish, and `starts_left_out` counts those. |
 
-`report.combination` audits the highest of the guesses that weren't caught overestimating, if there are two or more, and its `gain` compares that with the best of them alone. `report.cheapest_route(state)` is a cheapest route along explored moves. To audit several instances, make `var summary = auditor.Summary()` and call `summary.add(report)` for each. `summary.by_name` then has each estimate's totals, with one scale, the highest promise and the lowest weight for all of them. An instance whose verdict is `:no_goal` counts in `instances`, `no_goal_on` and the effort, but has no say in those three. If there are no others, the scale and the weight are `:unknown`, and there's no promise. One other instance that lacks a promise or a weight leaves the summary without it too.
+`report.combination` audits the highest of the guesses that weren't caught overestimating, if there are two or more, and `best_member` names the one that did best alone. Its `gain` counts the starts from which both of those finished. That's measured against the `rival`, which is the member that expanded least from those starts, of the members that finished from all of them. `report.cheapest_route(state)` is a cheapest route along explored moves. To audit several instances, make `var summary = auditor.Summary()` and call `summary.add(report)` for each. `summary.by_name` then has each estimate's totals, with one scale, the highest promise and the lowest weight for all of them. An instance whose verdict is `:no_goal` counts in `instances`, `no_goal_on` and the effort, but has no say in those three. If there are no others, the scale and the weight are `:unknown`, and there's no promise. One other instance that lacks a promise or a weight leaves the summary without it too.
 
 ## Trading route length for effort
 If routes may be up to 5% longer than the cheapest, pass `Options { tolerance: 5 }`. The limit is then 21/20. Each estimate, and the combination, gets a `weight` that keeps its routes within that limit. Where that's a ratio other than 1, the estimate is audited again with each guess scaled by `ratio.times(guess)`, and those findings are in `report.weighted`. They join neither the combination nor a summary.
@@ -121,6 +121,7 @@ The rules below are proved for any moves, goals and guesses on Int states, whene
 **The combination** (core/combination.stet, core/laws.stet)
 - There's a combination just when two or more estimates weren't caught overestimating. Its guess is the highest of theirs, and it's certified whenever the instance was explored completely and has a goal.
 - No member's searches finish from more starts than those of `best_member`, or from the same starts with fewer expansions.
+- The gain gives what the combination and the `rival` expanded from the starts where both the combination and `best_member` finished. The rival finished from all of those, and no member that did so expanded less.
 
 **Names** (core/report.stet)
 - No two rows of a report have the same name, and each supplied estimate keeps its own.
@@ -147,7 +148,7 @@ The rules below are proved for any moves, goals and guesses on Int states, whene
 **Only tested.** A plain model, on thousands of random graphs with up to five estimates and every option, covers:
 - that valid input is accepted
 - that the search really is A*: which route it returns, what it expands, and when it stops short
-- the effort saved, the combination's gain, which member is best if they tie or finish from different starts, and the worst overestimate and detour
+- the effort saved, how many starts the gain leaves out, which member is best if they tie or finish from different starts, which is the rival if they tie, and the worst overestimate and detour
 - the combination's name, and how many brackets a name gets
 - when a weight is unknown, the order of the weighted versions, their names without `weight_places`, that a decimal has no extra zeros in front, and that a full tie for the recommendation goes to the earlier row
 - that a search with no estimate always finishes on a complete instance, and when the text advises it

@@ -13,8 +13,12 @@ pub data Combination<State: Key + Copy + Owned> {
   // The combined estimate is audited like any other, under a name such as "max(rows, columns)".
   findings: Findings<State>,
 
-  // The member that did best alone, and the combination's effort with that member as its rival.
+  // The member that did best alone, over all the starts.
   best_member: Text,
+
+  // The gain counts the starts from which both the combination and the best member finished. It's
+  // against the rival, which expanded least from those, of the members that finished from them all.
+  rival: Text,
   gain: Effort,
 }
 
@@ -48,8 +52,55 @@ pub fn combine<State: Key + Copy + Owned>(
     baselines_agree(member.searches, best.searches, findings.searches, findings.searches.size)
   }
 
-  gain = Effort.between(findings.searches, best.searches)
-  Combination { members: names, findings, best_member: best.name, gain }
+  counted = both_finished(findings.searches, best.searches)
+  rival = rival_among(members, best.name, counted)
+
+  // The rival may have finished from other starts too, and those don't count.
+  gain = Effort {
+    expanded: expanded_from(findings.searches, counted),
+    rival_expanded: expanded_from(rival.searches, counted),
+    starts_compared: counted.size,
+    starts_left_out: findings.searches.size - counted.size,
+  }
+
+  Combination { members: names, findings, best_member: best.name, rival: rival.name, gain }
+}
+
+// The member that expanded least from these starts, of those that finished from them all. A tie
+// goes to the best member, and then to the first.
+fn rival_among<State: Key + Copy + Owned>(
+  members: [Findings<State>],
+  best_member: Str,
+  starts: [Int],
+) -> read Findings<State> {
+  claim any member in members { identical(member, result) }
+  claim every member in members {
+    if finishes_from(member.searches, starts) {
+      finishes_from(result.searches, starts)
+        and effort_from(result.searches, starts) <= effort_from(member.searches, starts)
+    }
+  }
+
+  members.min_by(member => {
+    stops_short = starts.any(i => not member.searches[i].is_finished())
+    (stops_short, expanded_from(member.searches, starts), member.name != best_member)
+  }) else panic("there are members")
+}
+
+// The positions of the starts from which both searches finished.
+fn both_finished<State>(searches: [Search<State>], others: [Search<State>]) -> List<Int> {
+  require searches.size == others.size
+  claim result == counted_starts(searches, others)
+
+  List
+    .filled_by(searches.size, i => i)
+    .filter(i => searches[i].is_finished() and others[i].is_finished())
+}
+
+fn expanded_from<State>(searches: [Search<State>], starts: [Int]) -> Int {
+  claim result == effort_from(searches, starts)
+
+  starts.sum(i => searches[i].expanded)
 }
 
 // Ranks a member by its own searches, and lower is better. Those that didn't finish count first, so
@@ -91,7 +142,7 @@ fn highest_guesses<State: Key + Copy + Owned>(
 
 // There's a combination just if two or more candidates weren't caught overestimating. Its guess is
 // the highest of theirs at every node, and it's audited like any other estimate. However its own
-// searches went, no member did better alone than the best one.
+// searches went, no member did better alone than the best one, and the gain is fair.
 internal spec fn combines<State: Key + Copy + Owned>(
   combination: Combination<State>?,
   candidates: [Findings<State>],
@@ -123,8 +174,8 @@ internal spec fn combines<State: Key + Copy + Owned>(
     }
 }
 
-// Whether the gain gives the combination's effort from these starts, and no member that finished
-// from all of them took less than it's compared with.
+// Whether the gain gives the combination's and the rival's efforts from these starts. The rival
+// finished from all of them, and no other member that did so took less.
 spec fn is_fair_gain<State: Key + Copy + Owned>(
   combination: Combination<State>,
   members: [Findings<State>],
@@ -133,6 +184,11 @@ spec fn is_fair_gain<State: Key + Copy + Owned>(
   gain = combination.gain
   gain.starts_compared == starts.size
     and gain.expanded == effort_from(combination.findings.searches, starts)
+    and (any rival in members {
+      rival.name == combination.rival
+        and finishes_from(rival.searches, starts)
+        and gain.rival_expanded == effort_from(rival.searches, starts)
+    })
     and every member in members {
       if finishes_from(member.searches, starts) {
         gain.rival_expanded <= effort_from(member.searches, starts)
@@ -140,9 +196,9 @@ spec fn is_fair_gain<State: Key + Copy + Owned>(
     }
 }
 
-// The positions of the starts from which both searches finished.
 spec fn counted_starts<State>(combined: [Search<State>], best: [Search<State>]) -> [Int] {
-  range_list(0, combined.size).filter(i => finishes_from(combined, [i]) and finishes_from(best, [i]))
+  range_list(0, combined.size)
+    .filter(i => finishes_from(combined, [i]) and finishes_from(best, [i]))
 }
 
 spec fn finishes_from<State>(searches: [Search<State>], starts: [Int]) -> Bool {

@@ -157,7 +157,8 @@ fn route_along<State: Key + Copy + Owned>(
 }
 
 // The expansions that some searches took, and those that a rival took from the same starts. A start
-// is left out of both totals if either search from it didn't finish.
+// is left out of both totals if either search from it didn't finish, or for a combination's gain,
+// if the best member's didn't.
 pub data Effort {
   expanded: Size = 0,
   rival_expanded: Size = 0,

@@ -163,8 +163,7 @@ fn gain_text<State: Key + Copy + Owned>(combination: Combination<State>) -> Text
 
   combined = gain.expanded.with_noun("expansion", "expansions")
   alone = gain.rival_expanded.with_commas()
-  totals =
-    "Combined, they take {combined}. The best alone, {combination.best_member}, takes {alone}."
+  totals = "Combined, they take {combined}. The best alone, {combination.rival}, takes {alone}."
   if omission(gain) is some(words) { "{totals} That {words}." } else { totals }
 }
 

@@ -1,4 +1,4 @@
-import auditor { Effort, Instance, Options, Outcome, Report, audit }
+import auditor { Effort, Estimate, Instance, Options, Outcome, Report, audit }
 import ./roads { Road, listed, road_map }
 import ./trade { text_of }
 
@@ -98,16 +98,32 @@ test "the cheaper member is the best, even where only the combination gave up" {
   expect report.combination?.best_member == "b"
 }
 
-// From town 0, "a" has a search reopen two towns. From town 4, it avoids a dead end.
+// There's a shortcut from town 0, and a dead end from town 4.
+const fork: List<Road> = [
+  (0, 1, 1),
+  (0, 2, 3),
+  (1, 2, 1),
+  (2, 3, 1),
+  (3, 9, 10),
+  (4, 9, 5),
+  (4, 5, 1),
+  (5, 6, 1),
+]
+
+fn forked() -> Instance<Int> { road_map([0, 4], [9], fork) }
+
+// A guess of 12 at the shortcut has a search reopen two towns.
+fn avoiding_dead_end(name: Str, at_shortcut: Int) -> Estimate<Int> {
+  listed(name, [0, at_shortcut, 0, 0, 0, 100])
+}
+
 fn two_starts(options: Options) -> Report<Int> {
-  shortcut: List<Road> = [(0, 1, 1), (0, 2, 3), (1, 2, 1), (2, 3, 1), (3, 9, 10)]
-  roads = road_map([0, 4], [9], shortcut + [(4, 9, 5), (4, 5, 1), (5, 6, 1)])
-  audit(roads, [listed("a", [0, 12, 0, 0, 0, 100]), listed("z", [])], options)
+  audit(forked(), [avoiding_dead_end("a", 12), listed("z", [])], options)
 }
 
 test "combining isn't credited with what a member saves alone" {
   report = two_starts(Options { max_reopenings: 0 })
-  expect report.combination?.best_member == "z"
+  expect report.combination?.best_member == "z" and report.combination?.rival == "a"
   expect report.combination?.gain
     == Effort { expanded: 1, rival_expanded: 1, starts_compared: 1, starts_left_out: 1 }
   expect text_of(report).lines().last()
@@ -116,6 +132,26 @@ test "combining isn't credited with what a member saves alone" {
 
 test "where every search finishes, the gain is against the best member" {
   combination = two_starts(Options {}).combination
-  expect combination?.best_member == "a"
+  expect combination?.best_member == "a" and combination?.rival == "a"
   expect combination?.gain == Effort { expanded: 7, rival_expanded: 7, starts_compared: 2 }
+}
+
+test "a tie for the rival goes to the best member, and then to the first" {
+  // Only "z" and "b" finish from town 0, and only "a", "b" and "c" avoid the dead end.
+  (a, c) = (avoiding_dead_end("a", 12), avoiding_dead_end("c", 12))
+  options = Options { max_reopenings: 0 }
+  expect audit(forked(), [a, avoiding_dead_end("b", 0)], options).combination?.rival == "b"
+  expect audit(forked(), [listed("z", []), c, a], options).combination?.rival == "c"
+}
+
+test "a start doesn't count if the best member didn't finish from it, even if the rival did" {
+  // From town 7, "z" is lured to town 10, which isn't explored.
+  lure: List<Road> = [(7, 9, 5), (7, 8, 1), (8, 10, 1)]
+  estimates = [listed("a", [0, 12, 0, 0, 0, 100, 0, 0, 100]), listed("z", [])]
+  options = Options { max_states: 10, max_reopenings: 0 }
+  report = audit(road_map([0, 0, 4, 7], [9], fork + lure), estimates, options)
+  expect report.findings.map(found => found.searches[3].is_finished()) == [true, false]
+  expect report.combination?.best_member == "z" and report.combination?.rival == "a"
+  expect report.combination?.gain
+    == Effort { expanded: 1, rival_expanded: 1, starts_compared: 1, starts_left_out: 3 }
 }

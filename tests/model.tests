@@ -712,6 +712,7 @@ fn expect_combination(
     .sorted_by(((_, effort)) => effort.rival_expanded)
 
   starts_left_out = world.starts.size - counted.starts.size
+  expect combination.rival == rivals[0].0
   expect combination.gain == Effort { ..rivals[0].1, starts_left_out }
 }
 
