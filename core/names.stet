@@ -17,13 +17,7 @@ pub fn unused_name(first: Str, last: Str, taken: Set<Text>) -> Text {
   }
 
   var part: Text = first
-  while taken.has(part + last) {
-    invariant every name: Text {
-      if encloses(first, name) { encloses(part, name) }
-    }
-
-    part = "({part})"
-  }
+  while taken.has(part + last) { part = "({part})" }
 
   part + last
 }

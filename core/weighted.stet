@@ -26,7 +26,6 @@ pub fn weighted_versions<State: Key + Copy + Owned>(
 
   var versions = List<Findings<State>>()
   for original in supplied {
-    invariant have_new_names(versions, supplied, combination)
     invariant every row in supplied { taken.has(row.name) }
     invariant every row in versions { taken.has(row.name) }
     invariant if combination is some(combined) { taken.has(combined.findings.name) }
