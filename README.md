@@ -53,7 +53,7 @@ A state can be any type that can be a Map's key. `moves`, `is_goal` and `guess` 
 | `overestimates` | Each has a `state`, its `guess`, and a `route()` to a goal whose `cost` is less. `worst_overestimate()` picks the largest excess. |
 | `inconsistencies` | Each move across which the guess falls by more than the move costs. |
 | `searches` | An A* search from each start. `detours()` picks those whose outcome is `:detour(returned, cheaper)`, and `worst_detour()` the one with the highest ratio of those two costs. |
-| `lengths` | Over the searches that returned a route, what those routes cost (`returned`) and what the cheapest explored ones cost (`cheapest`). `percent_longer()` is rounded up, and is none if `cheapest` is 0. All three are i128s, so they're exact. If the instance was cut short, cheaper routes may be unexplored, so the text says "at least" of that percent. |
+| `lengths` | Over the searches that returned a route, what those routes cost (`returned`) and what the cheapest explored ones cost (`cheapest`). `percent_longer()` is rounded up, and is none if `cheapest` is 0. All three are i128s, so they're exact. If the instance was cut short, cheaper routes may be unexplored, so the text says "at least" of that percent. That bounds only the routes that were returned, and not those from starts whose searches didn't finish. |
 | `promise` | How many times the cheapest cost a search's route may cost, from any state that the starts lead to. It depends on `reopens`. It's none if the guesses allow no such promise, as when one is above 0 at a goal, or if the instance was cut short or has no goal. |
 | `weight` | With a `tolerance`, `:factor(ratio)` is the factor to scale the estimate by, and `:unlimited` means that any will do. It's `:unknown` with no tolerance, on an instance that was cut short or has no goal, or if the factor doesn't fit in a `Ratio`, before or after `weight_places` rounds it. |
 | `scale` | `:safe(ratio)` is the largest factor that never overestimates, and `ratio.times(guess)` applies it. It may be above 1, and it doesn't promise consistency. `:unlimited` means that any factor will do. An instance that was cut short gives only `:at_most(ratio)` or `:unknown`, and one with no goal gives `:unknown`. |

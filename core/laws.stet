@@ -117,7 +117,7 @@ internal spec fn leads_to_a_goal(instance: Instance<Int>) -> Bool {
   any state: Int { is_reachable(state, instance) and instance.is_goal(state) }
 }
 
-// Rules 1 and 2. A state that can't reach a goal has no such route, so it's never listed.
+// Rule 1. A state that can't reach a goal has no such route, so it's never listed.
 pub proof fn overestimates_have_cheaper_routes(audited: Audited, which: Candidate, position: Size) {
   require audited.has(which), position < audited.findings(which).overestimates.size
 
@@ -129,7 +129,7 @@ pub proof fn overestimates_have_cheaper_routes(audited: Audited, which: Candidat
   found_is_reachable(audited.report.surveyed().space, over.state)
 }
 
-// Rule 3. Wherever the starts lead, that state's moves were explored.
+// Rule 2. Wherever the starts lead, that state's moves were explored.
 pub proof fn certified_means_explored(audited: Audited, which: Candidate, walk: Walk, state: Int) {
   require audited.has(which), audited.findings(which).verdict.is_certified
   require walk.leads_to(state, audited.instance)
@@ -177,7 +177,7 @@ pub proof fn no_goal_means_no_route(
   }
 }
 
-// Rule 3 isn't kept by certifying nothing. If the starts lead to no more states than max_states,
+// Rule 2 isn't kept by certifying nothing. If the starts lead to no more states than max_states,
 // the instance is explored completely.
 pub proof fn small_instances_are_complete(audited: Audited, states: [Int]) {
   require every state: Int {
@@ -216,7 +216,7 @@ pub proof fn verdicts_follow_the_faults(audited: Audited, which: Candidate) {
   goal_is_found(audited)
 }
 
-// Rule 4.
+// Rule 3.
 pub proof fn no_overestimate_is_missed(
   audited: Audited,
   which: Candidate,
@@ -287,7 +287,7 @@ pub proof fn consistent_holds_on_every_move(
   complete_means_explored(audited, walk, state)
 }
 
-// Rule 5.
+// Rule 4.
 pub proof fn scaling_is_safe(audited: Audited, which: Candidate, walk: Walk, route: Route<Int>) {
   require audited.has(which)
   require walk.leads_to(route.start, audited.instance), reaches_goal(audited.instance, route)
@@ -338,7 +338,7 @@ spec fn tightest_node(ways: [Way?], guesses: [Cost], limit: Ratio) -> Int {
   }) else 0
 }
 
-// Rule 6.
+// Rule 5.
 pub proof fn detours_are_real(audited: Audited, which: Candidate, position: Size) {
   require audited.has(which), position < audited.findings(which).searches.size
 
@@ -401,7 +401,7 @@ pub proof fn no_detour_is_missed(
   no_route_is_cheaper(survey, other)
 }
 
-// Rule 7. Combining never brings in an overestimate, so on a complete instance that has a goal it's
+// Rule 6. Combining never brings in an overestimate, so on a complete instance that has a goal it's
 // always certified.
 pub proof fn combination_is_sound(audited: Audited) {
   require audited.has(:combined)

@@ -1,5 +1,5 @@
-// Rules 9 and 13, about the one scale, promise and weight that a summary gives an estimate on all
-// its instances. Like laws.stet, this file is only here for its proofs.
+// Rule 9, about the one scale, promise and weight that a summary gives an estimate on all its
+// instances. Like laws.stet, this file is only here for its proofs.
 import ./findings { Findings }
 import ./graph { Cost }
 import ./laws {

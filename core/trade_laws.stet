@@ -64,7 +64,7 @@ pub proof fn weight_keeps_within_the_limit(
   }
 }
 
-// Rule 15.
+// Rule 13, for the weight.
 pub proof fn rounded_weight_is_close(audited: Audited, which: Candidate) {
   require audited.has(which)
 
@@ -107,7 +107,7 @@ pub proof fn versions_have_originals(audited: Audited, position: Size) {
     or any i in 0..audited.estimates.size { audited.has(:weighted(position, i)) }
 }
 
-// Rule 14. The other laws are about these same guesses.
+// Rule 13, for the name. The other laws are about these same guesses.
 pub proof fn names_give_the_audited_factor(audited: Audited, position: Size, original: Size?) {
   require audited.has(:weighted(position, original))
 
@@ -133,7 +133,7 @@ pub proof fn names_give_the_audited_factor(audited: Audited, position: Size, ori
   }
 }
 
-// Rule 12.
+// Rule 12, for the weighted versions.
 pub proof fn versions_keep_within_the_limit(audited: Audited, position: Size, original: Size?) {
   require audited.has(:weighted(position, original))
   claim audited.options.tolerance is some(tolerance)
@@ -153,8 +153,8 @@ pub proof fn versions_keep_within_the_limit(audited: Audited, position: Size, or
   }
 }
 
-// The rest of rule 12, and what it means for a user. The recommendation is one of the candidates,
-// so its routes keep within the limit from every state.
+// Rule 12, for the recommendation, and what it means for a user. That is one of the candidates, so
+// its routes keep within the limit from every state.
 pub proof fn recommendation_keeps_within_the_limit(
   audited: Audited,
   walk: Walk,
@@ -182,7 +182,7 @@ pub proof fn recommendation_keeps_within_the_limit(
   }
 }
 
-// Rule 17.
+// The rest of rule 12.
 pub proof fn recommendation_is_no_worse_than_none(audited: Audited) {
   claim if audited.report.recommended() is some(best) {
     best.searches.sum(search => search.expanded)
