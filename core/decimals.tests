@@ -1,6 +1,4 @@
-import ./graph { Cost }
-
-fn ratio(numerator: Cost, denominator: Int = 1) -> Ratio { Ratio { numerator, denominator } }
+import /tests/helpers/reports { ratio }
 
 test "a rounded ratio is in lowest terms" {
   expect round_to(ratio(4, 3), 2, :half_up) == ratio(133, 100)

@@ -2,9 +2,7 @@
 // 9 in the examples.
 import auditor { Estimate, Options, Places, Report, audit }
 import ./roads { listed, road_map }
-import ./trade { ratio, text_of }
-
-fn last_line(report: Report<Int>) -> Text { text_of(report).lines().last() else never }
+import ./helpers/reports { last_line, ratio, text_of }
 
 // A guess of 10 at town 1 would send a search down the road that costs 11, and not 10.
 fn close_call(estimate: Estimate<Int>, weight_places: Places?) -> Report<Int> {

@@ -1,7 +1,7 @@
 import auditor {
   Cost, Estimate, Instance, Move, Options, Percent, Places, Ratio, Refusal, audit, from_edges,
 }
-import ./model { is_within_limit }
+import ./helpers/reports { is_within_limit }
 import ./roads { endless_road, listed, road_map }
 
 // The true costs are 5, 4, 3 and 0. Town 4 is a dead end.

@@ -1,6 +1,6 @@
 import auditor { Effort, Estimate, Instance, Options, Outcome, Report, audit }
 import ./roads { Road, listed, road_map }
-import ./trade { text_of }
+import ./helpers/reports { last_line }
 
 // The goal is 1. Towns 2 to 4 are lures, which are cheap to reach and dear to go on from.
 fn lures() -> Instance<Int> {
@@ -126,7 +126,7 @@ test "combining isn't credited with what a member saves alone" {
   expect report.combination?.best_member == "z" and report.combination?.rival == "a"
   expect report.combination?.gain
     == Effort { expanded: 1, rival_expanded: 1, starts_compared: 1, starts_left_out: 1 }
-  expect text_of(report).lines().last()
+  expect last_line(report)
     == "Combined, they take 1 expansion. The best alone, a, takes 1. That leaves out 1 start, where a search didn't finish."
 }
 

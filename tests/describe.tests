@@ -1,14 +1,7 @@
 import auditor { Estimate, Findings, Instance, Lengths, Options, Report, audit, describe }
+import ./helpers/reports { cells_of, last_line, text_of }
 import ./model { expect_agreement_of_several }
 import ./roads { endless_road, listed, road_map }
-
-fn text_of(
-  instance: Instance<Int>,
-  estimates: [Estimate<Int>],
-  options: Options = Options {},
-) -> Text {
-  describe(audit(instance, estimates, options), town => "T{town}")
-}
 
 fn shortcut() -> Instance<Int> {
   road_map([0], [3], [(0, 1, 1), (0, 2, 3), (1, 2, 1), (2, 3, 3), (0, 4, 1)])
@@ -16,7 +9,7 @@ fn shortcut() -> Instance<Int> {
 
 test "a report has a row for each estimate, and an example of each fault" {
   estimates = [listed("exact", [5, 4, 3, 0, 99]), listed("zero", []), listed("wild", [6, 8])]
-  expect text_of(shortcut(), estimates) == """
+  expect text_of(audit(shortcut(), estimates), prefix: "T") == """
     Explored completely: 5 states and 5 moves, with 1 dead end.
 
     estimate          verdict        too high  inconsistent  detours  longer  promise  safe scale  expanded  saved
@@ -37,37 +30,34 @@ test "a report has a row for each estimate, and an example of each fault" {
 }
 
 test "it says when the instance was cut short, and claims no saving" {
-  expect text_of(endless_road(9), [listed("a", []), listed("b", [])], Options { max_states: 3 })
-    == """
-      Stopped at max_states, with 4 states and 3 moves found, so nothing is certified.
+  expect text_of(audit(endless_road(9), [listed("a", []), listed("b", [])], Options {
+    max_states: 3,
+  })) == """
+    Stopped at max_states, with 4 states and 3 moves found, so nothing is certified.
 
-      estimate   verdict    too high  inconsistent  detours  longer  promise  safe scale  expanded  saved
-      a          undecided         0             0        0       -        -     unknown         -      -
-      b          undecided         0             0        0       -        -     unknown         -      -
-      max(a, b)  undecided         0             0        0       -        -     unknown         -      -
+    estimate   verdict    too high  inconsistent  detours  longer  promise  safe scale  expanded  saved
+    a          undecided         0             0        0       -        -     unknown         -      -
+    b          undecided         0             0        0       -        -     unknown         -      -
+    max(a, b)  undecided         0             0        0       -        -     unknown         -      -
 
-      a:
-        The effort leaves out 1 start, where a search didn't finish.
-      b:
-        The effort leaves out 1 start, where a search didn't finish.
-      max(a, b):
-        The effort leaves out 1 start, where a search didn't finish.
-      Too few searches finished to say what combining saves.
-      """
+    a:
+      The effort leaves out 1 start, where a search didn't finish.
+    b:
+      The effort leaves out 1 start, where a search didn't finish.
+    max(a, b):
+      The effort leaves out 1 start, where a search didn't finish.
+    Too few searches finished to say what combining saves.
+    """
 }
 
 // The cells under "longer", from the top.
-fn longer_column(text: Str) -> List<Text> {
-  text.split_text("\n\n").list()[1].lines()[1..].map(line => {
-    line.split_text("  ").filter(cell => not cell.is_blank())[5].trim()
-  })
-}
+fn longer_column(report: Report<Int>) -> List<Text> { cells_of(report).map(cells => cells[5]) }
 
 test "a route may be longer than it looks on an instance that was cut short" {
   roads = road_map([0], [9], [(0, 9, 10), (0, 1, 1), (1, 9, 1)])
   estimates = [listed("a", [0, 100]), listed("z", [])]
-  expect longer_column(text_of(roads, estimates)) == ["400%", "0%"]
-  expect longer_column(text_of(roads, estimates, Options { max_states: 1 }))
+  expect longer_column(audit(roads, estimates)) == ["400%", "0%"]
+  expect longer_column(audit(roads, estimates, Options { max_states: 1 }))
     == ["at least 0%", "-", "at least 0%"]
   expect audit(roads, estimates, Options { max_states: 1 }).findings[0].lengths.percent_longer()
     == 0
@@ -76,8 +66,8 @@ test "a route may be longer than it looks on an instance that was cut short" {
 test "at least is about the routes that were returned, and not the starts that were left out" {
   roads = road_map([0, 1, 2], [9], [(0, 9, 10), (0, 1, 1), (1, 9, 1), (2, 9, 1_000)])
   estimates = [listed("a", [0, 100])]
-  expect longer_column(text_of(roads, estimates, Options { max_states: 2 })) == ["at least 267%"]
-  expect longer_column(text_of(roads, estimates)) == ["1%"]
+  expect longer_column(audit(roads, estimates, Options { max_states: 2 })) == ["at least 267%"]
+  expect longer_column(audit(roads, estimates)) == ["1%"]
 }
 
 // How much longer the routes that were returned really are. `whole` is from a complete audit.
@@ -101,7 +91,7 @@ fn true_percent(found: Findings<Int>, whole: Findings<Int>) -> i128? {
 // Returns how many of the estimates' percents are below the truth.
 fn expect_true_percents(report: Report<Int>, whole: Report<Int>) -> Int {
   var understated = 0
-  cells = longer_column(describe(report, town => "T{town}"))
+  cells = longer_column(report)
   for i, found in report.findings {
     shown = found.lengths.percent_longer() else {
       expect cells[i] == "-"
@@ -133,13 +123,15 @@ test "each percent under longer is true of the whole instance, however little wa
 }
 
 test "it says when a search gave up, or there was no goal to reach" {
-  expect text_of(shortcut(), [listed("patchy", [0, 4])], Options { max_reopenings: 0 })
+  expect text_of(audit(shortcut(), [listed("patchy", [0, 4])], Options { max_reopenings: 0 }))
     .contains("  1 search gave up at max_reopenings.\n")
-  expect text_of(road_map([0], [], []), []).contains("No goal was reached")
+  expect text_of(audit(road_map([0], [], []), [])).contains("No goal was reached")
 }
 
 fn route_shown(length: Int) -> Text {
-  text_of(endless_road(length), [listed("h", [99])], Options { max_states: 50 }).lines()[7].trim()
+  text_of(audit(endless_road(length), [listed("h", [99])], Options { max_states: 50 }), prefix: "T")
+    .lines()[7]
+    .trim()
 }
 
 test "only a long route loses its middle" {
@@ -151,14 +143,14 @@ test "only a long route loses its middle" {
 
 test "it shows the worst overestimate, and only one detour" {
   instance = road_map([0, 4], [3], [(0, 1, 1), (0, 2, 3), (1, 2, 1), (2, 3, 3), (4, 0, 1)])
-  text = text_of(instance, [listed("h", [7, 9, 0, 1, 0])])
+  text = text_of(audit(instance, [listed("h", [7, 9, 0, 1, 0])]), prefix: "T")
   expect text.count("It guesses") == 1 and text.contains("It guesses 9 at T1")
   expect text.count("A search returned") == 1 and text.contains("costs 6 and not 5")
 }
 
 test "it says what combining saves over the best member" {
   lures = road_map([0], [1], [(0, 1, 5), (0, 2, 1), (0, 3, 1)])
-  expect text_of(lures, [listed("a", [0, 0, 9]), listed("b", [0, 0, 0, 9])])
+  expect text_of(audit(lures, [listed("a", [0, 0, 9]), listed("b", [0, 0, 0, 9])]))
     .ends_with("Combined, they take 1 expansion. The best alone, a, takes 2.")
 }
 
@@ -166,7 +158,7 @@ test "it says when a start is left out of what combining saves" {
   // From town 0 the combination goes straight to the goal, and each member is lured out of sight.
   lures = road_map([0, 9], [1], [(9, 1, 1), (0, 1, 5), (0, 2, 1), (0, 3, 1)])
   estimates = [listed("a", [0, 0, 9]), listed("b", [0, 0, 0, 9])]
-  expect text_of(lures, estimates, Options { max_states: 2 }).lines().last()
+  expect last_line(audit(lures, estimates, Options { max_states: 2 }))
     == "Combined, they take 1 expansion. The best alone, a, takes 1. That leaves out 1 start, where a search didn't finish."
 }
 
@@ -187,7 +179,7 @@ test "every effort that leaves starts out says how many" {
       if combination.gain.starts_compared > 0 { efforts.push(combination.gain) }
     }
 
-    expect counts_left_out(describe(report, town => "T{town}"))
+    expect counts_left_out(text_of(report))
       == efforts.map(effort => effort.starts_left_out).filter(count => count > 0)
   }
 }
@@ -218,7 +210,10 @@ fn detour_lines(
     }
   }
 
-  text = text_of(road_map([0], [300 + after], roads), [listed("h", List.filled(200, 0) + [999])])
+  text = text_of(
+    audit(road_map([0], [300 + after], roads), [listed("h", List.filled(200, 0) + [999])]),
+    prefix: "T",
+  )
   text.lines().last_items(2).map(line => line.trim())
 }
 
@@ -232,7 +227,7 @@ test "a detour's routes are shown where they part, even in the middle" {
 test "a detour's routes are shown where they part, even if every move costs the same" {
   roads = List.filled_by(14, town => (town, town + 1, 1)) + [(6, 15, 1), (15, 16, 1), (16, 8, 1)]
   report = audit(road_map([0], [14], roads), [listed("h", List.filled(7, 0) + [50])])
-  expect describe(report, town => "{town}").lines().last_items(3).map(line => line.trim()) == [
+  expect text_of(report).lines().last_items(3).map(line => line.trim()) == [
     "A search returned the first of these routes, which costs 15 and not 14:",
     "0 > 1 > 2 > 3 > 4 > 5 > 6 > 15 > (3 more) > 10 > 11 > 12 > 13 > 14",
     "0 > 1 > 2 > 3 > 4 > 5 > 6 > 7 > (2 more) > 10 > 11 > 12 > 13 > 14",

@@ -5,6 +5,7 @@ import auditor {
   describe,
 }
 import random
+import ./helpers/reports { is_within_limit, last_line }
 import ./roads { Road, listed, road_map }
 
 data World {
@@ -603,7 +604,7 @@ fn expect_advice_to_be_safe(
   options: Options,
 ) {
   tolerance = options.tolerance else return
-  line = describe(report, town => "{town}").lines().last() else never
+  line = last_line(report)
   routes = "routes at most {tolerance}% longer"
   if report.recommended() is none {
     expect line
@@ -660,12 +661,6 @@ fn plain_recommendation(
   }
 
   rows.get(try ranking.sorted().first()?.2)?.0
-}
-
-pub fn is_within_limit(promise: Ratio?, options: Options) -> Bool {
-  promise is some(ratio)
-    and options.tolerance is some(tolerance)
-    and 100 * i128(ratio.numerator) <= (100 + i128(tolerance)) * ratio.denominator
 }
 
 fn highest_guesses(world: World, members: [(Text, List<Int>)]) -> List<Int> {

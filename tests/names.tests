@@ -1,7 +1,7 @@
 // The names of the combination and the weighted versions. The start is 0 and the goal is 9.
 import auditor { Estimate, Options, Places, Report, audit }
 import ./roads { listed, road_map }
-import ./trade { text_of, weighted_names }
+import ./helpers/reports { last_line, weighted_names }
 
 // The route through town 1 costs 20, and the one through towns 2 and 3 costs 102.
 fn fork(estimates: [Estimate<Int>], weight_places: Places? = none) -> Report<Int> {
@@ -25,9 +25,9 @@ test "a version has its original's name in brackets" {
 }
 
 test "the advice gives a version's name as it is, and says to round unless the factor is whole" {
-  expect text_of(fork([steep("dx + dy")], 1)).lines().last()
+  expect last_line(fork([steep("dx + dy")], 1))
     == "For routes at most 0% longer, use (dx + dy) * 0.7, and round each guess down."
-  expect text_of(fork([a()], 1)).lines().last() == "For routes at most 0% longer, use a * 2.0."
+  expect last_line(fork([a()], 1)) == "For routes at most 0% longer, use a * 2.0."
 }
 
 test "only one word of ASCII letters, digits and underscores goes without brackets" {
@@ -42,7 +42,7 @@ test "a version doesn't take the name of a supplied estimate" {
   report = fork([a(), doubled("a * 2")])
   expect report.findings.map(found => found.name) == ["a", "a * 2"] and report.combination is none
   expect weighted_names(report) == ["(a) * 2", "(a * 2) * 1/2"]
-  expect text_of(report).lines().last() == "For routes at most 0% longer, use (a) * 2."
+  expect last_line(report) == "For routes at most 0% longer, use (a) * 2."
   expect report.findings_for("(a) * 2") is none
   expect report.findings_for("a * 2")?.verdict == :overestimates
 }

@@ -1,7 +1,7 @@
 // Instances that were explored completely, and have no goal among their states.
 import auditor { Effort, Options, Ratio, Report, Totals, audit, describe }
 import ./roads { listed, road_map }
-import ./summary { summary_of }
+import ./helpers/reports { first_line, summary_of }
 
 // Roads lead from 0 to 1 to 2. The estimate "a" is far too high at 0, if a goal lies ahead.
 fn line(starts: [Int], goal: Int, options: Options = Options {}) -> Report<Int> {
@@ -10,8 +10,6 @@ fn line(starts: [Int], goal: Int, options: Options = Options {}) -> Report<Int> 
 }
 
 const one_fiftieth = Ratio { numerator: 1, denominator: 50 }
-
-fn first_line(report: Report<Int>) -> Text { describe(report, town => "{town}").lines()[0] }
 
 test "a mistyped goal certifies nothing, and calls no factor safe" {
   report = line([0], 9)

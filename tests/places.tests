@@ -1,8 +1,8 @@
 // Giving weights as decimals. The start is 0 and the goal is 9 throughout.
 import auditor { Options, Places, Ratio, Report, audit }
 import ./roads { listed, road_map }
-import ./summary { summary_of }
-import ./trade { one_route, ratio, text_of, weighted_names, weights }
+import ./helpers/reports { last_line, ratio, summary_of, text_of, weighted_names, weights }
+import ./trade { one_route }
 
 fn with_places(weight_places: Places?) -> Options { Options { tolerance: 0, weight_places } }
 
@@ -29,7 +29,7 @@ test "a weighted version is named for the rounded weight, and audited with it" {
   expect found.weight == :factor(ratio(133, 100)) and weighted_names(report) == ["a * 1.33"]
   expect version.verdict == :consistent and version.promise == ratio(1)
   expect version.scale == :safe(ratio(400, 399)) and version.effort.expanded == 2
-  expect text_of(report).lines().last()
+  expect last_line(report)
     == "For routes at most 0% longer, use a * 1.33, and round each guess down."
 }
 

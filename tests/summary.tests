@@ -1,18 +1,13 @@
 import auditor {
   Effort, Findings, Lengths, Options, Ratio, Report, Scale, Summary, Totals, Weight, audit,
 }
+import ./helpers/reports { summary_of }
 import ./model { decimal_options, expect_agreement_of_several, tolerant_options }
 import ./roads { endless_road, listed, road_map }
 
 // One road leads to the goal, where the estimate "h" guesses 6.
 fn one_road(cost: Int) -> Report<Int> {
   audit(road_map([0], [1], [(0, 1, cost)]), [listed("h", [6]), listed("zero", [])])
-}
-
-pub fn summary_of(reports: [Report<Int>]) -> Summary {
-  var summary = Summary()
-  for report in reports { summary.add(report) }
-  summary
 }
 
 test "the strictest instance sets the scale, wherever it comes" {

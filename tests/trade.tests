@@ -1,7 +1,7 @@
 // Trading route length for search effort. The goal is 9 throughout.
 import auditor { Cost, Lengths, Options, Ratio, Report, audit, describe }
 import ./roads { Road, listed, road_map }
-import ./summary { summary_of }
+import ./helpers/reports { last_line, ratio, summary_of, text_of, weighted_names, weights }
 
 // The estimate misleads a search from each start, and knows that town 4 is a dead end.
 fn two_detours(options: Options = Options {}) -> Report<Int> {
@@ -39,8 +39,6 @@ pub fn one_route(options: Options) -> Report<Int> {
 
 fn cut_short() -> Report<Int> { three_routes(Options { tolerance: 20, max_states: 1 }) }
 fn without_goal() -> Report<Int> { three_routes(Options { tolerance: 20 }, goal: 8) }
-
-pub fn ratio(numerator: Cost, denominator: Size = 1) -> Ratio { Ratio { numerator, denominator } }
 
 fn dear_road(options: Options) -> Report<Int> {
   audit(road_map([0, 0, 0], [9], [(0, 9, 1 << 62)]), [listed("a", [1])], options)
@@ -81,8 +79,6 @@ test "a summary totals the route lengths" {
   lengths = summary_of([two_detours(), three_routes(Options {})]).by_name["a"].lengths
   expect lengths == Lengths { returned: 149, cheapest: 134 } and lengths.percent_longer() == 12
 }
-
-pub fn text_of(report: Report<Int>) -> Text { describe(report, town => "{town}") }
 
 test "the text shows the worst detour, and not the first" {
   report = two_detours()
@@ -137,8 +133,6 @@ test "a fall across a free move leaves no promise, unless the search reopens" {
   expect audit(roads, [listed("a", [1])], Options { reopens: false }).findings[0].promise is none
 }
 
-pub fn weights(report: Report<Int>) -> List<Text> { report.findings.map(found => "{found.weight}") }
-
 test "a weight needs a tolerance, and is the safe scale times the limit" {
   expect weights(two_detours()) == ["unknown"]
   expect weights(two_detours(Options { tolerance: 0 })) == ["5/12"]
@@ -168,10 +162,6 @@ test "a weight is known if its lowest terms fit, however large the steps to it" 
     options,
   )
   expect weights(report) == ["92233720368547759"]
-}
-
-pub fn weighted_names(report: Report<Int>) -> List<Text> {
-  report.weighted.map(found => found.name)
 }
 
 test "only a weight that's a ratio other than 1 has a weighted version" {
@@ -327,9 +317,9 @@ test "weighted versions come last in the table, with no examples, and the advice
 }
 
 test "the text gives advice only with a tolerance, and says when there's none to give" {
-  expect text_of(exacting()).lines().last()
+  expect last_line(exacting())
     == "For routes at most 0% longer, use a * 5/12, and round each guess down."
-  expect text_of(each(cut_short(), without_goal())).lines().last()
+  expect last_line(each(cut_short(), without_goal()))
     == "Nothing can be recommended for routes at most 20% longer."
   expect not text_of(two_detours()).contains("routes at most")
 }

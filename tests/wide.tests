@@ -1,5 +1,6 @@
 // Instances whose states have so many moves that far more are found than explored.
 import auditor { Estimate, Instance, Move, Options, audit, describe }
+import ./helpers/reports { first_line }
 import ./roads { road_map }
 
 fn children(state: Int, width: Int) -> List<Move<Int>> {
@@ -18,7 +19,7 @@ test "an endless tree is cut short once it has found over four times max_states"
   report = audit(tree, [Estimate { name: "two", guess: two_away }], Options { max_states: 100 })
   expect (report.state_count(), report.move_count()) == (states, moves) and not report.is_complete()
   expect report.findings[0].overestimates.map(over => (over.state, over.route().cost)) == [(0, 1)]
-  expect describe(report, state => "{state}").lines()[0]
+  expect first_line(report)
     == "Stopped at max_states, with {states} states and {moves} moves found, so nothing is certified."
 }
 
