@@ -1,25 +1,22 @@
-import /tests/roads { Road, graph_of }
-
-// The cheapest route is 0, 1, 2, 3. A high guess at 1 has a search reach 2 the dear way first.
-fn shortcut() -> Graph {
-  graph_of(4, [3], [(0, 1, 1), (0, 2, 3), (1, 2, 1), (2, 3, 3)])
-}
+import /tests/helpers/maps { Road, graph_of, shortcut_roads }
 
 test "with no estimate it finds the cheapest route" {
-  expect run(shortcut(), [0, 0, 0, 0], 0, Options {})
+  graph = graph_of(4, [3], shortcut_roads())
+  expect run(graph, [0, 0, 0, 0], 0, Options {})
     == Run { ending: :found([0, 0, 0]), expanded: 3, reopened: 0 }
 }
 
 test "an inconsistent estimate costs a reopening, or else the cheapest route" {
-  expect run(shortcut(), [0, 4, 0, 0], 0, Options {})
+  graph = graph_of(4, [3], shortcut_roads())
+  expect run(graph, [0, 4, 0, 0], 0, Options {})
     == Run { ending: :found([0, 0, 0]), expanded: 4, reopened: 1 }
-  expect run(shortcut(), [0, 4, 0, 0], 0, Options { reopens: false })
+  expect run(graph, [0, 4, 0, 0], 0, Options { reopens: false })
     == Run { ending: :found([1, 0]), expanded: 3, reopened: 0 }
 }
 
 test "an overestimate hides the cheapest route, however large it is" {
-  expect run(shortcut(), [0, each(6, Int.max_value()), 0, 0], 0, Options {}).ending
-    == :found([1, 0])
+  graph = graph_of(4, [3], shortcut_roads())
+  expect run(graph, [0, each(6, Int.max_value()), 0, 0], 0, Options {}).ending == :found([1, 0])
 }
 
 test "a tie goes to the node that has come further, and then to the earlier move" {

@@ -1,4 +1,4 @@
-import /tests/roads { graph_of }
+import /tests/helpers/maps { graph_of }
 
 fn costs(graph: Graph) -> List<Int?> { cheapest_ways(graph).map(way => way?.cost) }
 

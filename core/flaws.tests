@@ -1,16 +1,17 @@
-import /tests/roads { listed, road_map }
+import auditor { from_edges }
+import /tests/helpers/maps { listed }
 
 // The true costs from towns 0 to 2 are 5, 3 and 0. Towns 3 and 4 are dead ends.
-fn fork() -> Frozen<Survey<Int>> {
-  Frozen.of(Survey.of(road_map([0], [2], [(0, 1, 2), (1, 2, 3), (1, 3, 1), (3, 4, 1)]), 9))
+fn side_road() -> Frozen<Survey<Int>> {
+  Frozen.of(Survey.of(from_edges([0], [2], [(0, 1, 2), (1, 2, 3), (1, 3, 1), (3, 4, 1)]), 9))
 }
 
 fn overestimates(guesses: [Int]) -> List<Overestimate<Int>> {
-  find_overestimates(fork(), guesses_of(fork().space, listed("h", guesses)))
+  find_overestimates(side_road(), guesses_of(side_road().space, listed("h", guesses)))
 }
 
 fn inconsistencies(guesses: [Int]) -> List<Inconsistency<Int>> {
-  find_inconsistencies(fork().space, guesses_of(fork().space, listed("h", guesses)))
+  find_inconsistencies(side_road().space, guesses_of(side_road().space, listed("h", guesses)))
 }
 
 test "an exact guess isn't an overestimate, and one more is" {
@@ -44,5 +45,5 @@ test "a step is inconsistent if the guess falls by more than it costs, even amon
 }
 
 test "a negative guess is refused" {
-  expect guesses_of(fork().space, listed("h", [0, 0, -4])) fails :negative_guess("h", 2, -4)
+  expect guesses_of(side_road().space, listed("h", [0, 0, -4])) fails :negative_guess("h", 2, -4)
 }

@@ -1,16 +1,11 @@
 import auditor {
   Cost, Estimate, Instance, Move, Options, Percent, Places, Ratio, Refusal, audit, from_edges,
 }
+import ./helpers/maps { endless_road, listed, shortcut_and_dead_end }
 import ./helpers/reports { is_within_limit }
-import ./roads { endless_road, listed, road_map }
-
-// The true costs are 5, 4, 3 and 0. Town 4 is a dead end.
-fn shortcut() -> Instance<Int> {
-  road_map([0], [3], [(0, 1, 1), (0, 2, 3), (1, 2, 1), (2, 3, 3), (0, 4, 1)])
-}
 
 test "each estimate gets its own verdict, scale and effort" {
-  report = audit(shortcut(), [
+  report = audit(shortcut_and_dead_end(), [
     listed("exact", [5, 4, 3, 0, 99]),
     listed("patchy", [0, 4, 0, 0, 0]),
     listed("wild", [6, 8, 0, 0, 0]),
@@ -27,7 +22,10 @@ test "each estimate gets its own verdict, scale and effort" {
 }
 
 test "an admissible estimate can mislead a search that doesn't reopen" {
-  found = audit(shortcut(), [listed("patchy", [0, 4])], Options { reopens: false }).findings[0]
+  found = audit(shortcut_and_dead_end(), [listed("patchy", [0, 4])], Options {
+    reopens: false,
+  }).findings[0]
+
   expect found.verdict == :admissible
   expect found.searches[0].outcome is :detour(returned, cheaper)
     and returned.cost == 6
@@ -48,13 +46,13 @@ test "an overestimate is still caught on an instance that was cut short" {
 }
 
 test "where no goal can be reached, nothing is overestimated" {
-  found = audit(road_map([0], [], [(0, 1, 1)]), [listed("high", [9, 9])]).findings[0]
+  found = audit(from_edges([0], [], [(0, 1, 1)]), [listed("high", [9, 9])]).findings[0]
   expect found.overestimates.is_empty() and found.verdict == :no_goal and found.scale == :unknown
   expect found.searches[0].outcome == :no_route
 }
 
 test "the report gives the cheapest route from any state that it found" {
-  report = audit(shortcut(), [])
+  report = audit(shortcut_and_dead_end(), [])
   expect report.cheapest_route(1)?.cost == 4
   expect report.cheapest_route(each(4, 77)) is none
 }
@@ -102,7 +100,7 @@ test "with huge costs, guesses and tolerances, a weighted version keeps within t
 
 test "a name can't be used twice, however far apart" {
   expect audit(
-    shortcut(),
+    shortcut_and_dead_end(),
     ["a", "b", "c", "a"].map(name => listed(name, [])),
   ) fails :duplicate_name("a")
 }
@@ -124,9 +122,11 @@ test "each kind of refusal has its own message" {
 }
 
 test "a refusal says what's wrong" {
-  expect audit(shortcut(), [listed("h", []), listed("h", [1])]) fails :duplicate_name("h")
+  expect audit(shortcut_and_dead_end(), [listed("h", []), listed("h", [1])]) fails :duplicate_name(
+    "h"
+  )
   message = {
-    _ = audit(shortcut(), [listed("h", [-2])])
+    _ = audit(shortcut_and_dead_end(), [listed("h", [-2])])
     ""
   } catch e {
     "{e}"

@@ -1,10 +1,16 @@
-import auditor { Effort, Estimate, Instance, Options, Outcome, Report, audit }
-import ./roads { Road, listed, road_map }
+import auditor { Effort, Estimate, Instance, Options, Outcome, Report, audit, from_edges }
+import ./helpers/maps {
+  Road, listed, long_shortcut_roads, shortcut, shortcut_and_dead_end, shortcut_roads, to_dead_end,
+}
 import ./helpers/reports { last_line }
 
 // The goal is 1. Towns 2 to 4 are lures, which are cheap to reach and dear to go on from.
 fn lures() -> Instance<Int> {
-  road_map([0], [1], [(0, 1, 5), (0, 2, 1), (0, 3, 1), (0, 4, 1), (2, 1, 9), (3, 1, 9), (4, 1, 9)])
+  from_edges(
+    [0],
+    [1],
+    [(0, 1, 5), (0, 2, 1), (0, 3, 1), (0, 4, 1), (2, 1, 9), (3, 1, 9), (4, 1, 9)],
+  )
 }
 
 test "estimates that know different things save more together" {
@@ -36,9 +42,8 @@ test "a combination isn't certified on an instance that was cut short" {
 }
 
 test "a member whose search gave up isn't taken for the best" {
-  shortcut = road_map([0], [3], [(0, 1, 1), (0, 2, 3), (1, 2, 1), (2, 3, 3), (0, 4, 1)])
   estimates = [listed("patchy", [0, 4, 0, 0, 9]), listed("steady", [0, 0, 3])]
-  report = audit(shortcut, estimates, Options { max_reopenings: 0 })
+  report = audit(shortcut_and_dead_end(), estimates, Options { max_reopenings: 0 })
   expect report.findings[0].searches[0].outcome == :gave_up
   expect report.combination?.best_member == "steady" and report.combination?.gain.saved() == 1
 }
@@ -51,8 +56,7 @@ test "every member counts, however many there are" {
 }
 
 fn combined_outcome(options: Options) -> Outcome<Int>? {
-  shortcut = road_map([0], [3], [(0, 1, 1), (0, 2, 3), (1, 2, 1), (2, 3, 3)])
-  report = audit(shortcut, [listed("patchy", [0, 4]), listed("zero", [])], options)
+  report = audit(shortcut(), [listed("patchy", [0, 4]), listed("zero", [])], options)
   report.combination?.findings.searches[0].outcome
 }
 
@@ -64,9 +68,9 @@ test "a combination is searched with the user's options" {
 
 test "members that finish from different starts are ranked by what's saved over them" {
   // Each gives up on one copy of the shortcut. The second copy is longer, and "a" is perfect there.
-  roads: List<Road> = [(0, 1, 1), (0, 2, 3), (1, 2, 1), (2, 3, 3), (0, 4, 1)]
+  roads = shortcut_roads() + [to_dead_end]
   copied = roads.map(((from, to, cost)) => (from + 5, to + 5, cost))
-  twins = road_map([0, 10], [3, 8], [(10, 11, 1), (11, 5, 1)] + roads + copied)
+  twins = from_edges([0, 10], [3, 8], [(10, 11, 1), (11, 5, 1)] + roads + copied)
   a = listed("a", [0, 4, 0, 0, 9, 0, 4, 3, 0, 9])
   b = listed("b", [0, 0, 3, 0, 0, 0, 4, 0, 0, 9])
   combination = audit(twins, [b, a], Options { max_reopenings: 0 }).combination
@@ -76,9 +80,8 @@ test "members that finish from different starts are ranked by what's saved over 
 }
 
 test "a member that gave up isn't the best, even where the combination gave up too" {
-  shortcut = road_map([0, 2], [3], [(0, 1, 1), (0, 2, 3), (1, 2, 1), (2, 3, 3)])
   estimates = [listed("patchy", [0, 4]), listed("zero", [])]
-  report = audit(shortcut, estimates, Options { max_reopenings: 0 })
+  report = audit(shortcut([0, 2]), estimates, Options { max_reopenings: 0 })
   expect report.findings.map(found => found.effort.starts_left_out) == [1, 0]
   expect report.combination?.findings.searches[0].outcome == :gave_up
   expect report.combination?.best_member == "zero"
@@ -86,10 +89,10 @@ test "a member that gave up isn't the best, even where the combination gave up t
 
 test "the cheaper member is the best, even where only the combination gave up" {
   // Each member reopens a town in one of two shortcuts, and their combination does so in both.
-  roads: List<Road> = [(0, 1, 1), (0, 2, 3), (1, 2, 1), (2, 3, 3)]
+  roads = shortcut_roads()
   copied = roads.map(((from, to, cost)) => (from + 3, to + 3, cost))
   estimates = [listed("a", [0, 4]), listed("b", [0, 0, 0, 0, 4, 0, 0, 99])]
-  report = audit(road_map([0], [6], roads + copied + [(0, 7, 1)]), estimates, Options {
+  report = audit(from_edges([0], [6], roads + copied + [(0, 7, 1)]), estimates, Options {
     max_reopenings: 1,
   })
 
@@ -99,30 +102,21 @@ test "the cheaper member is the best, even where only the combination gave up" {
 }
 
 // There's a shortcut from town 0, and a dead end from town 4.
-const fork: List<Road> = [
-  (0, 1, 1),
-  (0, 2, 3),
-  (1, 2, 1),
-  (2, 3, 1),
-  (3, 9, 10),
-  (4, 9, 5),
-  (4, 5, 1),
-  (5, 6, 1),
-]
+fn two_start_roads() -> List<Road> { long_shortcut_roads + [(4, 9, 5), (4, 5, 1), (5, 6, 1)] }
 
-fn forked() -> Instance<Int> { road_map([0, 4], [9], fork) }
+fn two_starts() -> Instance<Int> { from_edges([0, 4], [9], two_start_roads()) }
 
 // A guess of 12 at the shortcut has a search reopen two towns.
 fn avoiding_dead_end(name: Str, at_shortcut: Int) -> Estimate<Int> {
   listed(name, [0, at_shortcut, 0, 0, 0, 100])
 }
 
-fn two_starts(options: Options) -> Report<Int> {
-  audit(forked(), [avoiding_dead_end("a", 12), listed("z", [])], options)
+fn a_and_z(options: Options) -> Report<Int> {
+  audit(two_starts(), [avoiding_dead_end("a", 12), listed("z", [])], options)
 }
 
 test "combining isn't credited with what a member saves alone" {
-  report = two_starts(Options { max_reopenings: 0 })
+  report = a_and_z(Options { max_reopenings: 0 })
   expect report.combination?.best_member == "z" and report.combination?.rival == "a"
   expect report.combination?.gain
     == Effort { expanded: 1, rival_expanded: 1, starts_compared: 1, starts_left_out: 1 }
@@ -131,7 +125,7 @@ test "combining isn't credited with what a member saves alone" {
 }
 
 test "where every search finishes, the gain is against the best member" {
-  combination = two_starts(Options {}).combination
+  combination = a_and_z(Options {}).combination
   expect combination?.best_member == "a" and combination?.rival == "a"
   expect combination?.gain == Effort { expanded: 7, rival_expanded: 7, starts_compared: 2 }
 }
@@ -140,8 +134,8 @@ test "a tie for the rival goes to the best member, and then to the first" {
   // Only "z" and "b" finish from town 0, and only "a", "b" and "c" avoid the dead end.
   (a, c) = (avoiding_dead_end("a", 12), avoiding_dead_end("c", 12))
   options = Options { max_reopenings: 0 }
-  expect audit(forked(), [a, avoiding_dead_end("b", 0)], options).combination?.rival == "b"
-  expect audit(forked(), [listed("z", []), c, a], options).combination?.rival == "c"
+  expect audit(two_starts(), [a, avoiding_dead_end("b", 0)], options).combination?.rival == "b"
+  expect audit(two_starts(), [listed("z", []), c, a], options).combination?.rival == "c"
 }
 
 test "a start doesn't count if the best member didn't finish from it, even if the rival did" {
@@ -149,7 +143,7 @@ test "a start doesn't count if the best member didn't finish from it, even if th
   lure: List<Road> = [(7, 9, 5), (7, 8, 1), (8, 10, 1)]
   estimates = [listed("a", [0, 12, 0, 0, 0, 100, 0, 0, 100]), listed("z", [])]
   options = Options { max_states: 10, max_reopenings: 0 }
-  report = audit(road_map([0, 0, 4, 7], [9], fork + lure), estimates, options)
+  report = audit(from_edges([0, 0, 4, 7], [9], two_start_roads() + lure), estimates, options)
   expect report.findings.map(found => found.searches[3].is_finished()) == [true, false]
   expect report.combination?.best_member == "z" and report.combination?.rival == "a"
   expect report.combination?.gain

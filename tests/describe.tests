@@ -1,15 +1,11 @@
-import auditor { Estimate, Findings, Instance, Lengths, Options, Report, audit, describe }
+import auditor { Findings, Lengths, Options, Report, audit, from_edges }
+import ./helpers/maps { endless_road, listed, shortcut_and_dead_end, shortcut_roads }
 import ./helpers/reports { cells_of, last_line, text_of }
 import ./model { expect_agreement_of_several }
-import ./roads { endless_road, listed, road_map }
-
-fn shortcut() -> Instance<Int> {
-  road_map([0], [3], [(0, 1, 1), (0, 2, 3), (1, 2, 1), (2, 3, 3), (0, 4, 1)])
-}
 
 test "a report has a row for each estimate, and an example of each fault" {
   estimates = [listed("exact", [5, 4, 3, 0, 99]), listed("zero", []), listed("wild", [6, 8])]
-  expect text_of(audit(shortcut(), estimates), prefix: "T") == """
+  expect text_of(audit(shortcut_and_dead_end(), estimates), prefix: "T") == """
     Explored completely: 5 states and 5 moves, with 1 dead end.
 
     estimate          verdict        too high  inconsistent  detours  longer  promise  safe scale  expanded  saved
@@ -30,9 +26,8 @@ test "a report has a row for each estimate, and an example of each fault" {
 }
 
 test "it says when the instance was cut short, and claims no saving" {
-  expect text_of(audit(endless_road(9), [listed("a", []), listed("b", [])], Options {
-    max_states: 3,
-  })) == """
+  report = audit(endless_road(9), [listed("a", []), listed("b", [])], Options { max_states: 3 })
+  expect text_of(report) == """
     Stopped at max_states, with 4 states and 3 moves found, so nothing is certified.
 
     estimate   verdict    too high  inconsistent  detours  longer  promise  safe scale  expanded  saved
@@ -54,7 +49,7 @@ test "it says when the instance was cut short, and claims no saving" {
 fn longer_column(report: Report<Int>) -> List<Text> { cells_of(report).map(cells => cells[5]) }
 
 test "a route may be longer than it looks on an instance that was cut short" {
-  roads = road_map([0], [9], [(0, 9, 10), (0, 1, 1), (1, 9, 1)])
+  roads = from_edges([0], [9], [(0, 9, 10), (0, 1, 1), (1, 9, 1)])
   estimates = [listed("a", [0, 100]), listed("z", [])]
   expect longer_column(audit(roads, estimates)) == ["400%", "0%"]
   expect longer_column(audit(roads, estimates, Options { max_states: 1 }))
@@ -64,7 +59,7 @@ test "a route may be longer than it looks on an instance that was cut short" {
 }
 
 test "at least is about the routes that were returned, and not the starts that were left out" {
-  roads = road_map([0, 1, 2], [9], [(0, 9, 10), (0, 1, 1), (1, 9, 1), (2, 9, 1_000)])
+  roads = from_edges([0, 1, 2], [9], [(0, 9, 10), (0, 1, 1), (1, 9, 1), (2, 9, 1_000)])
   estimates = [listed("a", [0, 100])]
   expect longer_column(audit(roads, estimates, Options { max_states: 2 })) == ["at least 267%"]
   expect longer_column(audit(roads, estimates)) == ["1%"]
@@ -123,9 +118,11 @@ test "each percent under longer is true of the whole instance, however little wa
 }
 
 test "it says when a search gave up, or there was no goal to reach" {
-  expect text_of(audit(shortcut(), [listed("patchy", [0, 4])], Options { max_reopenings: 0 }))
-    .contains("  1 search gave up at max_reopenings.\n")
-  expect text_of(audit(road_map([0], [], []), [])).contains("No goal was reached")
+  expect text_of(audit(shortcut_and_dead_end(), [listed("patchy", [0, 4])], Options {
+    max_reopenings: 0,
+  })).contains("  1 search gave up at max_reopenings.\n")
+
+  expect text_of(audit(from_edges([0], [], []), [])).contains("No goal was reached")
 }
 
 fn route_shown(length: Int) -> Text {
@@ -142,21 +139,21 @@ test "only a long route loses its middle" {
 }
 
 test "it shows the worst overestimate, and only one detour" {
-  instance = road_map([0, 4], [3], [(0, 1, 1), (0, 2, 3), (1, 2, 1), (2, 3, 3), (4, 0, 1)])
+  instance = from_edges([0, 4], [3], shortcut_roads() + [(4, 0, 1)])
   text = text_of(audit(instance, [listed("h", [7, 9, 0, 1, 0])]), prefix: "T")
   expect text.count("It guesses") == 1 and text.contains("It guesses 9 at T1")
   expect text.count("A search returned") == 1 and text.contains("costs 6 and not 5")
 }
 
 test "it says what combining saves over the best member" {
-  lures = road_map([0], [1], [(0, 1, 5), (0, 2, 1), (0, 3, 1)])
+  lures = from_edges([0], [1], [(0, 1, 5), (0, 2, 1), (0, 3, 1)])
   expect text_of(audit(lures, [listed("a", [0, 0, 9]), listed("b", [0, 0, 0, 9])]))
     .ends_with("Combined, they take 1 expansion. The best alone, a, takes 2.")
 }
 
 test "it says when a start is left out of what combining saves" {
   // From town 0 the combination goes straight to the goal, and each member is lured out of sight.
-  lures = road_map([0, 9], [1], [(9, 1, 1), (0, 1, 5), (0, 2, 1), (0, 3, 1)])
+  lures = from_edges([0, 9], [1], [(9, 1, 1), (0, 1, 5), (0, 2, 1), (0, 3, 1)])
   estimates = [listed("a", [0, 0, 9]), listed("b", [0, 0, 0, 9])]
   expect last_line(audit(lures, estimates, Options { max_states: 2 }))
     == "Combined, they take 1 expansion. The best alone, a, takes 1. That leaves out 1 start, where a search didn't finish."
@@ -211,7 +208,7 @@ fn detour_lines(
   }
 
   text = text_of(
-    audit(road_map([0], [300 + after], roads), [listed("h", List.filled(200, 0) + [999])]),
+    audit(from_edges([0], [300 + after], roads), [listed("h", List.filled(200, 0) + [999])]),
     prefix: "T",
   )
   text.lines().last_items(2).map(line => line.trim())
@@ -226,7 +223,7 @@ test "a detour's routes are shown where they part, even in the middle" {
 
 test "a detour's routes are shown where they part, even if every move costs the same" {
   roads = List.filled_by(14, town => (town, town + 1, 1)) + [(6, 15, 1), (15, 16, 1), (16, 8, 1)]
-  report = audit(road_map([0], [14], roads), [listed("h", List.filled(7, 0) + [50])])
+  report = audit(from_edges([0], [14], roads), [listed("h", List.filled(7, 0) + [50])])
   expect text_of(report).lines().last_items(3).map(line => line.trim()) == [
     "A search returned the first of these routes, which costs 15 and not 14:",
     "0 > 1 > 2 > 3 > 4 > 5 > 6 > 15 > (3 more) > 10 > 11 > 12 > 13 > 14",

@@ -2,11 +2,11 @@
 // code.
 import auditor {
   Combination, Effort, Findings, Options, Outcome, Places, Ratio, Report, Route, Weight, audit,
-  describe,
+  from_edges,
 }
 import random
+import ./helpers/maps { Road, listed }
 import ./helpers/reports { is_within_limit, last_line }
-import ./roads { Road, listed, road_map }
 
 data World {
   town_count: Size,
@@ -417,7 +417,7 @@ fn expect_routes(world: World, view: View, report: Report<Int>) {
 }
 
 fn audit_world(world: World, options: Options) -> Report<Int> {
-  audit(road_map(world.starts, world.goals, world.roads), [listed("h", world.guesses)], options)
+  audit(from_edges(world.starts, world.goals, world.roads), [listed("h", world.guesses)], options)
 }
 
 fn expect_agreement(world: World, max_states: Size, reopens: Bool) -> Findings<Int> {
@@ -486,7 +486,7 @@ test "a combination is audited as the higher guess, and never overestimates" (
   others = true_costs(world, world.roads).map(cost => rng.below((cost else 20) + 1))
   estimates = [listed("a", world.guesses), listed("b", others)]
   report =
-    audit(road_map(world.starts, world.goals, world.roads), estimates, Options { max_states })
+    audit(from_edges(world.starts, world.goals, world.roads), estimates, Options { max_states })
   expect (report.combination is none) == (report.findings[0].verdict == :overestimates)
 
   combination = report.combination else return
@@ -518,7 +518,7 @@ pub fn expect_agreement_of_several(
   })
 
   estimates = candidates.map(((name, guesses)) => listed(name, guesses))
-  report = audit(road_map(world.starts, world.goals, world.roads), estimates, options)
+  report = audit(from_edges(world.starts, world.goals, world.roads), estimates, options)
   view = view_of(world, options.max_states)
   expect report.findings.map(found => found.name) == candidates.map(candidate => candidate.0)
   for i, (_, guesses) in candidates {

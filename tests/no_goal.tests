@@ -1,11 +1,11 @@
 // Instances that were explored completely, and have no goal among their states.
-import auditor { Effort, Options, Ratio, Report, Totals, audit, describe }
-import ./roads { listed, road_map }
+import auditor { Effort, Options, Ratio, Report, Totals, audit, from_edges }
+import ./helpers/maps { listed }
 import ./helpers/reports { first_line, summary_of }
 
 // Roads lead from 0 to 1 to 2. The estimate "a" is far too high at 0, if a goal lies ahead.
 fn line(starts: [Int], goal: Int, options: Options = Options {}) -> Report<Int> {
-  instance = road_map(starts, [goal], [(0, 1, 1), (1, 2, 1)])
+  instance = from_edges(starts, [goal], [(0, 1, 1), (1, 2, 1)])
   audit(instance, [listed("a", [100]), listed("b", [])], options)
 }
 

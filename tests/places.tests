@@ -1,29 +1,29 @@
 // Giving weights as decimals. The start is 0 and the goal is 9 throughout.
-import auditor { Options, Places, Ratio, Report, audit }
-import ./roads { listed, road_map }
+import auditor { Options, Places, Ratio, Report, audit, from_edges }
+import ./helpers/maps { listed }
 import ./helpers/reports { last_line, ratio, summary_of, text_of, weighted_names, weights }
 import ./trade { one_route }
 
 fn with_places(weight_places: Places?) -> Options { Options { tolerance: 0, weight_places } }
 
 // The closer the weight is to 4/3, the less of the dear route a search expands.
-fn fork(options: Options) -> Report<Int> {
-  roads = road_map([0], [9], [(0, 1, 100), (1, 9, 400), (0, 2, 50), (2, 3, 50), (3, 9, 900)])
+fn four_thirds(options: Options) -> Report<Int> {
+  roads = from_edges([0], [9], [(0, 1, 100), (1, 9, 400), (0, 2, 50), (2, 3, 50), (3, 9, 900)])
   audit(roads, [listed("a", [0, 300, 340, 330])], options)
 }
 
 // The routes cost 25 and 24.
 fn two_routes() -> Report<Int> {
-  roads = road_map([0], [9], [(0, 1, 15), (1, 9, 10), (0, 2, 4), (2, 9, 20)])
+  roads = from_edges([0], [9], [(0, 1, 15), (1, 9, 10), (0, 2, 4), (2, 9, 20)])
   audit(roads, [listed("a", [0, 10, 20])], Options { tolerance: 20, weight_places: 3 })
 }
 
 fn one_move(cost: Int, guess: Int, options: Options) -> Report<Int> {
-  audit(road_map([0], [9], [(0, 9, cost)]), [listed("a", [guess])], options)
+  audit(from_edges([0], [9], [(0, 9, cost)]), [listed("a", [guess])], options)
 }
 
 test "a weighted version is named for the rounded weight, and audited with it" {
-  report = fork(with_places(2))
+  report = four_thirds(with_places(2))
   (found, version) = (report.findings[0], report.weighted[0])
   expect found.effort.expanded == 4 and found.scale == :safe(ratio(4, 3))
   expect found.weight == :factor(ratio(133, 100)) and weighted_names(report) == ["a * 1.33"]
@@ -34,19 +34,19 @@ test "a weighted version is named for the rounded weight, and audited with it" {
 }
 
 test "without places, the weight is exact" {
-  report = fork(with_places(none))
+  report = four_thirds(with_places(none))
   expect weights(report) == ["4/3"] and report.recommended()?.name == "a * 4/3"
 }
 
 test "fewer places can cost effort" {
-  report = fork(with_places(1))
+  report = four_thirds(with_places(1))
   expect weights(report) == ["13/10"] and report.recommended()?.name == "a * 1.3"
   expect report.weighted[0].scale == :safe(ratio(40, 39))
   expect report.weighted[0].effort.expanded == 3
 }
 
 test "a weight that's rounded to 1 has no weighted version" {
-  report = fork(with_places(0))
+  report = four_thirds(with_places(0))
   expect weights(report) == ["1"] and report.weighted.is_empty()
   expect report.recommended()?.name == "a"
 }
@@ -78,7 +78,7 @@ test "without reopening, each estimate's weight is rounded, and so is the combin
 test "a name has a 0 before its point, and no point if there are no places" {
   places = each(0, 1)
   estimates = [listed("a", [30]), listed("b", [3])]
-  report = audit(road_map([0], [9], [(0, 9, 10)]), estimates, with_places(places))
+  report = audit(from_edges([0], [9], [(0, 9, 10)]), estimates, with_places(places))
   if places == 1 {
     expect weights(report) == ["3/10", "33/10"] and weighted_names(report) == ["a * 0.3", "b * 3.3"]
   } else {
@@ -91,18 +91,18 @@ test "a name has a 0 before its point, and no point if there are no places" {
 
 test "places change nothing without a tolerance, or on an instance that was cut short" {
   options = each(Options {}, Options { tolerance: 0, max_states: 1 })
-  report = fork(Options { ..options, weight_places: 2 })
+  report = four_thirds(Options { ..options, weight_places: 2 })
   expect weights(report) == ["unknown"]
   expect report.weighted.is_empty() and report.recommended() is none
-  expect text_of(report) == text_of(fork(options))
+  expect text_of(report) == text_of(four_thirds(options))
 }
 
 fn lowest_weight(reports: [Report<Int>]) -> Text { "{summary_of(reports).by_name["a"].weight}" }
 
 test "a summary has the lowest weight, whatever places each instance was given" {
-  expect lowest_weight([fork(with_places(2)), fork(with_places(1))]) == "13/10"
-  expect lowest_weight([fork(with_places(none)), fork(with_places(2))]) == "133/100"
-  expect lowest_weight([fork(with_places(2)), two_routes()]) == "6/5"
+  expect lowest_weight([four_thirds(with_places(2)), four_thirds(with_places(1))]) == "13/10"
+  expect lowest_weight([four_thirds(with_places(none)), four_thirds(with_places(2))]) == "133/100"
+  expect lowest_weight([four_thirds(with_places(2)), two_routes()]) == "6/5"
 }
 
 test "a weight that doesn't fit once it's rounded is unknown" {
@@ -121,7 +121,7 @@ test "a weight that's unknown for its size stays so, though it would fit once ro
 }
 
 test "a weighted version's own weight is rounded too" {
-  expect fork(with_places(2)).weighted[0].weight == :factor(ratio(1))
+  expect four_thirds(with_places(2)).weighted[0].weight == :factor(ratio(1))
 }
 
 fn in_tenths(reopens: Bool) -> Options { Options { tolerance: 0, reopens, weight_places: 1 } }
@@ -137,14 +137,14 @@ test "a half goes up" {
 }
 
 test "a dead end doesn't stop a weight from being rounded up" {
-  roads = road_map([0], [9], [(0, 9, 2), (0, 1, 0), (1, 2, 0)])
+  roads = from_edges([0], [9], [(0, 9, 2), (0, 1, 0), (1, 2, 0)])
   report = audit(roads, [listed("a", [3, 1_000])], in_tenths(each(true, false)))
   expect weights(report) == ["7/10"]
 }
 
 // Scaled by 0.7, the estimate would send a search down the road that costs 305, and not 300.
 fn close_call(options: Options) -> Report<Int> {
-  roads = road_map([0], [9], [(0, 1, 100), (1, 9, 200), (0, 9, 305)])
+  roads = from_edges([0], [9], [(0, 1, 100), (1, 9, 200), (0, 9, 305)])
   audit(roads, [listed("a", [0, 300])], options)
 }
 
@@ -174,7 +174,8 @@ test "a weight that's rounded up is unknown just if that number doesn't fit" {
 }
 
 test "a weight is unknown if the nearest breaks the limit, and the number below doesn't fit" {
-  roads = road_map([0], [9], [(0, 1, 4_000_000_000_000_000_003), (1, 9, 2_000_000_000_000_000_000)])
+  roads =
+    from_edges([0], [9], [(0, 1, 4_000_000_000_000_000_003), (1, 9, 2_000_000_000_000_000_000)])
   (estimates, options) = ([listed("a", [5, 1])], in_tenths(false))
   expect weights(audit(roads, estimates, Options { ..options, weight_places: none }))
     == ["4000000000000000003/4"]

@@ -1,14 +1,18 @@
 import auditor {
-  Effort, Findings, Lengths, Options, Ratio, Report, Scale, Summary, Totals, Weight, audit,
+  Effort, Findings, Instance, Lengths, Options, Ratio, Report, Scale, Totals, Weight, audit,
+  from_edges,
 }
+import ./helpers/maps { endless_road, listed }
 import ./helpers/reports { summary_of }
 import ./model { decimal_options, expect_agreement_of_several, tolerant_options }
-import ./roads { endless_road, listed, road_map }
 
 // One road leads to the goal, where the estimate "h" guesses 6.
 fn one_road(cost: Int) -> Report<Int> {
-  audit(road_map([0], [1], [(0, 1, cost)]), [listed("h", [6]), listed("zero", [])])
+  audit(from_edges([0], [1], [(0, 1, cost)]), [listed("h", [6]), listed("zero", [])])
 }
+
+// The road straight to the goal costs 3, and the way through town 1 costs 2.
+fn triangle() -> Instance<Int> { from_edges([0], [2], [(0, 1, 1), (1, 2, 1), (0, 2, 3)]) }
 
 test "the strictest instance sets the scale, wherever it comes" {
   summary = summary_of(each([4, 5, 12], [12, 4, 5], [12, 5, 4]).map(one_road))
@@ -34,17 +38,15 @@ test "an instance that was cut short is neither certified nor safe to scale for"
 }
 
 test "an estimate is counted only for the instances that had it" {
-  fork = road_map([0], [2], [(0, 1, 1), (1, 2, 1), (0, 2, 3)])
-  summary = summary_of([one_road(6), audit(fork, [listed("new", [0, 9])])])
+  summary = summary_of([one_road(6), audit(triangle(), [listed("new", [0, 9])])])
   expect summary.by_name.keys() == ["h", "zero", "new"]
   expect summary.by_name["new"].instances == 1 and summary.by_name["new"].detours == 1
 }
 
 test "each verdict is counted as what it is, and detours add up" {
-  fork = road_map([0], [2], [(0, 1, 1), (1, 2, 1), (0, 2, 3)])
-  admissible = audit(fork, [listed("h", [2])])
-  misleading = audit(fork, [listed("h", [0, 9])])
-  undecided = audit(fork, [listed("h", [])], Options { max_states: 1 })
+  admissible = audit(triangle(), [listed("h", [2])])
+  misleading = audit(triangle(), [listed("h", [0, 9])])
+  undecided = audit(triangle(), [listed("h", [])], Options { max_states: 1 })
   totals = summary_of([misleading, admissible, misleading, undecided]).by_name["h"]
   expect (totals.instances, totals.certified_on, totals.overestimated_on) == (4, 1, 2)
   expect totals.detours == 2 and "{totals.scale}" == "at most 1/9"

@@ -1,11 +1,11 @@
-// Trading route length for search effort. The goal is 9 throughout.
-import auditor { Cost, Lengths, Options, Ratio, Report, audit, describe }
-import ./roads { Road, listed, road_map }
+// Trading route length for search effort.
+import auditor { Lengths, Options, Report, audit, from_edges }
+import ./helpers/maps { Road, listed, shortcut, shortcut_and_dead_end }
 import ./helpers/reports { last_line, ratio, summary_of, text_of, weighted_names, weights }
 
 // The estimate misleads a search from each start, and knows that town 4 is a dead end.
 fn two_detours(options: Options = Options {}) -> Report<Int> {
-  roads = road_map(
+  roads = from_edges(
     [0, 2],
     [9],
     [(0, 1, 50), (1, 9, 50), (0, 9, 110), (2, 3, 5), (3, 9, 5), (2, 9, 15), (0, 4, 1), (4, 5, 1)],
@@ -17,21 +17,19 @@ fn two_detours(options: Options = Options {}) -> Report<Int> {
 // The routes through towns 1, 2 and 3 cost 25, 24 and 31.
 fn three_routes(options: Options, goal: Int = 9) -> Report<Int> {
   roads =
-    road_map([0], [goal], [(0, 1, 15), (1, 9, 10), (0, 2, 4), (2, 9, 20), (0, 3, 3), (3, 9, 28)])
+    from_edges([0], [goal], [(0, 1, 15), (1, 9, 10), (0, 2, 4), (2, 9, 20), (0, 3, 3), (3, 9, 28)])
   audit(roads, [listed("a", [0, 10, 20]), listed("b", [0, 0, 0, 28])], options)
 }
 
-// The estimate is admissible, but has a search reach town 2 the dear way first.
-fn shortcut(options: Options) -> Report<Int> {
-  roads = road_map([0], [9], [(0, 1, 1), (1, 2, 1), (0, 2, 3), (2, 9, 3)])
-  audit(roads, [listed("a", [0, 4])], options)
+fn patchy_shortcut(options: Options) -> Report<Int> {
+  audit(shortcut(), [listed("a", [0, 4])], options)
 }
 
 // "a" is exact, "b" is one too high everywhere, and "z" is 0.
 pub fn one_route(options: Options) -> Report<Int> {
   b = listed("b", [25, 11, 0, 0, 0, 0, 0, 0, 0, 1])
   audit(
-    road_map([0], [9], [(0, 1, 14), (1, 9, 10)]),
+    from_edges([0], [9], [(0, 1, 14), (1, 9, 10)]),
     [listed("a", [24, 10]), b, listed("z", [])],
     options,
   )
@@ -41,7 +39,7 @@ fn cut_short() -> Report<Int> { three_routes(Options { tolerance: 20, max_states
 fn without_goal() -> Report<Int> { three_routes(Options { tolerance: 20 }, goal: 8) }
 
 fn dear_road(options: Options) -> Report<Int> {
-  audit(road_map([0, 0, 0], [9], [(0, 9, 1 << 62)]), [listed("a", [1])], options)
+  audit(from_edges([0, 0, 0], [9], [(0, 9, 1 << 62)]), [listed("a", [1])], options)
 }
 
 test "route lengths are totaled, and the percent is rounded up" {
@@ -68,7 +66,7 @@ test "totals are exact beyond the largest Int" {
 
 test "a percent is exact beyond the largest Int, and there's none of a free route" {
   cheap = each(0, 1)
-  roads = road_map([0], [9], [(0, 9, 1 << 62), (0, 1, cheap), (1, 9, 0)])
+  roads = from_edges([0], [9], [(0, 9, 1 << 62), (0, 1, cheap), (1, 9, 0)])
   lengths = audit(roads, [listed("a", [0, Int.max_value()])]).findings[0].lengths
   expect lengths == Lengths { returned: 1 << 62, cheapest: cheap }
   expect lengths.percent_longer()
@@ -95,7 +93,7 @@ fn worst_of(costs: [(Int, Int)]) -> Int? {
     roads.extend([(start, 9, returned), (start, 8, cheapest)])
   }
 
-  instance = road_map(List.filled_by(costs.size, start => start), [9], roads + [(8, 9, 0)])
+  instance = from_edges(List.filled_by(costs.size, start => start), [9], roads + [(8, 9, 0)])
   scary = listed("a", List.filled(8, 0) + [Int.max_value()])
   audit(instance, [scary]).findings[0].worst_detour()?.start
 }
@@ -116,8 +114,8 @@ test "a promise covers the worst state, and ignores dead ends" {
 }
 
 test "an admissible estimate promises less if the search doesn't reopen" {
-  expect shortcut(Options {}).findings[0].promise == ratio(1)
-  found = shortcut(Options { reopens: false }).findings[0]
+  expect patchy_shortcut(Options {}).findings[0].promise == ratio(1)
+  found = patchy_shortcut(Options { reopens: false }).findings[0]
   expect found.verdict == :admissible and found.promise == ratio(4)
   expect found.lengths == Lengths { returned: 6, cheapest: 5 }
 }
@@ -128,7 +126,7 @@ test "a guess above 0 at a goal leaves no promise" {
 }
 
 test "a fall across a free move leaves no promise, unless the search reopens" {
-  roads = road_map([0], [9], [(0, 1, 0), (1, 9, 5)])
+  roads = from_edges([0], [9], [(0, 1, 0), (1, 9, 5)])
   expect audit(roads, [listed("a", [1])]).findings[0].promise == ratio(1)
   expect audit(roads, [listed("a", [1])], Options { reopens: false }).findings[0].promise is none
 }
@@ -136,7 +134,7 @@ test "a fall across a free move leaves no promise, unless the search reopens" {
 test "a weight needs a tolerance, and is the safe scale times the limit" {
   expect weights(two_detours()) == ["unknown"]
   expect weights(two_detours(Options { tolerance: 0 })) == ["5/12"]
-  expect weights(shortcut(Options { tolerance: 0 })) == ["1"]
+  expect weights(patchy_shortcut(Options { tolerance: 0 })) == ["1"]
   expect weights(one_route(Options { tolerance: 10 })) == ["11/10", "0", "any"]
 
   report = three_routes(Options { tolerance: 20 })
@@ -145,7 +143,7 @@ test "a weight needs a tolerance, and is the safe scale times the limit" {
 }
 
 test "without reopening, a weight keeps each fall within its allowance, rounded down" {
-  expect weights(shortcut(Options { tolerance: 0, reopens: false })) == ["1/4"]
+  expect weights(patchy_shortcut(Options { tolerance: 0, reopens: false })) == ["1/4"]
   expect weights(one_route(Options { tolerance: 10, reopens: false })) == ["15/14", "0", "any"]
 }
 
@@ -157,7 +155,7 @@ test "a weight that doesn't fit is unknown" {
 test "a weight is known if its lowest terms fit, however large the steps to it" {
   options = Options { tolerance: Int.max_value() - 7, reopens: each(true, false) }
   report = audit(
-    road_map([0], [9], [(0, 1, 1 << 61), (1, 9, 1 << 62)]),
+    from_edges([0], [9], [(0, 1, 1 << 61), (1, 9, 1 << 62)]),
     [listed("a", [3 << 61, 1 << 62])],
     options,
   )
@@ -166,7 +164,7 @@ test "a weight is known if its lowest terms fit, however large the steps to it" 
 
 test "only a weight that's a ratio other than 1 has a weighted version" {
   expect two_detours().weighted.is_empty()
-    and shortcut(Options { tolerance: 0 }).weighted.is_empty()
+    and patchy_shortcut(Options { tolerance: 0 }).weighted.is_empty()
   expect dear_road(Options { tolerance: 10 }).weighted.is_empty()
   expect weighted_names(one_route(Options { tolerance: 10 }))
     == ["a * 11/10", "b * 0", "max(a, z) * 11/10"]
@@ -182,7 +180,7 @@ test "a weighted version is audited like any other, and joins no combination or 
 }
 
 test "without reopening, a weighted version's falls are within the limit" {
-  mended = shortcut(Options { tolerance: 0, reopens: false }).weighted[0]
+  mended = patchy_shortcut(Options { tolerance: 0, reopens: false }).weighted[0]
   expect mended.name == "a * 1/4" and mended.verdict == :consistent and mended.promise == ratio(1)
 
   report = one_route(Options { tolerance: 10, reopens: false })
@@ -196,30 +194,29 @@ test "a weight of 0 mends a guess at a goal" {
 }
 
 test "a guess that stands for infinity can be weighted" {
-  roads = road_map([0], [9], [(0, 1, 1), (0, 9, 5)])
+  roads = from_edges([0], [9], [(0, 1, 1), (0, 9, 5)])
   found = audit(roads, [listed("a", [5, Int.max_value()])], Options { tolerance: 100 }).weighted[0]
   expect found.name == "a * 2" and found.promise == ratio(2) and found.effort.expanded == 1
 }
 
 test "an estimate keeps a name that a weighted version would have had" {
   estimates = [listed("a", [1]), listed("a * 2", [])]
-  report = audit(road_map([0], [9], [(0, 9, 2)]), estimates, Options { tolerance: 0 })
+  report = audit(from_edges([0], [9], [(0, 9, 2)]), estimates, Options { tolerance: 0 })
   expect report.weighted[0].name == "(a) * 2" and report.findings_for("a * 2")?.weight == :unlimited
 }
 
 test "an estimate that searches less isn't recommended if it promises too little" {
   report = two_detours(Options { tolerance: 0 })
   expect report.findings[0].effort.expanded == 2 and report.recommended()?.name == "a * 5/12"
-  expect shortcut(Options { tolerance: 0, reopens: false }).recommended()?.name == "a * 1/4"
+  expect patchy_shortcut(Options { tolerance: 0, reopens: false }).recommended()?.name == "a * 1/4"
 }
 
 test "an estimate that has a search reopen a town is recommended only if it makes up for that" {
-  expect shortcut(Options { tolerance: 0 }).recommended() is none
+  expect patchy_shortcut(Options { tolerance: 0 }).recommended() is none
 
-  // This is the same map with a dead end, which the estimate avoids.
-  roads = road_map([0], [9], [(0, 1, 1), (1, 2, 1), (0, 2, 3), (2, 9, 3), (0, 3, 1)])
-  expect audit(roads, [listed("a", [0, 4, 0, 99])], Options { tolerance: 0 }).recommended()?.name
-    == "a"
+  // Here it also avoids the dead end.
+  report = audit(shortcut_and_dead_end(), [listed("a", [0, 4, 0, 0, 99])], Options { tolerance: 0 })
+  expect report.recommended()?.name == "a"
 }
 
 test "a promise that's exactly the limit is within it" {
@@ -228,7 +225,7 @@ test "a promise that's exactly the limit is within it" {
 }
 
 test "nothing is recommended without a tolerance" {
-  expect each(two_detours(), shortcut(Options {})).recommended() is none
+  expect each(two_detours(), patchy_shortcut(Options {})).recommended() is none
 }
 
 test "a tie on expansions goes to the lower cost, and then to the earlier row" {
@@ -240,7 +237,7 @@ test "a tie on expansions goes to the lower cost, and then to the earlier row" {
 }
 
 test "a later row wins a tie on expansions if its route costs less" {
-  roads = road_map([0], [9], [(0, 1, 1), (1, 9, 10), (0, 2, 1), (2, 9, 9)])
+  roads = from_edges([0], [9], [(0, 1, 1), (1, 9, 10), (0, 2, 1), (2, 9, 9)])
   estimates = [listed("dear", [0, 0, 10]), listed("cheap", [0, 10])]
   report = audit(roads, estimates, Options { tolerance: 20 })
   expect report.findings.map(found => (found.effort.expanded, found.lengths.returned))
@@ -253,7 +250,7 @@ test "an estimate whose weight is unknown can still be recommended" {
 }
 
 test "an estimate whose search gave up isn't recommended" {
-  report = shortcut(Options { tolerance: 0, max_reopenings: 0 })
+  report = patchy_shortcut(Options { tolerance: 0, max_reopenings: 0 })
   expect report.findings[0].promise == ratio(1) and report.recommended() is none
 }
 
@@ -325,8 +322,7 @@ test "the text gives advice only with a tolerance, and says when there's none to
 }
 
 test "the text still warns that a weighted version's search gave up" {
-  roads = road_map([0], [9], [(0, 1, 1), (1, 2, 1), (0, 2, 3), (2, 9, 3)])
-  report = audit(roads, [listed("a", [0, 1])], Options { tolerance: 0, max_reopenings: 0 })
+  report = audit(shortcut(), [listed("a", [0, 1])], Options { tolerance: 0, max_reopenings: 0 })
   expect text_of(report).lines().last_items(5) == [
     "a * 4:",
     "  1 search gave up at max_reopenings.",

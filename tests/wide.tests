@@ -1,7 +1,6 @@
 // Instances whose states have so many moves that far more are found than explored.
-import auditor { Estimate, Instance, Move, Options, audit, describe }
+import auditor { Estimate, Instance, Move, Options, audit, from_edges }
 import ./helpers/reports { first_line }
-import ./roads { road_map }
 
 fn children(state: Int, width: Int) -> List<Move<Int>> {
   List.filled_by(width, i => Move { to: state * width + 1 + i, cost: 1 })
@@ -25,7 +24,7 @@ test "an endless tree is cut short once it has found over four times max_states"
 
 test "the starts don't count among the states that were found" {
   starts = List.filled_by(10, town => town)
-  funnel = road_map(starts, [10], starts.map(town => (town, 10, 1)))
+  funnel = from_edges(starts, [10], starts.map(town => (town, 10, 1)))
   report = audit(funnel, [], Options { max_states: 2 })
   expect (report.state_count(), report.move_count()) == (11, 2)
 }
