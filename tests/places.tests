@@ -1,25 +1,13 @@
 // Giving weights as decimals. The start is 0 and the goal is 9 throughout.
-import auditor { Options, Places, Ratio, Report, audit, from_edges }
+import auditor { Options, Report, audit, from_edges }
+import ./helpers/examples { close_call, four_thirds, in_tenths, one_move, one_route, with_places }
 import ./helpers/maps { listed }
-import ./helpers/reports { last_line, ratio, summary_of, text_of, weighted_names, weights }
-import ./trade { one_route }
-
-fn with_places(weight_places: Places?) -> Options { Options { tolerance: 0, weight_places } }
-
-// The closer the weight is to 4/3, the less of the dear route a search expands.
-fn four_thirds(options: Options) -> Report<Int> {
-  roads = from_edges([0], [9], [(0, 1, 100), (1, 9, 400), (0, 2, 50), (2, 3, 50), (3, 9, 900)])
-  audit(roads, [listed("a", [0, 300, 340, 330])], options)
-}
+import ./helpers/reports { ratio, summary_of, text_of, weighted_names, weights }
 
 // The routes cost 25 and 24.
 fn two_routes() -> Report<Int> {
   roads = from_edges([0], [9], [(0, 1, 15), (1, 9, 10), (0, 2, 4), (2, 9, 20)])
   audit(roads, [listed("a", [0, 10, 20])], Options { tolerance: 20, weight_places: 3 })
-}
-
-fn one_move(cost: Int, guess: Int, options: Options) -> Report<Int> {
-  audit(from_edges([0], [9], [(0, 9, cost)]), [listed("a", [guess])], options)
 }
 
 test "a weighted version is named for the rounded weight, and audited with it" {
@@ -29,18 +17,16 @@ test "a weighted version is named for the rounded weight, and audited with it" {
   expect found.weight == :factor(ratio(133, 100)) and weighted_names(report) == ["a * 1.33"]
   expect version.verdict == :consistent and version.promise == ratio(1)
   expect version.scale == :safe(ratio(400, 399)) and version.effort.expanded == 2
-  expect last_line(report)
-    == "For routes at most 0% longer, use a * 1.33, and round each guess down."
 }
 
 test "without places, the weight is exact" {
   report = four_thirds(with_places(none))
-  expect weights(report) == ["4/3"] and report.recommended()?.name == "a * 4/3"
+  expect weights(report) == ["4/3"]
 }
 
 test "fewer places can cost effort" {
   report = four_thirds(with_places(1))
-  expect weights(report) == ["13/10"] and report.recommended()?.name == "a * 1.3"
+  expect weights(report) == ["13/10"]
   expect report.weighted[0].scale == :safe(ratio(40, 39))
   expect report.weighted[0].effort.expanded == 3
 }
@@ -48,7 +34,6 @@ test "fewer places can cost effort" {
 test "a weight that's rounded to 1 has no weighted version" {
   report = four_thirds(with_places(0))
   expect weights(report) == ["1"] and report.weighted.is_empty()
-  expect report.recommended()?.name == "a"
 }
 
 test "a name keeps its trailing zeros, and the text's promises and safe scales stay exact" {
@@ -72,7 +57,6 @@ test "without reopening, each estimate's weight is rounded, and so is the combin
   expect report.combination?.findings.weight == :factor(ratio(107, 100))
   expect weighted_names(report) == ["a * 1.07", "b * 0.00", "max(a, z) * 1.07"]
   expect report.weighted.map(found => found.promise) == [ratio(15, 14), ratio(1), ratio(15, 14)]
-  expect report.recommended()?.name == "a"
 }
 
 test "a name has a 0 before its point, and no point if there are no places" {
@@ -86,14 +70,13 @@ test "a name has a 0 before its point, and no point if there are no places" {
   }
 
   expect report.findings.map(found => found.scale) == [:safe(ratio(1, 3)), :safe(ratio(10, 3))]
-  expect report.recommended()?.name == "b"
 }
 
 test "places change nothing without a tolerance, or on an instance that was cut short" {
   options = each(Options {}, Options { tolerance: 0, max_states: 1 })
   report = four_thirds(Options { ..options, weight_places: 2 })
   expect weights(report) == ["unknown"]
-  expect report.weighted.is_empty() and report.recommended() is none
+  expect report.weighted.is_empty()
   expect text_of(report) == text_of(four_thirds(options))
 }
 
@@ -112,7 +95,6 @@ test "a weight that doesn't fit once it's rounded is unknown" {
 
   tenths = one_move(1 << 62, 3, with_places(1))
   expect weights(tenths) == ["unknown"] and tenths.weighted.is_empty()
-  expect whole.recommended()?.name == "a" and tenths.recommended()?.name == "a"
 }
 
 test "a weight that's unknown for its size stays so, though it would fit once rounded" {
@@ -123,8 +105,6 @@ test "a weight that's unknown for its size stays so, though it would fit once ro
 test "a weighted version's own weight is rounded too" {
   expect four_thirds(with_places(2)).weighted[0].weight == :factor(ratio(1))
 }
-
-fn in_tenths(reopens: Bool) -> Options { Options { tolerance: 0, reopens, weight_places: 1 } }
 
 test "a weight is rounded up where the scaled guesses still keep within the limit" {
   report = one_move(2, 3, in_tenths(each(true, false)))
@@ -142,15 +122,9 @@ test "a dead end doesn't stop a weight from being rounded up" {
   expect weights(report) == ["7/10"]
 }
 
-// Scaled by 0.7, the estimate would send a search down the road that costs 305, and not 300.
-fn close_call(options: Options) -> Report<Int> {
-  roads = from_edges([0], [9], [(0, 1, 100), (1, 9, 200), (0, 9, 305)])
-  audit(roads, [listed("a", [0, 300])], options)
-}
-
 test "a weight is rounded down where the nearest would break the limit" {
   report = close_call(in_tenths(each(true, false)))
-  expect weighted_names(report) == ["a * 0.6"] and report.recommended()?.name == "a * 0.6"
+  expect weighted_names(report) == ["a * 0.6"]
   expect report.weighted[0].promise == ratio(1) and report.weighted[0].detours().is_empty()
   expect lowest_weight([report]) == "3/5"
 }

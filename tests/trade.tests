@@ -1,46 +1,10 @@
 // Trading route length for search effort.
 import auditor { Lengths, Options, Report, audit, from_edges }
-import ./helpers/maps { Road, listed, shortcut, shortcut_and_dead_end }
-import ./helpers/reports { last_line, ratio, summary_of, text_of, weighted_names, weights }
-
-// The estimate misleads a search from each start, and knows that town 4 is a dead end.
-fn two_detours(options: Options = Options {}) -> Report<Int> {
-  roads = from_edges(
-    [0, 2],
-    [9],
-    [(0, 1, 50), (1, 9, 50), (0, 9, 110), (2, 3, 5), (3, 9, 5), (2, 9, 15), (0, 4, 1), (4, 5, 1)],
-  )
-
-  audit(roads, [listed("a", [0, 75, 0, 12, 1_000])], options)
+import ./helpers/examples {
+  cut_short, dear_road, one_route, patchy_shortcut, three_routes, two_detours, without_goal,
 }
-
-// The routes through towns 1, 2 and 3 cost 25, 24 and 31.
-fn three_routes(options: Options, goal: Int = 9) -> Report<Int> {
-  roads =
-    from_edges([0], [goal], [(0, 1, 15), (1, 9, 10), (0, 2, 4), (2, 9, 20), (0, 3, 3), (3, 9, 28)])
-  audit(roads, [listed("a", [0, 10, 20]), listed("b", [0, 0, 0, 28])], options)
-}
-
-fn patchy_shortcut(options: Options) -> Report<Int> {
-  audit(shortcut(), [listed("a", [0, 4])], options)
-}
-
-// "a" is exact, "b" is one too high everywhere, and "z" is 0.
-pub fn one_route(options: Options) -> Report<Int> {
-  b = listed("b", [25, 11, 0, 0, 0, 0, 0, 0, 0, 1])
-  audit(
-    from_edges([0], [9], [(0, 1, 14), (1, 9, 10)]),
-    [listed("a", [24, 10]), b, listed("z", [])],
-    options,
-  )
-}
-
-fn cut_short() -> Report<Int> { three_routes(Options { tolerance: 20, max_states: 1 }) }
-fn without_goal() -> Report<Int> { three_routes(Options { tolerance: 20 }, goal: 8) }
-
-fn dear_road(options: Options) -> Report<Int> {
-  audit(from_edges([0, 0, 0], [9], [(0, 9, 1 << 62)]), [listed("a", [1])], options)
-}
+import ./helpers/maps { Road, listed, shortcut }
+import ./helpers/reports { ratio, summary_of, text_of, weighted_names, weights }
 
 test "route lengths are totaled, and the percent is rounded up" {
   lengths = two_detours().findings[0].lengths
@@ -55,7 +19,7 @@ test "an instance that was cut short or has no goal gives no length, promise or 
     expect found.promise is none and found.weight == :unknown
   }
 
-  expect report.weighted.is_empty() and report.recommended() is none
+  expect report.weighted.is_empty()
 }
 
 test "totals are exact beyond the largest Int" {
@@ -205,55 +169,6 @@ test "an estimate keeps a name that a weighted version would have had" {
   expect report.weighted[0].name == "(a) * 2" and report.findings_for("a * 2")?.weight == :unlimited
 }
 
-test "an estimate that searches less isn't recommended if it promises too little" {
-  report = two_detours(Options { tolerance: 0 })
-  expect report.findings[0].effort.expanded == 2 and report.recommended()?.name == "a * 5/12"
-  expect patchy_shortcut(Options { tolerance: 0, reopens: false }).recommended()?.name == "a * 1/4"
-}
-
-test "an estimate that has a search reopen a town is recommended only if it makes up for that" {
-  expect patchy_shortcut(Options { tolerance: 0 }).recommended() is none
-
-  // Here it also avoids the dead end.
-  report = audit(shortcut_and_dead_end(), [listed("a", [0, 4, 0, 0, 99])], Options { tolerance: 0 })
-  expect report.recommended()?.name == "a"
-}
-
-test "a promise that's exactly the limit is within it" {
-  expect two_detours(Options { tolerance: each(140, Int.max_value()) }).recommended()?.name == "a"
-  expect two_detours(Options { tolerance: 139 }).recommended()?.name == "a * 239/240"
-}
-
-test "nothing is recommended without a tolerance" {
-  expect each(two_detours(), patchy_shortcut(Options {})).recommended() is none
-}
-
-test "a tie on expansions goes to the lower cost, and then to the earlier row" {
-  expect three_routes(Options { tolerance: 20 }).recommended()?.name == "max(a, b)"
-
-  report = one_route(Options { tolerance: 10, reopens: each(true, false) })
-  expect (report.findings + report.weighted).all(found => found.effort.expanded == 2)
-  expect report.combination?.findings.effort.expanded == 2 and report.recommended()?.name == "a"
-}
-
-test "a later row wins a tie on expansions if its route costs less" {
-  roads = from_edges([0], [9], [(0, 1, 1), (1, 9, 10), (0, 2, 1), (2, 9, 9)])
-  estimates = [listed("dear", [0, 0, 10]), listed("cheap", [0, 10])]
-  report = audit(roads, estimates, Options { tolerance: 20 })
-  expect report.findings.map(found => (found.effort.expanded, found.lengths.returned))
-    == [(2, 11), (2, 10)]
-  expect report.recommended()?.name == "cheap"
-}
-
-test "an estimate whose weight is unknown can still be recommended" {
-  expect dear_road(Options { tolerance: 10 }).recommended()?.name == "a"
-}
-
-test "an estimate whose search gave up isn't recommended" {
-  report = patchy_shortcut(Options { tolerance: 0, max_reopenings: 0 })
-  expect report.findings[0].promise == ratio(1) and report.recommended() is none
-}
-
 fn exacting() -> Report<Int> { two_detours(Options { tolerance: 0 }) }
 fn lenient() -> Report<Int> { three_routes(Options { tolerance: 20 }) }
 
@@ -311,14 +226,6 @@ test "weighted versions come last in the table, with no examples, and the advice
   expect (report.findings + report.weighted).map(found => found.lengths.returned)
     == [24, 24, 25, 24, 25]
   expect report.combination?.findings.lengths.returned == 24
-}
-
-test "the text gives advice only with a tolerance, and says when there's none to give" {
-  expect last_line(exacting())
-    == "For routes at most 0% longer, use a * 5/12, and round each guess down."
-  expect last_line(each(cut_short(), without_goal()))
-    == "Nothing can be recommended for routes at most 20% longer."
-  expect not text_of(two_detours()).contains("routes at most")
 }
 
 test "the text still warns that a weighted version's search gave up" {
