@@ -2,7 +2,7 @@ import auditor {
   Cost, Estimate, Instance, Move, Options, Percent, Places, Ratio, Refusal, audit, from_edges,
 }
 import ./helpers/maps { endless_road, listed, shortcut_and_dead_end }
-import ./helpers/reports { is_within_limit }
+import ./helpers/reports { first_line, is_within_limit }
 
 test "each estimate gets its own verdict, scale and effort" {
   report = audit(shortcut_and_dead_end(), [
@@ -103,6 +103,26 @@ test "a name can't be used twice, however far apart" {
     shortcut_and_dead_end(),
     ["a", "b", "c", "a"].map(name => listed(name, [])),
   ) fails :duplicate_name("a")
+}
+
+test "names are checked first, then starts, then costs, and guesses last" {
+  (negative, zero) = (listed("a", [-1]), listed("a", []))
+  no_starts = from_edges([], [9], [(0, 9, -1)])
+  expect audit(no_starts, [negative, zero]) fails :duplicate_name("a")
+  expect audit(no_starts, [negative]) fails :no_starts
+  expect audit(from_edges([0], [9], [(0, 9, -1)]), [negative]) fails :negative_cost(_, _)
+  expect audit(from_edges([0], [9], [(0, 9, 1)]), [negative]) fails :negative_guess("a", 0, -1)
+}
+
+test "a state that was only found has its guess checked, but not its moves" {
+  roads = from_edges([0], [9], [(0, 1, 1), (1, 9, -1)])
+  (zero, negative) = (listed("a", []), listed("a", [0, -1]))
+  report = audit(roads, [zero], Options { max_states: 1 })
+  expect report.findings[0].verdict == :undecided
+  expect first_line(report)
+    == "Stopped at max_states, with 2 states and 1 move found, so nothing is certified."
+  expect audit(roads, [negative], Options { max_states: 1 }) fails :negative_guess("a", 1, -1)
+  expect audit(roads, [zero], Options { max_states: 2 }) fails :negative_cost(1, _)
 }
 
 test "each kind of refusal has its own message" {

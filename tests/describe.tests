@@ -1,6 +1,6 @@
 import auditor { Findings, Lengths, Options, Report, audit, from_edges }
-import ./helpers/maps { endless_road, listed, shortcut_and_dead_end, shortcut_roads }
-import ./helpers/reports { cells_of, last_line, text_of }
+import ./helpers/maps { endless_road, listed, shortcut, shortcut_and_dead_end, shortcut_roads }
+import ./helpers/reports { cells_of, first_line, last_line, text_of }
 import ./model { expect_agreement_of_several }
 
 test "a report has a row for each estimate, and an example of each fault" {
@@ -123,6 +123,77 @@ test "it says when a search gave up, or there was no goal to reach" {
   })).contains("  1 search gave up at max_reopenings.\n")
 
   expect text_of(audit(from_edges([0], [], []), [])).contains("No goal was reached")
+}
+
+// The lines under a row's name, without their indent.
+fn notes_under(name: Str, report: Report<Int>) -> List<Text> {
+  lines = text_of(report).lines()
+  heading = lines.find("{name}:") else panic("the row has notes")
+  var notes = List<Text>()
+  for line in lines[heading + 1..] {
+    if not line.starts_with(" ") { break }
+    notes.push(line.trim())
+  }
+
+  notes
+}
+
+test "a start at the goal has no percents, and its estimate can still be advised" {
+  report = audit(from_edges([9], [9], []), [listed("a", [])], Options { tolerance: 5 })
+  expect first_line(report) == "Explored completely: 1 state and 0 moves, with 0 dead ends."
+  expect cells_of(report) == [["a", "consistent", "0", "0", "0", "-", "1", "any", "0", "-"]]
+  expect last_line(report) == "For routes at most 5% longer, use a."
+}
+
+fn repeated_start(times: Size, options: Options) -> Report<Int> {
+  audit(shortcut(List.filled(times, 0), goal: 9), [listed("a", [0, 4]), listed("z", [])], options)
+}
+
+test "a start that's listed twice counts twice among the searches that gave up" {
+  report = repeated_start(2, Options { max_reopenings: 0 })
+  expect notes_under(each("a", "max(a, z)"), report) == [
+    "It falls from 4 at 1 to 0 at 2, on a move that costs 1.",
+    "2 searches gave up at max_reopenings.",
+    "The effort leaves out 2 starts, where a search didn't finish.",
+  ]
+
+  expect last_line(report) == "Too few searches finished to say what combining saves."
+}
+
+test "a start that's listed three times makes three detours, and one is shown" {
+  report = repeated_start(3, Options { reopens: false })
+  name = each("a", "max(a, z)")
+  expect cells_of(report).has([name, "admissible", "0", "1", "3", "20%", "4", "1", "9", "0%"])
+  expect notes_under(name, report) == [
+    "It falls from 4 at 1 to 0 at 2, on a move that costs 1.",
+    "A search returned the first of these routes, which costs 6 and not 5:",
+    "0 > 2 > 9",
+    "0 > 1 > 2 > 9",
+  ]
+
+  expect last_line(report) == "Combined, they take 9 expansions. The best alone, a, takes 9."
+}
+
+test "counts have commas, and costs and guesses don't" {
+  roads = List.filled_by(1_200, town => (town, town + 1, 1))
+  report = audit(from_edges([0], [1_200], roads), [listed("a", [5_000])])
+  expect first_line(report)
+    == "Explored completely: 1,201 states and 1,200 moves, with 0 dead ends."
+  expect cells_of(report)
+    == [["a", "overestimates", "1", "1", "0", "0%", "25/6", "6/25", "1,200", "0%"]]
+  expect notes_under("a", report) == [
+    "It guesses 5000 at 0, but this route costs 1200:",
+    "0 > 1 > 2 > 3 > 4 > 5 > (1,190 more) > 1196 > 1197 > 1198 > 1199 > 1200",
+    "It falls from 5000 at 0 to 0 at 1, on a move that costs 1.",
+  ]
+}
+
+test "with no goal, a row still shows its steps and its effort" {
+  roads = from_edges([0], [9], [(0, 1, 1), (1, 2, 1)])
+  report = audit(roads, [listed("a", [100])], Options { tolerance: 5 })
+  expect cells_of(report) == [["a", "no_goal", "0", "1", "0", "-", "-", "unknown", "3", "0%"]]
+  expect notes_under("a", report) == ["It falls from 100 at 0 to 0 at 1, on a move that costs 1."]
+  expect last_line(report) == "Nothing can be recommended for routes at most 5% longer."
 }
 
 fn route_shown(length: Int) -> Text {
