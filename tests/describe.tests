@@ -1,7 +1,7 @@
 import auditor { Findings, Lengths, Options, Report, audit, from_edges }
 import ./helpers/maps { endless_road, listed, shortcut, shortcut_and_dead_end, shortcut_roads }
 import ./helpers/reports { cells_of, first_line, last_line, text_of }
-import ./model { expect_agreement_of_several }
+import ./model/compare { expect_agreement_of_several }
 
 test "a report has a row for each estimate, and an example of each fault" {
   estimates = [listed("exact", [5, 4, 3, 0, 99]), listed("zero", []), listed("wild", [6, 8])]

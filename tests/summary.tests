@@ -4,7 +4,8 @@ import auditor {
 }
 import ./helpers/maps { endless_road, listed }
 import ./helpers/reports { summary_of }
-import ./model { decimal_options, expect_agreement_of_several, tolerant_options }
+import ./model/compare { expect_agreement_of_several }
+import ./model/worlds { decimal_options, tolerant_options }
 
 // One road leads to the goal, where the estimate "h" guesses 6.
 fn one_road(cost: Int) -> Report<Int> {
