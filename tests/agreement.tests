@@ -1,24 +1,24 @@
 // Audits random road maps, and checks each report against the plain model in model/.
-import auditor { Options, Places, audit, from_edges }
+import auditor { Options, Places }
 import random
-import ./helpers/maps { listed }
-import ./model/compare { audit_world, expect_agreement, expect_agreement_of_several }
-import ./model/compare_findings { expect_findings }
-import ./model/searching { explore, view_of }
+import ./model/compare { checked_report }
+import ./model/searching { view_of }
 import ./model/worlds {
-  World, decimal_options, random_world, tolerant_options, true_costs, wide_world,
+  Row, Sample, decimal_options, mixed_sample, small_sample, tolerant_options, true_costs,
+  wide_sample,
 }
 
-type Limit = Int where 0 <= it <= 12
+type MaxStates = Int where 0 <= it <= 12
 
-test "an audit agrees with the model" (seed: u64, max_states: Limit, reopens: Bool) {
-  _ = expect_agreement(random_world(seed), max_states, reopens)
+test "an audit agrees with the model" (seed: u64, max_states: MaxStates, reopens: Bool) {
+  _ = checked_report(small_sample(seed), Options { max_states, reopens })
 }
 
 test "it agrees on enough worlds to meet every verdict, detours and reopenings" {
   var verdicts = Set<Text>(), detours = 0, reopened = 0
   for seed in 0..2_000 {
-    found = expect_agreement(random_world(u64(seed)), 4 + seed % 9, seed % 2 == 0)
+    options = Options { max_states: 4 + seed % 9, reopens: seed % 2 == 0 }
+    found = checked_report(small_sample(u64(seed)), options).findings[0]
     verdicts.add(found.verdict.name)
     detours += found.detours().size
     reopened += found.searches.sum(search => search.reopened)
@@ -30,50 +30,44 @@ test "it agrees on enough worlds to meet every verdict, detours and reopenings" 
 test "it agrees on wide worlds, where exploring often stops for the towns that it found" {
   var stopped_early = 0
   for seed in 0..1_000 {
-    world = wide_world(u64(seed))
-    max_states = seed % 8
-    _ = expect_agreement(world, max_states, seed % 3 == 0)
-    (towns, explored) = explore(world, max_states)
-    if explored.size < min(towns.size, max_states) { stopped_early += 1 }
+    sample = wide_sample(u64(seed))
+    options = Options { max_states: seed % 8, reopens: seed % 3 == 0 }
+    _ = checked_report(sample, options)
+    view = view_of(sample.world, options)
+    if view.explored.size < min(view.towns.size, options.max_states) { stopped_early += 1 }
   }
 
   expect stopped_early >= 50
 }
 
 test "a certified estimate never leads a search astray" (seed: u64, reopens: Bool) {
-  found = audit_world(random_world(seed), Options { reopens }).findings[0]
+  found = small_sample(seed).report(Options { reopens }).findings[0]
   if found.verdict == :consistent or (found.verdict == :admissible and reopens) {
     expect found.detours().is_empty()
   }
 }
 
 test "an estimate that's scaled by its safe factor is certified" (seed: u64) {
-  world = random_world(seed)
-  :safe(ratio) = audit_world(world, Options {}).findings[0].scale else return
-  scaled = World { ..world, guesses: world.guesses.map(guess => ratio.times(guess)) }
-  expect audit_world(scaled, Options {}).findings[0].verdict.is_certified
+  sample = small_sample(seed)
+  :safe(ratio) = sample.report(Options {}).findings[0].scale else return
+  guesses: List<Int> = sample.estimates[0].guesses().map(guess => ratio.times(guess))
+  mended = Sample { ..sample, estimates: [Row { name: "h", unscaled: guesses }] }
+  expect mended.report(Options {}).findings[0].verdict.is_certified
 }
 
 test "a combination is audited as the higher guess, and never overestimates" (
   seed: u64,
-  max_states: Limit,
+  max_states: MaxStates,
 ) {
-  world = random_world(seed)
+  Sample { world, estimates } = small_sample(seed)
   var rng = random.new(seed)
-  others = true_costs(world, world.roads).map(cost => rng.below((cost else 20) + 1))
-  estimates = [listed("a", world.guesses), listed("b", others)]
-  report =
-    audit(from_edges(world.starts, world.goals, world.roads), estimates, Options { max_states })
+  below_costs = true_costs(world, world.roads).map(cost => rng.below((cost else 20) + 1))
+  sample = Sample { world, estimates: estimates + [Row { name: "sound", unscaled: below_costs }] }
+  report = checked_report(sample, Options { max_states })
   expect (report.combination is none) == (report.findings[0].verdict == :overestimates)
-
-  combination = report.combination else return
-  higher = World {
-    ..world,
-    guesses: List.filled_by(others.size, town => max(world.guesses[town], others[town])),
+  if report.combination is some(combination) {
+    expect combination.findings.overestimates.is_empty()
   }
-
-  expect combination.findings.overestimates.is_empty()
-  expect_findings(higher, view_of(world, max_states), combination.findings, Options { max_states })
 }
 
 type Reopenings = Int where 0 <= it <= 4
@@ -95,7 +89,7 @@ test "several estimates and their combination agree with the model, under any op
     weight_places,
   }
 
-  _ = expect_agreement_of_several(seed, options)
+  _ = checked_report(mixed_sample(seed), options)
 }
 
 test "they agree on enough worlds for each option to matter to a combination" {
@@ -107,7 +101,7 @@ test "they agree on enough worlds for each option to matter to a combination" {
       max_reopenings: seed % 3,
     }
 
-    combination = expect_agreement_of_several(u64(seed), options).combination else continue
+    combination = checked_report(mixed_sample(u64(seed)), options).combination else continue
     searches = combination.findings.searches
     if combination.members.size > 2 { large += 1 }
     misled += combination.findings.detours().size
@@ -123,7 +117,7 @@ test "they agree on enough worlds with a tolerance to meet every kind of weight 
   var kinds = Set<(Text, Bool)>(), advice = Set<(Bool, Bool)>()
   for seed in 0..2_000 {
     options = tolerant_options(seed)
-    report = expect_agreement_of_several(u64(seed), options)
+    report = checked_report(mixed_sample(u64(seed)), options)
     for found in report.findings { kinds.add(("{found.weight}", options.reopens)) }
     if report.recommended() is some(best) {
       advice.add((best.name.contains("max"), best.name.contains("*")))
@@ -140,8 +134,8 @@ test "they agree on enough worlds with places for weights to go up, and to be ke
   var went_up = List<Bool>(), kept_down = List<Bool>()
   for seed in 0..4_000 {
     options = decimal_options(seed)
-    report = expect_agreement_of_several(u64(seed), options)
-    unrounded = expect_agreement_of_several(u64(seed), tolerant_options(seed))
+    report = checked_report(mixed_sample(u64(seed)), options)
+    unrounded = checked_report(mixed_sample(u64(seed)), tolerant_options(seed))
     per_one = 10.pow(options.weight_places else never)
     for i, found in report.findings {
       (:factor(rounded), :factor(exact)) =
@@ -169,7 +163,7 @@ test "they agree whatever the estimates are named, and no two rows share a name"
     var names: List<Text> = rng.sample(["a", "(a)", "B_2", "a + b", "a, b", "-1", "é", ""], 5)
     options = if rng.below(2) == 0 { tolerant_options(seed) } else { decimal_options(seed) }
     for _ in 0..4 {
-      report = expect_agreement_of_several(u64(seed), options, names)
+      report = checked_report(mixed_sample(u64(seed), names), options)
       var made_up = report.weighted.map(found => found.name)
       if made_up.any(name => name.starts_with("(B_2) * ")) { bracketed_words += 1 }
       if report.combination is some(combination) {

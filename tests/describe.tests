@@ -1,7 +1,8 @@
 import auditor { Findings, Lengths, Options, Report, audit, from_edges }
 import ./helpers/maps { endless_road, listed, shortcut, shortcut_and_dead_end, shortcut_roads }
 import ./helpers/reports { cells_of, first_line, last_line, text_of }
-import ./model/compare { expect_agreement_of_several }
+import ./model/compare { checked_report }
+import ./model/worlds { mixed_sample }
 
 test "a report has a row for each estimate, and an example of each fault" {
   estimates = [listed("exact", [5, 4, 3, 0, 99]), listed("zero", []), listed("wild", [6, 8])]
@@ -107,9 +108,9 @@ fn expect_true_percents(report: Report<Int>, whole: Report<Int>) -> Int {
 test "each percent under longer is true of the whole instance, however little was explored" {
   var understated = 0
   for seed in 0..1_000 {
-    whole = expect_agreement_of_several(u64(seed), Options {})
+    whole = checked_report(mixed_sample(u64(seed)), Options {})
     for max_states in 1..=whole.state_count() {
-      report = expect_agreement_of_several(u64(seed), Options { max_states })
+      report = checked_report(mixed_sample(u64(seed)), Options { max_states })
       understated += expect_true_percents(report, whole)
     }
   }
@@ -238,7 +239,7 @@ fn counts_left_out(text: Str) -> List<Int> {
 test "every effort that leaves starts out says how many" {
   for seed in 0..2_000 {
     options = Options { max_states: 4 + seed % 29, max_reopenings: seed % 3 }
-    report = expect_agreement_of_several(u64(seed), options)
+    report = checked_report(mixed_sample(u64(seed)), options)
     var efforts = report.findings.map(found => found.effort)
     if report.combination is some(combination) {
       efforts.push(combination.findings.effort)

@@ -4,8 +4,8 @@ import auditor {
 }
 import ./helpers/maps { endless_road, listed }
 import ./helpers/reports { summary_of }
-import ./model/compare { expect_agreement_of_several }
-import ./model/worlds { decimal_options, tolerant_options }
+import ./model/compare { checked_report }
+import ./model/worlds { decimal_options, mixed_sample, tolerant_options }
 
 // One road leads to the goal, where the estimate "h" guesses 6.
 fn one_road(cost: Int) -> Report<Int> {
@@ -110,14 +110,14 @@ type Instances = List<(u64, u8)> where it.size <= 8
 
 test "a summary agrees with adding up each name's findings at the end" (instances: Instances) {
   expect_plain_totals(instances.map(((seed, max_states)) => {
-    expect_agreement_of_several(seed, Options { max_states })
+    checked_report(mixed_sample(seed), Options { max_states })
   }))
 }
 
 test "it agrees where each instance has a tolerance of its own" {
   for seed in 0..500 {
     expect_plain_totals(List.filled_by(3, i => {
-      expect_agreement_of_several(u64(3 * seed + i), tolerant_options(seed + i))
+      checked_report(mixed_sample(u64(3 * seed + i)), tolerant_options(seed + i))
     }))
   }
 }
@@ -125,7 +125,7 @@ test "it agrees where each instance has a tolerance of its own" {
 test "it agrees where each instance has places of its own" {
   for seed in 0..500 {
     expect_plain_totals(List.filled_by(3, i => {
-      expect_agreement_of_several(u64(3 * seed + i), decimal_options(seed + i))
+      checked_report(mixed_sample(u64(3 * seed + i)), decimal_options(seed + i))
     }))
   }
 }

@@ -1,26 +1,25 @@
 // Compares one row's findings with the plain model.
-import auditor { Findings, Options }
+import auditor { Findings }
 import ./searching {
-  Attempt, View, attempt, is_real, plain_effort, plain_search, repeats, sees_a_goal, trips_of,
+  Attempt, View, attempt, is_real, plain_effort, plain_search, repeats, trips_of,
 }
 import ./trading { plain_promise, plain_weight }
-import ./worlds { World }
 
-pub fn expect_findings(world: World, view: View, found: Findings<Int>, options: Options) {
-  expect_flaws(world, view, found)
-  expect_scale(world, view, found)
-  expect_searches(world, view, found, options)
-  expect_lengths(world, view, found, options)
-  expect_promise(world, view, found, options.reopens)
-  expect found.weight == plain_weight(world, view, options)
+pub fn expect_findings(view: View, guesses: [Int], found: Findings<Int>) {
+  expect_flaws(view, guesses, found)
+  expect_scale(view, guesses, found)
+  expect_searches(view, guesses, found)
+  expect_lengths(view, guesses, found)
+  expect_promise(view, guesses, found)
+  expect found.weight == plain_weight(view, guesses)
 }
 
-fn expect_flaws(world: World, view: View, found: Findings<Int>) {
-  guesses = world.guesses
+fn expect_flaws(view: View, guesses: [Int], found: Findings<Int>) {
   too_high = view.towns.filter(town => view.costs[town] is some(cost) and guesses[town] > cost)
   expect found.overestimates.map(over => over.state) == too_high
   for over in found.overestimates {
-    expect is_real(world, over.route(), over.state) and over.route().cost == view.costs[over.state]
+    expect is_real(view.world, over.route(), over.state)
+      and over.route().cost == view.costs[over.state]
     expect over.guess == guesses[over.state] and over.cost == over.route().cost
   }
 
@@ -37,9 +36,9 @@ fn expect_flaws(world: World, view: View, found: Findings<Int>) {
   expect found.verdict.name
     == if not too_high.is_empty() {
       "overestimates"
-    } else if view.towns != view.explored {
+    } else if not view.is_complete() {
       "undecided"
-    } else if not sees_a_goal(world, view) {
+    } else if not view.is_settled() {
       "no_goal"
     } else if steep.is_empty() {
       "consistent"
@@ -49,14 +48,13 @@ fn expect_flaws(world: World, view: View, found: Findings<Int>) {
 }
 
 // These numbers are small enough for a float's quotient to be the same for equal fractions.
-fn expect_scale(world: World, view: View, found: Findings<Int>) {
+fn expect_scale(view: View, guesses: [Int], found: Findings<Int>) {
   lowest = view.towns
-    .filter(town => world.guesses[town] > 0)
-    .filter_map(town => view.costs[town].map(cost => F64(cost) / F64(world.guesses[town])))
+    .filter(town => guesses[town] > 0)
+    .filter_map(town => view.costs[town].map(cost => F64(cost) / F64(guesses[town])))
     .min_by(ratio => ratio)
 
-  expect (found.scale is :safe(_) | :unlimited)
-    == (view.towns == view.explored and sees_a_goal(world, view))
+  expect (found.scale is :safe(_) | :unlimited) == view.is_settled()
   match found.scale {
     :safe(ratio) | :at_most(ratio) => {
       expect F64(ratio.numerator) / F64(ratio.denominator) == lowest
@@ -66,17 +64,18 @@ fn expect_scale(world: World, view: View, found: Findings<Int>) {
   }
 }
 
-fn expect_searches(world: World, view: View, found: Findings<Int>, options: Options) {
-  expect found.searches.map(search => search.start) == world.starts
+fn expect_searches(view: View, guesses: [Int], found: Findings<Int>) {
+  expect found.searches.map(search => search.start) == view.world.starts
   for search in found.searches {
-    Attempt { cost, expanded, stop } = attempt(world, view, world.guesses, search.start, options)
+    Attempt { cost, expanded, stop } = attempt(view, guesses, search.start)
     expect search.expanded == expanded.size and search.reopened == repeats(expanded)
     expect search.is_finished() == (stop is none)
     match search.outcome {
       :found(total) => expect total == cost and total == view.costs[search.start]
       :detour(returned, cheaper) => {
-        expect is_real(world, returned, search.start) and returned.cost == cost
-        expect is_real(world, cheaper, search.start) and cheaper.cost == view.costs[search.start]
+        expect is_real(view.world, returned, search.start) and returned.cost == cost
+        expect is_real(view.world, cheaper, search.start)
+          and cheaper.cost == view.costs[search.start]
         expect cheaper.cost < returned.cost
       }
       :no_route => expect cost is none
@@ -84,11 +83,11 @@ fn expect_searches(world: World, view: View, found: Findings<Int>, options: Opti
     }
   }
 
-  expect found.effort == plain_effort(world, view, List.filled(world.town_count, 0), options)
+  expect found.effort == plain_effort(view, guesses, view.no_estimate(), view.world.starts)
 }
 
-fn expect_lengths(world: World, view: View, found: Findings<Int>, options: Options) {
-  trips = trips_of(world, view, options)
+fn expect_lengths(view: View, guesses: [Int], found: Findings<Int>) {
+  trips = trips_of(view, guesses)
   (returned, cheapest) = (trips.sum(trip => trip.returned), trips.sum(trip => trip.cheapest))
   expect found.lengths.returned == returned and found.lengths.cheapest == cheapest
   expect (found.lengths.percent_longer() is none) == (cheapest == 0)
@@ -104,13 +103,13 @@ fn expect_lengths(world: World, view: View, found: Findings<Int>, options: Optio
   expect found.worst_detour()?.start == ranking.first()?.start
 }
 
-fn expect_promise(world: World, view: View, found: Findings<Int>, reopens: Bool) {
-  expect found.promise == plain_promise(world, view, reopens)
+fn expect_promise(view: View, guesses: [Int], found: Findings<Int>) {
+  expect found.promise == plain_promise(view, guesses)
 
   // It's kept from every town, and not just from the starts.
   promise = found.promise else return
   for town in view.towns {
-    returned = plain_search(world, world.guesses, town, reopens).0 else continue
+    returned = plain_search(view.world, guesses, town, view.options.reopens).0 else continue
     expect view.costs[town] is some(cheapest)
       and returned * promise.denominator <= cheapest * promise.numerator
   }

@@ -4,12 +4,25 @@ import auditor { Effort, Options, Outcome, Route }
 import ../helpers/maps { Road }
 import ./worlds { World, true_costs }
 
-// The towns that are found and those that are explored, in breadth-first order.
-pub fn explore(world: World, limit: Int) -> (List<Int>, List<Int>) {
+// The part of a world that an audit with these options sees.
+pub data View {
+  world: World,
+  options: Options,
+
+  // The towns that are found and those that are explored, in breadth-first order.
+  towns: List<Int>,
+  explored: List<Int>,
+
+  // The explored roads, and each town's cheapest cost along them.
+  roads: List<Road>,
+  costs: List<Int?>,
+}
+
+pub fn view_of(world: World, options: Options) -> View {
   var towns = List<Int>(), explored = List<Int>()
   for start in world.starts { towns.push_unique(start) }
-  for i in 0..limit {
-    if towns.count(town => not world.starts.has(town)) > 4 * limit { break }
+  for i in 0..options.max_states {
+    if towns.count(town => not world.starts.has(town)) > 4 * options.max_states { break }
     town = towns.get(i) else break
     explored.push(town)
     for (from, to, _) in world.roads {
@@ -17,25 +30,17 @@ pub fn explore(world: World, limit: Int) -> (List<Int>, List<Int>) {
     }
   }
 
-  (towns, explored)
-}
-
-// What the model makes of the part of a world that a limit leaves in sight.
-pub data View { towns: List<Int>, explored: List<Int>, roads: List<Road>, costs: List<Int?> }
-
-pub fn view_of(world: World, limit: Int) -> View {
-  (towns, explored) = explore(world, limit)
   roads = explored.flat_map(town => world.roads.filter(road => road.0 == town))
-  View { towns, explored, roads, costs: true_costs(world, roads) }
+  View { world, options, towns, explored, roads, costs: true_costs(world, roads) }
 }
 
-pub fn sees_a_goal(world: World, view: View) -> Bool {
-  view.towns.any(town => world.goals.has(town))
+pub fn View.is_complete(self) -> Bool { @towns == @explored }
+
+pub fn View.is_settled(self) -> Bool {
+  @is_complete() and @towns.any(town => @world.goals.has(town))
 }
 
-pub fn is_settled(world: World, view: View) -> Bool {
-  view.towns == view.explored and sees_a_goal(world, view)
-}
+pub fn View.no_estimate(self) -> List<Int> { List.filled(@world.town_count, 0) }
 
 pub fn is_real(world: World, route: Route<Int>, start: Int) -> Bool {
   var town = start
@@ -74,14 +79,14 @@ pub fn plain_search(world: World, guesses: [Int], start: Int, reopens: Bool) -> 
 // What the limits leave of a plain search. `stop` says why it didn't finish, if it didn't.
 pub data Attempt { cost: Int?, expanded: List<Int>, stop: Outcome<Int>? }
 
-pub fn attempt(world: World, view: View, guesses: [Int], start: Int, options: Options) -> Attempt {
-  (cost, expanded) = plain_search(world, guesses, start, options.reopens)
+pub fn attempt(view: View, guesses: [Int], start: Int) -> Attempt {
+  (cost, expanded) = plain_search(view.world, guesses, start, view.options.reopens)
   for i, town in expanded {
     if not view.explored.has(town) {
       return Attempt { cost: none, expanded: expanded[..i], stop: :left_explored_states }
     }
 
-    if repeats(expanded[..i + 1]) > options.max_reopenings {
+    if repeats(expanded[..i + 1]) > view.options.max_reopenings {
       return Attempt { cost: none, expanded: expanded[..i], stop: :gave_up }
     }
   }
@@ -91,28 +96,26 @@ pub fn attempt(world: World, view: View, guesses: [Int], start: Int, options: Op
 
 pub fn repeats(towns: [Int]) -> Int { towns.size - Set.of(towns).size }
 
-// The effort of searching with the world's guesses, against searching with the rival's.
-pub fn plain_effort(world: World, view: View, rival: [Int], options: Options) -> Effort {
-  finished = world.starts
-    .map(
-      start => [world.guesses, rival].map(guesses => attempt(world, view, guesses, start, options))
-    )
+// The effort of searching from these starts with some guesses, against searching with the others.
+pub fn plain_effort(view: View, guesses: [Int], others: [Int], starts: [Int]) -> Effort {
+  finished = starts
+    .map(start => [guesses, others].map(used => attempt(view, used, start)))
     .filter(pair => pair.all(each => each.stop is none))
 
   Effort {
     expanded: finished.sum(pair => pair[0].expanded.size),
     rival_expanded: finished.sum(pair => pair[1].expanded.size),
     starts_compared: finished.size,
-    starts_left_out: world.starts.size - finished.size,
+    starts_left_out: starts.size - finished.size,
   }
 }
 
 // A search that returned a route.
 pub data Trip { start: Int, returned: Int, cheapest: Int }
 
-pub fn trips_of(world: World, view: View, options: Options) -> List<Trip> {
-  world.starts.filter_map(start => {
-    returned = try attempt(world, view, world.guesses, start, options).cost
+pub fn trips_of(view: View, guesses: [Int]) -> List<Trip> {
+  view.world.starts.filter_map(start => {
+    returned = try attempt(view, guesses, start).cost
     Trip { start, returned, cheapest: try view.costs[start] }
   })
 }
