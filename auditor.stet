@@ -15,6 +15,7 @@ import ./core/flaws
 import ./core/graph
 import ./core/instance as given
 import ./core/lengths
+import ./core/ratio
 import ./core/report
 import ./core/route
 import ./core/scale
@@ -39,7 +40,7 @@ pub type Overestimate<State: Key + Copy + Owned> = flaws.Overestimate<State>
 pub type Inconsistency<State> = flaws.Inconsistency<State>
 pub type Route<State> = route.Route<State>
 pub type Scale = scale.Scale
-pub type Ratio = scale.Ratio
+pub type Ratio = ratio.Ratio
 pub type Weight = weight.Weight
 pub type Cost = graph.Cost
 pub type Search<State> = searches.Search<State>

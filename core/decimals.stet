@@ -1,6 +1,6 @@
 // Rounds a ratio to some decimal places, and writes it with them.
 import ./fraction { Fraction }
-import ./scale { Ratio }
+import ./ratio { Ratio }
 
 pub type Places = Int where 0 <= it <= 9
 

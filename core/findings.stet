@@ -1,15 +1,15 @@
 // All that an audit finds out about one estimate on one instance.
 import ./distances { a_way_needs_a_goal }
 import ./flaws {
-  Inconsistency, Overestimate, are_guesses_of, are_the_inconsistencies, find_inconsistencies,
-  find_overestimates, guesses_of,
+  Inconsistency, Overestimate, are_the_inconsistencies, find_inconsistencies, find_overestimates,
 }
 import ./graph { Cost }
-import ./instance { Estimate, Instance, Options, Refusal }
+import ./instance { Options }
 import ./lengths { Lengths }
 import ./promise { is_least_promise, promise_for }
+import ./ratio { Ratio }
 import ./rounding { is_rightly_rounded, rounded_weight }
-import ./scale { Ratio, Scale, is_tightest, tightest_ratio }
+import ./scale { Scale, is_tightest, tightest_ratio }
 import ./searches { Effort, Search, is_fairly_judged, search_all }
 import ./survey { Survey }
 import ./weight { Weight, weight_for }

@@ -1,5 +1,5 @@
 // Fractions that may not fit in a Ratio, such as a large cost times a large tolerance.
-import ./scale { Ratio }
+import ./ratio { Ratio }
 
 pub data Fraction { numerator: i128, denominator: i128 } where numerator >= 0, denominator >= 1
 

@@ -13,10 +13,10 @@ import ./fraction { Fraction }
 import ./graph { Cost }
 import ./instance { Estimate, Instance, Move, Options }
 import ./promise { Bound }
+import ./ratio { Ratio }
 import ./report { Report, is_about }
 import ./rounding { is_rounding_of, rounded_weighting_supports_limit }
 import ./route { Route, can_follow, moves_along, reaches_goal, state_after, total_cost }
-import ./scale { Ratio }
 import ./space { Space }
 import ./survey { Survey, no_route_is_cheaper }
 import ./weight { are_scaled, is_right_weight }

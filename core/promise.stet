@@ -2,7 +2,8 @@
 import ./distances { Way, are_cheapest }
 import ./fraction { Fraction }
 import ./graph { Cost, Graph }
-import ./scale { Ratio, Scale, is_tightest }
+import ./ratio { Ratio }
+import ./scale { Scale, is_tightest }
 
 const one = Ratio { numerator: 1, denominator: 1 }
 

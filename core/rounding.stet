@@ -7,7 +7,7 @@ import ./fraction { Fraction }
 import ./graph { Cost, Graph }
 import ./instance { Options }
 import ./promise { lines_up, supports }
-import ./scale { Ratio }
+import ./ratio { Ratio }
 import ./weight {
   Weight, allowance_for, are_scaled, is_right_weight, limit_for, weighting_supports_limit,
 }

@@ -20,11 +20,6 @@ test "ratios that a float couldn't tell apart are compared exactly" {
   expect tightest([(most - 1, most), (most - 2, most - 1)]) == "{most - 2}/{most - 1}"
 }
 
-test "scaling rounds down, and keeps an infinite guess" {
-  expect Ratio { numerator: 2, denominator: 3 }.times(7) == 4
-  expect Ratio { numerator: 3, denominator: 2 }.times(Int.max_value()) == Int.max_value()
-}
-
 test "an instance that wasn't explored completely has no safe factor" {
   expect "{Scale.of(Ratio { numerator: 1, denominator: 2 }, false)}" == "at most 1/2"
   expect "{Scale.of(none, false)}" == "unknown"

@@ -1,7 +1,7 @@
 // Searches from each sample start, and says how good the routes were and what they took to find.
 import ./astar
 import ./graph { Cost }
-import ./instance { Instance, Move, Options }
+import ./instance { Move, Options }
 import ./route { Route, can_follow, moves_along, reaches_goal, state_after, total_cost }
 import ./space { Space }
 import ./survey { Survey, no_route_is_cheaper }

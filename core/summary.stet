@@ -2,8 +2,9 @@
 import ./findings { Findings }
 import ./lengths { Lengths }
 import ./promise { higher_promise, is_higher_of }
+import ./ratio { Ratio }
 import ./report { Report }
-import ./scale { Ratio, Scale }
+import ./scale { Scale }
 import ./searches { Effort }
 import ./weight { Weight }
 

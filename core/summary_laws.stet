@@ -7,8 +7,9 @@ import ./laws {
   scaling_is_safe, weight_keeps_within_the_limit,
 }
 import ./promise { follows_from }
+import ./ratio { Ratio }
 import ./route { Route, reaches_goal, total_cost }
-import ./scale { Ratio, Scale }
+import ./scale { Scale }
 import ./summary { Summary, Totals }
 import ./weight { Weight, are_scaled }
 

@@ -4,7 +4,8 @@ import ./fraction { Fraction }
 import ./graph { Cost, Graph }
 import ./instance { Options, Percent }
 import ./promise { lines_up, supports }
-import ./scale { Ratio, Scale, is_tightest }
+import ./ratio { Ratio }
+import ./scale { Scale, is_tightest }
 
 pub type Weight =
   // Scaled by this factor or a smaller one, the estimate keeps its routes within the limit.

@@ -5,7 +5,7 @@ import ./findings { Findings }
 import ./graph { Cost }
 import ./instance { Options }
 import ./names { as_operand, encloses, unused_name }
-import ./scale { Ratio }
+import ./ratio { Ratio }
 import ./searches { Search }
 import ./survey { Survey }
 import ./weight { are_scaled }
