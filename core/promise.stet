@@ -1,4 +1,5 @@
 // How many times the cheapest cost a search's route may cost, from any state.
+import ./conditions { lines_up, node_supports_promise, supports_promise }
 import ./distances { Way, are_cheapest }
 import ./fraction { Fraction }
 import ./graph { Cost, Graph }
@@ -71,7 +72,7 @@ fn promise_by_falls(graph: Graph, ways: [Way?], guesses: [Cost]) -> Ratio? {
     for exit, edge in edges {
       invariant promise.numerator >= promise.denominator
       invariant every done in 0..node {
-        falls_gently(done, promise.numerator, promise.denominator, graph, ways, guesses)
+        node_supports_promise(done, promise.numerator, promise.denominator, graph, ways, guesses)
       }
 
       invariant every earlier in edges[..exit] {
@@ -82,7 +83,7 @@ fn promise_by_falls(graph: Graph, ways: [Way?], guesses: [Cost]) -> Ratio? {
       }
 
       invariant every bound: Fraction {
-        if supports(bound.numerator, bound.denominator, graph, ways, guesses, false) {
+        if supports_promise(bound.numerator, bound.denominator, graph, ways, guesses, false) {
           bound.admits(promise)
         }
       }
@@ -98,11 +99,6 @@ fn promise_by_falls(graph: Graph, ways: [Way?], guesses: [Cost]) -> Ratio? {
   promise.in_lowest_terms()
 }
 
-// Whether there's a way and a guess for each node.
-pub spec fn lines_up(graph: Graph, ways: [Way?], guesses: [Cost]) -> Bool {
-  graph.is_well_formed() and ways.size == graph.is_goal.size and guesses.size == ways.size
-}
-
 // The promise meets the conditions, and so does no smaller fraction. If there's no promise, no
 // fraction does.
 pub spec fn is_least_promise(
@@ -116,51 +112,13 @@ pub spec fn is_least_promise(
 
   lines_up(graph, ways, guesses)
     and (if promise is some(ratio) {
-      supports(ratio.numerator, ratio.denominator, graph, ways, guesses, reopens)
+      supports_promise(ratio.numerator, ratio.denominator, graph, ways, guesses, reopens)
     })
     and every bound: Fraction {
-      if supports(bound.numerator, bound.denominator, graph, ways, guesses, reopens) {
+      if supports_promise(bound.numerator, bound.denominator, graph, ways, guesses, reopens) {
         promise is some(ratio) and bound.admits(ratio)
       }
     }
-}
-
-// Whether the guesses meet the conditions for a promise of `over / under`.
-pub spec fn supports(
-  over: Int,
-  under: Int,
-  graph: Graph,
-  ways: [Way?],
-  guesses: [Cost],
-  reopens: Bool,
-) -> Bool {
-  require lines_up(graph, ways, guesses)
-
-  over >= under >= 1
-    and if reopens {
-      every node, guess in guesses {
-        if ways[node] is some(way) { guess * under <= way.cost * over }
-      }
-    } else {
-      every node in 0..graph.exits.size { falls_gently(node, over, under, graph, ways, guesses) }
-    }
-}
-
-pub spec fn falls_gently(
-  node: Int,
-  over: Int,
-  under: Int,
-  graph: Graph,
-  ways: [Way?],
-  guesses: [Cost],
-) -> Bool {
-  require lines_up(graph, ways, guesses), 0 <= node < graph.exits.size
-
-  (if graph.is_goal[node] { guesses[node] == 0 }) and every edge in graph.exits[node] {
-    if ways[edge.to] is not none {
-      (guesses[node] - guesses[edge.to]) * under <= edge.cost * over
-    }
-  }
 }
 
 // A limit on how many times the cheapest cost a route may cost, with those cheapest costs.
@@ -170,5 +128,5 @@ pub spec fn Bound.applies(self, graph: Graph, guesses: [Cost], reopens: Bool) ->
   graph.exits.size == graph.is_goal.size
     and are_cheapest(graph, @ways)
     and lines_up(graph, @ways, guesses)
-    and supports(@ratio.numerator, @ratio.denominator, graph, @ways, guesses, reopens)
+    and supports_promise(@ratio.numerator, @ratio.denominator, graph, @ways, guesses, reopens)
 }

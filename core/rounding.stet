@@ -1,12 +1,15 @@
 // Rounds a weight to the decimal places that were asked for, without letting it break the limit.
 part rounding_proof
 
+import ./conditions {
+  falls_meet_limit_after_rounding, guesses_meet_limit_after_rounding, lines_up,
+  meets_limit_after_rounding, move_meets_limit_after_rounding, supports_promise,
+}
 import ./decimals { is_in_units, nearest_units, round_to, units_below }
 import ./distances { Way }
 import ./fraction { Fraction }
 import ./graph { Cost, Graph }
 import ./instance { Options }
-import ./promise { lines_up, supports }
 import ./ratio { Ratio }
 import ./weight {
   Weight, allowance_for, are_scaled, is_right_weight, limit_for, weighting_supports_limit,
@@ -34,19 +37,26 @@ pub fn rounded_weight(
   // The scaled guesses are rounded down, which may leave room for a factor above the exact weight.
   limit = limit_for(tolerance)
   has_room = if options.reopens {
-    guesses_have_room(nearest, limit, ways, guesses)
+    rounded_guesses_have_room(nearest, limit, ways, guesses)
   } else {
-    falls_have_room(nearest, limit, graph, ways, guesses)
+    rounded_falls_have_room(nearest, limit, graph, ways, guesses)
   }
 
   :factor(if has_room { nearest } else { round_to(exact, places, :floor) else return :unknown })
 }
 
 // This and the next say whether the factor, and every smaller one, keeps within the limit.
-fn guesses_have_room(factor: Ratio, limit: Fraction, ways: [Way?], guesses: [Cost]) -> Bool {
+fn rounded_guesses_have_room(
+  factor: Ratio,
+  limit: Fraction,
+  ways: [Way?],
+  guesses: [Cost],
+) -> Bool {
   proved require ways.size == guesses.size
   claim result == every lower: Ratio {
-    if not factor.is_below(lower) { guesses_stay_within(lower, limit, ways, guesses) }
+    if not factor.is_below(lower) {
+      guesses_meet_limit_after_rounding(lower, limit, ways, guesses)
+    }
   }
 
   for node, guess in guesses {
@@ -67,7 +77,7 @@ fn guesses_have_room(factor: Ratio, limit: Fraction, ways: [Way?], guesses: [Cos
   true
 }
 
-fn falls_have_room(
+fn rounded_falls_have_room(
   factor: Ratio,
   limit: Fraction,
   graph: Graph,
@@ -75,13 +85,17 @@ fn falls_have_room(
   guesses: [Cost],
 ) -> Bool {
   proved require lines_up(graph, ways, guesses)
+
+  // A guess above 0 at a goal makes the exact weight 0, and that's never rounded up.
+  proved require every node in 0..graph.exits.size { not graph.is_goal[node] or guesses[node] == 0 }
   claim result == every lower: Ratio {
-    if not factor.is_below(lower) { falls_stay_within(lower, limit, graph, ways, guesses) }
+    if not factor.is_below(lower) {
+      falls_meet_limit_after_rounding(lower, limit, graph, ways, guesses)
+    }
   }
 
   for node, edges in graph.exits {
     scaled = factor.times(guesses[node])
-    if graph.is_goal[node] and scaled > 0 { return false }
     prove every lower: Ratio {
       if not factor.is_below(lower) { lower.scales(guesses[node]) <= scaled }
     } by {
@@ -93,7 +107,13 @@ fn falls_have_room(
         if not factor.is_below(lower) {
           every earlier in edges[..exit] {
             ways[earlier.to] is none
-              or falls_little(guesses[node], guesses[earlier.to], earlier.cost, lower, limit)
+              or move_meets_limit_after_rounding(
+                guesses[node],
+                guesses[earlier.to],
+                earlier.cost,
+                lower,
+                limit,
+              )
           }
         }
       }
@@ -148,65 +168,17 @@ pub spec fn is_rounding_of(
   nearest = nearest_units(exact, places)
   is_harmless = every factor: Ratio {
     if factor.numerator * 10.power(places) <= nearest * factor.denominator {
-      stays_within(factor, limit_for(tolerance), graph, ways, guesses, options.reopens)
+      meets_limit_after_rounding(
+        factor,
+        limit_for(tolerance),
+        graph,
+        ways,
+        guesses,
+        options.reopens,
+      )
     }
   }
 
   is_right_weight(:factor(exact), graph, ways, guesses, options)
     and is_in_units(rounded, if is_harmless { nearest } else { units_below(exact, places) }, places)
-}
-
-// Whether the guesses, scaled by the factor and rounded down, can promise the limit.
-spec fn stays_within(
-  factor: Ratio,
-  limit: Fraction,
-  graph: Graph,
-  ways: [Way?],
-  guesses: [Cost],
-  reopens: Bool,
-) -> Bool {
-  require lines_up(graph, ways, guesses)
-
-  if reopens {
-    guesses_stay_within(factor, limit, ways, guesses)
-  } else {
-    falls_stay_within(factor, limit, graph, ways, guesses)
-  }
-}
-
-spec fn guesses_stay_within(factor: Ratio, limit: Fraction, ways: [Way?], guesses: [Cost]) -> Bool {
-  require ways.size == guesses.size
-
-  every node, guess in guesses {
-    if ways[node] is some(way) {
-      factor.scales(guess) * limit.denominator <= way.cost * limit.numerator
-    }
-  }
-}
-
-spec fn falls_stay_within(
-  factor: Ratio,
-  limit: Fraction,
-  graph: Graph,
-  ways: [Way?],
-  guesses: [Cost],
-) -> Bool {
-  require lines_up(graph, ways, guesses)
-
-  every node, edges in graph.exits {
-    (if graph.is_goal[node] { factor.scales(guesses[node]) == 0 }) and every edge in edges {
-      ways[edge.to] is none
-        or falls_little(guesses[node], guesses[edge.to], edge.cost, factor, limit)
-    }
-  }
-}
-
-spec fn falls_little(
-  before: Cost,
-  after: Cost,
-  cost: Cost,
-  factor: Ratio,
-  limit: Fraction,
-) -> Bool {
-  (factor.scales(before) - factor.scales(after)) * limit.denominator <= cost * limit.numerator
 }

@@ -28,12 +28,16 @@ proof fn smallest_factor_decides(
   spec allowance = cost * limit.numerator / limit.denominator
   spec fits = factor.scales(before) * (before - after) <= allowance * before
   claim fits == every lower: Ratio {
-    if not factor.is_below(lower) { falls_little(before, after, cost, lower, limit) }
+    if not factor.is_below(lower) {
+      move_meets_limit_after_rounding(before, after, cost, lower, limit)
+    }
   }
 
   if fits {
     prove every lower: Ratio {
-      if not factor.is_below(lower) { falls_little(before, after, cost, lower, limit) }
+      if not factor.is_below(lower) {
+        move_meets_limit_after_rounding(before, after, cost, lower, limit)
+      }
     } by {
       less_scales_less(before, lower, factor)
       spec scaled = lower.scales(before)
@@ -65,14 +69,14 @@ pub proof fn rounded_weighting_supports_limit(
   require are_scaled(scaled, guesses, factor)
   claim lines_up(graph, ways, scaled)
     and options.tolerance is some(tolerance)
-    and supports(100 + tolerance, 100, graph, ways, scaled, options.reopens)
+    and supports_promise(100 + tolerance, 100, graph, ways, scaled, options.reopens)
 
   if options.weight_places is not none and weight is :factor(rounded) {
     prove every exact: Ratio {
       if is_rounding_of(rounded, exact, graph, ways, guesses, options) {
         lines_up(graph, ways, scaled)
           and options.tolerance is some(tolerance)
-          and supports(100 + tolerance, 100, graph, ways, scaled, options.reopens)
+          and supports_promise(100 + tolerance, 100, graph, ways, scaled, options.reopens)
       }
     } by {
       if not exact.is_below(factor) {

@@ -1,9 +1,12 @@
 // The factor that an estimate can be multiplied by, if routes may be longer by a tolerance.
+import ./conditions {
+  lines_up, meets_limit_before_rounding, move_meets_limit_before_rounding,
+  node_meets_limit_before_rounding, supports_promise,
+}
 import ./distances { Way }
 import ./fraction { Fraction }
 import ./graph { Cost, Graph }
 import ./instance { Options, Percent }
-import ./promise { lines_up, supports }
 import ./ratio { Ratio }
 import ./scale { Scale, is_tightest }
 
@@ -101,7 +104,7 @@ fn factor_by_falls(graph: Graph, ways: [Way?], guesses: [Cost], limit: Fraction)
   proved require lines_up(graph, ways, guesses)
   claim every other: Fraction {
     is_at_most(other, result) == every node in 0..graph.exits.size {
-      falls_within(node, other, limit, graph, ways, guesses)
+      node_meets_limit_before_rounding(node, other, limit, graph, ways, guesses)
     }
   }
 
@@ -114,10 +117,17 @@ fn factor_by_falls(graph: Graph, ways: [Way?], guesses: [Cost], limit: Fraction)
     for exit, edge in edges {
       invariant every other: Fraction {
         is_at_most(other, largest)
-          == ((every done in 0..node { falls_within(done, other, limit, graph, ways, guesses) })
+          == ((every done in 0..node {
+            node_meets_limit_before_rounding(done, other, limit, graph, ways, guesses)
+          })
             and every earlier in edges[..exit] {
               ways[earlier.to] is none
-                or is_allowed(guesses[node] - guesses[earlier.to], earlier.cost, other, limit)
+                or move_meets_limit_before_rounding(
+                  guesses[node] - guesses[earlier.to],
+                  earlier.cost,
+                  other,
+                  limit,
+                )
             })
       }
 
@@ -150,7 +160,7 @@ pub spec fn is_right_weight(
   opaque
 
   lines_up(graph, ways, guesses) and options.tolerance is some(tolerance) and every factor: Ratio {
-    weight.allows(factor) == keeps_within(
+    weight.allows(factor) == meets_limit_before_rounding(
       Fraction.from_ratio(factor),
       limit_for(tolerance),
       graph,
@@ -167,50 +177,6 @@ internal spec fn Weight.allows(self, factor: Ratio) -> Bool {
     :unlimited => true
     :unknown => false
   }
-}
-
-// Whether the guesses, times the factor and before rounding, meet the conditions for a weight.
-pub spec fn keeps_within(
-  factor: Fraction,
-  limit: Fraction,
-  graph: Graph,
-  ways: [Way?],
-  guesses: [Cost],
-  reopens: Bool,
-) -> Bool {
-  require lines_up(graph, ways, guesses)
-
-  if reopens {
-    every node, guess in guesses {
-      if ways[node] is some(way) {
-        guess * factor.numerator * limit.denominator
-          <= way.cost * limit.numerator * factor.denominator
-      }
-    }
-  } else {
-    every node in 0..graph.exits.size { falls_within(node, factor, limit, graph, ways, guesses) }
-  }
-}
-
-spec fn falls_within(
-  node: Int,
-  factor: Fraction,
-  limit: Fraction,
-  graph: Graph,
-  ways: [Way?],
-  guesses: [Cost],
-) -> Bool {
-  require lines_up(graph, ways, guesses), 0 <= node < graph.exits.size
-
-  (if graph.is_goal[node] { guesses[node] == 0 or factor.numerator == 0 })
-    and every edge in graph.exits[node] {
-      ways[edge.to] is none
-        or is_allowed(guesses[node] - guesses[edge.to], edge.cost, factor, limit)
-    }
-}
-
-spec fn is_allowed(fall: Int, cost: Int, factor: Fraction, limit: Fraction) -> Bool {
-  fall * factor.numerator <= cost * limit.numerator / limit.denominator * factor.denominator
 }
 
 // Whether each guess was multiplied by the factor, rounding down and stopping at the largest Int.
@@ -234,7 +200,7 @@ pub proof fn weighting_supports_limit(
   require are_scaled(scaled, guesses, factor)
   claim lines_up(graph, ways, scaled)
     and options.tolerance is some(tolerance)
-    and supports(100 + tolerance, 100, graph, ways, scaled, options.reopens)
+    and supports_promise(100 + tolerance, 100, graph, ways, scaled, options.reopens)
 
   if not options.reopens and options.tolerance is some(tolerance) {
     prove every node, edges in graph.exits {
