@@ -29,14 +29,14 @@ fn search_backward(graph: Graph) -> List<Way?> {
   }
 
   entrances = entrances_of(graph)
-  var is_settled = List.filled(graph.node_count(), false)
+  var is_final = List.filled(graph.node_count(), false)
   while queue.pop(is_cheaper) is some(Queued { node, .. }) {
-    if is_settled[node] { continue }
-    is_settled[node] = true
+    if is_final[node] { continue }
+    is_final[node] = true
     onward = ways[node] else panic("a queued node has a way")
     for Entrance { from, exit, cost } in entrances[node] {
       // Skipping these keeps the sum to routes that repeat no node, whose costs are known to fit.
-      if is_settled[from] { continue }
+      if is_final[from] { continue }
       total = cost + onward.cost
       if ways[from] is some(known) and known.cost <= total { continue }
       ways[from] = Way { cost: total, steps: onward.steps + 1, exit }

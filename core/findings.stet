@@ -3,7 +3,7 @@ import ./distances { a_way_needs_a_goal }
 import ./flaws {
   Inconsistency, Overestimate, are_the_inconsistencies, find_inconsistencies, find_overestimates,
 }
-import ./graph { Cost }
+import ./graph { Cost, Coverage }
 import ./instance { Options }
 import ./lengths { Lengths }
 import ./promise { is_least_promise, promise_for }
@@ -26,17 +26,12 @@ pub table Verdict | is_certified: Bool {
   no_goal         | false
 }
 
-table verdict_for(
-  has_overestimate: Bool,
-  is_complete: Bool,
-  has_goal: Bool,
-  has_inconsistency: Bool,
-) -> Verdict {
-  true  | _     | _     | _     => :overestimates
-  false | false | _     | _     => :undecided
-  false | true  | false | _     => :no_goal
-  false | true  | true  | true  => :admissible
-  false | true  | true  | false => :consistent
+table verdict_for(has_overestimate: Bool, coverage: Coverage, has_inconsistency: Bool) -> Verdict {
+  true  | _          | _     => :overestimates
+  false | :cut_short | _     => :undecided
+  false | :no_goal   | _     => :no_goal
+  false | :settled   | true  => :admissible
+  false | :settled   | false => :consistent
 }
 
 pub type Findings<State: Key + Copy + Owned> {
@@ -75,16 +70,23 @@ internal fn Findings.of(
 ) -> Findings<State> {
   claim result.name == name and result.guesses == old guesses and result.are_right(survey, options)
 
-  is_complete = survey.space.graph.is_complete()
-  has_goal = survey.space.graph.has_goal()
-  prove every node, way in survey.ways { has_goal or way is none } by {
-    a_way_needs_a_goal(survey.space.graph, survey.ways, node)
+  graph = survey.space.graph
+  prove every node, way in survey.ways { graph.has_goal() or way is none } by {
+    a_way_needs_a_goal(graph, survey.ways, node)
   }
 
   overestimates = find_overestimates(survey, guesses)
   inconsistencies = find_inconsistencies(survey.space, guesses)
-  scale = Scale.of(tightest_ratio(survey.ways, guesses), is_complete and has_goal)
-  exact_weight = weight_for(survey.space.graph, survey.ways, guesses, scale, options)
+  tightest = tightest_ratio(survey.ways, guesses)
+
+  is_settled = survey.coverage == :settled
+  var promise: Ratio? = none, weight = Weight.unknown
+  if is_settled {
+    promise = promise_for(graph, survey.ways, guesses, tightest, options.reopens)
+    exact = weight_for(graph, survey.ways, guesses, tightest, options)
+    weight = rounded_weight(exact, graph, survey.ways, guesses, options)
+  }
+
   searches = search_all(survey, guesses, options)
   effort = Effort.between(searches, blind)
   lengths = Lengths.of(searches)
@@ -92,15 +94,14 @@ internal fn Findings.of(
     name,
     verdict: verdict_for(
       not overestimates.is_empty(),
-      is_complete,
-      has_goal,
+      survey.coverage,
       not inconsistencies.is_empty(),
     ),
     overestimates,
     inconsistencies,
-    scale,
-    promise: promise_for(survey.space.graph, survey.ways, guesses, scale, options.reopens),
-    weight: rounded_weight(exact_weight, survey.space.graph, survey.ways, guesses, options),
+    scale: Scale.of(tightest, is_settled),
+    promise,
+    weight,
     searches,
     effort,
     lengths,
@@ -140,6 +141,8 @@ pub fn Findings.worst_detour(self) -> Search<State>? {
 internal spec fn Findings.are_right(self, survey: Survey<State>, options: Options) -> Bool {
   space = survey.space
   if @guesses.size != space.states.size { return false }
+
+  // These don't use the survey's `coverage`, so that a slip in that would be caught.
   is_complete = space.graph.exits.size == space.states.size
   has_goal = any is_goal in space.graph.is_goal { is_goal }
   is_settled = is_complete and has_goal

@@ -14,6 +14,14 @@ pub fn Graph.is_complete(self) -> Bool { @exits.size == @is_goal.size }
 
 pub fn Graph.has_goal(self) -> Bool { @is_goal.has(true) }
 
+// Only a `settled` instance, which was explored completely and has a goal, has true costs to hold a
+// guess against. On any other, nothing is certified, called safe, promised or recommended.
+pub type Coverage = cut_short | no_goal | settled
+
+pub fn Graph.coverage(self) -> Coverage {
+  if not @is_complete() { :cut_short } else if @has_goal() { :settled } else { :no_goal }
+}
+
 // Whether every route that repeats no node is sure to have a cost that fits in an Int. Such a route
 // leaves each node at most once, so it can't cost more than all the dearest exits together.
 pub fn Graph.costs_fit(self) -> Bool {

@@ -4,28 +4,22 @@ import ./distances { Way, are_cheapest }
 import ./fraction { Fraction }
 import ./graph { Cost, Graph }
 import ./ratio { Ratio }
-import ./scale { Scale, is_tightest }
+import ./scale { is_tightest }
 
 const one = Ratio { numerator: 1, denominator: 1 }
 
-// `scale` is the guesses' safe scale. It isn't settled if the instance was cut short or has no
-// goal, and then there's no promise.
+// The instance has to be settled. `tightest` is the ratio that limits the guesses' safe scale.
 pub fn promise_for(
   graph: Graph,
   ways: [Way?],
   guesses: [Cost],
-  scale: Scale,
+  tightest: Ratio?,
   reopens: Bool,
 ) -> Ratio? {
-  proved require lines_up(graph, ways, guesses), is_tightest(scale.limit(), ways, guesses)
-  claim if scale.is_settled() {
-    is_least_promise(result, graph, ways, guesses, reopens)
-  } else {
-    result is none
-  }
+  proved require lines_up(graph, ways, guesses), is_tightest(tightest, ways, guesses)
+  claim is_least_promise(result, graph, ways, guesses, reopens)
 
-  if not scale.is_settled() { return none }
-  if reopens { promise_by_guesses(scale.limit()) } else { promise_by_falls(graph, ways, guesses) }
+  if reopens { promise_by_guesses(tightest) } else { promise_by_falls(graph, ways, guesses) }
 }
 
 // The promise for two instances together.

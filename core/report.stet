@@ -2,7 +2,7 @@
 import ./combination { Combination, combine, combines }
 import ./findings { Findings }
 import ./flaws { are_guesses_of, guesses_of }
-import ./graph { Cost }
+import ./graph { Cost, Coverage }
 import ./instance { Estimate, Instance, Options, Percent, Refusal }
 import ./recommendation { beats, is_eligible, recommend }
 import ./route { Route, reaches_goal }
@@ -111,8 +111,7 @@ internal fn Report.rows(self) -> List<read Findings<State>> {
 // Whether the moves of every state that the starts lead to were explored.
 pub fn Report.is_complete(self) -> Bool { @survey.space.graph.is_complete() }
 
-// Whether the true costs are known, which they have to be for anything to be promised.
-internal fn Report.is_settled(self) -> Bool { @is_complete() and @survey.space.graph.has_goal() }
+internal fn Report.coverage(self) -> Coverage { @survey.coverage }
 
 // The states that were found. Unless the report is complete, some had no moves explored.
 pub fn Report.state_count(self) -> Size { @survey.space.states.size }

@@ -25,7 +25,7 @@ pub Scale is Shown {
   }
 }
 
-internal table Scale.of(limit: Ratio?, is_settled: Bool) -> Scale {
+internal table Scale.of(limit: Ratio?, is_safe: Bool) -> Scale {
   some(ratio) | true  => :safe(ratio)
   none        | true  => :unlimited
   some(ratio) | false => :at_most(ratio)
@@ -38,22 +38,22 @@ internal fn Scale.stricter(self, other: Scale) -> Scale {
 
   limits = [self, other].filter_map(scale => scale.limit())
   lowest = if limits is [a, b] and b.is_below(a) { some(b) } else { limits.first() }
-  Scale.of(lowest, @is_settled() and other.is_settled())
+  Scale.of(lowest, @is_safe() and other.is_safe())
 }
 
-// Whether it has the lower of two scales' limits, and is settled only if they both are.
+// Whether it has the lower of two scales' limits, and calls a factor safe only if they both do.
 internal spec fn Scale.is_stricter_of(self, a: Scale, b: Scale) -> Bool {
   @is_within(a)
     and @is_within(b)
     and (@limit() == a.limit() or @limit() == b.limit())
-    and @is_settled() == (a.is_settled() and b.is_settled())
+    and @is_safe() == (a.is_safe() and b.is_safe())
 }
 
 // Whether every factor that this scale calls safe is safe by the other too.
 internal spec fn Scale.is_within(self, other: Scale) -> Bool {
   opaque
 
-  (if @is_settled() { other.is_settled() })
+  (if @is_safe() { other.is_safe() })
     and if other.limit() is some(theirs) {
       @limit() is some(ours)
         and ours.numerator * theirs.denominator <= theirs.numerator * ours.denominator
@@ -65,7 +65,8 @@ internal table Scale.limit(self) -> Ratio? {
   :unlimited or :unknown          => none
 }
 
-internal table Scale.is_settled(self) -> Bool {
+// Whether it calls any factor safe.
+internal table Scale.is_safe(self) -> Bool {
   :safe(_) or :unlimited  => true
   :at_most(_) or :unknown => false
 }

@@ -61,7 +61,7 @@ pub fn Summary.add<State: Key + Copy + Owned>(edit self, report: Report<State>) 
 fn Totals.add<State: Key + Copy + Owned>(edit self, found: Findings<State>) {
   claim @are_sum_of(old self, found)
 
-  if not @has_scale() {
+  if not @has_instance_with_a_say() {
     @scale = found.scale
     @promise = found.promise
     @weight = found.weight
@@ -80,8 +80,8 @@ fn Totals.add<State: Key + Copy + Owned>(edit self, found: Findings<State>) {
   @lengths = @lengths.plus(found.lengths)
 }
 
-// Whether any instance has had a say in the scale, the promise and the weight.
-internal fn Totals.has_scale(self) -> Bool { @instances > @no_goal_on }
+// Every instance has a say in the scale, the promise and the weight, unless its verdict is no_goal.
+internal fn Totals.has_instance_with_a_say(self) -> Bool { @instances > @no_goal_on }
 
 internal spec fn Totals.are_sum_of<State: Key + Copy + Owned>(
   self,

@@ -34,7 +34,7 @@ pub type Summarized { audits: List<Audited>, summary: Summary }
   claim every name: Text {
     if @summary.by_name.get(name) is some(totals) {
       totals.no_goal_on <= totals.instances
-        and if totals.has_scale() {
+        and if totals.has_instance_with_a_say() {
           any audited in @audits {
             any found in audited.report.findings {
               found.name == name and found.verdict != :no_goal
@@ -49,8 +49,8 @@ pub type Summarized { audits: List<Audited>, summary: Summary }
   // After that, only an instance that was cut short can leave no factor safe. So the scale doesn't
   // depend on the instances with no goal, or on the order.
   claim every name: Text {
-    if @summary.by_name.get(name) is some(totals) and totals.has_scale() {
-      totals.scale.is_settled() or any audited in @audits {
+    if @summary.by_name.get(name) is some(totals) and totals.has_instance_with_a_say() {
+      totals.scale.is_safe() or any audited in @audits {
         not audited.report.is_complete()
           and any found in audited.report.findings { found.name == name }
       }
@@ -61,7 +61,7 @@ pub type Summarized { audits: List<Audited>, summary: Summary }
 // and the totals promise no more than they do.
 spec fn heeds(totals: Totals, found: Findings<Int>) -> Bool {
   found.verdict == :no_goal
-    or (totals.has_scale()
+    or (totals.has_instance_with_a_say()
       and totals.scale.is_within(found.scale)
       and follows_from(totals.promise, found.promise)
       and totals.weight.is_within(found.weight))

@@ -1,5 +1,6 @@
 // An explored instance together with its true distances, which every estimate is compared with.
 import ./distances { Way, are_cheapest, cheapest_ways }
+import ./graph { Coverage }
 import ./instance { Instance, Move, Refusal }
 import ./route { Route, can_follow, reaches_goal, state_after, total_cost }
 import ./space { Space }
@@ -7,8 +8,10 @@ import ./space { Space }
 pub type Survey<State: Key + Copy + Owned> {
   pub readonly space: Space<State>,
   pub readonly ways: List<Way?>,
+  pub readonly coverage: Coverage,
 }
   claim are_cheapest(@space.graph, @ways)
+  claim @coverage == @space.graph.coverage()
 
 pub fn Survey.of(instance: Instance<State>, max_states: Size) -> Survey<State>
     fails Refusal<State> {
@@ -17,7 +20,8 @@ pub fn Survey.of(instance: Instance<State>, max_states: Size) -> Survey<State>
 
   space = Space.explore(instance, max_states)
   ways = cheapest_ways(space.graph)
-  Survey { space, ways }
+  coverage = space.graph.coverage()
+  Survey { space, ways, coverage }
 }
 
 // Returns a cheapest route along explored moves from a node to a goal, if there is one.

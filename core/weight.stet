@@ -8,7 +8,7 @@ import ./fraction { Fraction }
 import ./graph { Cost, Graph }
 import ./instance { Options, Percent }
 import ./ratio { Ratio }
-import ./scale { Scale, is_tightest }
+import ./scale { is_tightest }
 
 pub type Weight =
   // Scaled by this factor or a smaller one, the estimate keeps its routes within the limit.
@@ -65,24 +65,21 @@ pub fn allowance_for(cost: Cost, limit: Fraction) -> i128 {
   cost * limit.numerator / limit.denominator
 }
 
-// `scale` is the guesses' safe scale.
+// The instance has to be settled. `tightest` is the ratio that limits the guesses' safe scale.
 pub fn weight_for(
   graph: Graph,
   ways: [Way?],
   guesses: [Cost],
-  scale: Scale,
+  tightest: Ratio?,
   options: Options,
 ) -> Weight {
-  proved require lines_up(graph, ways, guesses), is_tightest(scale.limit(), ways, guesses)
-  claim result == :unknown
-    or (scale.is_settled() and is_right_weight(result, graph, ways, guesses, options))
+  proved require lines_up(graph, ways, guesses), is_tightest(tightest, ways, guesses)
+  claim result == :unknown or is_right_weight(result, graph, ways, guesses, options)
 
   tolerance = options.tolerance else return :unknown
-  if not scale.is_settled() { return :unknown }
-
   limit = limit_for(tolerance)
   largest = if options.reopens {
-    factor_by_guesses(scale.limit(), limit)
+    factor_by_guesses(tightest, limit)
   } else {
     factor_by_falls(graph, ways, guesses, limit)
   }

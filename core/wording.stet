@@ -32,7 +32,7 @@ pub fn report_text<State: Key + Copy + Owned>(
   for found in report.weighted { notes.append(notes_on(found, [])) }
 
   overview = unicode.format_table(rows, [:left, :left] + List<unicode.Align>.filled(8, :right))
-  var parts: List<Text> = [coverage(report), overview.trim_end()]
+  var parts: List<Text> = [headline(report), overview.trim_end()]
   if not notes.is_empty() { parts.push(notes.join("\n")) }
   if advice(report) is some(words) { parts.push(words) }
   parts.join("\n\n")
@@ -40,7 +40,7 @@ pub fn report_text<State: Key + Copy + Owned>(
 
 fn advice<State: Key + Copy + Owned>(report: Report<State>) -> Text? {
   routes = "routes at most {try report.tolerance}% longer"
-  if not report.is_settled() { return "Nothing can be recommended for {routes}." }
+  if report.coverage() != :settled { return "Nothing can be recommended for {routes}." }
   best = report.recommended() else return "For {routes}, search with no estimate."
 
   // The promise is for guesses that are rounded down, and any other rounding can break it.
@@ -51,18 +51,16 @@ fn advice<State: Key + Copy + Owned>(report: Report<State>) -> Text? {
   "For {routes}, use {best.name}."
 }
 
-fn coverage<State: Key + Copy + Owned>(report: Report<State>) -> Text {
+fn headline<State: Key + Copy + Owned>(report: Report<State>) -> Text {
   size = "{report.state_count().with_noun("state", "states")} and {report.move_count().with_noun("move", "moves")}"
-  stranded = report.stranded_count()
-  if not report.is_complete() {
-    return "Stopped at max_states, with {size} found, so nothing is certified."
+  match report.coverage() {
+    :cut_short => "Stopped at max_states, with {size} found, so nothing is certified."
+    :no_goal => "Explored completely: {size}. No goal was reached, so nothing is certified."
+    :settled => {
+      dead_ends = report.stranded_count().with_noun("dead end", "dead ends")
+      "Explored completely: {size}, with {dead_ends}."
+    }
   }
-
-  if stranded == report.state_count() {
-    return "Explored completely: {size}. No goal was reached, so nothing is certified."
-  }
-
-  "Explored completely: {size}, with {stranded.with_noun("dead end", "dead ends")}."
 }
 
 fn row<State: Key + Copy + Owned>(found: Findings<State>, is_complete: Bool) -> List<Text> {
