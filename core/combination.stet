@@ -1,4 +1,5 @@
 // What's gained by taking the highest of several estimates' guesses.
+import ./bench { Bench }
 import ./findings { Findings }
 import ./graph { Cost }
 import ./instance { Options }
@@ -26,26 +27,24 @@ pub data Combination<State: Key + Copy + Owned> {
 // was caught would pass each of its overestimates on.
 pub fn combine<State: Key + Copy + Owned>(
   candidates: [Findings<State>],
-  survey: Frozen<Survey<State>>,
-  blind: [Search<State>],
-  options: Options,
+  bench: Bench<State>,
 ) -> Combination<State>? {
-  proved require every candidate in candidates { candidate.guesses.size == survey.ways.size }
+  proved require every candidate in candidates { candidate.guesses.size == bench.survey.ways.size }
   proved require every candidate in candidates {
-    candidate.searches.size == survey.space.instance.starts.size
+    candidate.searches.size == bench.survey.space.instance.starts.size
   }
 
-  claim combines(result, candidates, survey, options)
+  claim combines(result, candidates, bench.survey, bench.options)
   claim every candidate in candidates { result?.findings.name != candidate.name }
 
   members = candidates.filter(candidate => candidate.verdict != :overestimates)
   if members.size < 2 { return none }
 
-  highest = highest_guesses(members, survey.ways.size)
+  highest = highest_guesses(members, bench.survey.ways.size)
   names = members.map(member => member.name)
   taken = Set.of(candidates.map(candidate => candidate.name))
   name = unused_name("max({names.join(", ")})", "", taken)
-  findings = Findings.of(name, highest, survey, blind, options)
+  findings = Findings.of(name, highest, bench)
   best = members.min_by(member => rank(member.searches, findings.searches))
     else panic("there are members")
   prove every member in members { not outdoes(member.searches, best.searches) } by {

@@ -1,4 +1,5 @@
 // All that an audit finds out about one estimate on one instance.
+import ./bench { Bench }
 import ./distances { a_way_needs_a_goal }
 import ./flaws {
   Inconsistency, Overestimate, are_the_inconsistencies, find_inconsistencies, find_overestimates,
@@ -59,17 +60,16 @@ pub type Findings<State: Key + Copy + Owned> {
   internal factor: Ratio?,
 }
 
-// `blind` has the searches that were made with no estimate.
 internal fn Findings.of(
   name: Str,
   take guesses: List<Cost>,
-  survey: Frozen<Survey<State>>,
-  blind: [Search<State>],
-  options: Options,
+  bench: Bench<State>,
   factor: Ratio? = none,
 ) -> Findings<State> {
-  claim result.name == name and result.guesses == old guesses and result.are_right(survey, options)
+  claim result.name == name and result.guesses == old guesses
+  claim result.are_right(bench.survey, bench.options)
 
+  Bench { survey, options, blind } = bench
   graph = survey.space.graph
   prove every node, way in survey.ways { graph.has_goal() or way is none } by {
     a_way_needs_a_goal(graph, survey.ways, node)

@@ -1,4 +1,5 @@
 // Audits several estimates on one instance.
+import ./bench { Bench }
 import ./combination { Combination, combine, combines }
 import ./findings { Findings }
 import ./flaws { are_guesses_of, guesses_of }
@@ -6,7 +7,7 @@ import ./graph { Cost, Coverage }
 import ./instance { Estimate, Instance, Options, Percent, Refusal }
 import ./recommendation { beats, is_eligible, recommend }
 import ./route { Route, reaches_goal }
-import ./searches { Search, is_fairly_judged, search_all }
+import ./searches { is_fairly_judged }
 import ./survey { Survey, no_route_is_cheaper }
 import ./weighted { are_the_versions, weighted_versions }
 
@@ -20,11 +21,7 @@ pub type Report<State: Key + Copy + Owned> {
   // Each estimate, and the combination, scaled by its weight, under a name such as "rows * 6/5"
   // or "(dx + dy) * 1.20". There's none for a weight that isn't a ratio, or is 1.
   pub readonly weighted: List<Findings<State>>,
-  internal readonly tolerance: Percent?,
-
-  // The search from each start with no estimate.
-  internal readonly blind: List<Search<State>>,
-  survey: Frozen<Survey<State>>,
+  bench: Bench<State>,
 }
   claim every i, row in @listed() {
     every j in 0..i { @listed()[j].name != row.name }
@@ -38,19 +35,18 @@ pub fn compile<State: Key + Copy + Owned>(
   claim if succeeds { is_about(result, instance, estimates, options) }
 
   check_names(estimates)
-  survey = Frozen.of(Survey.of(instance, options.max_states))
-  blind = search_all(survey, List<Cost>.filled(survey.ways.size, 0), options)
+  bench = Bench.of(instance, options)
   var findings = List<Findings<State>>()
   for done, estimate in estimates {
     invariant findings.size == done
 
-    guesses = guesses_of(survey.space, estimate)
-    findings.push(Findings.of(estimate.name, guesses, survey, blind, options))
+    guesses = guesses_of(bench.survey.space, estimate)
+    findings.push(Findings.of(estimate.name, guesses, bench))
   }
 
-  combination = combine(findings, survey, blind, options)
-  weighted = weighted_versions(findings, combination, survey, blind, options)
-  Report { findings, combination, weighted, tolerance: options.tolerance, blind, survey }
+  combination = combine(findings, bench)
+  weighted = weighted_versions(findings, combination, bench)
+  Report { findings, combination, weighted, bench }
 }
 
 // Findings are looked up by name, so a second estimate of that name would go unseen.
@@ -77,24 +73,24 @@ pub fn Report.findings_for(self, name: Str) -> read Findings<State>? {
 // estimate does better.
 pub fn Report.recommended(self) -> read Findings<State>? {
   claim if result is some(best) {
-    @tolerance is some(tolerance)
+    @tolerance() is some(tolerance)
       and is_eligible(best, tolerance)
-      and not beats(@blind, best.searches)
+      and not beats(@bench.blind, best.searches)
       and any row in @listed() { identical(row, best) }
   }
 
   claim every row in @listed() {
-    if @tolerance is some(tolerance) and is_eligible(row, tolerance) {
+    if @tolerance() is some(tolerance) and is_eligible(row, tolerance) {
       if result is some(best) {
         not beats(row.searches, best.searches)
       } else {
-        beats(@blind, row.searches)
+        beats(@bench.blind, row.searches)
       }
     }
   }
 
   rows = @rows()
-  rows[try recommend(rows, @blind, try @tolerance)]
+  rows[try recommend(rows, @bench.blind, try @tolerance())]
 }
 
 // All that was audited, in the order of the text's table.
@@ -109,17 +105,19 @@ internal fn Report.rows(self) -> List<read Findings<State>> {
 }
 
 // Whether the moves of every state that the starts lead to were explored.
-pub fn Report.is_complete(self) -> Bool { @survey.space.graph.is_complete() }
+pub fn Report.is_complete(self) -> Bool { @bench.survey.space.graph.is_complete() }
 
-internal fn Report.coverage(self) -> Coverage { @survey.coverage }
+internal fn Report.tolerance(self) -> Percent? { @bench.options.tolerance }
+
+internal fn Report.coverage(self) -> Coverage { @bench.survey.coverage }
 
 // The states that were found. Unless the report is complete, some had no moves explored.
-pub fn Report.state_count(self) -> Size { @survey.space.states.size }
+pub fn Report.state_count(self) -> Size { @bench.survey.space.states.size }
 
-pub fn Report.move_count(self) -> Int { @survey.space.graph.exits.sum(edges => edges.size) }
+pub fn Report.move_count(self) -> Int { @bench.survey.space.graph.exits.sum(edges => edges.size) }
 
 // The states from which no explored route leads to a goal.
-pub fn Report.stranded_count(self) -> Int { @survey.ways.count(way => way is none) }
+pub fn Report.stranded_count(self) -> Int { @bench.survey.ways.count(way => way is none) }
 
 // A cheapest route from a state to a goal, along explored moves. It's none if there's no such
 // route, or the starts weren't seen to lead to the state.
@@ -138,7 +136,7 @@ pub fn Report.cheapest_route(self, state: State) -> Route<State>? {
     no_route_is_cheaper(@surveyed(), other)
   }
 
-  @survey.route_from(try @survey.space.states.position(state))
+  @bench.survey.route_from(try @bench.survey.space.states.position(state))
 }
 
 internal spec fn Report.listed(self) -> [Findings<State>] {
@@ -147,7 +145,7 @@ internal spec fn Report.listed(self) -> [Findings<State>] {
     + @weighted
 }
 
-internal spec fn Report.surveyed(self) -> Survey<State> { @survey }
+internal spec fn Report.surveyed(self) -> Survey<State> { @bench.survey }
 
 pub spec fn is_about<State: Key + Copy + Owned>(
   report: Report<State>,
@@ -155,27 +153,21 @@ pub spec fn is_about<State: Key + Copy + Owned>(
   estimates: [Estimate<State>],
   options: Options,
 ) -> Bool {
-  identical(report.survey.space.instance, instance)
-    and report.survey.space.stops_at(options.max_states)
-    and report.tolerance == options.tolerance
-    and report.blind.size == instance.starts.size
-    and (every i, search in report.blind {
+  survey = report.surveyed()
+  identical(survey.space.instance, instance)
+    and survey.space.stops_at(options.max_states)
+    and report.bench.options == options
+    and report.bench.blind.size == instance.starts.size
+    and (every i, search in report.bench.blind {
       search.start == instance.starts[i]
-        and is_fairly_judged(
-          search,
-          report.survey,
-          List<Cost>.filled(report.survey.ways.size, 0),
-          options,
-        )
+        and is_fairly_judged(search, survey, List<Cost>.filled(survey.ways.size, 0), options)
     })
     and report.findings.size == estimates.size
     and (every i, found in report.findings {
       found.name == estimates[i].name
-        and found.are_right(report.survey, options)
-        and are_guesses_of(found.guesses, report.survey.space, estimates[i])
+        and found.are_right(survey, options)
+        and are_guesses_of(found.guesses, survey.space, estimates[i])
     })
-    and combines(report.combination, report.findings, report.survey, options)
-    and are_the_versions(
-      report.weighted, report.findings, report.combination, report.survey, options,
-    )
+    and combines(report.combination, report.findings, survey, options)
+    and are_the_versions(report.weighted, report.findings, report.combination, survey, options)
 }

@@ -1,4 +1,5 @@
 // Audits each estimate again, scaled by its weight.
+import ./bench { Bench }
 import ./combination { Combination }
 import ./decimals { Places, decimal_text, has_places, spells }
 import ./findings { Findings }
@@ -6,7 +7,6 @@ import ./graph { Cost }
 import ./instance { Options }
 import ./names { as_operand, encloses, unused_name }
 import ./ratio { Ratio }
-import ./searches { Search }
 import ./survey { Survey }
 import ./weight { are_scaled }
 
@@ -14,11 +14,9 @@ import ./weight { are_scaled }
 pub fn weighted_versions<State: Key + Copy + Owned>(
   supplied: [Findings<State>],
   combination: Combination<State>?,
-  survey: Frozen<Survey<State>>,
-  blind: [Search<State>],
-  options: Options,
+  bench: Bench<State>,
 ) -> List<Findings<State>> {
-  claim are_the_versions(result, supplied, combination, survey, options)
+  claim are_the_versions(result, supplied, combination, bench.survey, bench.options)
   claim have_new_names(result, supplied, combination)
 
   var taken = Set.of(supplied.map(original => original.name))
@@ -30,17 +28,14 @@ pub fn weighted_versions<State: Key + Copy + Owned>(
     invariant every row in versions { taken.has(row.name) }
     invariant if combination is some(combined) { taken.has(combined.findings.name) }
 
-    version =
-      version_of(original, as_operand(original.name), taken, survey, blind, options) else continue
+    version = version_of(original, as_operand(original.name), taken, bench) else continue
     taken.add(version.name)
     versions.push(version)
   }
 
   // The combination's name already has brackets round its members.
   combined = combination?.findings else return versions
-  if version_of(combined, combined.name, taken, survey, blind, options) is some(version) {
-    versions.push(version)
-  }
+  if version_of(combined, combined.name, taken, bench) is some(version) { versions.push(version) }
 
   versions
 }
@@ -50,27 +45,25 @@ fn version_of<State: Key + Copy + Owned>(
   original: Findings<State>,
   operand: Str,
   taken: Set<Text>,
-  survey: Frozen<Survey<State>>,
-  blind: [Search<State>],
-  options: Options,
+  bench: Bench<State>,
 ) -> Findings<State>? {
   proved require encloses(operand, original.name)
   claim (result is not none) == needs_version(original)
   claim if result is some(version) {
-    is_version_of(version, original, survey, options) and not taken.has(version.name)
+    is_version_of(version, original, bench.survey, bench.options) and not taken.has(version.name)
   }
 
   :factor(weight) = original.weight else return none
   if weight.numerator == weight.denominator { return none }
 
   guesses: List<Cost> = original.guesses.map(guess => weight.times(guess))
-  factor = if options.weight_places is some(places) {
+  factor = if bench.options.weight_places is some(places) {
     decimal_text(weight, places)
   } else {
     "{weight}"
   }
 
-  Findings.of(unused_name(operand, " * {factor}", taken), guesses, survey, blind, options, weight)
+  Findings.of(unused_name(operand, " * {factor}", taken), guesses, bench, weight)
 }
 
 // Each version comes from one of the originals, and each original that needs a version has one.

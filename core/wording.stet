@@ -39,7 +39,7 @@ pub fn report_text<State: Key + Copy + Owned>(
 }
 
 fn advice<State: Key + Copy + Owned>(report: Report<State>) -> Text? {
-  routes = "routes at most {try report.tolerance}% longer"
+  routes = "routes at most {try report.tolerance()}% longer"
   if report.coverage() != :settled { return "Nothing can be recommended for {routes}." }
   best = report.recommended() else return "For {routes}, search with no estimate."
 
