@@ -3,7 +3,7 @@ import ./bench { Bench }
 import ./findings { Findings }
 import ./graph { Cost }
 import ./instance { Options }
-import ./names { unused_name }
+import ./names { combination_name }
 import ./searches { Effort, Search }
 import ./survey { Survey }
 
@@ -43,7 +43,7 @@ pub fn combine<State: Key + Copy + Owned>(
   highest = highest_guesses(members, bench.survey.ways.size)
   names = members.map(member => member.name)
   taken = Set.of(candidates.map(candidate => candidate.name))
-  name = unused_name("max({names.join(", ")})", "", taken)
+  name = combination_name(names, taken)
   findings = Findings.of(name, highest, bench)
   best = members.min_by(member => rank(member.searches, findings.searches))
     else panic("there are members")

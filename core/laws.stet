@@ -12,6 +12,7 @@ import ./findings { Findings, Verdict }
 import ./fraction { Fraction }
 import ./graph { Cost }
 import ./instance { Estimate, Instance, Move, Options }
+import ./names { names_factor }
 import ./promise { Bound }
 import ./ratio { Ratio }
 import ./report { Report, is_about }
@@ -20,7 +21,7 @@ import ./route { Route, can_follow, moves_along, reaches_goal, state_after, tota
 import ./space { Space }
 import ./survey { Survey, no_route_is_cheaper }
 import ./weight { are_scaled, is_right_weight }
-import ./weighted { is_version_of, names_factor }
+import ./weighted { is_version_of }
 
 pub type Audited {
   pub readonly instance: Instance<Int>,

@@ -1,29 +1,67 @@
-// Names the rows that an audit makes, so that each reads one way and is no other row's.
+// Names the rows that an audit makes, so that each reads one way and is no other row's. While a
+// name is `taken` by an earlier row, it gets another pair of brackets.
+import ./decimals { Places, decimal_text, has_places, spells }
+import ./ratio { Ratio }
 
 const word_bytes = ascii_set_where(c => c is 'a'..='z' | 'A'..='Z' | '0'..='9' | '_')
 
-// Puts a name in brackets unless it's one word, so that a factor after it applies to all of it.
-pub fn as_operand(name: Str) -> Text {
-  claim encloses(result, name)
+// Returns a name such as "max(rows, columns)".
+pub fn combination_name(members: [Text], taken: Set<Text>) -> Text {
+  claim not taken.has(result)
 
-  if not name.is_empty() and name.skip(0, word_bytes) == name.size { name } else { "({name})" }
+  var name = "max({members.join(", ")})"
+  while taken.has(name) { name = "({name})" }
+
+  name
 }
 
-// Joins the two parts, with as many pairs of brackets round the first as it takes to be new.
-pub fn unused_name(first: Str, last: Str, taken: Set<Text>) -> Text {
-  claim not taken.has(result) and result.ends_with(last)
-  claim every name: Text {
-    if encloses(first, name) { encloses(result.bytes[..result.size - last.size], name) }
+// Returns a name such as "rows * 6/5", or with places, "(dx + dy) * 1.20".
+pub fn version_name(
+  original: Str,
+  is_combination: Bool,
+  factor: Ratio,
+  places: Places?,
+  taken: Set<Text>,
+) -> Text {
+  claim not taken.has(result)
+  claim if places is some(count) and has_places(factor, count) {
+    names_factor(result, original, factor, count)
   }
 
-  var part: Text = first
-  while taken.has(part + last) { part = "({part})" }
+  number = if places is some(count) { decimal_text(factor, count) } else { "{factor}" }
+  ending = " * {number}"
 
-  part + last
+  // The factor has to apply to all of the original. The combination has brackets of its own.
+  var operand: Text = if is_combination or is_one_word(original) {
+    original
+  } else {
+    "({original})"
+  }
+
+  while taken.has(operand + ending) {
+    invariant encloses(operand, original)
+
+    operand = "({operand})"
+  }
+
+  operand + ending
+}
+
+fn is_one_word(name: Str) -> Bool {
+  not name.is_empty() and name.skip(0, word_bytes) == name.size
+}
+
+// Whether the name is the original's in any brackets, then " * ", and then the factor as a decimal.
+internal spec fn names_factor(name: [u8], original: [u8], factor: Ratio, places: Places) -> Bool {
+  any at in 0..=name.size - 3 {
+    encloses(name[..at], original)
+      and name[at..at + 3] == " * "
+      and spells(name[at + 3..], factor, places)
+  }
 }
 
 // Whether the text is the name, inside no brackets or any number of pairs.
-pub spec fn encloses(text: [u8], name: [u8]) -> Bool {
+spec fn encloses(text: [u8], name: [u8]) -> Bool {
   decreases text.size
 
   text == name

@@ -1,12 +1,11 @@
 // Audits each estimate again, scaled by its weight.
 import ./bench { Bench }
 import ./combination { Combination }
-import ./decimals { Places, decimal_text, has_places, spells }
+import ./decimals { has_places }
 import ./findings { Findings }
 import ./graph { Cost }
 import ./instance { Options }
-import ./names { as_operand, encloses, unused_name }
-import ./ratio { Ratio }
+import ./names { names_factor, version_name }
 import ./survey { Survey }
 import ./weight { are_scaled }
 
@@ -28,26 +27,24 @@ pub fn weighted_versions<State: Key + Copy + Owned>(
     invariant every row in versions { taken.has(row.name) }
     invariant if combination is some(combined) { taken.has(combined.findings.name) }
 
-    version = version_of(original, as_operand(original.name), taken, bench) else continue
+    version = version_of(original, false, taken, bench) else continue
     taken.add(version.name)
     versions.push(version)
   }
 
-  // The combination's name already has brackets round its members.
   combined = combination?.findings else return versions
-  if version_of(combined, combined.name, taken, bench) is some(version) { versions.push(version) }
+  if version_of(combined, true, taken, bench) is some(version) { versions.push(version) }
 
   versions
 }
 
-// There's none unless the weight is a ratio other than 1. Its name is `operand` times that weight.
+// There's none unless the weight is a ratio other than 1.
 fn version_of<State: Key + Copy + Owned>(
   original: Findings<State>,
-  operand: Str,
+  is_combination: Bool,
   taken: Set<Text>,
   bench: Bench<State>,
 ) -> Findings<State>? {
-  proved require encloses(operand, original.name)
   claim (result is not none) == needs_version(original)
   claim if result is some(version) {
     is_version_of(version, original, bench.survey, bench.options) and not taken.has(version.name)
@@ -57,13 +54,8 @@ fn version_of<State: Key + Copy + Owned>(
   if weight.numerator == weight.denominator { return none }
 
   guesses: List<Cost> = original.guesses.map(guess => weight.times(guess))
-  factor = if bench.options.weight_places is some(places) {
-    decimal_text(weight, places)
-  } else {
-    "{weight}"
-  }
-
-  Findings.of(unused_name(operand, " * {factor}", taken), guesses, bench, weight)
+  name = version_name(original.name, is_combination, weight, bench.options.weight_places, taken)
+  Findings.of(name, guesses, bench, weight)
 }
 
 // Each version comes from one of the originals, and each original that needs a version has one.
@@ -123,13 +115,4 @@ internal spec fn is_version_of<State: Key + Copy + Owned>(
     and if options.weight_places is some(places) and has_places(weight, places) {
       names_factor(version.name, original.name, weight, places)
     }
-}
-
-// Whether the name is the original's in any brackets, then " * ", and then the factor as a decimal.
-internal spec fn names_factor(name: [u8], original: [u8], factor: Ratio, places: Places) -> Bool {
-  any at in 0..=name.size - 3 {
-    encloses(name[..at], original)
-      and name[at..at + 3] == " * "
-      and spells(name[at + 3..], factor, places)
-  }
 }
