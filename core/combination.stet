@@ -44,7 +44,7 @@ pub fn combine<State: Key + Copy + Owned>(
   names = members.map(member => member.name)
   taken = Set.of(candidates.map(candidate => candidate.name))
   name = combination_name(names, taken)
-  findings = Findings.of(name, highest, bench)
+  findings = Findings.of(name, :combined, highest, bench)
   best = members.min_by(member => rank(member.searches, findings.searches))
     else panic("there are members")
   prove every member in members { not outdoes(member.searches, best.searches) } by {

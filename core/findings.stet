@@ -35,6 +35,9 @@ table verdict_for(has_overestimate: Bool, coverage: Coverage, has_inconsistency:
   false | :settled   | false => :consistent
 }
 
+// The three kinds of row. A weighted version's guesses are its original's times the factor.
+pub type Origin = supplied | combined | weighted(factor: Ratio)
+
 pub type Findings<State: Key + Copy + Owned> {
   pub readonly name: Text,
   pub readonly verdict: Verdict,
@@ -55,16 +58,14 @@ pub type Findings<State: Key + Copy + Owned> {
 
   // The estimate's guess at each node.
   internal guesses: List<Cost>,
-
-  // For a weighted version, what its original's guesses were multiplied by.
-  internal factor: Ratio?,
+  internal origin: Origin,
 }
 
 internal fn Findings.of(
   name: Str,
+  origin: Origin,
   take guesses: List<Cost>,
   bench: Bench<State>,
-  factor: Ratio? = none,
 ) -> Findings<State> {
   claim result.name == name and result.guesses == old guesses
   claim result.are_right(bench.survey, bench.options)
@@ -106,7 +107,7 @@ internal fn Findings.of(
     effort,
     lengths,
     guesses,
-    factor,
+    origin,
   }
 }
 

@@ -41,11 +41,11 @@ pub fn compile<State: Key + Copy + Owned>(
     invariant findings.size == done
 
     guesses = guesses_of(bench.survey.space, estimate)
-    findings.push(Findings.of(estimate.name, guesses, bench))
+    findings.push(Findings.of(estimate.name, :supplied, guesses, bench))
   }
 
   combination = combine(findings, bench)
-  weighted = weighted_versions(findings, combination, bench)
+  weighted = weighted_versions(unweighted_rows(findings, combination), bench)
   Report { findings, combination, weighted, bench }
 }
 
@@ -97,10 +97,18 @@ pub fn Report.recommended(self) -> read Findings<State>? {
 internal fn Report.rows(self) -> List<read Findings<State>> {
   claim result.size == @listed().size and every i, row in @listed() { identical(result[i], row) }
 
-  var rows = List<read Findings<State>>()
-  for found in @findings { rows.push(found) }
-  if @combination is some(combination) { rows.push(combination.findings) }
+  var rows = unweighted_rows(@findings, @combination)
   for found in @weighted { rows.push(found) }
+  rows
+}
+
+fn unweighted_rows<State: Key + Copy + Owned>(
+  supplied: [Findings<State>],
+  combination: read Combination<State>?,
+) -> List<read Findings<State>> {
+  var rows = List<read Findings<State>>()
+  for found in supplied { rows.push(found) }
+  if combination is some(combined) { rows.push(combined.findings) }
   rows
 }
 
@@ -139,10 +147,10 @@ pub fn Report.cheapest_route(self, state: State) -> Route<State>? {
   @bench.survey.route_from(try @bench.survey.space.states.position(state))
 }
 
-internal spec fn Report.listed(self) -> [Findings<State>] {
-  @findings
-    + (if @combination is some(combination) { [combination.findings] } else { [] })
-    + @weighted
+internal spec fn Report.listed(self) -> [Findings<State>] { @originals() + @weighted }
+
+spec fn Report.originals(self) -> [Findings<State>] {
+  @findings + if @combination is some(combination) { [combination.findings] } else { [] }
 }
 
 internal spec fn Report.surveyed(self) -> Survey<State> { @bench.survey }
@@ -169,5 +177,5 @@ pub spec fn is_about<State: Key + Copy + Owned>(
         and are_guesses_of(found.guesses, survey.space, estimates[i])
     })
     and combines(report.combination, report.findings, survey, options)
-    and are_the_versions(report.weighted, report.findings, report.combination, survey, options)
+    and are_the_versions(report.weighted, report.originals(), survey, options)
 }

@@ -1,6 +1,5 @@
-// Audits each estimate again, scaled by its weight.
+// Audits each estimate and the combination again, scaled by its weight.
 import ./bench { Bench }
-import ./combination { Combination }
 import ./decimals { has_places }
 import ./findings { Findings }
 import ./graph { Cost }
@@ -9,31 +8,27 @@ import ./names { names_factor, version_name }
 import ./survey { Survey }
 import ./weight { are_scaled }
 
-// The versions are in their originals' order, so the combination's comes last.
+// The versions are in their originals' order.
 pub fn weighted_versions<State: Key + Copy + Owned>(
-  supplied: [Findings<State>],
-  combination: Combination<State>?,
+  originals: [read Findings<State>],
   bench: Bench<State>,
 ) -> List<Findings<State>> {
-  claim are_the_versions(result, supplied, combination, bench.survey, bench.options)
-  claim have_new_names(result, supplied, combination)
+  claim are_the_versions(result, originals, bench.survey, bench.options)
+  claim every i, version in result {
+    (every original in originals { original.name != version.name })
+      and every j in 0..i { result[j].name != version.name }
+  }
 
-  var taken = Set.of(supplied.map(original => original.name))
-  if combination is some(combined) { taken.add(combined.findings.name) }
-
+  var taken = Set.of(originals.map(original => original.name))
   var versions = List<Findings<State>>()
-  for original in supplied {
-    invariant every row in supplied { taken.has(row.name) }
+  for original in originals {
+    invariant every row in originals { taken.has(row.name) }
     invariant every row in versions { taken.has(row.name) }
-    invariant if combination is some(combined) { taken.has(combined.findings.name) }
 
-    version = version_of(original, false, taken, bench) else continue
+    version = version_of(original, taken, bench) else continue
     taken.add(version.name)
     versions.push(version)
   }
-
-  combined = combination?.findings else return versions
-  if version_of(combined, true, taken, bench) is some(version) { versions.push(version) }
 
   versions
 }
@@ -41,7 +36,6 @@ pub fn weighted_versions<State: Key + Copy + Owned>(
 // There's none unless the weight is a ratio other than 1.
 fn version_of<State: Key + Copy + Owned>(
   original: Findings<State>,
-  is_combination: Bool,
   taken: Set<Text>,
   bench: Bench<State>,
 ) -> Findings<State>? {
@@ -54,45 +48,28 @@ fn version_of<State: Key + Copy + Owned>(
   if weight.numerator == weight.denominator { return none }
 
   guesses: List<Cost> = original.guesses.map(guess => weight.times(guess))
+  is_combination = original.origin == :combined
   name = version_name(original.name, is_combination, weight, bench.options.weight_places, taken)
-  Findings.of(name, guesses, bench, weight)
+  Findings.of(name, :weighted(weight), guesses, bench)
 }
 
 // Each version comes from one of the originals, and each original that needs a version has one.
 internal spec fn are_the_versions<State: Key + Copy + Owned>(
   versions: [Findings<State>],
-  supplied: [Findings<State>],
-  combination: Combination<State>?,
+  originals: [read Findings<State>],
   survey: Survey<State>,
   options: Options,
 ) -> Bool {
   opaque
 
   (every version in versions {
-    (any original in supplied { is_version_of(version, original, survey, options) })
-      or (combination is some(combined)
-        and is_version_of(version, combined.findings, survey, options))
+    any original in originals { is_version_of(version, original, survey, options) }
   })
-    and (every original in supplied {
+    and every original in originals {
       if needs_version(original) {
         any version in versions { is_version_of(version, original, survey, options) }
       }
-    })
-    and if combination is some(combined) and needs_version(combined.findings) {
-      any version in versions { is_version_of(version, combined.findings, survey, options) }
     }
-}
-
-spec fn have_new_names<State: Key + Copy + Owned>(
-  versions: [Findings<State>],
-  supplied: [Findings<State>],
-  combination: Combination<State>?,
-) -> Bool {
-  every i, version in versions {
-    (every original in supplied { original.name != version.name })
-      and combination?.findings.name != version.name
-      and every j in 0..i { versions[j].name != version.name }
-  }
 }
 
 spec fn needs_version<State: Key + Copy + Owned>(original: Findings<State>) -> Bool {

@@ -44,7 +44,7 @@ fn advice<State: Key + Copy + Owned>(report: Report<State>) -> Text? {
   best = report.recommended() else return "For {routes}, search with no estimate."
 
   // The promise is for guesses that are rounded down, and any other rounding can break it.
-  if best.factor is some(factor) and factor.numerator % factor.denominator != 0 {
+  if best.origin is :weighted(factor) and factor.numerator % factor.denominator != 0 {
     return "For {routes}, use {best.name}, and round each guess down."
   }
 
