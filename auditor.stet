@@ -10,6 +10,7 @@ pub module
 import ./core/combination
 import ./core/decimals
 import ./core/edge_list
+import ./core/effort
 import ./core/findings
 import ./core/flaws
 import ./core/graph
@@ -45,7 +46,7 @@ pub type Weight = weight.Weight
 pub type Cost = graph.Cost
 pub type Search<State> = searches.Search<State>
 pub type Outcome<State> = searches.Outcome<State>
-pub type Effort = searches.Effort
+pub type Effort = effort.Effort
 pub type Lengths = lengths.Lengths
 pub type Combination<State: Key + Copy + Owned> = combination.Combination<State>
 pub type Summary = summary.Summary

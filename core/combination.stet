@@ -1,10 +1,11 @@
 // What's gained by taking the highest of several estimates' guesses.
 import ./bench { Bench }
+import ./effort { Effort, both_finished, counted_starts, effort_from, expanded_from, finishes_from }
 import ./findings { Findings }
 import ./graph { Cost }
 import ./instance { Options }
 import ./names { combination_name }
-import ./searches { Effort, Search }
+import ./searches { Search }
 import ./survey { Survey }
 
 pub data Combination<State: Key + Copy + Owned> {
@@ -55,13 +56,7 @@ pub fn combine<State: Key + Copy + Owned>(
   rival = rival_among(members, best.name, counted)
 
   // The rival may have finished from other starts too, and those don't count.
-  gain = Effort {
-    expanded: expanded_from(findings.searches, counted),
-    rival_expanded: expanded_from(rival.searches, counted),
-    starts_compared: counted.size,
-    starts_left_out: findings.searches.size - counted.size,
-  }
-
+  gain = Effort.from_starts(counted, findings.searches, rival.searches)
   Combination { members: names, findings, best_member: best.name, rival: rival.name, gain }
 }
 
@@ -84,22 +79,6 @@ fn rival_among<State: Key + Copy + Owned>(
     stops_short = starts.any(i => not member.searches[i].is_finished())
     (stops_short, expanded_from(member.searches, starts), member.name != best_member)
   }) else panic("there are members")
-}
-
-// The positions of the starts from which both searches finished.
-fn both_finished<State>(searches: [Search<State>], others: [Search<State>]) -> List<Int> {
-  require searches.size == others.size
-  claim result == counted_starts(searches, others)
-
-  List
-    .filled_by(searches.size, i => i)
-    .filter(i => searches[i].is_finished() and others[i].is_finished())
-}
-
-fn expanded_from<State>(searches: [Search<State>], starts: [Int]) -> Int {
-  claim result == effort_from(searches, starts)
-
-  starts.sum(i => searches[i].expanded)
 }
 
 // Ranks a member by its own searches, and lower is better. Those that didn't finish count first, so
@@ -193,19 +172,6 @@ spec fn is_fair_gain<State: Key + Copy + Owned>(
         gain.rival_expanded <= effort_from(member.searches, starts)
       }
     }
-}
-
-spec fn counted_starts<State>(combined: [Search<State>], best: [Search<State>]) -> [Int] {
-  range_list(0, combined.size)
-    .filter(i => finishes_from(combined, [i]) and finishes_from(best, [i]))
-}
-
-spec fn finishes_from<State>(searches: [Search<State>], starts: [Int]) -> Bool {
-  every i in starts { searches.get(i) is some(search) and search.is_finished() }
-}
-
-spec fn effort_from<State>(searches: [Search<State>], starts: [Int]) -> Int {
-  starts.sum(i => searches.get(i)?.expanded else 0)
 }
 
 // Whether more of these searches finished than of the rival's, or the same ones did with less

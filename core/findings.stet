@@ -1,6 +1,7 @@
 // All that an audit finds out about one estimate on one instance.
 import ./bench { Bench }
 import ./distances { a_way_needs_a_goal }
+import ./effort { Effort }
 import ./flaws {
   Inconsistency, Overestimate, are_the_inconsistencies, find_inconsistencies, find_overestimates,
 }
@@ -11,7 +12,7 @@ import ./promise { is_least_promise, promise_for }
 import ./ratio { Ratio }
 import ./rounding { is_rightly_rounded, rounded_weight }
 import ./scale { Scale, is_tightest, tightest_ratio }
-import ./searches { Effort, Search, is_fairly_judged, search_all }
+import ./searches { Search, is_fairly_judged, search_all }
 import ./survey { Survey }
 import ./weight { Weight, weight_for }
 
@@ -51,7 +52,7 @@ pub type Findings<State: Key + Copy + Owned> {
   pub readonly promise: Ratio?,
   pub readonly weight: Weight,
 
-  // There's a search for each start, in order. Their rival is the same search with no estimate.
+  // There's a search for each start, in order. `effort` compares them with having no estimate.
   pub readonly searches: List<Search<State>>,
   pub readonly effort: Effort,
   pub readonly lengths: Lengths,

@@ -67,12 +67,11 @@ internal spec fn is_eligible<State: Key + Copy + Owned>(
     and every search in found.searches { search.outcome is not :left_explored_states | :gave_up }
 }
 
-// Whether these searches expand fewer states than their rivals, or as many for routes that cost
-// less.
-internal spec fn beats<State>(searches: [Search<State>], rivals: [Search<State>]) -> Bool {
-  saved = rivals.sum(search => search.expanded) - searches.sum(search => search.expanded)
+// Whether these searches expand fewer states than the others, or as many for routes that cost less.
+internal spec fn beats<State>(searches: [Search<State>], others: [Search<State>]) -> Bool {
+  saved = others.sum(search => search.expanded) - searches.sum(search => search.expanded)
   saved > 0
     or (saved == 0
       and searches.sum(search => returned_cost(search))
-        < rivals.sum(search => returned_cost(search)))
+        < others.sum(search => returned_cost(search)))
 }

@@ -155,46 +155,3 @@ fn route_along<State: Key + Copy + Owned>(
   if not space.graph.is_goal[at] { panic("a search's route ends at a goal") }
   Route { start, moves, cost }
 }
-
-// The expansions that some searches took, and those that a rival took from the same starts. A start
-// is left out of both totals if either search from it didn't finish, or for a combination's gain,
-// if the best member's didn't.
-pub data Effort {
-  expanded: Size = 0,
-  rival_expanded: Size = 0,
-  starts_compared: Size = 0,
-  starts_left_out: Size = 0,
-}
-
-internal fn Effort.between<State>(searches: [Search<State>], rivals: [Search<State>]) -> Effort {
-  require searches.size == rivals.size
-  claim result.starts_compared + result.starts_left_out == searches.size
-
-  var effort = Effort {}
-  for i, search in searches {
-    if search.is_finished() and rivals[i].is_finished() {
-      effort.expanded += search.expanded
-      effort.rival_expanded += rivals[i].expanded
-      effort.starts_compared += 1
-    } else {
-      effort.starts_left_out += 1
-    }
-  }
-
-  effort
-}
-
-internal fn Effort.plus(self, other: Effort) -> Effort {
-  Effort {
-    expanded: @expanded + other.expanded,
-    rival_expanded: @rival_expanded + other.rival_expanded,
-    starts_compared: @starts_compared + other.starts_compared,
-    starts_left_out: @starts_left_out + other.starts_left_out,
-  }
-}
-
-// This is negative if the rival took less.
-pub fn Effort.saved(self) -> Int { @rival_expanded - @expanded }
-
-// The saving as a share of the rival's effort, rounded down, or none if the rival took none.
-pub fn Effort.percent_saved(self) -> Int? { @saved().mul_div(100, @rival_expanded, :floor) }

@@ -1,4 +1,5 @@
 import /tests/helpers/maps { endless_road, shortcut }
+import ./effort { Effort }
 
 // The towns are found in the order of their numbers, so guesses can be listed by town.
 fn survey() -> Survey<Int> { Survey.of(shortcut([0, 1]), 9) }
@@ -21,7 +22,7 @@ test "an overestimate that does no harm makes no detour" {
   expect search_all(survey(), [99, 0, 0, 0], Options {})[0].outcome == :found(5)
 }
 
-test "effort is totaled over the starts, and may be worse than the rival's" {
+test "effort is totaled over the starts, and may be worse than with no estimate" {
   blind = search_all(survey(), [0, 0, 0, 0], Options {})
   effort = Effort.between(search_all(survey(), [0, 4, 0, 0], Options {}), blind)
   expect effort == Effort { expanded: 6, rival_expanded: 5, starts_compared: 2 }
@@ -38,9 +39,4 @@ test "a search that was cut short isn't counted as a saving" {
   lost = search_all(Survey.of(endless_road(9), 2), [0, 0, 0], Options {})
   expect lost[0].outcome == :left_explored_states
   expect Effort.between(lost, lost).percent_saved() is none
-}
-
-test "a share is rounded down, for a loss as for a saving" {
-  expect Effort { expanded: 1, rival_expanded: 3 }.percent_saved() == 66
-  expect Effort { expanded: 4, rival_expanded: 3 }.percent_saved() == -34
 }

@@ -1,11 +1,11 @@
 // Totals for each estimate over several instances.
+import ./effort { Effort }
 import ./findings { Findings }
 import ./lengths { Lengths }
 import ./promise { higher_promise, is_higher_of }
 import ./ratio { Ratio }
 import ./report { Report }
 import ./scale { Scale }
-import ./searches { Effort }
 import ./weight { Weight }
 
 // The scale is for all the instances at once, so one that was cut short leaves no factor safe. One

@@ -1,10 +1,10 @@
 // Puts a report into words.
 import unicode
 import ./combination { Combination }
+import ./effort { Effort }
 import ./findings { Findings }
 import ./report { Report }
 import ./route { Route }
-import ./searches { Effort }
 
 // A long route is printed with this many moves at each end, and without its middle.
 const end_moves = 5
