@@ -1,11 +1,12 @@
-// What's gained by taking the highest of several estimates' guesses.
+// Combines several estimates, by taking the highest of their guesses.
 import ./bench { Bench }
-import ./effort { Effort, both_finished, counted_starts, effort_from, expanded_from, finishes_from }
+import ./best_member { best_member_of, outdoes }
+import ./effort { Effort, counted_starts }
 import ./findings { Findings }
+import ./gain { gain_of, is_fair_gain }
 import ./graph { Cost }
 import ./instance { Options }
 import ./names { combination_name }
-import ./searches { Search }
 import ./survey { Survey }
 
 pub data Combination<State: Key + Copy + Owned> {
@@ -41,64 +42,14 @@ pub fn combine<State: Key + Copy + Owned>(
   members = candidates.filter(candidate => candidate.verdict != :overestimates)
   if members.size < 2 { return none }
 
-  highest = highest_guesses(members, bench.survey.ways.size)
   names = members.map(member => member.name)
-  taken = Set.of(candidates.map(candidate => candidate.name))
-  name = combination_name(names, taken)
-  findings = Findings.of(name, :combined, highest, bench)
-  best = members.min_by(member => rank(member.searches, findings.searches))
-    else panic("there are members")
-  prove every member in members { not outdoes(member.searches, best.searches) } by {
-    baselines_agree(member.searches, best.searches, findings.searches, findings.searches.size)
-  }
+  name = combination_name(names, Set.of(candidates.map(candidate => candidate.name)))
+  findings = Findings.of(name, :combined, highest_guesses(members, bench.survey.ways.size), bench)
+  best = best_member_of(members, findings.searches)
+  (rival, gain) = gain_of(findings.searches, members, best)
 
-  counted = both_finished(findings.searches, best.searches)
-  rival = rival_among(members, best.name, counted)
-
-  // The rival may have finished from other starts too, and those don't count.
-  gain = Effort.from_starts(counted, findings.searches, rival.searches)
-  Combination { members: names, findings, best_member: best.name, rival: rival.name, gain }
-}
-
-// The member that expanded least from these starts, of those that finished from them all. A tie
-// goes to the best member, and then to the first.
-fn rival_among<State: Key + Copy + Owned>(
-  members: [Findings<State>],
-  best_member: Str,
-  starts: [Int],
-) -> read Findings<State> {
-  claim any member in members { identical(member, result) }
-  claim every member in members {
-    if finishes_from(member.searches, starts) {
-      finishes_from(result.searches, starts)
-        and effort_from(result.searches, starts) <= effort_from(member.searches, starts)
-    }
-  }
-
-  members.min_by(member => {
-    stops_short = starts.any(i => not member.searches[i].is_finished())
-    (stops_short, expanded_from(member.searches, starts), member.name != best_member)
-  }) else panic("there are members")
-}
-
-// Ranks a member by its own searches, and lower is better. Those that didn't finish count first, so
-// that it can't look cheap for them. The rest count for what they expanded beyond the
-// combination's, which is fair to members that finished from different starts.
-fn rank<State>(searches: [Search<State>], combined: [Search<State>]) -> (Int, Int) {
-  require searches.size == combined.size
-  claim result.0 == searches.size - searches.count(search => search.is_finished())
-  claim result.1 == finished_effort(searches) - baseline(searches, combined, searches.size)
-
-  var unfinished = 0, excess = 0
-  for i, search in searches {
-    if search.is_finished() {
-      excess += search.expanded - combined[i].expanded
-    } else {
-      unfinished += 1
-    }
-  }
-
-  (unfinished, excess)
+  // `best` borrows from the findings, which would be copied if they came before it.
+  Combination { members: names, best_member: best.name, rival, gain, findings }
 }
 
 fn highest_guesses<State: Key + Copy + Owned>(
@@ -134,13 +85,20 @@ internal spec fn combines<State: Key + Copy + Owned>(
 
   sound = candidates.filter(candidate => candidate.verdict != :overestimates)
   combined = combination else return sound.size < 2
+  searches = combined.findings.searches
   sound.size >= 2
     and combined.members == sound.map(member => member.name)
     and combined.findings.are_right(survey, options)
     and (any best in sound {
       best.name == combined.best_member
         and (every member in sound { not outdoes(member.searches, best.searches) })
-        and is_fair_gain(combined, sound, counted_starts(combined.findings.searches, best.searches))
+        and is_fair_gain(
+          combined.gain,
+          combined.rival,
+          searches,
+          sound,
+          counted_starts(searches, best.searches),
+        )
     })
     and every node, guess in combined.findings.guesses {
       (every member in candidates {
@@ -150,66 +108,4 @@ internal spec fn combines<State: Key + Copy + Owned>(
           member.verdict != :overestimates and member.guesses[node] == guess
         }
     }
-}
-
-// Whether the gain gives the combination's and the rival's efforts from these starts. The rival
-// finished from all of them, and no other member that did so took less.
-spec fn is_fair_gain<State: Key + Copy + Owned>(
-  combination: Combination<State>,
-  members: [Findings<State>],
-  starts: [Int],
-) -> Bool {
-  gain = combination.gain
-  gain.starts_compared == starts.size
-    and gain.expanded == effort_from(combination.findings.searches, starts)
-    and (any rival in members {
-      rival.name == combination.rival
-        and finishes_from(rival.searches, starts)
-        and gain.rival_expanded == effort_from(rival.searches, starts)
-    })
-    and every member in members {
-      if finishes_from(member.searches, starts) {
-        gain.rival_expanded <= effort_from(member.searches, starts)
-      }
-    }
-}
-
-// Whether more of these searches finished than of the rival's, or the same ones did with less
-// effort.
-spec fn outdoes<State>(searches: [Search<State>], rivals: [Search<State>]) -> Bool {
-  require searches.size == rivals.size
-
-  searches.count(search => search.is_finished()) > rivals.count(search => search.is_finished())
-    or ((every i, search in searches { search.is_finished() == rivals[i].is_finished() })
-      and finished_effort(searches) < finished_effort(rivals))
-}
-
-spec fn finished_effort<State>(searches: [Search<State>]) -> Int {
-  searches.sum(search => if search.is_finished() { search.expanded } else { 0 })
-}
-
-// What the combination expanded from those of the first `count` starts where these searches
-// finished.
-spec fn baseline<State>(searches: [Search<State>], combined: [Search<State>], count: Int) -> Int {
-  require 0 <= count <= searches.size, searches.size == combined.size
-
-  if count == 0 { return 0 }
-  last = if searches[count - 1].is_finished() { combined[count - 1].expanded } else { 0 }
-  baseline(searches, combined, count - 1) + last
-}
-
-proof fn baselines_agree<State>(
-  a: [Search<State>],
-  b: [Search<State>],
-  combined: [Search<State>],
-  count: Int,
-) {
-  require 0 <= count <= a.size, a.size == combined.size, b.size == combined.size
-  claim if (every i, search in a { search.is_finished() == b[i].is_finished() }) {
-    baseline(a, combined, count) == baseline(b, combined, count)
-      and a[..count].count(search => search.is_finished())
-        == b[..count].count(search => search.is_finished())
-  }
-
-  if count > 0 { baselines_agree(a, b, combined, count - 1) }
 }
