@@ -9,10 +9,7 @@ const word_bytes = ascii_set_where(c => c is 'a'..='z' | 'A'..='Z' | '0'..='9' |
 pub fn combination_name(members: [Text], taken: Set<Text>) -> Text {
   claim not taken.has(result)
 
-  var name = "max({members.join(", ")})"
-  while taken.has(name) { name = "({name})" }
-
-  name
+  bracketed_while(name => taken.has(name), "max({members.join(", ")})")
 }
 
 // Returns a name such as "rows * 6/5", or with places, "(dx + dy) * 1.20".
@@ -32,19 +29,22 @@ pub fn version_name(
   ending = " * {number}"
 
   // The factor has to apply to all of the original. The combination has brackets of its own.
-  var operand: Text = if is_combination or is_one_word(original) {
-    original
-  } else {
-    "({original})"
-  }
-
-  while taken.has(operand + ending) {
-    invariant encloses(operand, original)
-
-    operand = "({operand})"
-  }
+  needs_brackets = not is_combination and not is_one_word(original)
+  operand = bracketed_while(
+    name => (needs_brackets and name == original) or taken.has(name + ending),
+    original,
+  )
 
   operand + ending
+}
+
+fn bracketed_while(is_unfit: pure fn(Str) -> Bool, name: Str) -> Text {
+  claim not is_unfit(result) and encloses(result, name)
+
+  var bracketed: Text = name
+  while is_unfit(bracketed) { bracketed = "({bracketed})" }
+
+  bracketed
 }
 
 fn is_one_word(name: Str) -> Bool {
