@@ -1,9 +1,9 @@
 // Combines several estimates, by taking the highest of their guesses.
 import ./bench { Bench }
 import ./best_member { best_member_of, outdoes }
-import ./effort { Effort, counted_starts }
+import ./effort { Effort }
 import ./findings { Findings }
-import ./gain { gain_of, is_fair_gain }
+import ./gain { counted_starts, gain_of, is_fair_gain }
 import ./graph { Cost }
 import ./instance { Options }
 import ./names { combination_name }

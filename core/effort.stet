@@ -11,12 +11,24 @@ pub data Effort {
   starts_left_out: Size = 0,
 }
 
-// Compares them from every start where that can be done.
+// Compares them from every start where that can be done. Every row needs this, and one pass is
+// faster than listing the starts for `from_starts`.
 internal fn Effort.between<State>(searches: [Search<State>], others: [Search<State>]) -> Effort {
   require searches.size == others.size
   claim result.starts_compared + result.starts_left_out == searches.size
 
-  Effort.from_starts(both_finished(searches, others), searches, others)
+  var effort = Effort {}
+  for i, search in searches {
+    if search.is_finished() and others[i].is_finished() {
+      effort.expanded += search.expanded
+      effort.rival_expanded += others[i].expanded
+      effort.starts_compared += 1
+    } else {
+      effort.starts_left_out += 1
+    }
+  }
+
+  effort
 }
 
 // Compares them from the starts at these positions, and leaves out the rest.
@@ -48,29 +60,10 @@ pub fn Effort.saved(self) -> Int { @rival_expanded - @expanded }
 // The saving as a share of the other searches' effort, rounded down, or none if they took none.
 pub fn Effort.percent_saved(self) -> Int? { @saved().mul_div(100, @rival_expanded, :floor) }
 
-// The positions of the starts from which both searches finished.
-pub fn both_finished<State>(searches: [Search<State>], others: [Search<State>]) -> List<Int> {
-  require searches.size == others.size
-  claim result == counted_starts(searches, others)
-
-  List
-    .filled_by(searches.size, i => i)
-    .filter(i => searches[i].is_finished() and others[i].is_finished())
-}
-
 pub fn expanded_from<State>(searches: [Search<State>], starts: [Int]) -> Int {
   claim result == effort_from(searches, starts)
 
   starts.sum(i => searches[i].expanded)
-}
-
-pub spec fn counted_starts<State>(searches: [Search<State>], others: [Search<State>]) -> [Int] {
-  range_list(0, searches.size)
-    .filter(i => finishes_from(searches, [i]) and finishes_from(others, [i]))
-}
-
-pub spec fn finishes_from<State>(searches: [Search<State>], starts: [Int]) -> Bool {
-  every i in starts { searches.get(i) is some(search) and search.is_finished() }
 }
 
 pub spec fn effort_from<State>(searches: [Search<State>], starts: [Int]) -> Int {

@@ -1,5 +1,5 @@
 // What a combination saves over its rival, which is the member that it has to beat to be of use.
-import ./effort { Effort, both_finished, counted_starts, effort_from, expanded_from, finishes_from }
+import ./effort { Effort, effort_from, expanded_from }
 import ./findings { Findings }
 import ./searches { Search }
 
@@ -16,6 +16,16 @@ pub fn gain_of<State: Key + Copy + Owned>(
   counted = both_finished(combined, best.searches)
   rival = rival_among(members, best.name, counted)
   (rival.name, Effort.from_starts(counted, combined, rival.searches))
+}
+
+// The positions of the starts from which both searches finished.
+fn both_finished<State>(searches: [Search<State>], others: [Search<State>]) -> List<Int> {
+  require searches.size == others.size
+  claim result == counted_starts(searches, others)
+
+  List
+    .filled_by(searches.size, i => i)
+    .filter(i => searches[i].is_finished() and others[i].is_finished())
 }
 
 // The member that expanded least from these starts, of those that finished from them all. A tie
@@ -60,4 +70,13 @@ pub spec fn is_fair_gain<State: Key + Copy + Owned>(
         gain.rival_expanded <= effort_from(member.searches, starts)
       }
     }
+}
+
+pub spec fn counted_starts<State>(searches: [Search<State>], others: [Search<State>]) -> [Int] {
+  range_list(0, searches.size)
+    .filter(i => finishes_from(searches, [i]) and finishes_from(others, [i]))
+}
+
+spec fn finishes_from<State>(searches: [Search<State>], starts: [Int]) -> Bool {
+  every i in starts { searches.get(i) is some(search) and search.is_finished() }
 }
