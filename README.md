@@ -73,7 +73,7 @@ Scaling an estimate up often saves searching, at the price of longer routes. If 
 
 Each estimate, and the combination, then gets a *weight*, which is a factor that it can be scaled by while its routes stay within the limit. If that's a ratio other than 1, the scaled estimate is audited too. This *weighted version* has a row with a name such as `gap * 21/100`, and is in `report.weighted`.
 
-The text then ends with advice. Of the rows whose promise is within the limit and whose searches all finished, it names the one that expanded least, and `report.recommended()` returns that row. There's none if searching with no estimate does better, or if the instance was cut short or has no goal.
+The text then ends with advice. A row *qualifies* if its promise is within the limit and its searches all finished. The advice names the one of those that expanded least, and `report.recommended()` returns that row. There's none if searching with no estimate does better, or if the instance was cut short or has no goal.
 
 Your own route finder has to round each scaled guess down, as `ratio.times(guess)` does. Any other rounding can break the limit.
 
