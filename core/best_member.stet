@@ -12,6 +12,8 @@ pub fn best_member_of<State: Key + Copy + Owned>(
   claim every member in members { not outdoes(member.searches, result.searches) }
 
   best = members.min_by(member => rank(member.searches, combined)) else panic("there are members")
+
+  // Members that finished from the same starts share a baseline, so their own efforts rank them.
   prove every member in members { not outdoes(member.searches, best.searches) } by {
     baselines_agree(member.searches, best.searches, combined, combined.size)
   }

@@ -49,8 +49,10 @@ proof fn smallest_factor_decides(
   } else {
     spec smallest = Ratio { numerator: factor.scales(before), denominator: before }
 
-    // This factor is no higher and gives the same guess, but its fall is too steep.
+    // This factor is no higher and gives the same guess.
     prove not factor.is_below(smallest) and smallest.scales(before) == factor.scales(before)
+
+    // But its fall is too steep.
     prove smallest.scales(before) - smallest.scales(after) > allowance
   }
 }

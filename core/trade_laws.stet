@@ -82,7 +82,6 @@ pub proof fn rounded_weight_is_close(audited: Audited, which: Candidate) {
     }
   }
 
-  prove found.are_right(survey, audited.options)
   if audited.options.weight_places is some(places) and found.weight is :factor(rounded) {
     prove every exact: Ratio {
       if is_rounding_of(
